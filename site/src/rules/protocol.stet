@@ -1,0 +1,89 @@
+// A protocol is the list of baths that a batch goes through.
+import json { Json }
+import unicode
+
+// The bench counts in whole seconds, and a Time is the seconds since the start of 1970.
+pub type Seconds = Int
+pub type Time = Int
+
+pub const minute = 60
+pub const hour = 60 * minute
+
+pub type BathMinutes = Int
+  where 1 <= it <= 10_080, "A bath lasts from 1 to 10,080 minutes (a week)."
+
+pub type HandsMinutes = Int where 1 <= it <= 120, "A change takes from 1 to 120 minutes."
+
+pub table Stage | title: Str {
+  fixation      | "Fixation"
+  rinse         | "Rinse"
+  osmium        | "Osmium"
+  stain         | "Stain"
+  dehydration   | "Dehydration"
+  solvent       | "Solvent"
+  resin         | "Resin"
+  curing        | "Curing"
+}
+
+pub data Step {
+  fluid: Text,
+  stage: Stage,
+  // The least time that the tissue has to spend in this bath.
+  minutes: BathMinutes,
+  // How long the change into this bath keeps both hands busy.
+  hands_minutes: HandsMinutes = 1,
+  is_safe_overnight: Bool = false,
+  note: Text = "",
+}
+
+pub data Protocol {
+  name: Text,
+  // The laboratory's own procedure that this one has been checked against, if any.
+  reference: Text = "",
+  steps: List<Step>,
+} where steps.size >= 1
+
+pub Protocol is Json
+
+pub fn Step.duration(self) -> Seconds { @minutes * minute }
+
+pub fn Protocol.is_illustrative(self) -> Bool { not is_written(@reference) }
+
+// Whether someone has typed more than spaces.
+pub fn is_written(text: Str) -> Bool { not unicode.trim(text).is_empty() }
+
+// One change at the bench, with the bath that follows it. `is_safe` says that the batch may then be
+// left overnight.
+pub data Move { hands: Seconds, bath: Seconds, is_safe: Bool } where hands > 0 and bath >= 0
+
+// There's a move into each bath, and one more that takes the batch out of the last.
+pub fn Protocol.moves(self) -> List<Move> {
+  claim result.size == @steps.size + 1
+  claim every i, step in @steps {
+    result[i].is_safe == step.is_safe_overnight and result[i].bath == step.minutes * 60
+  }
+
+  var moves = @steps.map(step => Move {
+    hands: step.hands_minutes * minute,
+    bath: step.duration(),
+    is_safe: step.is_safe_overnight,
+  })
+
+  moves.push(Move { hands: minute, bath: 0, is_safe: true })
+  moves
+}
+
+// The time from the first change to the last, if nothing is ever kept waiting.
+pub fn Protocol.total_time(self) -> Seconds { @moves().sum(move => move.hands + move.bath) }
+
+// The longest that this protocol keeps someone at the bench between two safe stopping places.
+pub fn Protocol.longest_stretch(self) -> Seconds {
+  var longest = 0, stretch = 0
+  for move in @moves() {
+    stretch += move.hands
+    longest = max(longest, stretch)
+    stretch = if move.is_safe { 0 } else { stretch + move.bath }
+  }
+
+  longest
+}
