@@ -1,0 +1,157 @@
+// A batch is one vial of tissue, and all that has been recorded about it. Its fields can only be
+// written here, and the methods here only add to the record.
+import json { Json }
+import unicode
+import ./protocol { Protocol, Seconds, Step, Time, is_written }
+
+pub type Coverage = covered | exposed(account: Text)
+
+// A fluid change, as the technician confirmed it.
+pub data Change {
+  at: Time,
+  operator: Text,
+  label_read: Text,
+  coverage: Coverage,
+  // Why the bath before this change was ended early.
+  early_reason: Text = "",
+}
+
+pub data Remark { at: Time, operator: Text, text: Text }
+
+pub type Refusal =
+  | closed
+  | already_changed
+  | clock_went_back
+  | wrong_label
+  | needs_reason
+  | needs_account
+  | needs_operator
+
+// `changes[i]` put the tissue into the bath `protocol.steps[i]`, and one more change ends the run.
+// The protocol is the batch's own copy, so a later edit of the original can't reach it.
+pub type Batch {
+  pub readonly label: Text,
+  pub readonly specimen: Text,
+  pub readonly protocol: Protocol,
+  pub readonly changes: List<Change> = [],
+  pub readonly notes: List<Remark> = [],
+  pub readonly withdrawal: Remark? = none,
+}
+  claim @changes.size <= @protocol.steps.size + 1
+  claim every change in @changes { is_checked(change, @label) }
+  claim every i in 1..@changes.size { @changes[i - 1].at <= @changes[i].at }
+  // No bath is short unless the record says why.
+  claim every i in 1..@changes.size {
+    @changes[i].at - @changes[i - 1].at >= @protocol.steps[i - 1].minutes * 60
+      or is_written(@changes[i].early_reason)
+  }
+  claim every method { keeps_record(old self, self) }
+
+pub Batch is Json
+
+// All that was on the record is still there, as it was.
+pub spec fn keeps_record(was: Batch, now: Batch) -> Bool {
+  now.label == was.label
+    and now.specimen == was.specimen
+    and now.protocol == was.protocol
+    and was.changes.size <= now.changes.size
+    and was.notes.size <= now.notes.size
+    and every i, change in was.changes { now.changes[i] == change }
+    and every i, note in was.notes { now.notes[i] == note }
+    and (was.withdrawal is none or now.withdrawal == was.withdrawal)
+}
+
+fn is_checked(change: Change, label: Str) -> Bool {
+  is_same_label(change.label_read, label)
+    and change.coverage.is_accounted_for()
+    and is_written(change.operator)
+}
+
+pub fn Coverage.is_accounted_for(self) -> Bool {
+  match self {
+    :covered => true
+    :exposed(account) => is_written(account)
+  }
+}
+
+// Capitals and the spaces at either end don't count. All else does, since K-11 isn't K1-1.
+pub fn is_same_label(a: Str, b: Str) -> Bool { unicode.name_key(a) == unicode.name_key(b) }
+
+pub fn Batch.new(label: Str, specimen: Str, take protocol: Protocol) -> Batch {
+  Batch { label, specimen, protocol }
+}
+
+pub fn Batch.is_complete(self) -> Bool { @changes.size > @protocol.steps.size }
+
+pub fn Batch.is_open(self) -> Bool { not @is_complete() and @withdrawal is none }
+
+// The bath that the tissue is in. There's none before the first change, or after the last.
+pub fn Batch.bath(self) -> Step? { @protocol.steps.get(@changes.size - 1) }
+
+// The bath that comes next. There's none if all that's left is to take the tissue out.
+pub fn Batch.next_bath(self) -> Step? { @protocol.steps.get(@changes.size) }
+
+// When the present bath will have had its full time. Nothing counts down: this depends only on when
+// the change was confirmed, so it stays true whether or not the page is being shown.
+pub fn Batch.due(self) -> Time? {
+  spec made = @changes.size
+  claim (result is none) == (made == 0 or made > @protocol.steps.size)
+  claim if result is some(due) {
+    due == @changes[made - 1].at + @protocol.steps[made - 1].minutes * 60
+  }
+
+  (try @changes.last()).at + (try @bath()).duration()
+}
+
+// How much time the present bath would lose if it ended now.
+pub fn Batch.time_left(self, now: Time) -> Seconds { max((@due() else now) - now, 0) }
+
+// Records the change into bath number `step`. Naming the step stops a second press, or a second
+// tab, from moving the batch on twice.
+pub fn Batch.confirm(edit self, step: Int, change: Change) {
+  spec was = old self
+  claim succeeds
+    == (was.is_open()
+      and step == was.changes.size
+      and is_checked(change, was.label)
+      and (step == 0 or was.changes[step - 1].at <= change.at)
+      and (step == 0
+        or is_written(change.early_reason)
+        or change.at - was.changes[step - 1].at >= was.protocol.steps[step - 1].minutes * 60))
+  claim if fails { identical(self, was) } else { @changes == was.changes + [change] }
+
+  if not @is_open() { fail Refusal.closed }
+  if step != @changes.size { fail Refusal.already_changed }
+  if @changes.last() is some(last) and change.at < last.at { fail Refusal.clock_went_back }
+  if not is_same_label(change.label_read, @label) { fail Refusal.wrong_label }
+  if @time_left(change.at) > 0 and not is_written(change.early_reason) { fail Refusal.needs_reason }
+  if not change.coverage.is_accounted_for() { fail Refusal.needs_account }
+  if not is_written(change.operator) { fail Refusal.needs_operator }
+  @changes.push(change)
+}
+
+// A note is also how a mistake on the record is corrected, so a closed run can take one.
+pub fn Batch.add_note(edit self, note: Remark) {
+  check_remark(note)
+  @notes.push(note)
+}
+
+// Ends the run before its last step.
+pub fn Batch.withdraw(edit self, reason: Remark) {
+  claim succeeds
+    == (old @is_open()
+      and is_written(reason.text)
+      and is_written(reason.operator)
+      and (old @changes.last()?.at else reason.at) <= reason.at)
+  claim if fails { identical(self, old self) } else { @withdrawal == reason }
+
+  if not @is_open() { fail Refusal.closed }
+  if @changes.last() is some(last) and reason.at < last.at { fail Refusal.clock_went_back }
+  check_remark(reason)
+  @withdrawal = reason
+}
+
+fn check_remark(remark: Remark) {
+  if not is_written(remark.text) { fail Refusal.needs_account }
+  if not is_written(remark.operator) { fail Refusal.needs_operator }
+}
