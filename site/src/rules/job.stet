@@ -1,0 +1,82 @@
+// A batch as the planner sees it. A *stretch* is the changes from one safe stopping place to the
+// next, which can't be paused once it has begun.
+import ./protocol { Move, Seconds, Time }
+
+// `moves[next]` is the next change, and may be made from `due` on.
+pub data Job { batch_id: Int, moves: List<Move>, next: Size, due: Time }
+
+// A time for which the technician's hands are at one vial. The next bath starts when it ends.
+pub data Visit {
+  batch_id: Int,
+  step: Size,
+  due: Time,
+  start: Time,
+  end: Time,
+  // The batch is in the middle of a stretch, so this visit can't be put off.
+  is_urgent: Bool,
+  // The batch may be left overnight after this visit.
+  is_safe: Bool,
+} where due <= start < end
+
+pub fn Visit.overlaps(self, other: Visit) -> Bool { @start < other.end and other.start < @end }
+
+// The same visit, with some time to spare on each side.
+pub fn Visit.widened(self, before: Seconds, after: Seconds) -> Visit {
+  require before >= 0 and after >= 0
+
+  Visit { ..self, due: @due - before, start: @start - before, end: @end + after }
+}
+
+pub fn Job.is_done(self) -> Bool { @next >= @moves.size }
+
+pub fn Job.is_mid_stretch(self) -> Bool {
+  0 < @next < @moves.size and not @moves[@next - 1].is_safe
+}
+
+// How long the next change takes.
+pub fn Job.hands(self) -> Seconds { @moves[@next].hands }
+
+// Makes the next change as soon as both it's due and the hands are free.
+pub fn Job.advance(edit self, free_from: Time) -> Visit {
+  move = @moves[@next]
+  start = max(@due, free_from)
+  visit = Visit {
+    batch_id: @batch_id,
+    step: @next,
+    due: @due,
+    start,
+    end: start + move.hands,
+    is_urgent: @is_mid_stretch(),
+    is_safe: move.is_safe,
+  }
+
+  @confirm(visit.step, visit.end)
+  visit
+}
+
+// Supposes that the change into this step was confirmed at that time.
+pub fn Job.confirm(edit self, step: Size, at: Time) {
+  @due = at + @moves[step].bath
+  @next = step + 1
+}
+
+// The visits up to the next safe stopping place, if none is kept waiting.
+pub fn Job.stretch(self, free_from: Time) -> List<Visit> {
+  claim are_in_order(result, free_from)
+
+  var job = copy self, visits = List<Visit>()
+  while not job.is_done() {
+    visit = job.advance(free_from)
+    visits.push(visit)
+    if visit.is_safe { break }
+  }
+
+  visits
+}
+
+// None starts before `earliest`, and each ends before any later one starts.
+pub spec fn are_in_order(visits: [Visit], earliest: Time) -> Bool {
+  every later, visit in visits {
+    earliest <= visit.start and every earlier in 0..later { visits[earlier].end <= visit.start }
+  }
+}

@@ -1,0 +1,101 @@
+import ./protocol { Move }
+import ./samples { short_protocol }
+
+// In these tests, times are given in minutes.
+fn job_at(batch_id: Int, next: Size, due: Int) -> Job {
+  Job { batch_id, moves: short_protocol().moves(), next, due: due * minute }
+}
+
+// Each visit's batch, step and start.
+fn outline(jobs: [Job], leaves_at: Int, resting: [Int] = []) -> List<(Int, Int, Int)> {
+  plan_day(jobs, resting, 0, leaves_at * minute)
+    .map(visit => (visit.batch_id, Int(visit.step), visit.start / minute))
+}
+
+expect outline([], 500) == []
+
+test "a stretch is planned only if all of it fits before leaving" {
+  expect outline([job_at(0, 1, 5)], 38) == [(0, 1, 5), (0, 2, 26), (0, 3, 37)]
+  expect outline([job_at(0, 1, 5)], 37) == []
+}
+
+test "a stretch that has begun is finished, even after hours or when resting" {
+  expect outline([job_at(0, 2, 5)], -60, resting: [0]) == [(0, 2, 5), (0, 3, 16)]
+  expect outline([job_at(0, 2, 5)], 500, resting: [0]) == [(0, 2, 5), (0, 3, 16)]
+}
+
+test "of two batches that could each get there alone, only one may" {
+  both = [job_at(0, 1, 0), job_at(1, 1, 0)]
+  expect outline(both, 34) == [(0, 1, 0), (0, 2, 21), (0, 3, 32)]
+  expect outline(both, 35) == [(0, 1, 0), (1, 1, 2), (0, 2, 21), (1, 2, 23), (0, 3, 32), (1, 3, 34)]
+}
+
+test "the batch that has been overdue longest goes first" {
+  expect outline([job_at(0, 2, -1), job_at(1, 2, -9)], 0)
+    == [(1, 2, 0), (0, 2, 1), (1, 3, 11), (0, 3, 12)]
+}
+
+type Hands = Int where 1 <= it <= 4
+type Bath = Int where 1 <= it <= 25
+data Drawn { steps: List<(Hands, Bath, Bool)>, made: u8, due: i8, is_resting: Bool }
+
+fn Drawn.job(self, batch_id: Int) -> Job {
+  var moves = @steps[..min(@steps.size, 6)].map(((hands, bath, is_safe)) => Move {
+    hands: hands * minute,
+    bath: bath * minute,
+    is_safe,
+  })
+
+  moves.push(Move { hands: minute, bath: 0, is_safe: true })
+  Job { batch_id, next: Int(@made) % moves.size, moves, due: Int(@due) * 20 }
+}
+
+test "every plan can be carried out, leaves each batch safe, and has no room for more" (
+  drawn: List<Drawn>,
+  minutes_left: u8,
+) {
+  var jobs = List<Job>(), resting = List<Int>()
+  for id, one in drawn[..min(drawn.size, 5)] {
+    jobs.push(one.job(id))
+    if one.is_resting { resting.push(id) }
+  }
+
+  leaves_at = Int(minutes_left) * minute
+  visits = plan_day(jobs, resting, 0, leaves_at)
+  for job in jobs {
+    var next = job.next, due = job.due, was_chosen = false
+    for visit in visits.filter(visit => visit.batch_id == job.batch_id) {
+      starts_stretch = next == 0 or job.moves[next - 1].is_safe
+      was_chosen = was_chosen or starts_stretch
+      expect visit.step == next and visit.start >= due
+      expect visit.end - visit.start == job.moves[next].hands
+      if was_chosen {
+        expect visit.end <= leaves_at and not resting.has(job.batch_id)
+        expect starts_stretch or visit.start == due
+      }
+
+      due = visit.end + job.moves[next].bath
+      next += 1
+    }
+
+    expect next == 0 or job.moves[next - 1].is_safe
+    if next == job.moves.size or resting.has(job.batch_id) { continue }
+    for start in max(due, 0)..leaves_at by 20 {
+      expect not has_room(job.moves[next..], start, visits, leaves_at)
+    }
+  }
+}
+
+// A slow check of whether a stretch could begin at this time, with the planner's time to spare.
+fn has_room(moves: [Move], start: Time, busy: [Visit], leaves_at: Time) -> Bool {
+  var at = start
+  for index, move in moves {
+    earliest = if index == 0 { at } else { at - moves[0].hands }
+    latest = at + move.hands + 60
+    if busy.any(visit => visit.start < latest and earliest < visit.end) { return false }
+    if move.is_safe { return at + move.hands <= leaves_at }
+    at += move.hands + move.bath
+  }
+
+  false
+}
