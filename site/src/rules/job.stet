@@ -3,7 +3,7 @@
 import ./protocol { Move, Seconds, Time }
 
 // `moves[next]` is the next change, and may be made from `due` on.
-pub data Job { batch_id: Int, moves: List<Move>, next: Size, due: Time }
+pub data Job { batch_id: Int, label: Text, moves: List<Move>, next: Size, due: Time }
 
 // A time for which the technician's hands are at one vial. The next bath starts when it ends.
 pub data Visit {

@@ -1,12 +1,7 @@
 import ./protocol { Move }
-import ./samples { short_protocol }
+import ./samples { Drawn, job_at }
 
-// In these tests, times are given in minutes.
-fn job_at(batch_id: Int, next: Size, due: Int) -> Job {
-  Job { batch_id, moves: short_protocol().moves(), next, due: due * minute }
-}
-
-// Each visit's batch, step and start.
+// Each visit's batch, step and start. Times are in minutes.
 fn outline(jobs: [Job], leaves_at: Int, resting: [Int] = []) -> List<(Int, Int, Int)> {
   plan_day(jobs, resting, 0, leaves_at * minute)
     .map(visit => (visit.batch_id, Int(visit.step), visit.start / minute))
@@ -33,21 +28,6 @@ test "of two batches that could each get there alone, only one may" {
 test "the batch that has been overdue longest goes first" {
   expect outline([job_at(0, 2, -1), job_at(1, 2, -9)], 0)
     == [(1, 2, 0), (0, 2, 1), (1, 3, 11), (0, 3, 12)]
-}
-
-type Hands = Int where 1 <= it <= 4
-type Bath = Int where 1 <= it <= 25
-data Drawn { steps: List<(Hands, Bath, Bool)>, made: u8, due: i8, is_resting: Bool }
-
-fn Drawn.job(self, batch_id: Int) -> Job {
-  var moves = @steps[..min(@steps.size, 6)].map(((hands, bath, is_safe)) => Move {
-    hands: hands * minute,
-    bath: bath * minute,
-    is_safe,
-  })
-
-  moves.push(Move { hands: minute, bath: 0, is_safe: true })
-  Job { batch_id, next: Int(@made) % moves.size, moves, due: Int(@due) * 20 }
 }
 
 test "every plan can be carried out, leaves each batch safe, and has no room for more" (

@@ -1,6 +1,7 @@
 // Small values for the rules' tests to share.
 import ./batch { Change }
-import ./protocol { Protocol, Step, Time }
+import ./job { Job }
+import ./protocol { Move, Protocol, Step, Time, minute }
 
 // Every change takes a minute. The stretch from osmium to ethanol can't be paused, and takes 33.
 pub fn short_protocol() -> Protocol {
@@ -17,4 +18,25 @@ pub fn short_protocol() -> Protocol {
 
 pub fn change_at(at: Time, label: Str = "A1", reason: Str = "") -> Change {
   Change { at, operator: "MK", label_read: label, coverage: :covered, early_reason: reason }
+}
+
+// `due` is in minutes.
+pub fn job_at(batch_id: Int, next: Size, due: Int) -> Job {
+  Job { batch_id, label: "B{batch_id}", moves: short_protocol().moves(), next, due: due * minute }
+}
+
+// A generated job is made from these.
+pub type Hands = Int where 1 <= it <= 4
+pub type Bath = Int where 1 <= it <= 25
+pub data Drawn { steps: List<(Hands, Bath, Bool)>, made: u8, due: i8, is_resting: Bool }
+
+pub fn Drawn.job(self, batch_id: Int) -> Job {
+  var moves = @steps[..min(@steps.size, 6)].map(((hands, bath, is_safe)) => Move {
+    hands: hands * minute,
+    bath: bath * minute,
+    is_safe,
+  })
+
+  moves.push(Move { hands: minute, bath: 0, is_safe: true })
+  Job { batch_id, label: "B{batch_id}", next: Int(@made) % moves.size, moves, due: Int(@due) * 20 }
 }

@@ -1,0 +1,70 @@
+import ./plan { plan_day }
+import ./protocol { minute }
+import ./samples { Drawn, job_at }
+
+// The warnings for taking B0 into osmium at time 0. Its changes are at minutes 0, 21 and 32.
+fn warnings_beside(others: [Job], leaves_at: Int = 600) -> List<Warning> {
+  before_stretch(job_at(0, 1, 0), others, 0, 0, leaves_at * minute)
+}
+
+test "a stretch is late if its last change would end after leaving" {
+  expect warnings_beside([], leaves_at: 33) == []
+  expect warnings_beside([], leaves_at: 32) == [:late("B0", 33 * minute, 32 * minute)]
+  expect before_stretch(job_at(0, 1, 0), [], 0, 0, none) == [:no_leaving_time]
+}
+
+test "a clash is found anywhere in the stretch" {
+  expect warnings_beside([job_at(1, 3, -5)]) == [:clash("B1", 0)]
+  expect warnings_beside([job_at(1, 3, 32)]) == [:clash("B1", 32 * minute)]
+  expect warnings_beside([job_at(1, 2, 10)]) == [:clash("B1", 21 * minute)]
+  expect warnings_beside([job_at(1, 3, each(1, 19, 22, 33))]) == []
+}
+
+test "a clash that only a quick confirmation would cause is found too" {
+  expect warnings_beside([job_at(1, 3, 20)]) == [:clash("B1", 20 * minute)]
+}
+
+test "a batch that's safe where it is can wait, and so doesn't clash" {
+  expect warnings_beside([job_at(1, 1, 21)]) == []
+}
+
+test "a stretch that would make another batch late says so" {
+  expect warnings_beside([job_at(1, 3, 0)], leaves_at: 1).has(:late("B1", 2 * minute, minute))
+  expect warnings_beside([job_at(1, 3, 90)], leaves_at: 60) == []
+}
+
+test "a bath that's cut short is judged from now, and a slow change from when it ends" {
+  expect before_stretch(job_at(0, 1, 25), [], 0, 0, 33 * minute) == []
+  expect before_stretch(job_at(0, 1, 0), [], 0, 60, 33 * minute) == []
+  expect before_stretch(job_at(0, 1, 0), [], 0, 61, 1980) == [:late("B0", 1981, 1980)]
+}
+
+test "there's no warning in the middle of a stretch" {
+  expect before_stretch(job_at(0, 2, 0), [job_at(1, 2, 0)], 0, 0, 0) == []
+}
+
+fn jobs_of(drawn: [Drawn]) -> List<Job> {
+  List.filled_by(min(drawn.size, 4), id => drawn[id].job(id))
+}
+
+test "with no warning, the stretch ends in time and nothing waits for it" (
+  first: Drawn,
+  drawn: List<Drawn>,
+  minutes_left: u8,
+  taken: u8,
+) {
+  (job, others, leaves_at) = (first.job(9), jobs_of(drawn), Int(minutes_left) * minute)
+  if job.is_mid_stretch() or before_stretch(job, others, 0, 0, leaves_at) != [] { return }
+  visits = visits_if_confirmed(job, others, Int(taken) % (job.hands() + 1))
+  expect visits.filter(visit => visit.batch_id != 9) == owed_visits(others, 0)
+  for visit in visits.filter(visit => visit.batch_id == 9) {
+    expect visit.start == visit.due and visit.end <= leaves_at
+  }
+}
+
+test "what the plan says to do now brings no warning" (drawn: List<Drawn>, minutes_left: u8) {
+  (jobs, leaves_at) = (jobs_of(drawn), Int(minutes_left) * minute)
+  first = plan_day(jobs, [], 0, leaves_at).first_where(visit => visit.start == 0) else return
+  others = jobs.filter(job => job.batch_id != first.batch_id)
+  expect before_stretch(jobs[first.batch_id], others, 0, 0, leaves_at) == []
+}
