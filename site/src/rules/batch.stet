@@ -3,6 +3,7 @@
 import json { Json }
 import unicode
 import ./protocol { Protocol, Seconds, Step, Time, is_written }
+import ./warnings { Warning }
 
 pub type Coverage = covered | exposed(account: Text)
 
@@ -14,6 +15,8 @@ pub data Change {
   coverage: Coverage,
   // Why the bath before this change was ended early.
   early_reason: Text = "",
+  // The warnings that she chose to go ahead in spite of.
+  accepted: List<Warning> = [],
 }
 
 pub data Remark { at: Time, operator: Text, text: Text }
@@ -26,6 +29,9 @@ pub type Refusal =
   | needs_reason
   | needs_account
   | needs_operator
+  | not_warned
+  | needs_label
+  | label_in_use
 
 // `changes[i]` put the tissue into the bath `protocol.steps[i]`, and one more change ends the run.
 // The protocol is the batch's own copy, so a later edit of the original can't reach it.

@@ -1,0 +1,137 @@
+// The bench is every batch, open or closed, and the time at which the technician has to leave.
+import ./batch { Batch, Change, Refusal, Remark, is_same_label, keeps_record }
+import ./job { Job, Visit }
+import ./plan
+import ./protocol { Protocol, Time, is_written }
+import ./warnings { Warning }
+
+import json { Json }
+
+// A batch's id is also the number of its run record.
+pub type Bench {
+  pub readonly batches: Map<Int, Batch> = Map(),
+  pub readonly leaves_at: Time? = none,
+  // The batches that she has chosen to take no further today than she has to.
+  pub readonly resting: List<Int> = [],
+  next_id: Int = 1,
+}
+  claim every id, _ in @batches { id < @next_id }
+  // The check of a label would mean nothing if two vials on the bench could share one.
+  // allow(slow-guard): The inner loop runs only for open batches, and there are few of those.
+  claim every id, one in @batches {
+    if one.is_open() {
+      every other_id, other in @batches {
+        id == other_id or not other.is_open() or not is_same_label(one.label, other.label)
+      }
+    }
+  }
+  claim every method except [remove] {
+    every id, was in old @batches { @batches.get(id) is some(now) and keeps_record(was, now) }
+  }
+
+pub Bench is Json
+
+spec fn changes_only(id: Int, was: Bench, now: Bench) -> Bool {
+  every other, batch in was.batches { other == id or now.batches.get(other) == batch }
+}
+
+pub fn Bench.new() -> Bench { Bench {} }
+
+// The open batch whose vial has this label.
+pub fn Bench.labelled(self, label: Str) -> Batch? {
+  for _, batch in @batches {
+    if batch.is_open() and is_same_label(batch.label, label) { return batch }
+  }
+
+  none
+}
+
+// Returns the new batch's id.
+pub fn Bench.add(edit self, label: Str, specimen: Str, protocol: Protocol) -> Int {
+  claim succeeds == (is_written(label) and (old self).labelled(label) is none)
+
+  if not is_written(label) { fail Refusal.needs_label }
+  if @labelled(label) is not none { fail Refusal.label_in_use }
+  id = @next_id
+  @next_id += 1
+  @batches[id] = Batch(label, specimen, protocol)
+  id
+}
+
+pub fn Bench.confirm(edit self, id: Int, step: Int, began: Time, change: Change) {
+  // However late this batch is, no other's record is touched.
+  claim changes_only(id, old self, self)
+  claim if succeeds { @batches[id].changes == old @batches[id].changes + [change] }
+  claim if succeeds {
+    warnings.are_accepted(old @warnings(id, began, change.at), change.accepted)
+  }
+
+  is_warned = warnings.are_accepted(@warnings(id, began, change.at), change.accepted)
+  edit batch = @batches.get(id) else fail Refusal.closed
+  if not is_warned { fail Refusal.not_warned }
+  batch.confirm(step, change)
+}
+
+pub fn Bench.add_note(edit self, id: Int, note: Remark) {
+  claim changes_only(id, old self, self)
+
+  edit batch = @batches.get(id) else fail Refusal.closed
+  batch.add_note(note)
+}
+
+pub fn Bench.withdraw(edit self, id: Int, reason: Remark) {
+  claim changes_only(id, old self, self)
+
+  edit batch = @batches.get(id) else fail Refusal.closed
+  batch.withdraw(reason)
+}
+
+// Forgets a whole run, unless its tissue is in a bath.
+pub fn Bench.remove(edit self, id: Int) {
+  claim changes_only(id, old self, self)
+  claim if old @batches.get(id) is some(batch) and batch.is_open() and batch.changes.size > 0 {
+    identical(self, old self)
+  }
+
+  batch = @batches.get(id) else return
+  if batch.is_open() and not batch.changes.is_empty() { return }
+  @batches.retain((other, _) => other != id)
+}
+
+// Once the old leaving time has passed, a new one begins a new day, on which no batch is resting.
+pub fn Bench.set_leaving_time(edit self, leaves_at: Time, now: Time) {
+  if (@leaves_at else now) < now { @resting.clear() }
+  @leaves_at = leaves_at
+}
+
+pub fn Bench.set_resting(edit self, id: Int, is_resting: Bool) {
+  @resting.retain(other => other != id)
+  if is_resting { @resting.push(id) }
+}
+
+pub fn Bench.jobs(self, now: Time) -> List<Job> {
+  var jobs = List<Job>()
+  for id, batch in @batches {
+    if not batch.is_open() { continue }
+    jobs.push(Job {
+      batch_id: id,
+      label: batch.label,
+      moves: batch.protocol.moves(),
+      next: batch.changes.size,
+      due: batch.due() else now,
+    })
+  }
+
+  jobs
+}
+
+// Without a leaving time, no new stretch is planned.
+pub fn Bench.plan(self, now: Time) -> List<Visit> {
+  plan.plan_day(@jobs(now), @resting, now, @leaves_at else now)
+}
+
+pub fn Bench.warnings(self, id: Int, began: Time, now: Time) -> List<Warning> {
+  jobs = @jobs(now)
+  job = jobs.first_where(one => one.batch_id == id) else return []
+  warnings.before_stretch(job, jobs.filter(one => one.batch_id != id), began, now, @leaves_at)
+}

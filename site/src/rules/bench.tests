@@ -1,0 +1,61 @@
+import ./samples { change_at, short_protocol }
+
+// A1 and B2 went into fixative at time 0, and are due out of it at 1800.
+fn two_batches() -> Bench {
+  var bench = Bench()
+  bench.set_leaving_time(10_000, 0)
+  for label in ["A1", "B2"] {
+    id = bench.add(label, "Kidney", short_protocol())
+    bench.confirm(id, 0, 0, change_at(0, label: label))
+  }
+
+  bench
+}
+
+test "a label can't be blank, or in use on another open batch" {
+  var bench = two_batches()
+  expect bench.add(" ", "", short_protocol()) fails Refusal.needs_label
+  expect bench.add("a1 ", "", short_protocol()) fails Refusal.label_in_use
+  bench.withdraw(1, Remark { at: 5, operator: "MK", text: "Vial broke" })
+  expect bench.add("A1", "", short_protocol()) == 3
+}
+
+test "running late on one batch leaves the other's times alone" {
+  var bench = two_batches()
+  bench.confirm(1, 1, 7000, change_at(7000))
+  expect bench.batches[2] == two_batches().batches[2] and bench.batches[2].due() == 1800
+}
+
+test "a stretch can't begin until each of its warnings is accepted" {
+  var bench = two_batches()
+  bench.confirm(1, 1, 8000, change_at(8000))
+  raised = bench.warnings(2, 8030, 8030)
+  expect raised == [:late("B2", 10_010, 10_000), :clash("A1", 9230)]
+  change = change_at(8030, label: "B2")
+  expect bench.confirm(2, 1, 8030, Change {
+    ..change,
+    accepted: [raised[each(0, 1)]],
+  }) fails Refusal.not_warned
+
+  bench.confirm(2, 1, 8030, Change { ..change, accepted: raised })
+  expect bench.batches[2].changes[1].accepted == raised
+  expect json.try_decode<Bench>(json.encode(bench)) == bench
+}
+
+test "a batch rests until the next day's leaving time is set" {
+  var bench = two_batches()
+  bench.set_resting(1, true)
+  bench.set_leaving_time(11_000, 2000)
+  expect bench.plan(2000).map(visit => visit.batch_id) == [2, 2, 2, 2]
+  bench.set_leaving_time(90_000, 80_000)
+  expect bench.plan(80_000).size == 8
+}
+
+test "a run can't be removed while it's under way, and its number isn't used again" {
+  var bench = two_batches()
+  bench.withdraw(2, Remark { at: 5, operator: "MK", text: "Vial broke" })
+  bench.remove(1)
+  bench.remove(2)
+  expect bench.batches.keys() == [1]
+  expect bench.add("C3", "", short_protocol()) == 3
+}
