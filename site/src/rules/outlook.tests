@@ -1,0 +1,28 @@
+import ./samples { change_at, short_protocol }
+
+// The outlook at `now` for a batch that has had its changes at these times.
+fn outlook_after(changes: [Time], now: Time, leaves_at: Time) -> Outlook {
+  var bench = Bench()
+  bench.set_leaving_time(99_999, 0)
+  id = bench.add("A1", "Kidney", short_protocol())
+  for step, at in changes { bench.confirm(id, step, at, change_at(at)) }
+  bench.set_leaving_time(leaves_at, now)
+  outlooks(bench, bench.plan(now), now)[0]
+}
+
+test "the stop is the last safe one that can be reached, and not the first" {
+  expect outlook_after([], 0, 59).stop is :not_started
+  expect outlook_after([], 0, 3839).stop is :reached(Visit { step: 0, end: 60, .. })
+  expect outlook_after([], 0, 3840).stop is :reached(Visit { step: 3, end: 3840, .. })
+  expect outlook_after([], 0, 4500).stop is :reached(Visit { step: 4, end: 4500, .. })
+  expect outlook_after([], 0, 4500).beyond is none
+}
+
+test "a batch that can't get further stays, and says how long going on would take" {
+  outlook = outlook_after([0], 100, 3000)
+  expect outlook.stop is :stays and outlook.beyond?.end == 3780
+}
+
+test "a batch that's caught in a stretch runs into overtime" {
+  expect outlook_after([0, 1800], 2000, 3000).stop is :overtime(Visit { step: 3, end: 3720, .. })
+}
