@@ -97,6 +97,11 @@ pub fn Batch.bath(self) -> Step? { @protocol.steps.get(@changes.size - 1) }
 // The bath that comes next. There's none if all that's left is to take the tissue out.
 pub fn Batch.next_bath(self) -> Step? { @protocol.steps.get(@changes.size) }
 
+// Where the change with this number puts the tissue.
+pub fn Batch.place_name(self, step: Int) -> Text {
+  @protocol.steps.get(step)?.fluid else "End of run"
+}
+
 // When the present bath will have had its full time. Nothing counts down: this depends only on when
 // the change was confirmed, so it stays true whether or not the page is being shown.
 pub fn Batch.due(self) -> Time? {

@@ -1,0 +1,83 @@
+// One batch on the bench: where it is, how long it has left, and where it can be left tonight.
+import ../rules/outlook { Outlook }
+import ../rules/times
+import ../state
+import ./countdown { Countdown }
+import ./route { Route }
+import ./vial { Vial }
+
+import icons { Icon }
+
+pub view BatchCard(outlook: Outlook) {
+  live batch = outlook.batch
+
+  <article class="panel batch" aria-label="Batch {@batch.label}">
+    <div class="present">
+      <div class="picture"><Vial batch={@batch}/></div>
+      <div class="names">
+        <h3>
+          <span class="vial-label">{@batch.label}</span> " "
+          <span class="specimen">{@batch.specimen}</span>
+        </h3>
+        <p class="place">
+          if @batch.bath() is some(bath) {
+            <b>{bath.fluid}</b>
+            " · bath {@batch.changes.size} of {@batch.protocol.steps.size}"
+          } else {
+            <b>"Not started"</b>
+          }
+          " · {@batch.protocol.name}"
+          if @batch.protocol.is_illustrative() { " (illustrative)" }
+        </p>
+      </div>
+      <div class="timer"><Countdown batch={@batch}/></div>
+      <div class="progress">
+        <Route
+          steps={@batch.protocol.steps}
+          made={@batch.changes.size}
+          tonight={outlook.changes_by_tonight()}
+        />
+      </div>
+    </div>
+    <SafeStop outlook={outlook}/>
+  </article>
+}
+
+view SafeStop(outlook: Outlook) {
+  live batch = outlook.batch
+  live is_late = outlook.stop is :overtime(_) and state.current.leaves_at is not none
+
+  <div class="stop" class.late={@is_late}>
+    <p class="eyebrow">
+      <Icon name={if @is_late { icons.triangle_alert } else { icons.moon }}/>
+      if @is_late { "No safe stop before you leave" } else { "Last safe stop today" }
+    </p>
+    <p class="where">
+      match outlook.stop {
+        :reached(visit) | :overtime(visit) => {
+          <strong>{@batch.place_name(visit.step)}</strong>
+          " by {times.done_by(visit.end, state.now)}"
+        }
+        :stays => <strong>"Stays in {@batch.place_name(@batch.changes.size - 1)}"</strong>
+        :not_started => <strong>"None, so don't start it"</strong>
+      }
+    </p>
+    <p class="why">{explanation(outlook)}</p>
+  </div>
+}
+
+fn explanation(outlook: Outlook) -> Text {
+  leaves_at = state.current.leaves_at else return "Enter when you must leave, to plan further."
+  if outlook.stop is :overtime(visit) {
+    return "That's {times.rough(visit.end - leaves_at)} after you must leave."
+  }
+
+  if outlook.is_resting { return "You chose to take it no further today." }
+  beyond = outlook.beyond else return "Nothing is left for tomorrow."
+  if beyond.step == outlook.batch.protocol.steps.size {
+    return "Finishing the run would take until {times.done_by(beyond.end, state.now)}."
+  }
+
+  place = outlook.batch.place_name(beyond.step)
+  "Going on to {place} would take until {times.done_by(beyond.end, state.now)}."
+}

@@ -1,0 +1,78 @@
+// The clock, the time at which she must leave, and whether she'll make it.
+import ../rules/protocol { Time }
+import ../rules/times
+import ../state
+
+import locale
+import time { TimeOfDay }
+
+pub view DayPanel() {
+  live leaves_at = state.current.leaves_at
+  live today = times.date(state.now)
+
+  <section class="panel day" aria-label="Your day">
+    <div class="clocks">
+      <div>
+        <p class="eyebrow">
+          "{locale.date(@today, :short_weekday)} {locale.date(@today, :month_and_day)}"
+        </p>
+        <p class="clock">{times.clock_with_seconds(state.now)}</p>
+      </div>
+      <label>
+        <span class="eyebrow">"I must leave at"</span>
+        <input
+          type="time"
+          value={@leaves_at.map(at => times.time_of_day(at))}
+          on.change={leave_at(value)}
+        />
+      </label>
+    </div>
+    match @leaves_at {
+      none => <p class="verdict asks">
+        "Enter when you must leave, to see how far each batch can get."
+      </p>
+      some(at) if at < state.now => <LeavingTimePassed leaves_at={at}/>
+      some(at) => <Verdict leaves_at={at}/>
+    }
+  </section>
+}
+
+// A time is always taken to be today's. Guessing that she meant tomorrow would promise her a day
+// that she hasn't got.
+fn leave_at(entered: TimeOfDay?) {
+  if entered is some(shown) { state.set_leaving_time(times.on_day(state.now, shown)) }
+}
+
+view Verdict(leaves_at: Time) {
+  live late = state.outlooks.filter(one => one.stop is :overtime(_)).map(one => one.batch.label)
+
+  <p class="time-left">
+    "{times.rough(leaves_at - state.now)} until {times.near(leaves_at, state.now)}"
+  </p>
+  <p class="verdict" class.late={not @late.is_empty()}>
+    match state.visits.last() {
+      none => "No more changes are planned. You could leave now."
+      some(last)
+        if @late.is_empty() => "On this plan, you're finished by {times.done_by(last.end, state.now)}."
+      some(last) => "{locale.list(@late)} will keep you until {times.done_by(last.end, state.now)}."
+    }
+  </p>
+}
+
+view LeavingTimePassed(leaves_at: Time) {
+  live shown = times.time_of_day(leaves_at)
+  live is_ahead_today = times.on_day(state.now, @shown) > state.now
+  live next = times.on_day(state.now, @shown, days_later: if @is_ahead_today { 0 } else { 1 })
+
+  <p class="verdict asks" class.late={not state.visits.is_empty()}>
+    "Your leaving time, {times.near(leaves_at, state.now)}, has passed. "
+    if state.visits.last() is some(last) {
+      "You can't leave until {times.done_by(last.end, state.now)}."
+    } else {
+      "No batch is in a bath that can't be left."
+    }
+  </p>
+  <button on.click={state.set_leaving_time(@next)}>
+    "Leave at {times.clock(leaves_at)} {if @is_ahead_today { "today" } else { "tomorrow" }}"
+  </button>
+}
