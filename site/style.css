@@ -33,6 +33,8 @@ body { background: var(--desk); font-variant-numeric: tabular-nums }
 
 .vial-label { font-family: var(--font-label); font-weight: 700; overflow-wrap: anywhere }
 
+.problem { margin: 0; color: var(--late); font-weight: 600 }
+
 .section-head {
   display: flex;
   flex-wrap: wrap;

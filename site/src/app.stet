@@ -1,5 +1,8 @@
+import ./state
 import ./views/bench_screen { BenchScreen }
+import ./views/change_dialog { ChangeDialog }
 
+import widgets/toasts
 import widgets/tooltips
 
 view Page() {
@@ -8,6 +11,8 @@ view Page() {
       <h1><img src="/vial.svg" alt=""/>"Specimen Embedding Bench Guide"</h1>
     </header>
     <main><BenchScreen/></main>
+    if state.changing is some(changing) { <ChangeDialog changing={changing}/> }
+    <toasts.ToastList/>
     <tooltips.Tooltips/>
   </div>
 }

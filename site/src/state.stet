@@ -8,6 +8,10 @@ import ./rules/times
 
 import storage
 
+// The change that the technician is being guided through.
+pub data Changing { id: Int, step: Int }
+
+pub var changing: Changing? = none
 var real_ms: Int = Clock.now().ms()
 var first_practice = new_practice()
 
@@ -57,7 +61,7 @@ pub fn exact_now() -> Time {
   @now
 }
 
-pub fn change<E>(edit_bench: pure fn(edit Bench) fails E) fails E {
+pub fn update<E>(edit_bench: pure fn(edit Bench) fails E) fails E {
   if @is_practice {
     @saved_practice.change(practice => edit_bench(edit practice.bench))
   } else {
@@ -67,8 +71,12 @@ pub fn change<E>(edit_bench: pure fn(edit Bench) fails E) fails E {
 
 pub fn set_leaving_time(leaves_at: Time) {
   at = exact_now()
-  change(it => it.set_leaving_time(leaves_at, at))
+  update(it => it.set_leaving_time(leaves_at, at))
 }
+
+pub fn begin_change(id: Int, step: Int) { @changing = Changing { id, step } }
+
+pub fn end_change() { @changing = none }
 
 fn new_practice() -> Practice {
   moment = Clock.now()

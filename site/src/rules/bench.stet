@@ -46,6 +46,12 @@ pub fn Bench.labelled(self, label: Str) -> Batch? {
   none
 }
 
+// Whoever made the latest change, who will probably make the next one too.
+pub fn Bench.last_operator(self) -> Text {
+  latest = @batches.values().filter_map(batch => batch.changes.last())
+  latest.max_by(change => change.at)?.operator else ""
+}
+
 // Returns the new batch's id.
 pub fn Bench.add(edit self, label: Str, specimen: Str, protocol: Protocol) -> Int {
   claim succeeds == (is_written(label) and (old self).labelled(label) is none)

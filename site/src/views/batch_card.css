@@ -12,6 +12,7 @@ p, h3 { margin: 0; overflow-wrap: anywhere }
 .picture { grid-area: picture }
 .names { grid-area: names }
 .timer { grid-area: timer; font-size: 1.6rem; text-align: end }
+.buttons { grid-area: buttons; display: flex; gap: 0.3rem; justify-content: end }
 .progress { grid-area: progress }
 
 h3 { font-size: 1.15rem }

@@ -1,4 +1,5 @@
 // One batch on the bench: where it is, how long it has left, and where it can be left tonight.
+import ../rules/batch { Batch }
 import ../rules/outlook { Outlook }
 import ../rules/times
 import ../state
@@ -10,6 +11,7 @@ import icons { Icon }
 
 pub view BatchCard(outlook: Outlook) {
   live batch = outlook.batch
+  live verb = verb_for(@batch)
 
   <article class="panel batch" aria-label="Batch {@batch.label}">
     <div class="present">
@@ -38,9 +40,23 @@ pub view BatchCard(outlook: Outlook) {
           tonight={outlook.changes_by_tonight()}
         />
       </div>
+      <div class="buttons">
+        <button
+          aria-label="{@verb} {@batch.label}"
+          on.click={state.begin_change(outlook.id, @batch.changes.size)}
+        >
+          {@verb}
+        </button>
+      </div>
     </div>
     <SafeStop outlook={outlook}/>
   </article>
+}
+
+fn verb_for(batch: Batch) -> Text {
+  if batch.changes.is_empty() { return "Start" }
+  if batch.time_left(state.now) > 0 { return "Cut short" }
+  if batch.next_bath() is none { "Finish" } else { "Change" }
 }
 
 view SafeStop(outlook: Outlook) {

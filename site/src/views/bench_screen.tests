@@ -1,4 +1,5 @@
 import test_tabs { css, open_tab, wait }
+import ./steps { leave_at }
 
 with test_tabs
 
@@ -24,8 +25,7 @@ test "each batch shows its bath and counts down" {
 // its rinse.
 test "leaving earlier pulls each stop back, and a stretch that can't end in time is called out" {
   tab = open_tab("/")
-  tab.type("I must leave at", "12:00")
-  tab.press("enter")
+  leave_at(tab, "12:00")
   expect tab.texts(css(".stop .where")) == [
     "70% ethanol by 11:53",
     "2:1 resin and solvent by 12:57",
@@ -43,8 +43,7 @@ test "leaving earlier pulls each stop back, and a stretch that can't end in time
 
 test "a leaving time that has passed means tomorrow only if she says so" {
   tab = open_tab("/")
-  tab.type("I must leave at", "02:00")
-  tab.press("enter")
+  leave_at(tab, "02:00")
   expect tab.texts(css(".verdict"))
     == ["Your leaving time, 02:00, has passed. You can't leave until 12:57."]
   tab.click("Leave at 02:00 tomorrow")

@@ -1,0 +1,29 @@
+// The sentences for refusals and warnings, which the dialogs and the record share.
+import ./batch { Refusal }
+import ./protocol { Time }
+import ./times
+import ./warnings { Warning }
+
+pub table of_refusal(refusal: Refusal) -> Str {
+  :closed          => "This run has been closed."
+  :already_changed => "This change has already been recorded."
+  :clock_went_back => "This device's clock is earlier than the last change. Correct the clock first."
+  :wrong_label     => "That isn't this batch's label. Check which vial you're holding."
+  :needs_reason    => "Give a reason for cutting this bath short."
+  :needs_account   => "Write down what happened."
+  :needs_operator  => "Give your name or initials."
+  :not_warned      => "Tick each warning to go ahead in spite of it."
+  :needs_label     => "Enter the label that's on the vial."
+  :label_in_use    => "Another vial on the bench has that label."
+}
+
+pub fn of_warning(warning: Warning, now: Time) -> Text {
+  match warning {
+    :no_leaving_time => "No leaving time is set, so a late finish can't be ruled out."
+    :late(label, safe_at, leaves_at) => {
+      "{label} wouldn't be safe to leave until {times.done_by(safe_at, now)}, "
+        + "{times.rough(safe_at - leaves_at)} after the leaving time of {times.near(leaves_at, now)}."
+    }
+    :clash(label, at) => "This vial and {label} would both need changing at {times.near(at, now)}."
+  }
+}

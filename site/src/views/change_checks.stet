@@ -1,0 +1,129 @@
+// What has to be settled before a vial is opened: its label, its time, and the stretch ahead.
+import ../rules/batch { Batch, is_same_label }
+import ../rules/protocol { Time, is_written }
+import ../rules/times
+import ../rules/warnings { Warning, are_accepted }
+import ../rules/wording
+import ../state
+
+import icons { Icon }
+
+pub data Checked { began: Time, label_read: Text, early_reason: Text, accepted: List<Warning> }
+
+pub view Checks(id: Int, batch: Batch, on.pass: Checked, on.cancel) {
+  var label_read = ""
+  var reason = ""
+  var accepted: List<Warning> = []
+  var problem = ""
+
+  live time_left = batch.time_left(state.now)
+  live raised = state.current.warnings(id, state.now, state.now)
+  live planned = state.visits.first_where(visit => visit.batch_id == id)?.start
+
+  fn first_problem() -> Text? {
+    if not is_same_label(@label_read, batch.label) { return label_problem(@label_read) }
+    if @time_left > 0 and not is_written(@reason) { return wording.of_refusal(:needs_reason) }
+    if not are_accepted(@raised, @accepted) { return wording.of_refusal(:not_warned) }
+    none
+  }
+
+  fn check() {
+    began = state.exact_now()
+    @problem = first_problem() else ""
+    if @problem != "" { return }
+    early_reason = if @time_left > 0 { @reason.trim() } else { "" }
+    on.pass(Checked { began, label_read: @label_read.trim(), early_reason, accepted: @raised })
+  }
+
+  <form on.submit={check()} on.input={@problem = ""}>
+    <label>
+      "Label on the vial"
+      <input
+        class="vial-label reading"
+        autofocus
+        autocomplete="off"
+        spellcheck="false"
+        value={edit @label_read}
+      />
+      <small>"Type or scan it from the vial in your hand, and not from the screen."</small>
+    </label>
+    if @time_left > 0 {
+      <div class="caution early">
+        <p>
+          <Icon name={icons.timer}/>
+          <b>"This bath has {times.countdown(@time_left)} still to run"</b>
+        </p>
+        <label>
+          "Reason for cutting it short"
+          <input autocomplete="off" value={edit @reason}/>
+          <small>"The reason stays on the run record."</small>
+        </label>
+      </div>
+    }
+    <Commitment id={id} batch={batch}/>
+    <WarningList warnings={@raised} accepted={edit @accepted}/>
+    if not @raised.is_empty() and @planned is some(start) and start > state.now {
+      <p class="advice">
+        "The plan has room for this at {times.near(start, state.now)}, if you wait."
+      </p>
+    }
+    if @problem != "" { <p class="problem" role="alert">{@problem}</p> }
+    <footer>
+      <button type="button" on.click={on.cancel()}>"Not now"</button>
+      <button class="primary">"Continue"</button>
+    </footer>
+  </form>
+}
+
+fn label_problem(label_read: Str) -> Text {
+  if not is_written(label_read) { return wording.of_refusal(:needs_label) }
+  other = state.current.labelled(label_read) else return wording.of_refusal(:wrong_label)
+  "Wrong vial. That's {other.label}, another batch on the bench. Put it back."
+}
+
+// Says what this change commits her to.
+view Commitment(id: Int, batch: Batch) {
+  job = state.current.jobs(state.now).first_where(one => one.batch_id == id) else return
+  stretch = job.stretch(state.now)
+  last = stretch.last() else return
+  length = times.rough(last.end - stretch[0].start)
+
+  if stretch.size > 1 {
+    <p class="commitment">
+      <b>
+        if job.is_mid_stretch() {
+          "This stretch can't be paused."
+        } else {
+          "This begins a stretch that can't be paused."
+        }
+      </b>
+      " The next safe stop is {batch.place_name(last.step)}, {stretch.size} changes and {length} away."
+    </p>
+  } else if batch.next_bath() is some(bath) {
+    <p class="commitment safe">"It can be left overnight in {bath.fluid}."</p>
+  }
+}
+
+pub view WarningList(warnings: [Warning], edit accepted: List<Warning>) {
+  fn set_accepted(warning: Warning, is_accepted: Bool) {
+    @accepted.retain(other => not other.is_same_concern(warning))
+    if is_accepted { @accepted.push(warning) }
+  }
+
+  if not warnings.is_empty() {
+    <div class="caution warnings" role="group" aria-label="Warnings">
+      <p><Icon name={icons.triangle_alert}/><b>"Before you go ahead"</b></p>
+      for index, warning in warnings key index {
+        <label>
+          <input
+            type="checkbox"
+            checked={are_accepted([warning], @accepted)}
+            on.change={set_accepted(warning, checked)}
+          />
+          {wording.of_warning(warning, state.now)}
+        </label>
+      }
+      <small>"Tick each one to go ahead anyway. That goes on the run record."</small>
+    </div>
+  }
+}

@@ -1,0 +1,160 @@
+// Guides one fluid change. The checks come first, while she can still put the vial down, and the
+// confirmation comes once the new fluid is in.
+import ../rules/batch { Batch, Change, Coverage }
+import ../rules/times
+import ../rules/wording
+import ../state { Changing }
+import ./change_checks { Checked, Checks, WarningList }
+import ./vial { Vial }
+
+import icons { Icon }
+import widgets/dialog
+import widgets/toasts
+
+pub view ChangeDialog(changing: Changing) {
+  var checks: Checked? = none
+
+  fn cancel() {
+    if @checks is not none { toasts.show("Cancelled. Nothing was added to the record.") }
+    state.end_change()
+  }
+
+  <dialog.AlertDialog class="change" aria-label="Fluid change" on.close={cancel()}>
+    if state.current.batches.get(changing.id) is some(batch)
+        and batch.is_open()
+        and batch.changes.size == changing.step {
+      <Heading
+        batch={batch}
+        part={if @checks is none { "1 of 2 · Check" } else { "2 of 2 · Change and confirm" }}
+      />
+      if @checks is some(passed) {
+        <Confirmation changing={changing} batch={batch} checks={passed} on.cancel={cancel()}/>
+      } else {
+        <Checks id={changing.id} batch={batch} on.pass={@checks = value} on.cancel={cancel()}/>
+      }
+    } else {
+      <p role="alert">"This batch has just been dealt with in another tab."</p>
+      <button on.click={state.end_change()}>"Close"</button>
+    }
+  </dialog.AlertDialog>
+}
+
+view Heading(batch: Batch, part: Str) {
+  <header class="heading">
+    <div class="picture"><Vial batch={batch}/></div>
+    <div>
+      <p class="eyebrow">{part}</p>
+      <h2><span class="vial-label">{batch.label}</span> " {batch.specimen}"</h2>
+      <p class="fluids">
+        if batch.bath() is some(bath) { "{bath.fluid} → " }
+        <b>{batch.place_name(batch.changes.size)}</b>
+        if batch.next_bath() is some(bath) { " for {times.exact(bath.duration())}" }
+      </p>
+    </div>
+  </header>
+}
+
+view Confirmation(changing: Changing, batch: Batch, checks: Checked, on.cancel) {
+  var stayed_covered: Bool? = none
+  var account = ""
+  var operator = state.current.last_operator()
+  var accepted = checks.accepted
+  var problem = ""
+
+  fn confirm() {
+    is_covered = @stayed_covered else {
+      @problem = "Say whether the tissue stayed covered."
+      return
+    }
+
+    (id, step, began, news) = (changing.id, changing.step, checks.began, news_of(batch))
+    change = Change {
+      at: state.exact_now(),
+      operator: @operator.trim(),
+      label_read: checks.label_read,
+      coverage: if is_covered { Coverage.covered } else { :exposed(@account.trim()) },
+      early_reason: checks.early_reason,
+      accepted: @accepted,
+    }
+
+    state.update(bench => bench.confirm(id, step, began, change)) catch refusal {
+      @problem = wording.of_refusal(refusal)
+      return
+    }
+
+    toasts.show(news, kind: :success)
+    state.end_change()
+  }
+
+  <form on.submit={confirm()} on.input={@problem = ""}>
+    <Instructions batch={batch}/>
+    <fieldset>
+      <legend>"Did the tissue stay covered?"</legend>
+      <div class="answers">
+        <label class="answer">
+          <input
+            type="radio"
+            name="covered"
+            autofocus
+            checked={@stayed_covered == true}
+            on.change={@stayed_covered = true}
+          />
+          "Yes, throughout"
+        </label>
+        <label class="answer">
+          <input
+            type="radio"
+            name="covered"
+            checked={@stayed_covered == false}
+            on.change={@stayed_covered = false}
+          />
+          "No, it was exposed"
+        </label>
+      </div>
+    </fieldset>
+    if @stayed_covered == false {
+      <label>"What happened" <textarea value={edit @account}></textarea></label>
+    }
+    <WarningList
+      warnings={state.current.warnings(changing.id, checks.began, state.now)}
+      accepted={edit @accepted}
+    />
+    <label>"Done by" <input autocomplete="off" value={edit @operator}/></label>
+    if @problem != "" { <p class="problem" role="alert">{@problem}</p> }
+    <footer>
+      <button type="button" on.click={on.cancel()}>"Cancel"</button>
+      <button class="primary">
+        if batch.next_bath() is none {
+          "Confirm and close the run"
+        } else {
+          "Confirm and start the timer"
+        }
+      </button>
+    </footer>
+  </form>
+}
+
+view Instructions(batch: Batch) {
+  <div class="instructions">
+    match batch.next_bath() {
+      none => <p>"Take the batch out, and store it with its label."</p>
+      some(next) => {
+        if batch.bath() is some(bath) and next.stage != :curing {
+          <p>
+            "Draw off the {bath.fluid}, leaving enough to cover the tissue. Add "
+            <b>{next.fluid}</b>
+            " at once."
+          </p>
+        } else {
+          <p>"Move the tissue into " <b>{next.fluid}</b> ", without letting it dry."</p>
+        }
+        if next.note != "" { <p class="note"><Icon name={icons.info}/>{next.note}</p> }
+      }
+    }
+  </div>
+}
+
+fn news_of(batch: Batch) -> Text {
+  next = batch.next_bath() else return "{batch.label} is finished. Its record is under Run records."
+  "{batch.label} is in {next.fluid}. Its timer has started."
+}

@@ -1,0 +1,115 @@
+import test_tabs { css, open_tab, wait }
+import ./steps { confirm_covered, give_reason, leave_at, make_change, on_card, problem, read_label }
+
+with test_tabs
+
+test "a bath's time starts at the confirmation, and stays true while the tab is hidden or closed" {
+  tab = open_tab("/")
+  wait(1m)
+  tab.click("Change K41")
+  expect tab.texts(css(".fluids")) == ["1% osmium tetroxide → Water rinse 1 for 10 min"]
+  read_label(tab, "k41")
+  wait(1m)
+  confirm_covered(tab)
+  expect on_card(tab, "K41", ".countdown") == "10:00 left, until 10:42"
+  expect on_card(tab, "N17", ".countdown") == "2:00 left, until 10:34"
+  tab.hide()
+  wait(2m)
+  tab.show()
+  expect on_card(tab, "K41", ".countdown") == "8:00 left, until 10:42"
+  tab.close()
+  wait(1h)
+  expect on_card(open_tab("/"), "K41", ".countdown") == "+52:00 over, due 10:42"
+}
+
+test "each check has to be passed" {
+  tab = open_tab("/")
+  tab.click("Cut short K41")
+  tab.click("Continue")
+  expect problem(tab) == "Enter the label that's on the vial."
+  read_label(tab, "N17")
+  expect problem(tab) == "Wrong vial. That's N17, another batch on the bench. Put it back."
+  read_label(tab, "K14")
+  expect problem(tab) == "That isn't this batch's label. Check which vial you're holding."
+  give_reason(tab, "  ")
+  read_label(tab, "K41")
+  expect problem(tab) == "Give a reason for cutting this bath short."
+  give_reason(tab, "Already black")
+  tab.click("Continue")
+  tab.click("Confirm and start the timer")
+  expect problem(tab) == "Say whether the tissue stayed covered."
+  tab.click("No, it was exposed")
+  tab.click("Confirm and start the timer")
+  expect problem(tab) == "Write down what happened."
+  tab.type("Done by", " ")
+  confirm_covered(tab)
+  expect problem(tab) == "Give your name or initials."
+}
+
+test "a change that's given up records nothing, and its checks start afresh" {
+  tab = open_tab("/")
+  wait(45s)
+  tab.click("Change K41")
+  read_label(tab, "K41")
+  tab.press("escape")
+  expect on_card(tab, "K41", ".place b") == "1% osmium tetroxide"
+  tab.click("Change K41")
+  expect tab.value(css("input.reading")) == ""
+}
+
+// H23's two rinses would take from 10:30 to 10:42, and K41 is due at 10:30:45.
+test "she's warned of a late finish and a clash before the stretch begins" {
+  tab = open_tab("/")
+  leave_at(tab, "10:40")
+  tab.click("Cut short H23")
+  late = "H23 wouldn't be safe to leave until 10:42, 2 min after the leaving time of 10:40."
+  clash = "This vial and K41 would both need changing at 10:30."
+  expect tab.texts(css(".commitment")) == [
+    "This begins a stretch that can't be paused. The next safe stop is Buffer rinse 2, 2 changes and 12 min away.",
+  ]
+  expect tab.texts(css(".warnings label")) == [
+    late,
+    "K41 wouldn't be safe to leave until 11:53, 1 h 13 min after the leaving time of 10:40.",
+    clash,
+  ]
+  give_reason(tab, "Thin sample")
+  tab.click(late)
+  tab.click(clash)
+  read_label(tab, "H23")
+  expect problem(tab) == "Tick each warning to go ahead in spite of it."
+  tab.click(css(".warnings label", showing: "K41 wouldn't"))
+  tab.click("Continue")
+  confirm_covered(tab)
+  expect on_card(tab, "H23", ".stop .eyebrow") == "No safe stop before you leave"
+}
+
+test "a warning that arises while she dawdles has to be accepted too" {
+  tab = open_tab("/")
+  wait(45s)
+  make_change(tab, "K41")
+  wait(1m)
+  leave_at(tab, "10:44")
+  tab.click("Cut short H23")
+  give_reason(tab, "Thin sample")
+  read_label(tab, "H23")
+  expect tab.count(css(".warnings")) == 0
+  wait(90s)
+  confirm_covered(tab)
+  expect tab.count(css(".warnings label")) == 1
+  expect problem(tab) == "Tick each warning to go ahead in spite of it."
+}
+
+test "two tabs can't record one change twice, and keep each other's changes" {
+  (first, second) = (open_tab("/"), open_tab("/"))
+  wait(4m)
+  for tab in [first, second] {
+    tab.click("Change K41")
+    read_label(tab, "K41")
+  }
+
+  confirm_covered(first)
+  expect second.is_visible("This batch has just been dealt with in another tab.")
+  second.click("Close")
+  make_change(second, "N17")
+  expect first.texts(css(".place b"))[..2] == ["Water rinse 1", "100% ethanol 1"]
+}
