@@ -97,7 +97,7 @@ view Commitment(id: Int, batch: Batch) {
           "This begins a stretch that can't be paused."
         }
       </b>
-      " The next safe stop is {batch.place_name(last.step)}, {stretch.size} changes and {length} away."
+      " It's {stretch.size} changes and {length} to the next safe stop, {batch.place_name(last.step)}."
     </p>
   } else if batch.next_bath() is some(bath) {
     <p class="commitment safe">"It can be left overnight in {bath.fluid}."</p>

@@ -65,7 +65,7 @@ test "she's warned of a late finish and a clash before the stretch begins" {
   late = "H23 wouldn't be safe to leave until 10:42, 2 min after the leaving time of 10:40."
   clash = "This vial and K41 would both need changing at 10:30."
   expect tab.texts(css(".commitment")) == [
-    "This begins a stretch that can't be paused. The next safe stop is Buffer rinse 2, 2 changes and 12 min away.",
+    "This begins a stretch that can't be paused. It's 2 changes and 12 min to the next safe stop, Buffer rinse 2.",
   ]
   expect tab.texts(css(".warnings label")) == [
     late,
