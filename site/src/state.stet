@@ -1,7 +1,9 @@
 // The bench in use and the time on its clock. The real bench and the practice one are kept apart,
 // each with its own clock, so a practice time can't get onto a real record.
+import page
 import ./rules/bench { Bench }
 import ./rules/outlook
+import ./rules/practice_clock { Speed }
 import ./rules/practice_day { Practice }
 import ./rules/protocol { Time }
 import ./rules/times
@@ -12,14 +14,13 @@ import storage
 pub data Changing { id: Int, step: Int }
 
 pub var changing: Changing? = none
+pub var is_practice = starts_in_practice()
 var real_ms: Int = Clock.now().ms()
 var first_practice = new_practice()
 
 live saved_bench = storage.slot("bench", Bench(), area: :unsent)
 live saved_practice = storage.slot("practice", @first_practice)
-live saved_mode = storage.slot("is_practice", true)
 
-pub live is_practice = @saved_mode.value
 pub live clock = @saved_practice.value.clock
 pub live real_now: Time = @real_ms.floor_div(1000)
 pub live now: Time = if @is_practice { @clock.read(@real_ms) } else { @real_now }
@@ -64,6 +65,7 @@ pub fn exact_now() -> Time {
 pub fn update<E>(edit_bench: pure fn(edit Bench) fails E) fails E {
   if @is_practice {
     @saved_practice.change(practice => edit_bench(edit practice.bench))
+    slow_for_next_change()
   } else {
     @saved_bench.change(saved => edit_bench(edit saved))
   }
@@ -74,9 +76,67 @@ pub fn set_leaving_time(leaves_at: Time) {
   update(it => it.set_leaving_time(leaves_at, at))
 }
 
-pub fn begin_change(id: Int, step: Int) { @changing = Changing { id, step } }
+pub fn begin_change(id: Int, step: Int) {
+  @changing = Changing { id, step }
+  slow_for_next_change()
+}
 
-pub fn end_change() { @changing = none }
+pub fn end_change() {
+  @changing = none
+  slow_for_next_change()
+}
+
+pub fn set_practice(is_practice: Bool) { @is_practice = is_practice }
+
+task remember_mode {
+  restart on @is_practice
+
+  for area in [page.StorageArea.session, :local] {
+    _ = Storage.set(area, "mode", if @is_practice { "practice" } else { "real" })
+  }
+}
+
+// Each tab has a mode of its own, so practising in one can't take the real bench out of another. A
+// new tab starts in the mode that was last chosen.
+fn starts_in_practice() -> Bool {
+  (Storage.get(:session, "mode") else Storage.get(:local, "mode") else "practice") == "practice"
+}
+
+// Choosing a speed while a change is due runs on past it, which is how to practise being late.
+pub fn set_speed(speed: Speed) {
+  next = next_event()
+  pace(speed, if next is some(at) and at > @now { next } else { none })
+}
+
+pub fn skip_to(at: Time) {
+  read_clock()
+  moment_ms = @real_ms
+  @saved_practice.change(practice => practice.clock = practice.clock.skipped_to(moment_ms, at))
+  slow_for_next_change()
+}
+
+pub fn restart_practice() {
+  read_clock()
+  @saved_practice.set(new_practice())
+}
+
+fn slow_for_next_change() {
+  if @is_practice {
+    pace(@clock.speed, if @changing is none { next_event() } else { @now })
+  }
+}
+
+fn next_event() -> Time? {
+  if @visits.first() is some(visit) { visit.start } else { @current.leaves_at }
+}
+
+fn pace(speed: Speed, slows_at: Time?) {
+  read_clock()
+  moment_ms = @real_ms
+  @saved_practice.change(
+    practice => practice.clock = practice.clock.paced(moment_ms, speed, slows_at)
+  )
+}
 
 fn new_practice() -> Practice {
   moment = Clock.now()
