@@ -3,6 +3,7 @@ import ../rules/batch { Batch }
 import ../rules/outlook { Outlook }
 import ../rules/times
 import ../state
+import ./batch_menu { BatchMenu }
 import ./countdown { Countdown }
 import ./route { Route }
 import ./vial { Vial }
@@ -47,6 +48,7 @@ pub view BatchCard(outlook: Outlook) {
         >
           {@verb}
         </button>
+        <BatchMenu outlook={outlook}/>
       </div>
     </div>
     <SafeStop outlook={outlook}/>

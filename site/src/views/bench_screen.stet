@@ -2,13 +2,24 @@ import ../state
 import ./batch_card { BatchCard }
 import ./day_panel { DayPanel }
 import ./next_up { NextUp }
+import ./new_batch { NewBatchDialog }
+
+import icons { Icon }
 
 pub view BenchScreen() {
+  var is_adding = false
+
   <div class="bench">
     <div class="top"><NextUp/><DayPanel/></div>
     <section class="batches" aria-label="Batches" tabindex="-1">
-      <header class="section-head"><h2>"On the bench"</h2></header>
+      <header class="section-head">
+        <h2>"On the bench"</h2>
+        <p class="legend"><Icon name={icons.moon}/>"marks a bath that can be left overnight"</p>
+        <button on.click={@is_adding = true}><Icon name={icons.plus}/>"Add a batch"</button>
+      </header>
+      if state.outlooks.is_empty() { <p class="empty">"There are no batches on the bench."</p> }
       for outlook in state.outlooks { <BatchCard outlook={outlook}/> }
     </section>
+    if @is_adding { <NewBatchDialog on.close={@is_adding = false}/> }
   </div>
 }

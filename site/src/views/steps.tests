@@ -1,5 +1,5 @@
 // What a technician does again and again, for the page tests to share.
-import test_tabs { BrowserTab, css }
+import test_tabs { BrowserTab, css, open_tab, role }
 
 pub fn leave_at(tab: BrowserTab, time: Str) {
   tab.type("I must leave at", time)
@@ -31,3 +31,31 @@ pub fn on_card(tab: BrowserTab, label: Str, part: Str) -> Text {
 }
 
 pub fn problem(tab: BrowserTab) -> Text { tab.texts(css(".problem")).join(" | ") }
+
+pub fn add_batch(tab: BrowserTab, label: Str, protocol: Str = "Rapid biopsy (illustrative)") {
+  tab.click(role(:button, "Add a batch"))
+  tab.type("Vial label", label)
+  tab.type("Specimen", "Liver")
+  tab.type("Protocol", protocol)
+  tab.click("Put it on the bench")
+}
+
+// The real bench at 09:00 on Monday 2027-03-01, with a rapid biopsy just put into its fixative.
+pub fn real_bench_with(label: Str) -> BrowserTab {
+  tab = open_tab("/")
+  tab.click("Real bench")
+  leave_at(tab, "17:00")
+  add_batch(tab, label)
+  tab.click("Start {label}")
+  read_label(tab, label)
+  tab.type("Done by", "MK")
+  confirm_covered(tab)
+  tab
+}
+
+pub fn withdraw(tab: BrowserTab, label: Str, reason: Str) {
+  tab.click("More for {label}")
+  tab.click("Withdraw")
+  tab.type("Reason for ending this run", reason)
+  tab.click("Withdraw the batch")
+}

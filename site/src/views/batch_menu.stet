@@ -1,0 +1,36 @@
+// The things that are done to a batch only now and then.
+import ../rules/outlook { Outlook }
+import ../state
+import ./remark_dialog { Purpose, RemarkDialog }
+
+import icons { Icon }
+import widgets/menus
+
+pub view BatchMenu(outlook: Outlook) {
+  var writing: Purpose? = none
+
+  <menus.Menu class="ghost icon" aria-label="More for {outlook.batch.label}">
+    view label() { <Icon name={icons.ellipsis}/> }
+    <menus.MenuItem on.click={set_resting(outlook.id, not outlook.is_resting)}>
+      if outlook.is_resting {
+        "Take it as far as it can go today"
+      } else {
+        "Begin no new stretch today"
+      }
+    </menus.MenuItem>
+    <menus.MenuItem on.click={@writing = :note}>"Add a note"</menus.MenuItem>
+    <menus.MenuItem on.click={@writing = :withdrawal}>"Withdraw"</menus.MenuItem>
+  </menus.Menu>
+  if @writing is some(purpose) {
+    <RemarkDialog
+      id={outlook.id}
+      label={outlook.batch.label}
+      purpose={purpose}
+      on.close={@writing = none}
+    />
+  }
+}
+
+fn set_resting(id: Int, is_resting: Bool) {
+  state.update(bench => bench.set_resting(id, is_resting))
+}

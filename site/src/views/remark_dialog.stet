@@ -1,0 +1,52 @@
+// Asks for the words of a note or a withdrawal, and puts them on a batch's record.
+import ../rules/batch { Remark }
+import ../rules/wording
+import ../state
+
+import widgets/dialog
+import widgets/toasts
+
+pub table Purpose | title: Str      | field: Str                   | button: Str {
+  note            | "Add a note to" | "Note"                       | "Add to the record"
+  withdrawal      | "Withdraw"      | "Reason for ending this run" | "Withdraw the batch"
+}
+
+pub view RemarkDialog(id: Int, label: Str, purpose: Purpose, on.close) {
+  var text = ""
+  var operator = state.current.last_operator()
+  var problem = ""
+
+  fn record() {
+    remark = Remark { at: state.exact_now(), operator: @operator.trim(), text: @text.trim() }
+    save(id, purpose, remark) catch refusal {
+      @problem = wording.of_refusal(refusal)
+      return
+    }
+
+    toasts.show("That's on the record of {label}.", kind: :success)
+    on.close()
+  }
+
+  <dialog.AlertDialog aria-label="{purpose.title} {label}" on.close={on.close()}>
+    <form on.submit={record()} on.input={@problem = ""}>
+      <h2>"{purpose.title} {label}"</h2>
+      <p class="muted">"This goes on the run record, and can't be edited or undone."</p>
+      <label>{purpose.field} <textarea autofocus value={edit @text}></textarea></label>
+      <label>"Written by" <input autocomplete="off" value={edit @operator}/></label>
+      if @problem != "" { <p class="problem" role="alert">{@problem}</p> }
+      <footer>
+        <button type="button" on.click={on.close()}>"Cancel"</button>
+        <button class={if purpose is :note { "primary" } else { "danger" }}>
+          {purpose.button}
+        </button>
+      </footer>
+    </form>
+  </dialog.AlertDialog>
+}
+
+fn save(id: Int, purpose: Purpose, remark: Remark) {
+  match purpose {
+    :note => state.update(bench => bench.add_note(id, remark))
+    :withdrawal => state.update(bench => bench.withdraw(id, remark))
+  }
+}
