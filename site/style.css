@@ -21,7 +21,12 @@
 
 body { background: var(--desk); font-variant-numeric: tabular-nums }
 
-.panel { background: var(--paper); border: 1px solid var(--rule); border-radius: 12px }
+.panel {
+  --background: var(--paper);
+  background: var(--paper);
+  border: 1px solid var(--rule);
+  border-radius: 12px;
+}
 
 .eyebrow {
   margin: 0;

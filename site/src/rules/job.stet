@@ -20,6 +20,11 @@ pub data Visit {
 
 pub fn Visit.overlaps(self, other: Visit) -> Bool { @start < other.end and other.start < @end }
 
+// How much longer a bath that can't be paused will run because the hands are at another vial.
+pub fn Visit.wait(self, now: Time) -> Seconds {
+  if @is_urgent { @start - max(@due, now) } else { 0 }
+}
+
 // The same visit, with some time to spare on each side.
 pub fn Visit.widened(self, before: Seconds, after: Seconds) -> Visit {
   require before >= 0 and after >= 0

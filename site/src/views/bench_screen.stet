@@ -1,5 +1,7 @@
 import ../state
+import ./agenda { Agenda, Clashes }
 import ./batch_card { BatchCard }
+import ./day_chart { DayChart }
 import ./day_panel { DayPanel }
 import ./next_up { NextUp }
 import ./new_batch { NewBatchDialog }
@@ -11,6 +13,7 @@ pub view BenchScreen() {
 
   <div class="bench">
     <div class="top"><NextUp/><DayPanel/></div>
+    <Clashes/>
     <section class="batches" aria-label="Batches" tabindex="-1">
       <header class="section-head">
         <h2>"On the bench"</h2>
@@ -20,6 +23,12 @@ pub view BenchScreen() {
       if state.outlooks.is_empty() { <p class="empty">"There are no batches on the bench."</p> }
       for outlook in state.outlooks { <BatchCard outlook={outlook}/> }
     </section>
+    if not state.outlooks.is_empty() {
+      <section class="plan" aria-label="The rest of today">
+        <header class="section-head"><h2>"The rest of today"</h2></header>
+        <div class="panel"><DayChart/><Agenda/></div>
+      </section>
+    }
     if @is_adding { <NewBatchDialog on.close={@is_adding = false}/> }
   </div>
 }

@@ -1,0 +1,23 @@
+import test_tabs { css, open_tab }
+import ./steps { leave_at, real_bench_with }
+
+with test_tabs
+
+test "the changes to come are listed up to the last safe stop" {
+  tab = real_bench_with("B1")
+  leave_at(tab, "11:15")
+  tab.click("4 changes to come")
+  expect tab.texts(css(".agenda tbody tr:has(td + td)")) == [
+    "09:30 B1 Buffer rinse Safe to leave.",
+    "09:36 B1 1% osmium tetroxide Begins a stretch that can't be paused.",
+    "09:58 B1 Water rinse",
+    "10:05 B1 70% ethanol Safe to leave.",
+  ]
+}
+
+test "running late brings a notice of the clash that it has caused" {
+  tab = open_tab("/")
+  expect tab.count(css(".clashes")) == 0
+  tab.click("+10 min")
+  expect tab.has_text(css(".clashes"), "N17 will have to wait until 10:42 for your hands.")
+}
