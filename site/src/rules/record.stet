@@ -1,0 +1,180 @@
+// A batch's run record, in the words that the page, the printout and the CSV file all use. It's
+// made from that batch alone, and doesn't depend on the time at which it's read.
+import ./batch { Batch, Change, Remark }
+import ./protocol { Seconds, Time, is_written, minute }
+import ./times
+import ./wording
+
+import csv
+import fields
+
+// A bath that can't be paused has overrun once it's this far past its time and that of its change.
+const tolerated_delay = 5 * minute
+
+// One change, and the bath that it began. What hasn't happened is blank.
+pub data Line {
+  number: Int,
+  fluid: Text,
+  prescribed: Text = "",
+  confirmed: Text = "",
+  zone: Text = "",
+  actual: Text = "",
+  label_read: Text = "",
+  covered: Text = "",
+  operator: Text = "",
+}
+
+pub Line is fields.Fields
+
+pub table Kind | title: Str           | is_deviation: Bool {
+  cut_short    | "Cut short"          | true
+  begun_early  | "Change begun early" | true
+  overran      | "Overran"            | true
+  exposed      | "Tissue exposed"     | true
+  withdrawn    | "Withdrawn"          | true
+  warned       | "Warning accepted"   | false
+  note         | "Note"               | false
+}
+
+// Something that a reader of the record should know. `line` is the number of the line that it's
+// about.
+pub data Finding { at: Time, kind: Kind, line: Int?, text: Text, operator: Text }
+
+pub fn run_number(id: Int, is_practice: Bool) -> Text {
+  "{if is_practice { "PRACTICE" } else { "EM" }}-{id.zero_pad(4)}"
+}
+
+pub fn status(batch: Batch) -> Text {
+  if batch.withdrawal is not none { return "Withdrawn" }
+  if batch.is_complete() { return "Complete" }
+  if batch.changes.is_empty() { "Not started" } else { "In progress" }
+}
+
+// The headings and values at the top of the record.
+pub fn particulars(batch: Batch) -> List<(Text, Text)> {
+  zones = Set.of(batch.changes.map(change => "UTC{times.zone(change.at)}"))
+  [
+    ("Vial label", batch.label),
+    ("Specimen", batch.specimen),
+    ("Status", status(batch)),
+    ("Protocol", batch.protocol.name),
+    (
+      "Checked against",
+      if batch.protocol.is_illustrative() {
+        "Nothing: illustrative protocol"
+      } else {
+        batch.protocol.reference
+      },
+    ),
+    ("Time zone", zones.keys().join(", then ")),
+  ]
+}
+
+pub fn lines(batch: Batch) -> List<Line> {
+  List.filled_by(batch.protocol.steps.size + 1, index => line_for(batch, index))
+}
+
+fn line_for(batch: Batch, index: Int) -> Line {
+  prescribed = batch.protocol.steps.get(index).map(step => times.exact(step.duration())) else ""
+  blank = Line { number: index + 1, fluid: batch.place_name(index), prescribed }
+  change = batch.changes.get(index) else return blank
+  Line {
+    ..blank,
+    confirmed: times.stamp(change.at),
+    zone: times.zone(change.at),
+    actual: time_in_bath(batch, index).map(times.exact)
+      else if batch.is_open() { "In this bath" } else { "" },
+    label_read: change.label_read,
+    covered: if change.coverage is :covered { "Yes" } else { "No" },
+    operator: change.operator,
+  }
+}
+
+// It's none until the bath has ended.
+fn time_in_bath(batch: Batch, index: Int) -> Seconds? {
+  began = try batch.changes.get(index)
+  ended = batch.changes.get(index + 1)?.at else (try batch.withdrawal).at
+  ended - began.at
+}
+
+// In order of time.
+pub fn findings(batch: Batch) -> List<Finding> {
+  var found = List<Finding>()
+  for index, change in batch.changes {
+    (at, operator) = (change.at, change.operator)
+    if timing_of(batch, index - 1, change) is some((kind, text)) {
+      found.push(Finding { at, kind, line: index, text, operator })
+    }
+
+    if change.coverage is :exposed(text) {
+      found.push(Finding { at, kind: :exposed, line: index + 1, text, operator })
+    }
+
+    for warning in change.accepted {
+      text = wording.of_warning(warning, at)
+      found.push(Finding { at, kind: :warned, line: index + 1, text, operator })
+    }
+  }
+
+  if batch.withdrawal is some(reason) { found.push(finding_of(reason, :withdrawn)) }
+  for note in batch.notes { found.push(finding_of(note, :note)) }
+  found.sorted_by(finding => finding.at)
+}
+
+fn finding_of(remark: Remark, kind: Kind) -> Finding {
+  Finding { at: remark.at, kind, line: none, text: remark.text, operator: remark.operator }
+}
+
+// What's to be said, if anything, of how long a bath ran before the change that ended it.
+fn timing_of(batch: Batch, index: Int, ending: Change) -> (Kind, Text)? {
+  bath = try batch.protocol.steps.get(index)
+  extra = (try time_in_bath(batch, index)) - bath.duration()
+  if extra < 0 {
+    return (:cut_short, "{bath.fluid}, by {times.exact(-extra)}. Reason: {ending.early_reason}")
+  }
+
+  if is_written(ending.early_reason) {
+    return (
+      :begun_early,
+      "{bath.fluid} ran {times.exact(extra)} over even so. Reason: {ending.early_reason}",
+    )
+  }
+
+  allowed = batch.protocol.moves()[index + 1].hands + tolerated_delay
+  if bath.is_safe_overnight or extra <= allowed { return none }
+  (:overran, "{bath.fluid}, by {times.exact(extra)}.")
+}
+
+pub fn to_csv(run: Str, batch: Batch) -> Text {
+  var sheet = csv.Writer.for_people(',')
+  sheet.write_row(["Run record", run])
+  for (heading, value) in particulars(batch) { sheet.write_row([heading, value]) }
+
+  sheet.write_row([""])
+  sheet.write_row([
+    "No.", "Change to", "Confirmed", "Prescribed", "Actual", "Label read", "Covered", "By",
+  ])
+  for line in lines(batch) {
+    sheet.write_row([
+      "{line.number}",
+      line.fluid,
+      line.confirmed + line.zone,
+      line.prescribed,
+      line.actual,
+      line.label_read,
+      line.covered,
+      line.operator,
+    ])
+  }
+
+  sheet.write_row([""])
+  sheet.write_row(["No.", "Deviation or note", "Time", "Detail", "By"])
+  for finding in findings(batch) {
+    number = finding.line.map(line => "{line}") else ""
+    stamp = times.stamp(finding.at) + times.zone(finding.at)
+    sheet.write_row([number, finding.kind.title, stamp, finding.text, finding.operator])
+  }
+
+  // Without this mark, Excel misreads the degree sign.
+  "\u{feff}{sheet.take_text()}"
+}

@@ -1,0 +1,41 @@
+import messages
+import ./samples { change_at, short_protocol }
+
+with Intl = messages.English {}
+
+fn batch_with(changes: [Change]) -> Batch {
+  var batch = Batch("A1", "Kidney", short_protocol())
+  for step, change in changes { batch.confirm(step, change) }
+  batch
+}
+
+fn told(batch: Batch) -> List<Text> {
+  findings(batch).map(finding => "{finding.line else 0} {finding.kind.title}: {finding.text}")
+}
+
+test "a bath's time runs from its own change to the next" {
+  var batch = batch_with([change_at(100), change_at(1965)])
+  expect lines(batch).map(line => line.actual) == ["31 min 5 s", "In this bath", "", "", ""]
+  batch.withdraw(Remark { at: 2000, operator: "MK", text: "Spilled" })
+  expect lines(batch).map(line => line.actual) == ["31 min 5 s", "35 s", "", "", ""]
+  expect status(batch) == "Withdrawn" and told(batch) == ["0 Withdrawn: Spilled"]
+}
+
+test "a reason is reported even if the bath's time ran out during the change" {
+  expect told(batch_with([change_at(0), change_at(1799, reason: "Thin")]))
+    == ["1 Cut short: Fixative, by 1 s. Reason: Thin"]
+  expect told(batch_with([change_at(0), change_at(1805, reason: "Thin")]))
+    == ["1 Change begun early: Fixative ran 5 s over even so. Reason: Thin"]
+}
+
+test "only a bath that can't be paused can overrun" {
+  expect told(batch_with([change_at(0), change_at(90_000), change_at(91_560)])) == []
+  expect told(batch_with([change_at(0), change_at(90_000), change_at(91_561)]))
+    == ["2 Overran: Osmium, by 6 min 1 s."]
+}
+
+test "a spreadsheet can't run a note as a formula" {
+  var batch = batch_with([])
+  batch.add_note(Remark { at: 0, operator: "MK", text: "=1+1" })
+  expect to_csv("EM-0001", batch).contains("'=1+1")
+}
