@@ -19,14 +19,16 @@
   --late-wash: light-dark(#fcebe7, #3f211d);
 }
 
-body { background: var(--desk); font-variant-numeric: tabular-nums }
+html, body { background: var(--desk); font-variant-numeric: tabular-nums }
 
 .panel {
-  --background: var(--paper);
   background: var(--paper);
   border: 1px solid var(--rule);
   border-radius: 12px;
 }
+
+.panel tr:not(:hover) { --row-background: var(--paper) }
+.panel th { background: var(--paper) }
 
 .eyebrow {
   margin: 0;
@@ -59,3 +61,7 @@ body { background: var(--desk); font-variant-numeric: tabular-nums }
 .stage-resin { --fluid: #e6b04f }
 .stage-curing { --fluid: #c47a3a }
 .stage-none { --fluid: transparent }
+
+@media print {
+  html, body { background: white }
+}

@@ -1,9 +1,12 @@
+import ./navigation { Screen }
 import ./state
 import ./views/bench_screen { BenchScreen }
 import ./views/change_dialog { ChangeDialog }
 import ./views/practice_bar { ModeSwitch, PracticeBar }
+import ./views/records_screen { RecordsScreen }
 
 import widgets/dialog
+import widgets/tabs
 import widgets/toasts
 import widgets/tooltips
 
@@ -11,10 +14,27 @@ view Page() {
   <div class="app">
     <header class="masthead">
       <h1><img src="/vial.svg" alt=""/>"Specimen Embedding Bench Guide"</h1>
+      <tabs.Tabs
+        id="screens"
+        class="screens"
+        aria-label="Screens"
+        items={Screen.all}
+        selected={navigation.screen}
+        on.select={navigation.show(value)}
+      >
+        view label(screen) { {screen.title} }
+      </tabs.Tabs>
       <ModeSwitch/>
     </header>
     if state.is_practice { <PracticeBar/> }
-    <main><BenchScreen/></main>
+    <main>
+      <tabs.Panel id="screens">
+        match navigation.screen {
+          :bench => <BenchScreen/>
+          :records => <RecordsScreen/>
+        }
+      </tabs.Panel>
+    </main>
     if state.changing is some(changing) { <ChangeDialog changing={changing}/> }
     <dialog.ConfirmDialog/>
     <toasts.ToastList/>

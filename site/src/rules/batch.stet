@@ -91,6 +91,8 @@ pub fn Batch.is_complete(self) -> Bool { @changes.size > @protocol.steps.size }
 
 pub fn Batch.is_open(self) -> Bool { not @is_complete() and @withdrawal is none }
 
+pub fn Batch.is_in_bath(self) -> Bool { @is_open() and not @changes.is_empty() }
+
 // The bath that the tissue is in. There's none before the first change, or after the last.
 pub fn Batch.bath(self) -> Step? { @protocol.steps.get(@changes.size - 1) }
 

@@ -100,7 +100,7 @@ pub fn Bench.remove(edit self, id: Int) {
   }
 
   batch = @batches.get(id) else return
-  if batch.is_open() and not batch.changes.is_empty() { return }
+  if batch.is_in_bath() { return }
   @batches.retain((other, _) => other != id)
 }
 

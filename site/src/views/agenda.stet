@@ -38,9 +38,9 @@ pub view Agenda() {
 
 view Entries() {
   live columns = [
-    column("time", "Time", sortable: false),
-    column("vial", "Vial", sortable: false),
-    column("change", "Change to", sortable: false),
+    column("time", "Time", sortable: false, width: 110),
+    column("vial", "Vial", sortable: false, width: 130),
+    column("change", "Change to", sortable: false, width: 260),
     column("remark", "Remark", sortable: false, cell_class: "wrap"),
   ]
   live entries = state.visits.map(visit => entry_for(visit))

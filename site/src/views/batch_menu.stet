@@ -1,4 +1,5 @@
 // The things that are done to a batch only now and then.
+import ../navigation
 import ../rules/outlook { Outlook }
 import ../state
 import ./remark_dialog { Purpose, RemarkDialog }
@@ -17,6 +18,9 @@ pub view BatchMenu(outlook: Outlook) {
       } else {
         "Begin no new stretch today"
       }
+    </menus.MenuItem>
+    <menus.MenuItem on.click={navigation.show_record(outlook.id)}>
+      "Open its run record"
     </menus.MenuItem>
     <menus.MenuItem on.click={@writing = :note}>"Add a note"</menus.MenuItem>
     <menus.MenuItem on.click={@writing = :withdrawal}>"Withdraw"</menus.MenuItem>

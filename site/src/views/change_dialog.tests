@@ -101,7 +101,7 @@ test "a warning that arises while she dawdles has to be accepted too" {
 
 test "two tabs can't record one change twice, and keep each other's changes" {
   (first, second) = (open_tab("/"), open_tab("/"))
-  wait(4m)
+  first.click("+10 min")
   for tab in [first, second] {
     tab.click("Change K41")
     read_label(tab, "K41")

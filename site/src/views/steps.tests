@@ -59,3 +59,8 @@ pub fn withdraw(tab: BrowserTab, label: Str, reason: Str) {
   tab.type("Reason for ending this run", reason)
   tab.click("Withdraw the batch")
 }
+
+pub fn open_record(tab: BrowserTab, number: Str) {
+  tab.click(role(:tab, "Run records"))
+  tab.click(number)
+}

@@ -1,0 +1,19 @@
+// Which screen is showing.
+pub table Screen | title: Str {
+  bench          | "Bench"
+  records        | "Run records"
+}
+
+pub var screen = Screen.bench
+pub var record_id: Int? = none
+
+pub fn show(screen: Screen) {
+  @screen = screen
+  @record_id = none
+}
+
+pub fn show_record(id: Int) {
+  @screen = :records
+  @record_id = id
+  Window.scroll("html", 0, 0)
+}
