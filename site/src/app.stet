@@ -1,8 +1,10 @@
 import ./navigation { Screen }
+import ./rules/draft { Draft }
 import ./state
 import ./views/bench_screen { BenchScreen }
 import ./views/change_dialog { ChangeDialog }
 import ./views/practice_bar { ModeSwitch, PracticeBar }
+import ./views/protocols_screen { ProtocolsScreen }
 import ./views/records_screen { RecordsScreen }
 
 import widgets/dialog
@@ -11,6 +13,9 @@ import widgets/toasts
 import widgets/tooltips
 
 view Page() {
+  // This is kept here so that going to the bench for a change doesn't lose it.
+  var unsaved_protocol: Draft? = none
+
   <div class="app">
     <header class="masthead">
       <h1><img src="/vial.svg" alt=""/>"Specimen Embedding Bench Guide"</h1>
@@ -32,6 +37,7 @@ view Page() {
         match navigation.screen {
           :bench => <BenchScreen/>
           :records => <RecordsScreen/>
+          :protocols => <ProtocolsScreen unsaved={edit @unsaved_protocol}/>
         }
       </tabs.Panel>
     </main>

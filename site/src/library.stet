@@ -1,9 +1,22 @@
 // The protocols that a new batch can follow, in practice and on the real bench alike.
+import ./rules/draft { Draft }
 import ./rules/examples
 import ./rules/protocol { Protocol }
 
 import storage
+import unicode
 
 live saved = storage.slot("protocols", examples.all(), area: :unsent)
 
 pub live protocols: List<Protocol> = @saved.value
+pub live missing_examples = examples.all().filter(example => not has_name(@protocols, example.name))
+
+pub fn save(finished: Draft) { @saved.change(all => finished.save_to(edit all)) }
+
+pub fn remove(name: Str) { @saved.change(all => all.retain(one => one.name != name)) }
+
+pub fn restore_examples() { @saved.set(@protocols + @missing_examples) }
+
+fn has_name(all: [Protocol], name: Str) -> Bool {
+  all.any(one => unicode.name_key(one.name) == unicode.name_key(name))
+}

@@ -2,6 +2,7 @@
 pub table Screen | title: Str {
   bench          | "Bench"
   records        | "Run records"
+  protocols      | "Protocols"
 }
 
 pub var screen = Screen.bench

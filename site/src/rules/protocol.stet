@@ -9,10 +9,9 @@ pub type Time = Int
 pub const minute = 60
 pub const hour = 60 * minute
 
-pub type BathMinutes = Int
-  where 1 <= it <= 10_080, "A bath lasts from 1 to 10,080 minutes (a week)."
+pub type BathMinutes = Int where 1 <= it <= 10_080
 
-pub type HandsMinutes = Int where 1 <= it <= 120, "A change takes from 1 to 120 minutes."
+pub type HandsMinutes = Int where 1 <= it <= 120
 
 pub table Stage | title: Str {
   fixation      | "Fixation"

@@ -1,0 +1,86 @@
+// A protocol while it's being edited, when any part of it may be blank or wrong.
+import unicode
+import ./protocol { BathMinutes, HandsMinutes, Protocol, Stage, Step, is_written }
+
+pub data Row {
+  key id: Int,
+  fluid: Text = "",
+  stage: Stage = :rinse,
+  minutes: Text = "10",
+  hands_minutes: Text = "1",
+  is_safe_overnight: Bool = false,
+  note: Text = "",
+}
+
+// `replaces` is the name of the protocol that's being edited, unless this is a new one.
+pub data Draft { replaces: Text? = none, name: Text = "", reference: Text = "", rows: List<Row> }
+
+pub data Flaw { message: Text }
+
+pub fn Draft.blank() -> Draft { Draft { rows: [Row { id: 0, stage: :fixation }] } }
+
+pub fn Draft.editing(original: Protocol) -> Draft {
+  rows = List.filled_by(original.steps.size, id => row_of(id, original.steps[id]))
+  Draft { replaces: original.name, name: original.name, reference: original.reference, rows }
+}
+
+// A copy is made in order to be changed, so it doesn't inherit the original's approval.
+pub fn Draft.copying(original: Protocol) -> Draft {
+  Draft { name: "Copy of {original.name}", rows: Draft.editing(original).rows }
+}
+
+fn row_of(id: Int, step: Step) -> Row {
+  Row {
+    id,
+    fluid: step.fluid,
+    stage: step.stage,
+    minutes: "{step.minutes}",
+    hands_minutes: "{step.hands_minutes}",
+    is_safe_overnight: step.is_safe_overnight,
+    note: step.note,
+  }
+}
+
+pub fn Draft.add_row(edit self) {
+  @rows.push(Row { id: (@rows.map(row => row.id).max() else 0) + 1 })
+}
+
+pub fn Draft.save_to(self, edit protocols: List<Protocol>) {
+  claim if fails { identical(protocols, old protocols) }
+
+  if not is_written(@name) { fail Flaw { message: "Give the protocol a name." } }
+  name_key = unicode.name_key(@name)
+  if protocols.any(other => other.name != @replaces and unicode.name_key(other.name) == name_key) {
+    fail Flaw { message: "Another protocol has that name." }
+  }
+
+  var steps = List<Step>()
+  for index, row in @rows { steps.push(row.to_step(index + 1)) }
+  if steps.is_empty() { fail Flaw { message: "A protocol needs at least one bath." } }
+
+  finished = Protocol { name: @name.trim(), reference: @reference.trim(), steps }
+  match protocols.find_where(other => other.name == @replaces) {
+    some(index) => protocols[index] = finished
+    none => protocols.push(finished)
+  }
+}
+
+fn Row.to_step(self, number: Int) -> Step {
+  if not is_written(@fluid) { fail Flaw { message: "Bath {number} needs a fluid." } }
+  minutes = BathMinutes.of(@minutes.trim().to_int() else 0) else fail Flaw {
+    message: "Bath {number} needs a time in whole minutes, from 1 to 10080 (a week).",
+  }
+
+  hands_minutes = HandsMinutes.of(@hands_minutes.trim().to_int() else 0) else fail Flaw {
+    message: "Bath {number} needs a hands-on time in whole minutes, from 1 to 120.",
+  }
+
+  Step {
+    fluid: @fluid.trim(),
+    stage: @stage,
+    minutes,
+    hands_minutes,
+    is_safe_overnight: @is_safe_overnight,
+    note: @note.trim(),
+  }
+}

@@ -1,0 +1,70 @@
+import test_tabs { css, open_tab }
+import ./steps { add_batch, on_card, problem, real_bench_with }
+
+with test_tabs
+
+test "an edit reaches new batches, and not one that's under way" {
+  tab = real_bench_with("B1")
+  tab.click("Protocols")
+  expect tab.texts(css(".protocol .badge")) == ["Illustrative", "Illustrative", "Illustrative"]
+  tab.click("Edit Rapid biopsy")
+  tab.type(css("[aria-label='Bath 1'] .minutes input"), "600")
+  tab.click(css("[aria-label='Bath 1'] .night input"))
+  tab.type(css(".reference"), "SOP 12")
+
+  // She's called away in the middle of it.
+  tab.click("Bench")
+  tab.click("Protocols")
+  tab.click("Save protocol")
+  tab.reload()
+  tab.click("Protocols")
+  expect tab.texts(css(".protocol .badge"))[1] == "Checked against SOP 12"
+  expect tab.texts(css(".totals"))[1]
+    == "24 h 33 min in all. The longest stretch without a stop is 10 h 3 min."
+  tab.click("Bench")
+  add_batch(tab, "B2", protocol: "Rapid biopsy")
+  expect on_card(tab, "B1", ".countdown") == "30:00 left, until 09:30"
+  expect on_card(tab, "B2", ".why") == "Going on to Buffer rinse would take until 19:03."
+}
+
+test "baths can be added, moved and removed" {
+  tab = open_tab("/")
+  tab.click("Protocols")
+  tab.click("New protocol")
+  tab.type("Name", "Cells")
+  tab.type("Fluid 1", "Fixative")
+  for _ in 0..2 { tab.click("Add a bath") }
+  expect tab.is_focused("Fluid 3")
+  tab.type("Fluid 3", "Water")
+  tab.click("Save protocol")
+  expect problem(tab) == "Bath 2 needs a fluid."
+  tab.click("Remove bath 2")
+  tab.press_in(css("li:has([aria-label='Bath 2']) button:not(.bath *)"), "space")
+  tab.press("up")
+  tab.press("space")
+  tab.type("Fluid 1", "Saline")
+  tab.click("Save protocol")
+  expect tab.texts(css("[aria-label=Cells] li")) == ["Saline 10 min", "Fixative 10 min"]
+}
+
+test "an edit can be discarded, and deleted examples restored" {
+  tab = open_tab("/")
+  tab.click("Protocols")
+  names = tab.texts(css(".protocol h3"))
+  tab.click("Edit Rapid biopsy")
+  tab.type("Name", "Slow biopsy")
+  tab.click("Discard changes")
+  for name in names {
+    tab.click("Delete {name}")
+    tab.click("Delete the protocol")
+  }
+
+  tab.click("Bench")
+  tab.click("Add a batch")
+  tab.click("Put it on the bench")
+  expect problem(tab) == "Choose a protocol. You can write one under Protocols."
+  tab.click("Cancel")
+  tab.click("Protocols")
+  tab.click("Restore missing examples")
+  expect tab.texts(css(".protocol h3")) == names
+}
