@@ -1,3 +1,4 @@
+import ./chime
 import ./navigation { Screen }
 import ./rules/draft { Draft }
 import ./state
@@ -6,6 +7,7 @@ import ./views/change_dialog { ChangeDialog }
 import ./views/practice_bar { ModeSwitch, PracticeBar }
 import ./views/protocols_screen { ProtocolsScreen }
 import ./views/records_screen { RecordsScreen }
+import ./views/reminders { ChimeSwitch, Reminders }
 
 import widgets/dialog
 import widgets/tabs
@@ -16,7 +18,7 @@ view Page() {
   // This is kept here so that going to the bench for a change doesn't lose it.
   var unsaved_protocol: Draft? = none
 
-  <div class="app">
+  <div class="app" on.pointerup={chime.prepare()} on.keydown={chime.prepare()}>
     <header class="masthead">
       <h1><img src="/vial.svg" alt=""/>"Specimen Embedding Bench Guide"</h1>
       <tabs.Tabs
@@ -29,9 +31,10 @@ view Page() {
       >
         view label(screen) { {screen.title} }
       </tabs.Tabs>
-      <ModeSwitch/>
+      <div class="row"><ChimeSwitch/><ModeSwitch/></div>
     </header>
     if state.is_practice { <PracticeBar/> }
+    <Reminders/>
     <main>
       <tabs.Panel id="screens">
         match navigation.screen {

@@ -9,6 +9,7 @@ import unicode
 live saved = storage.slot("protocols", examples.all(), area: :unsent)
 
 pub live protocols: List<Protocol> = @saved.value
+pub live is_unreadable = @saved.is_unreadable
 pub live missing_examples = examples.all().filter(example => not has_name(@protocols, example.name))
 
 pub fn save(finished: Draft) { @saved.change(all => finished.save_to(edit all)) }

@@ -18,7 +18,7 @@ pub var is_practice = starts_in_practice()
 var real_ms: Int = Clock.now().ms()
 var first_practice = new_practice()
 
-live saved_bench = storage.slot("bench", Bench(), area: :unsent)
+live saved_bench = storage.slot("bench", Bench(), area: :unsent, shows_notice: false)
 live saved_practice = storage.slot("practice", @first_practice)
 
 pub live clock = @saved_practice.value.clock
@@ -33,6 +33,13 @@ pub live current: Bench = if @is_practice {
 
 pub live visits = @current.plan(@now)
 pub live outlooks = outlook.outlooks(@current, @visits, @now)
+
+// The first real change that can't be put off, which practice mustn't hide.
+pub live owed_on_real_bench =
+  @saved_bench.value.jobs(@real_now).filter(job => job.is_mid_stretch()).min_by(job => job.due)
+
+pub live is_unsaved = @saved_bench.has_failed
+pub live is_unreadable = @saved_bench.is_unreadable
 
 // Ticks only refresh the screen. If a browser holds them back, no time is lost.
 task follow_clock {

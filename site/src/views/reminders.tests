@@ -1,0 +1,52 @@
+import test_tabs { css, open_tab, wait }
+import ./steps { add_batch, make_change, on_card, real_bench_with }
+
+with test_tabs
+
+test "the title counts down, and another screen says when a change is due" {
+  tab = open_tab("/")
+  tab.click("Protocols")
+  expect tab.title() == "0:45 · K41 (practice) · Specimen Embedding Bench Guide"
+  expect tab.count(css(".reminder")) == 0
+  wait(45s)
+  expect tab.title().starts_with("Due · K41") and tab.has_text(css(".reminder"), "K41 is due now.")
+  tab.click("Go to the bench")
+  expect tab.is_enabled("Begin the change")
+}
+
+test "practice doesn't hide a real bath that can't wait" {
+  tab = real_bench_with("B1")
+  add_batch(tab, "B2", protocol: "Acrylic for immunolabelling (illustrative)")
+  make_change(tab, "B2", verb: "Start")
+  tab.click("Practice")
+  expect tab.has_text(css(".reminder"), "On your real bench, B2 is due at 10:00.")
+  tab.click("300×")
+  wait(3s)
+  tab.click("Leave practice")
+  expect on_card(tab, "B2", ".countdown") == "59:57 left, until 10:00"
+}
+
+test "a change that couldn't be saved is reported, and is saved with the next one" {
+  tab = real_bench_with("B1")
+  tab.set_storage_full(true)
+  add_batch(tab, "B2")
+  expect tab.has_text(css(".grave"), "couldn't save")
+  tab.set_storage_full(false)
+  add_batch(tab, "B3")
+  expect tab.count(css(".grave")) == 0
+  tab.reload()
+  expect tab.texts(css(".batch h3 .vial-label")) == ["B1", "B2", "B3"]
+}
+
+test "damaged records are reported, and don't pass for an empty bench" {
+  tab = real_bench_with("B1")
+  tab.store(:unsent, "bench", "damaged")
+  expect tab.has_text(css(".grave"), "The saved batches are damaged")
+}
+
+test "the chime stays off once it's turned off" {
+  tab = open_tab("/")
+  tab.click("Chime")
+  tab.reload()
+  expect tab.attribute("Chime", "aria-pressed") == "false"
+}
