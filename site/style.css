@@ -51,6 +51,7 @@ html, body { background: var(--desk); font-variant-numeric: tabular-nums }
 }
 
 .section-head h2 { margin: 0; font-size: 1.4rem }
+.section-head button:not(.ghost, :hover) { background: var(--paper); box-shadow: 0 0 0 1px var(--rule) }
 
 .stage-fixation { --fluid: #d98f96 }
 .stage-rinse { --fluid: #8fc3df }

@@ -41,7 +41,7 @@ pub view ChangeDialog(changing: Changing) {
 
 view Heading(batch: Batch, part: Str) {
   <header class="heading">
-    <div class="picture"><Vial batch={batch}/></div>
+    <Vial batch={batch}/>
     <div>
       <p class="eyebrow">{part}</p>
       <h2><span class="vial-label">{batch.label}</span> " {batch.specimen}"</h2>

@@ -11,7 +11,7 @@
 }
 
 .grave { background: #a92a1e }
-button { flex: none; background: white; color: #1d1b17 }
+.reminder button { flex: none; background: white; color: #1d1b17 }
 
 @media print {
   .reminder { display: none }
