@@ -78,10 +78,7 @@ pub fn update<E>(edit_bench: pure fn(edit Bench) fails E) fails E {
   }
 }
 
-pub fn set_leaving_time(leaves_at: Time) {
-  at = exact_now()
-  update(it => it.set_leaving_time(leaves_at, at))
-}
+pub fn set_leaving_time(leaves_at: Time) { update(it => it.set_leaving_time(leaves_at)) }
 
 pub fn begin_change(id: Int, step: Int) {
   @changing = Changing { id, step }

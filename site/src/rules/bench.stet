@@ -11,8 +11,8 @@ import json { Json }
 pub type Bench {
   pub readonly batches: Map<Int, Batch> = Map(),
   pub readonly leaves_at: Time? = none,
-  // The batches that she has chosen to take no further today than she has to.
-  pub readonly resting: List<Int> = [],
+  // She can choose to begin no new stretch of a batch until some time.
+  rests_until: Map<Int, Time> = Map(),
   next_id: Int = 1,
 }
   claim every id, _ in @batches { id < @next_id }
@@ -104,15 +104,12 @@ pub fn Bench.remove(edit self, id: Int) {
   @batches.retain((other, _) => other != id)
 }
 
-// Once the old leaving time has passed, a new one begins a new day, on which no batch is resting.
-pub fn Bench.set_leaving_time(edit self, leaves_at: Time, now: Time) {
-  if (@leaves_at else now) < now { @resting.clear() }
-  @leaves_at = leaves_at
-}
+pub fn Bench.set_leaving_time(edit self, leaves_at: Time) { @leaves_at = leaves_at }
 
-pub fn Bench.set_resting(edit self, id: Int, is_resting: Bool) {
-  @resting.retain(other => other != id)
-  if is_resting { @resting.push(id) }
+pub fn Bench.rest(edit self, id: Int, until: Time) { @rests_until[id] = until }
+
+pub fn Bench.resting(self, now: Time) -> List<Int> {
+  @rests_until.keys().filter(id => @rests_until[id] > now)
 }
 
 pub fn Bench.jobs(self, now: Time) -> List<Job> {
@@ -133,7 +130,7 @@ pub fn Bench.jobs(self, now: Time) -> List<Job> {
 
 // Without a leaving time, no new stretch is planned.
 pub fn Bench.plan(self, now: Time) -> List<Visit> {
-  plan.plan_day(@jobs(now), @resting, now, @leaves_at else now)
+  plan.plan_day(@jobs(now), @resting(now), now, @leaves_at else now)
 }
 
 pub fn Bench.warnings(self, id: Int, began: Time, now: Time) -> List<Warning> {

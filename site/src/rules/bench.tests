@@ -3,7 +3,7 @@ import ./samples { change_at, short_protocol }
 // A1 and B2 went into fixative at time 0, and are due out of it at 1800.
 fn two_batches() -> Bench {
   var bench = Bench()
-  bench.set_leaving_time(10_000, 0)
+  bench.set_leaving_time(10_000)
   for label in ["A1", "B2"] {
     id = bench.add(label, "Kidney", short_protocol())
     bench.confirm(id, 0, 0, change_at(0, label: label))
@@ -42,12 +42,11 @@ test "a stretch can't begin until each of its warnings is accepted" {
   expect json.try_decode<Bench>(json.encode(bench)) == bench
 }
 
-test "a batch rests until the next day's leaving time is set" {
+test "a batch rests until its time, whatever leaving times are typed meanwhile" {
   var bench = two_batches()
-  bench.set_resting(1, true)
-  bench.set_leaving_time(11_000, 2000)
-  expect bench.plan(2000).map(visit => visit.batch_id) == [2, 2, 2, 2]
-  bench.set_leaving_time(90_000, 80_000)
+  bench.rest(1, 80_000)
+  for leaves_at in [0, 90_000] { bench.set_leaving_time(leaves_at) }
+  expect bench.plan(79_999).map(visit => visit.batch_id) == [2, 2, 2, 2]
   expect bench.plan(80_000).size == 8
 }
 

@@ -31,7 +31,7 @@ pub fn outlooks(bench: Bench, planned: [Visit], now: Time) -> List<Outlook> {
       batch: bench.batches[job.batch_id],
       stop: stop_for(job, visits, bench.leaves_at else now),
       beyond: stop_beyond(job, visits, planned, now),
-      is_resting: bench.resting.has(job.batch_id),
+      is_resting: bench.resting(now).has(job.batch_id),
       visits,
     }
   })

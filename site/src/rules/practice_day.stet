@@ -19,7 +19,7 @@ pub fn Practice.new(start: Time, real_ms: Int) -> Practice {
 fn morning_bench(start: Time) -> Bench {
   yesterday = start - 24 * hour
   var bench = Bench()
-  bench.set_leaving_time(start + 6 * hour, start)
+  bench.set_leaving_time(start + 6 * hour)
 
   kidney = bench.add("K41", "Mouse kidney cortex", examples.standard())
   work(edit bench, kidney, yesterday + 3 * hour, 3)

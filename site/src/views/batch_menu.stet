@@ -1,6 +1,7 @@
 // The things that are done to a batch only now and then.
 import ../navigation
 import ../rules/outlook { Outlook }
+import ../rules/times
 import ../state
 import ./remark_dialog { Purpose, RemarkDialog }
 
@@ -35,6 +36,9 @@ pub view BatchMenu(outlook: Outlook) {
   }
 }
 
+// "Today" lasts until midnight, or until she leaves if that's later.
 fn set_resting(id: Int, is_resting: Bool) {
-  state.update(bench => bench.set_resting(id, is_resting))
+  midnight = times.on_day(state.now, times.o_clock(0), days_later: 1)
+  end = if is_resting { max(midnight, state.current.leaves_at else midnight) } else { state.now }
+  state.update(bench => bench.rest(id, end))
 }

@@ -21,3 +21,13 @@ test "a batch leaves the bench when it's withdrawn, which takes a reason" {
   withdraw(tab, "K41", "Vial broke")
   expect tab.texts(css(".batch h3 .vial-label")) == ["N17", "L08", "H23"]
 }
+
+test "a batch that was stopped for the day goes on the next morning" {
+  tab = open_tab("/")
+  for label in ["K41", "N17", "L08"] { withdraw(tab, label, "Not needed") }
+  tab.click("More for H23")
+  tab.click("Begin no new stretch today")
+  expect on_card(tab, "H23", ".where") == "Stays in 2.5% glutaraldehyde"
+  tab.click("Skip to next morning")
+  expect tab.texts(css(".next h2, .next .big")) == ["H23 into Buffer rinse 1", "Ready"]
+}
