@@ -31,6 +31,7 @@ pub live current: Bench = if @is_practice {
   @saved_bench.value
 }
 
+pub live has_day_ahead = @current.leaves_at is some(at) and at >= @now
 pub live visits = @current.plan(@now)
 pub live outlooks = outlook.outlooks(@current, @visits, @now)
 

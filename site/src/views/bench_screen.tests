@@ -1,5 +1,5 @@
 import test_tabs { css, open_tab, wait }
-import ./steps { leave_at }
+import ./steps { leave_at, on_card, real_bench_with }
 
 with test_tabs
 
@@ -48,4 +48,17 @@ test "a leaving time that has passed means tomorrow only if she says so" {
     == ["Your leaving time, 02:00, has passed. You can't leave until 12:57."]
   tab.click("Leave at 02:00 tomorrow")
   expect tab.texts(css(".time-left")) == ["15 h 30 min until Tue 02:00"]
+}
+
+// From the rinse into the moulds, the baths take 130 minutes and the changes 20.
+test "the next morning, the page asks for a new leaving time before it plans" {
+  real_bench_with("B1").close()
+  wait(23h)
+  tab = open_tab("/")
+  expect tab.is_visible("When must you leave?")
+  expect on_card(tab, "B1", ".countdown") == "Ready since Mon 09:30"
+  expect on_card(tab, "B1", ".why") == "Set a new leaving time, to plan further."
+  tab.click("Leave at 17:00 today")
+  expect on_card(tab, "B1", ".where") == "Moulds at 70 °C by 10:30"
+  expect tab.texts(css(".verdict")) == ["On this plan, you're finished by 10:30."]
 }

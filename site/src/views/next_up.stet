@@ -72,9 +72,11 @@ view NothingToDo() {
     if state.outlooks.is_empty() {
       <h2>"The bench is clear"</h2>
       <p class="muted">"Add a batch, and its first change will appear here."</p>
-    } else if state.current.leaves_at is none {
+    } else if not state.has_day_ahead {
       <h2>"When must you leave?"</h2>
-      <p class="muted">"Nothing is planned until you've said."</p>
+      <p class="muted">
+        "Nothing more is planned until you set a leaving time that's still to come."
+      </p>
     } else {
       <h2>"Nothing more before you leave"</h2>
       <p class="muted">
