@@ -68,6 +68,9 @@ pub fn Job.confirm(edit self, step: Size, at: Time) {
 // The visits up to the next safe stopping place, if none is kept waiting.
 pub fn Job.stretch(self, free_from: Time) -> List<Visit> {
   claim are_in_order(result, free_from)
+  claim if not @is_done() and @moves[@moves.size - 1].is_safe {
+    result.last() is some(last) and @moves[last.step].is_safe
+  }
 
   var job = copy self, visits = List<Visit>()
   while not job.is_done() {

@@ -9,7 +9,9 @@ const time_to_react = minute
 // stretch can begin soonest is added, whole and clear of every other visit, until no more fit
 // before `leaves_at`. Batches that are `resting` begin no stretch. The visits are in order of time.
 pub fn plan_day(jobs: [Job], resting: [Int], now: Time, leaves_at: Time) -> List<Visit> {
+  // She's never at two vials at once, and is kept late only by a stretch that has already begun.
   claim are_in_order(result, now)
+  claim every visit in result { visit.end <= leaves_at or owed_visits(jobs, now).has(visit) }
 
   var remaining = jobs.list()
   var visits = finish_stretches(edit remaining, now)
@@ -24,9 +26,15 @@ pub fn plan_day(jobs: [Job], resting: [Int], now: Time, leaves_at: Time) -> List
   visits
 }
 
+// The visits that are owed to the stretches that have begun.
+pub fn owed_visits(jobs: [Job], now: Time) -> List<Visit> {
+  var remaining = jobs.list()
+  finish_stretches(edit remaining, now)
+}
+
 // Takes each job that's in the middle of a stretch to the end of it. When two are due together, the
 // one that fell due first goes first, and the other waits in its bath.
-pub fn finish_stretches(edit jobs: List<Job>, now: Time) -> List<Visit> {
+fn finish_stretches(edit jobs: List<Job>, now: Time) -> List<Visit> {
   claim are_in_order(result, now)
 
   var visits = List<Visit>(), free_from = now

@@ -1,7 +1,7 @@
 // What the technician has to be told before she begins a stretch.
 import json { Json }
 import ./job { Job, Visit }
-import ./plan { finish_stretches, first_clash }
+import ./plan { first_clash, owed_visits }
 import ./protocol { Time }
 
 pub type Warning =
@@ -65,18 +65,21 @@ fn late_finishes(
 }
 
 fn clashes(stretch: [Visit], others: [Job], now: Time) -> List<Warning> {
+  claim every other in others {
+    every taken in owed_visits(others, now) {
+      if taken.batch_id == other.batch_id
+          and stretch.any(visit => visit.start < taken.end and taken.start < visit.end) {
+        result.any(warning => warning is :clash(label, _) and label == other.label)
+      }
+    }
+  }
+
   owed = owed_visits(others, now)
   others.filter_map(other => {
     busy = owed.filter(visit => visit.batch_id == other.batch_id)
     (needed, taken) = try first_clash(stretch, busy, stretch[0].end - now, 0)
     Warning.clash(other.label, max(needed.start, taken.start))
   })
-}
-
-// The visits that are owed to the stretches that have begun.
-fn owed_visits(jobs: [Job], now: Time) -> List<Visit> {
-  var remaining = jobs.list()
-  finish_stretches(edit remaining, now)
 }
 
 fn visits_if_confirmed(take job: Job, others: [Job], at: Time) -> List<Visit> {

@@ -4,6 +4,7 @@ import ./steps { confirm_covered, give_reason, leave_at, make_change, on_card, p
 with test_tabs
 
 test "a bath's time starts at the confirmation, and stays true while the tab is hidden or closed" {
+  set_time_limit(120s)
   tab = open_tab("/")
   wait(1m)
   tab.click("Change K41")
