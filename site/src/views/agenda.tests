@@ -20,4 +20,7 @@ test "running late brings a notice of the clash that it has caused" {
   expect tab.count(css(".clashes")) == 0
   tab.click("+10 min")
   expect tab.has_text(css(".clashes"), "N17 will have to wait until 10:42 for your hands.")
+  tab.click(css(".agenda button"))
+  expect tab.texts(css(".agenda tbody tr:has(td + td)"))[..2]
+    == ["10:40 K41 Water rinse 1", "10:42 N17 100% ethanol 1 Waits 2 min for your hands."]
 }

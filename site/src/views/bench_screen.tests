@@ -13,6 +13,9 @@ test "each batch shows its bath and counts down" {
     "33:00 left, until 11:03",
     "1:50:00 left, until 12:20",
   ]
+  moons = "[aria-label='Batch L08'] .bath:has(svg)"
+  expect tab.count(css(moons)) == 3
+  for place in [3, 8, 10] { expect tab.count(css("{moons}:nth-child({place})")) == 1 }
   wait(50s)
   tab.reload()
   expect tab.texts(css(".batch .countdown"))[..2]

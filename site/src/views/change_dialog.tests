@@ -1,5 +1,8 @@
 import test_tabs { css, open_tab, wait }
-import ./steps { confirm_covered, give_reason, leave_at, make_change, on_card, problem, read_label }
+import ./steps {
+  add_batch, real_bench_with, confirm_covered, give_reason, leave_at, make_change, on_card, problem,
+  read_label,
+}
 
 with test_tabs
 
@@ -10,6 +13,10 @@ test "a bath's time starts at the confirmation, and stays true while the tab is 
   tab.click("Change K41")
   expect tab.texts(css(".fluids")) == ["1% osmium tetroxide → Water rinse 1 for 10 min"]
   read_label(tab, "k41")
+  expect tab.texts(css(".instructions p")) == [
+    "Draw off the 1% osmium tetroxide, leaving enough to cover the tissue. Add Water rinse 1 at once.",
+    "The spent osmium goes in its own waste.",
+  ]
   wait(1m)
   confirm_covered(tab)
   expect on_card(tab, "K41", ".countdown") == "10:00 left, until 10:42"
@@ -113,4 +120,21 @@ test "two tabs can't record one change twice, and keep each other's changes" {
   second.click("Close")
   make_change(second, "N17")
   expect first.texts(css(".place b"))[..2] == ["Water rinse 1", "100% ethanol 1"]
+}
+
+// A1's next changes take from 10:00 to 10:01, and from 10:16 to 10:17.
+test "a clash comes with the time at which there would be none" {
+  tab = real_bench_with("B1")
+  for label in ["A1", "A2"] {
+    add_batch(tab, label, protocol: "Acrylic for immunolabelling (illustrative)")
+  }
+
+  make_change(tab, "A1", verb: "Start")
+  tab.click("Start A2")
+  expect tab.texts(css(".warnings label, .advice")) == [
+    "This vial and A1 would both need changing at 10:00.",
+    "The plan has room for this at 09:01, if you wait.",
+  ]
+  wait(1m)
+  expect tab.count(css(".warnings, .advice")) == 0
 }

@@ -24,6 +24,7 @@ test "a new batch has no timer until it's started, and no plan until there's a l
   // She can't start a second one at the same time.
   add_batch(tab, "A2", protocol: "Acrylic for immunolabelling (illustrative)")
   expect tab.texts(css(".where")) == ["Buffer rinse by 10:19", "None, so don't start it"]
+  expect on_card(tab, "A2", ".why") == "Going on to Buffer rinse would take until 10:22."
 }
 
 test "the real bench outlasts a reload, and refuses a label that's in use" {
