@@ -40,12 +40,12 @@ pub fn add_batch(tab: BrowserTab, label: Str, protocol: Str = "Rapid biopsy (ill
   tab.click("Put it on the bench")
 }
 
-// The real bench at 09:00 on Monday 2027-03-01, with a rapid biopsy just put into its fixative.
-pub fn real_bench_with(label: Str) -> BrowserTab {
+// The real bench at 09:00 on Monday 2027-03-01, with a batch just put into its fixative.
+pub fn real_bench_with(label: Str, protocol: Str = "Rapid biopsy (illustrative)") -> BrowserTab {
   tab = open_tab("/")
   tab.click("Real bench")
   leave_at(tab, "17:00")
-  add_batch(tab, label)
+  add_batch(tab, label, protocol: protocol)
   tab.click("Start {label}")
   read_label(tab, label)
   tab.type("Done by", "MK")
