@@ -79,7 +79,11 @@ pub fn update<E>(edit_bench: pure fn(edit Bench) fails E) fails E {
   }
 }
 
-pub fn set_leaving_time(leaves_at: Time) { update(it => it.set_leaving_time(leaves_at)) }
+pub fn set_leaving_time(leaves_at: Time) {
+  set_at = exact_now()
+  midnight = times.next_midnight(set_at)
+  update(it => it.set_leaving_time(leaves_at, set_at, midnight))
+}
 
 pub fn begin_change(id: Int, step: Int) {
   @changing = Changing { id, step }

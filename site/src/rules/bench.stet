@@ -2,7 +2,7 @@
 import ./batch { Batch, Change, Refusal, Remark, is_same_label, keeps_record }
 import ./job { Job, Visit }
 import ./plan
-import ./protocol { Protocol, Time, is_written }
+import ./protocol { Protocol, Time, hour, is_written }
 import ./warnings { Warning }
 
 import json { Json }
@@ -28,6 +28,7 @@ pub type Bench {
   claim every method except [remove] {
     every id, was in old @batches { @batches.get(id) is some(now) and keeps_record(was, now) }
   }
+  claim every method except [set_leaving_time] { @leaves_at == old @leaves_at }
 
 pub Bench is Json
 
@@ -104,7 +105,16 @@ pub fn Bench.remove(edit self, id: Int) {
   @batches.retain((other, _) => other != id)
 }
 
-pub fn Bench.set_leaving_time(edit self, leaves_at: Time) { @leaves_at = leaves_at }
+// `midnight` is when today ends, which depends on the device's zone.
+pub fn Bench.set_leaving_time(edit self, leaves_at: Time, now: Time, midnight: Time) {
+  claim succeeds == (leaves_at < midnight or leaves_at - now <= 12 * hour)
+  claim if succeeds { @leaves_at == leaves_at } else { @leaves_at == old @leaves_at }
+
+  // No batch's record changes, and so no countdown does.
+  claim identical(@batches, old @batches)
+
+  @leaves_at = leaves_at
+}
 
 pub fn Bench.rest(edit self, id: Int, until: Time) { @rests_until[id] = until }
 

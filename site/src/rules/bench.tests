@@ -3,7 +3,7 @@ import ./samples { change_at, short_protocol }
 // A1 and B2 went into fixative at time 0, and are due out of it at 1800.
 fn two_batches() -> Bench {
   var bench = Bench()
-  bench.set_leaving_time(10_000)
+  bench.set_leaving_time(10_000, 0, 24 * hour)
   for label in ["A1", "B2"] {
     id = bench.add(label, "Kidney", short_protocol())
     bench.confirm(id, 0, 0, change_at(0, label: label))
@@ -45,7 +45,7 @@ test "a stretch can't begin until each of its warnings is accepted" {
 test "a batch rests until its time, whatever leaving times are typed meanwhile" {
   var bench = two_batches()
   bench.rest(1, 80_000)
-  for leaves_at in [0, 90_000] { bench.set_leaving_time(leaves_at) }
+  for leaves_at in [0, 90_000] { bench.set_leaving_time(leaves_at, 79_999, 24 * hour) }
   expect bench.plan(79_999).map(visit => visit.batch_id) == [2, 2, 2, 2]
   expect bench.plan(80_000).size == 8
 }

@@ -1,12 +1,14 @@
 import ./samples { change_at, short_protocol }
 
+const midnight = 100_000
+
 // The outlook at `now` for a batch that has had its changes at these times.
 fn outlook_after(changes: [Time], now: Time, leaves_at: Time) -> Outlook {
   var bench = Bench()
-  bench.set_leaving_time(99_999)
+  bench.set_leaving_time(99_999, 0, midnight)
   id = bench.add("A1", "Kidney", short_protocol())
   for step, at in changes { bench.confirm(id, step, at, change_at(at)) }
-  bench.set_leaving_time(leaves_at)
+  bench.set_leaving_time(leaves_at, now, midnight)
   outlooks(bench, bench.plan(now), now)[0]
 }
 

@@ -18,8 +18,9 @@ pub fn Practice.new(start: Time, real_ms: Int) -> Practice {
 
 fn morning_bench(start: Time) -> Bench {
   yesterday = start - 24 * hour
+  midnight = start + 13 * hour + 30 * minute
   var bench = Bench()
-  bench.set_leaving_time(start + 6 * hour)
+  bench.set_leaving_time(start + 6 * hour, start, midnight)
 
   kidney = bench.add("K41", "Mouse kidney cortex", examples.standard())
   work(edit bench, kidney, yesterday + 3 * hour, 3)

@@ -68,6 +68,8 @@ pub fn on_day(now: Time, shown: TimeOfDay, days_later: Int = 0) -> Time {
   moment.seconds()
 }
 
+pub fn next_midnight(now: Time) -> Time { on_day(now, o_clock(0), days_later: 1) }
+
 pub fn o_clock(hours: Int, minutes: Int = 0) -> TimeOfDay {
   TimeOfDay.from_ms_since_midnight((hours * hour + minutes * minute) * 1000)
 }

@@ -38,7 +38,7 @@ pub view BatchMenu(outlook: Outlook) {
 
 // "Today" lasts until midnight, or until she leaves if that's later.
 fn set_resting(id: Int, is_resting: Bool) {
-  midnight = times.on_day(state.now, times.o_clock(0), days_later: 1)
+  midnight = times.next_midnight(state.now)
   end = if is_resting { max(midnight, state.current.leaves_at else midnight) } else { state.now }
   state.update(bench => bench.rest(id, end))
 }
