@@ -2,13 +2,16 @@
 // each with its own clock, so a practice time can't get onto a real record.
 import page
 import ./rules/bench { Bench }
+import ./rules/leaving
 import ./rules/outlook
 import ./rules/practice_clock { Speed }
 import ./rules/practice_day { Practice }
 import ./rules/protocol { Time }
 import ./rules/times
+import ./rules/wording
 
 import storage
+import widgets/toasts
 
 // The change that the technician is being guided through.
 pub data Changing { id: Int, step: Int }
@@ -30,6 +33,12 @@ pub live current: Bench = if @is_practice {
 } else {
   @saved_bench.value
 }
+
+pub live offered_leaving_time: Time? =
+  if @current.leaves_at is some(at) and at < @now { leaving.offer(at, @now) } else { none }
+
+pub live is_offer_for_today =
+  @offered_leaving_time is some(at) and times.date(at) == times.date(@now)
 
 pub live has_day_ahead = @current.leaves_at is some(at) and at >= @now
 pub live visits = @current.plan(@now)
@@ -82,7 +91,9 @@ pub fn update<E>(edit_bench: pure fn(edit Bench) fails E) fails E {
 pub fn set_leaving_time(leaves_at: Time) {
   set_at = exact_now()
   midnight = times.next_midnight(set_at)
-  update(it => it.set_leaving_time(leaves_at, set_at, midnight))
+  update(it => it.set_leaving_time(leaves_at, set_at, midnight)) catch refusal {
+    toasts.show(wording.of_refusal(refusal), kind: :error)
+  }
 }
 
 pub fn begin_change(id: Int, step: Int) {

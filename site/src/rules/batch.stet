@@ -32,6 +32,7 @@ pub type Refusal =
   | not_warned
   | needs_label
   | label_in_use
+  | too_far_ahead
 
 // `changes[i]` put the tissue into the bath `protocol.steps[i]`, and one more change ends the run.
 // The protocol is the batch's own copy, so a later edit of the original can't reach it.

@@ -1,6 +1,7 @@
 // The bench is every batch, open or closed, and the time at which the technician has to leave.
 import ./batch { Batch, Change, Refusal, Remark, is_same_label, keeps_record }
 import ./job { Job, Visit }
+import ./leaving
 import ./plan
 import ./protocol { Protocol, Time, hour, is_written }
 import ./warnings { Warning }
@@ -113,6 +114,7 @@ pub fn Bench.set_leaving_time(edit self, leaves_at: Time, now: Time, midnight: T
   // No batch's record changes, and so no countdown does.
   claim identical(@batches, old @batches)
 
+  if not leaving.is_allowed(leaves_at, now, midnight) { fail Refusal.too_far_ahead }
   @leaves_at = leaves_at
 }
 

@@ -50,6 +50,15 @@ test "a batch rests until its time, whatever leaving times are typed meanwhile" 
   expect bench.plan(80_000).size == 8
 }
 
+test "a leaving time on a later date is refused if it's more than 12 hours away" {
+  var bench = two_batches()
+  (now, midnight) = (17 * hour, 24 * hour)
+  expect bench.set_leaving_time(29 * hour + 1, now, midnight) fails Refusal.too_far_ahead
+  expect bench == two_batches()
+  bench.set_leaving_time(29 * hour, now, midnight)
+  expect bench.leaves_at == 29 * hour
+}
+
 test "a run can't be removed while it's under way, and its number isn't used again" {
   var bench = two_batches()
   bench.withdraw(2, Remark { at: 5, operator: "MK", text: "Vial broke" })

@@ -15,6 +15,7 @@ pub table of_refusal(refusal: Refusal) -> Str {
   :not_warned      => "Tick each warning to go ahead in spite of it."
   :needs_label     => "Enter the label that's on the vial."
   :label_in_use    => "Another vial on the bench has that label."
+  :too_far_ahead   => "A leaving time tomorrow can be at most 12 hours away."
 }
 
 pub fn of_warning(warning: Warning, now: Time) -> Text {

@@ -49,8 +49,12 @@ test "a leaving time that has passed means tomorrow only if she says so" {
   leave_at(tab, "02:00")
   expect tab.texts(css(".verdict"))
     == ["Your leaving time, 02:00, has passed. You can't leave until 12:57."]
-  tab.click("Leave at 02:00 tomorrow")
-  expect tab.texts(css(".time-left")) == ["15 h 30 min until Tue 02:00"]
+  expect not tab.is_visible("Leave at 02:00 tomorrow")
+  tab.close()
+  wait(3h + 30m)
+  later = open_tab("/")
+  later.click("Leave at 02:00 tomorrow")
+  expect later.texts(css(".time-left")) == ["12 h until Tue 02:00"]
 }
 
 // From the rinse into the moulds, the baths take 130 minutes and the changes 20.

@@ -60,10 +60,6 @@ view Verdict(leaves_at: Time) {
 }
 
 view LeavingTimePassed(leaves_at: Time) {
-  live shown = times.time_of_day(leaves_at)
-  live is_ahead_today = times.on_day(state.now, @shown) > state.now
-  live next = times.on_day(state.now, @shown, days_later: if @is_ahead_today { 0 } else { 1 })
-
   <p class="verdict asks" class.late={not state.visits.is_empty()}>
     "Your leaving time, {times.near(leaves_at, state.now)}, has passed. "
     if state.visits.last() is some(last) {
@@ -72,7 +68,9 @@ view LeavingTimePassed(leaves_at: Time) {
       "No batch is in a bath that can't be left."
     }
   </p>
-  <button on.click={state.set_leaving_time(@next)}>
-    "Leave at {times.clock(leaves_at)} {if @is_ahead_today { "today" } else { "tomorrow" }}"
-  </button>
+  if state.offered_leaving_time is some(next) {
+    <button on.click={state.set_leaving_time(next)}>
+      "Leave at {times.clock(leaves_at)} {if state.is_offer_for_today { "today" } else { "tomorrow" }}"
+    </button>
+  }
 }
