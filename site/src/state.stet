@@ -40,7 +40,9 @@ pub live offered_leaving_time: Time? =
 pub live is_offer_for_today =
   @offered_leaving_time is some(at) and times.date(at) == times.date(@now)
 
-pub live has_day_ahead = @current.leaves_at is some(at) and at >= @now
+// She's asked at the start of a day. At the end of one, she can just go home.
+pub live needs_leaving_time = @current.leaves_at is none or @is_offer_for_today
+
 pub live visits = @current.plan(@now)
 pub live outlooks = outlook.outlooks(@current, @visits, @now)
 

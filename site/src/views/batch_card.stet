@@ -77,7 +77,7 @@ view SafeStop(outlook: Outlook) {
           " by {times.done_by(visit.end, state.now)}"
         }
         :stays => <strong>"Stays in {@batch.place_name(@batch.changes.size - 1)}"</strong>
-        :not_started if not state.has_day_ahead => <strong>"Not planned yet"</strong>
+        :not_started if state.needs_leaving_time => <strong>"Not planned yet"</strong>
         :not_started => <strong>"None, so don't start it"</strong>
       }
     </p>
@@ -91,7 +91,7 @@ fn explanation(outlook: Outlook) -> Text {
     return "That's {times.rough(visit.end - leaves_at)} after you must leave."
   }
 
-  if not state.has_day_ahead { return "Set a new leaving time, to plan further." }
+  if state.needs_leaving_time { return "Set a new leaving time, to plan further." }
   if outlook.is_resting { return "You chose to take it no further today." }
   beyond = outlook.beyond else return "Nothing is left for tomorrow."
   if beyond.step == outlook.batch.protocol.steps.size {

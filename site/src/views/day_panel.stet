@@ -60,7 +60,7 @@ view Verdict(leaves_at: Time) {
 }
 
 view LeavingTimePassed(leaves_at: Time) {
-  <p class="verdict asks" class.late={not state.visits.is_empty()}>
+  <p class="verdict" class.asks={state.needs_leaving_time} class.late={not state.visits.is_empty()}>
     "Your leaving time, {times.near(leaves_at, state.now)}, has passed. "
     if state.visits.last() is some(last) {
       "You can't leave until {times.done_by(last.end, state.now)}."
@@ -72,5 +72,9 @@ view LeavingTimePassed(leaves_at: Time) {
     <button on.click={state.set_leaving_time(next)}>
       "Leave at {times.clock(leaves_at)} {if state.is_offer_for_today { "today" } else { "tomorrow" }}"
     </button>
+  } else {
+    <p class="muted">
+      "If you're staying on, you can enter a later time. Otherwise, set tomorrow's when you're back."
+    </p>
   }
 }

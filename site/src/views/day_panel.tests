@@ -1,7 +1,10 @@
 import test_tabs { BrowserTab, css, open_blank_tab, open_tab, wait }
-import ./steps { make_change, on_card, real_bench_with }
+import ./steps { add_batch, make_change, on_card, real_bench_with }
 
 with test_tabs
+
+const advice =
+  "If you're staying on, you can enter a later time. Otherwise, set tomorrow's when you're back."
 
 // A closed tab has no ticks to run, so hours pass at once.
 fn reopened_after(tab: BrowserTab, away: Duration) -> BrowserTab {
@@ -50,6 +53,25 @@ test "when her leaving time passes, she isn't offered a night at the bench" {
     == ["B1 wouldn't be safe to leave until 19:29, 2 h 29 min after the leaving time of 17:00."]
 }
 
+test "with every batch safe, nothing asks for a time before she goes" {
+  set_time_limit(120s)
+  tab = safe_after_leaving_time()
+  add_batch(tab, "B2")
+  expect tab.texts(css(".verdict"))
+    == ["Your leaving time, 17:00, has passed. No batch is in a bath that can't be left."]
+  expect tab.is_visible(advice) and tab.count(css(".verdict.asks")) == 0
+  expect tab.texts(css(".next h2, .next p")) == [
+    "Nothing more before you leave",
+    "Every batch that has been started is in a bath where it can stay overnight.",
+  ]
+  expect tab.texts(css(".where, .why")) == [
+    "Stays in Buffer rinse 2",
+    "Going on to 70% ethanol would take until 19:29.",
+    "None, so don't start it",
+    "Going on to 2.5% glutaraldehyde would take until 17:07.",
+  ]
+}
+
 test "she can stay on by entering a later time" {
   set_time_limit(120s)
   tab = safe_after_leaving_time()
@@ -74,7 +96,7 @@ test "a time tomorrow is offered once it's exactly 12 hours away" {
   set_time_limit(120s)
   tab = safe_after_leaving_time()
   steps.leave_at(tab, "05:05")
-  expect offers(tab) == ["Leave at 05:05 tomorrow"]
+  expect offers(tab) == ["Leave at 05:05 tomorrow"] and not tab.is_visible(advice)
   steps.leave_at(tab, "05:06")
   expect offers(tab) == []
   wait(59s)
@@ -89,6 +111,7 @@ test "if she sets nothing, the next morning offers yesterday's time for today" {
   tab = reopened_after(safe_after_leaving_time(), 14h + 55m)
   expect tab.texts(css(".clock")) == ["08:00:00"]
   expect on_card(tab, "B1", ".where") == "Stays in Buffer rinse 2"
+  expect not tab.is_visible(advice) and tab.count(css(".verdict.asks")) == 1
   tab.click("Leave at 17:00 today")
   expect on_card(tab, "B1", ".where") == "2:1 resin and solvent by 13:08"
 }
@@ -99,7 +122,7 @@ test "a stretch that keeps her late brings no offer for tomorrow" {
   tab = after_leaving_time([5h, 10m, 10m, 1h, 10m, 10m, 80m])
   expect tab.texts(css(".verdict"))
     == ["Your leaving time, 17:00, has passed. You can't leave until 17:11."]
-  expect offers(tab) == []
+  expect offers(tab) == [] and tab.is_visible(advice)
 }
 
 test "a typed time is today's, even 16 hours off" {

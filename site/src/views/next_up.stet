@@ -72,7 +72,7 @@ view NothingToDo() {
     if state.outlooks.is_empty() {
       <h2>"The bench is clear"</h2>
       <p class="muted">"Add a batch, and its first change will appear here."</p>
-    } else if not state.has_day_ahead {
+    } else if state.needs_leaving_time {
       <h2>"When must you leave?"</h2>
       <p class="muted">
         "Nothing more is planned until you set a leaving time that's still to come."
