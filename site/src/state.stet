@@ -34,8 +34,11 @@ pub live current: Bench = if @is_practice {
   @saved_bench.value
 }
 
-pub live offered_leaving_time: Time? =
-  if @current.leaves_at is some(at) and at < @now { leaving.offer(at, @now) } else { none }
+pub live offered_leaving_time: Time? = if @current.leaves_at is some(at) and at < @now {
+  leaving.offer(at, @now)
+} else {
+  none
+}
 
 pub live is_offer_for_today =
   @offered_leaving_time is some(at) and times.date(at) == times.date(@now)
