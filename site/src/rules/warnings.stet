@@ -21,7 +21,26 @@ pub fn Warning.is_same_concern(self, other: Warning) -> Bool {
 }
 
 pub fn are_accepted(warnings: [Warning], accepted: [Warning]) -> Bool {
+  claim result == every warning in warnings { is_ticked(warning, accepted) }
+
   warnings.all(warning => accepted.any(seen => seen.is_same_concern(warning)))
+}
+
+// A tick counts only for the same kind of warning, about the same batch.
+pub spec fn is_ticked(warning: Warning, ticks: [Warning]) -> Bool {
+  match warning {
+    :no_leaving_time => ticks.has(:no_leaving_time)
+    :late(label, _, _) => says_late(ticks, label)
+    :clash(label, _) => says_clash(ticks, label)
+  }
+}
+
+pub spec fn says_late(warnings: [Warning], label: Str) -> Bool {
+  any warning in warnings { warning is :late(named, _, _) and named == label }
+}
+
+pub spec fn says_clash(warnings: [Warning], label: Str) -> Bool {
+  any warning in warnings { warning is :clash(named, _) and named == label }
 }
 
 // The warnings for the job's next change, which was taken in hand at `began`. She may confirm it at
@@ -69,7 +88,7 @@ fn clashes(stretch: [Visit], others: [Job], now: Time) -> List<Warning> {
     every taken in owed_visits(others, now) {
       if taken.batch_id == other.batch_id
           and stretch.any(visit => visit.start < taken.end and taken.start < visit.end) {
-        result.any(warning => warning is :clash(label, _) and label == other.label)
+        says_clash(result, other.label)
       }
     }
   }

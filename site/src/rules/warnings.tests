@@ -43,6 +43,17 @@ test "there's no warning in the middle of a stretch" {
   expect before_stretch(job_at(0, 2, 0), [job_at(1, 2, 0)], 0, 0, 0) == []
 }
 
+test "a tick counts for its own warning as the times creep, and for no other" {
+  ticks: List<Warning> = [
+    :no_leaving_time, :late("A1", 90, 60), :late("B2", 90, 60), :clash("A1", 30), :clash("B2", 30),
+  ]
+  crept: List<Warning> = [
+    :no_leaving_time, :late("A1", 95, 60), :late("B2", 95, 60), :clash("A1", 35), :clash("B2", 35),
+  ]
+  (ticked, raised) = (each(0..5), each(0..5))
+  expect are_accepted([crept[raised]], [ticks[ticked]]) == (ticked == raised)
+}
+
 fn jobs_of(drawn: [Drawn]) -> List<Job> {
   List.filled_by(min(drawn.size, 4), id => drawn[id].job(id))
 }

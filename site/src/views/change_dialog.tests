@@ -91,6 +91,35 @@ test "she's warned of a late finish and a clash before the stretch begins" {
   expect on_card(tab, "H23", ".stop .eyebrow") == "No safe stop before you leave"
 }
 
+test "clashes with two batches need a tick each" {
+  set_time_limit(120s)
+  tab = real_bench_with("A1", protocol: "Acrylic for immunolabelling (illustrative)")
+  for label in ["A2", "A3"] {
+    add_batch(tab, label, protocol: "Acrylic for immunolabelling (illustrative)")
+  }
+
+  first = "This vial and A1 would both need changing at 10:00."
+  second = "This vial and A2 would both need changing at 10:01."
+  tab.click("Start A2")
+  tab.click(first)
+  read_label(tab, "A2")
+  confirm_covered(tab)
+
+  tab.click("Start A3")
+  tab.click(first)
+  expect tab.is_checked(first) and not tab.is_checked(second)
+  read_label(tab, "A3")
+  expect problem(tab) == "Tick each warning to go ahead in spite of it."
+  tab.click(second)
+  tab.click(first)
+  expect tab.is_checked(second) and not tab.is_checked(first)
+  tab.click(first)
+  tab.click("Continue")
+  confirm_covered(tab)
+  steps.open_record(tab, "EM-0003")
+  expect tab.texts(css(".findings p")) == [first, second]
+}
+
 test "a warning that arises while she dawdles has to be accepted too" {
   tab = open_tab("/")
   wait(45s)
