@@ -2,8 +2,10 @@
 // next, which can't be paused once it has begun.
 import ./protocol { Move, Seconds, Time }
 
-// `moves[next]` is the next change, and may be made from `due` on.
+// `moves[next]` is the next change, and may be made from `due` on. The last move is a safe one, so
+// every stretch has a safe end.
 pub data Job { batch_id: Int, label: Text, moves: List<Move>, next: Size, due: Time }
+  where next <= moves.size and moves.size > 0 and moves[moves.size - 1].is_safe
 
 // A time for which the technician's hands are at one vial. The next bath starts when it ends.
 pub data Visit {
@@ -68,9 +70,7 @@ pub fn Job.confirm(edit self, step: Size, at: Time) {
 // The visits up to the next safe stopping place, if none is kept waiting.
 pub fn Job.stretch(self, free_from: Time) -> List<Visit> {
   claim are_in_order(result, free_from)
-  claim if not @is_done() and @moves[@moves.size - 1].is_safe {
-    result.last() is some(last) and @moves[last.step].is_safe
-  }
+  claim if not @is_done() { result.last() is some(last) and @moves[last.step].is_safe }
 
   var job = copy self, visits = List<Visit>()
   while not job.is_done() {

@@ -59,8 +59,13 @@ pub data Move { hands: Seconds, bath: Seconds, is_safe: Bool } where hands > 0 a
 pub fn Protocol.moves(self) -> List<Move> {
   claim result.size == @steps.size + 1
   claim every i, step in @steps {
-    result[i].is_safe == step.is_safe_overnight and result[i].bath == step.minutes * 60
+    result[i].is_safe == step.is_safe_overnight
+      and result[i].bath == step.minutes * 60
+      and result[i].hands == step.hands_minutes * 60
   }
+
+  // A finished run can be left, so the last stretch has a safe end whatever its last bath is.
+  claim result[@steps.size] is Move { hands: 60, bath: 0, is_safe: true }
 
   var moves = @steps.map(step => Move {
     hands: step.hands_minutes * minute,

@@ -21,3 +21,8 @@ test "a protocol's times count the changes as well as the baths" {
   // From 100% ethanol into the moulds, the baths take 95 minutes and the changes 14.
   expect examples.rapid().longest_stretch() == 109 * minute
 }
+
+test "the end of a run is a safe stop, even if the last bath isn't" {
+  staining = Protocol { name: "Stain", steps: [Step { fluid: "Lead", stage: :stain, minutes: 5 }] }
+  expect staining.moves().map(move => move.is_safe) == [false, true]
+}

@@ -1,5 +1,5 @@
 import test_tabs { css, open_tab }
-import ./steps { leave_at, real_bench_with }
+import ./steps { add_batch, leave_at, on_card, real_bench_with }
 
 with test_tabs
 
@@ -12,6 +12,29 @@ test "the changes to come are listed up to the last safe stop" {
     "09:36 B1 1% osmium tetroxide Begins a stretch that can't be paused.",
     "09:58 B1 Water rinse",
     "10:05 B1 70% ethanol Safe to leave.",
+  ]
+}
+
+test "a run whose last bath can't be left is safe only once it has ended" {
+  set_time_limit(120s)
+  tab = open_tab("/")
+  tab.click("Real bench")
+  tab.click("Protocols")
+  tab.click("New protocol")
+  tab.type("Name", "Stain")
+  tab.type("Fluid 1", "Lead")
+  tab.click("Save protocol")
+  tab.click("Bench")
+  add_batch(tab, "B1", protocol: "Stain (illustrative)")
+  leave_at(tab, "09:11")
+  expect on_card(tab, "B1", ".where") == "None, so don't start it"
+  expect on_card(tab, "B1", ".why") == "Finishing the run would take until 09:12."
+  leave_at(tab, "09:12")
+  expect on_card(tab, "B1", ".where") == "End of run by 09:12"
+  tab.click("2 changes to come")
+  expect tab.texts(css(".agenda tbody tr:has(td + td)")) == [
+    "09:00 B1 Lead Begins a stretch that can't be paused.",
+    "09:11 B1 End of run Safe to leave.",
   ]
 }
 
