@@ -102,8 +102,12 @@ pub fn findings(batch: Batch) -> List<Finding> {
   var found = List<Finding>()
   for index, change in batch.changes {
     (at, operator) = (change.at, change.operator)
-    if timing_of(batch, index - 1, change) is some((kind, text)) {
+    if early_end_of(batch, index - 1, change) is some((kind, text)) {
       found.push(Finding { at, kind, line: index, text, operator })
+    }
+
+    if overrun_of(batch, index - 1) is some(text) {
+      found.push(Finding { at, kind: :overran, line: index, text, operator })
     }
 
     if change.coverage is :exposed(text) {
@@ -125,24 +129,27 @@ fn finding_of(remark: Remark, kind: Kind) -> Finding {
   Finding { at: remark.at, kind, line: none, text: remark.text, operator: remark.operator }
 }
 
-// What's to be said, if anything, of how long a bath ran before the change that ended it.
-fn timing_of(batch: Batch, index: Int, ending: Change) -> (Kind, Text)? {
+// What's to be said, if anything, of a change that was begun before this bath's time was up.
+fn early_end_of(batch: Batch, index: Int, ending: Change) -> (Kind, Text)? {
   bath = try batch.protocol.steps.get(index)
   extra = (try time_in_bath(batch, index)) - bath.duration()
   if extra < 0 {
     return (:cut_short, "{bath.fluid}, by {times.exact(-extra)}. Reason: {ending.early_reason}")
   }
 
-  if is_written(ending.early_reason) {
-    return (
-      :begun_early,
-      "{bath.fluid} ran {times.exact(extra)} over even so. Reason: {ending.early_reason}",
-    )
-  }
+  if not is_written(ending.early_reason) { return none }
+  (
+    :begun_early,
+    "{bath.fluid} ran {times.exact(extra)} over even so. Reason: {ending.early_reason}",
+  )
+}
 
+fn overrun_of(batch: Batch, index: Int) -> Text? {
+  bath = try batch.protocol.steps.get(index)
+  extra = (try time_in_bath(batch, index)) - bath.duration()
   allowed = batch.protocol.moves()[index + 1].hands + tolerated_delay
   if bath.is_safe_overnight or extra <= allowed { return none }
-  (:overran, "{bath.fluid}, by {times.exact(extra)}.")
+  "{bath.fluid}, by {times.exact(extra)}."
 }
 
 pub fn to_csv(run: Str, batch: Batch) -> Text {

@@ -34,6 +34,23 @@ test "only a bath that can't be paused can overrun" {
     == ["2 Overran: Osmium, by 6 min 1 s."]
 }
 
+test "an overrun allows for the change that ends the bath, and not the one that began it" {
+  var uneven = short_protocol()
+  uneven.steps[1].hands_minutes = 9
+  uneven.steps[2].hands_minutes = 3
+  var batch = Batch("A1", "Kidney", uneven)
+  over = each(0, 1)
+  for step, at in [0, 1800, 3000 + 8 * minute + over] { batch.confirm(step, change_at(at)) }
+  expect told(batch).join("") == ["", "2 Overran: Osmium, by 8 min 1 s."][over]
+}
+
+test "a reason for beginning a change early doesn't hide an overrun" {
+  expect told(batch_with([change_at(0), change_at(1800), change_at(6600, reason: "Black")])) == [
+    "2 Change begun early: Osmium ran 1 h over even so. Reason: Black",
+    "2 Overran: Osmium, by 1 h.",
+  ]
+}
+
 test "a spreadsheet can't run a note as a formula" {
   var batch = batch_with([])
   batch.add_note(Remark { at: 0, operator: "MK", text: "=1+1" })
