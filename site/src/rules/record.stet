@@ -99,30 +99,119 @@ fn time_in_bath(batch: Batch, index: Int) -> Seconds? {
 
 // In order of time.
 pub fn findings(batch: Batch) -> List<Finding> {
+  // No deviation is left off the record, and none is made up.
+  claim every index in 0..batch.changes.size { tells_of_change(result, batch, index) }
+  claim every finding in result { is_true_of(batch, finding) }
+  claim every note in batch.notes { tells_of_remark(result, note, :note) }
+  claim if batch.withdrawal is some(reason) { tells_of_remark(result, reason, :withdrawn) }
+  claim every i in 1..result.size { result[i - 1].at <= result[i].at }
+
   var found = List<Finding>()
-  for index, change in batch.changes {
-    (at, operator) = (change.at, change.operator)
-    if early_end_of(batch, index - 1, change) is some((kind, text)) {
-      found.push(Finding { at, kind, line: index, text, operator })
-    }
+  for index in 0..batch.changes.size {
+    invariant every earlier in 0..index { tells_of_change(found, batch, earlier) }
 
-    if overrun_of(batch, index - 1) is some(text) {
-      found.push(Finding { at, kind: :overran, line: index, text, operator })
-    }
-
-    if change.coverage is :exposed(text) {
-      found.push(Finding { at, kind: :exposed, line: index + 1, text, operator })
-    }
-
-    for warning in change.accepted {
-      text = wording.of_warning(warning, at)
-      found.push(Finding { at, kind: :warned, line: index + 1, text, operator })
-    }
+    spec before = found
+    more = findings_at_change(batch, index)
+    found.extend(more)
+    proof still_tells(before, found, batch)
+    proof still_tells(more, found, batch)
   }
 
+  spec of_changes = found
   if batch.withdrawal is some(reason) { found.push(finding_of(reason, :withdrawn)) }
   for note in batch.notes { found.push(finding_of(note, :note)) }
-  found.sorted_by(finding => finding.at)
+  found.sort_by(finding => finding.at)
+  proof still_tells(of_changes, found, batch)
+  found
+}
+
+fn findings_at_change(batch: Batch, index: Int) -> List<Finding> {
+  claim tells_of_change(result, batch, index)
+  claim every finding in result { is_true_of(batch, finding) }
+
+  var found = List<Finding>()
+  change = batch.changes[index]
+  (at, operator) = (change.at, change.operator)
+  if early_end_of(batch, index - 1, change) is some((kind, text)) {
+    found.push(Finding { at, kind, line: index, text, operator })
+  }
+
+  if overrun_of(batch, index - 1) is some(text) {
+    found.push(Finding { at, kind: :overran, line: index, text, operator })
+  }
+
+  if change.coverage is :exposed(text) {
+    found.push(Finding { at, kind: :exposed, line: index + 1, text, operator })
+  }
+
+  for warning in change.accepted {
+    text = wording.of_warning(warning, at)
+    found.push(Finding { at, kind: :warned, line: index + 1, text, operator })
+  }
+
+  found
+}
+
+// The change at `index` ends the bath on line `index`, and begins the one on the next line.
+spec fn tells_of_change(found: [Finding], batch: Batch, index: Int) -> Bool {
+  change = batch.changes.get(index) else return false
+  (if was_cut_short(batch, index) { tells(found, :cut_short, index, change.early_reason) })
+    and (if has_overrun(batch, index) { tells(found, :overran, index, "") })
+    and (if change.coverage is :exposed(account) { tells(found, :exposed, index + 1, account) })
+    and (if change.accepted.size > 0 { tells(found, :warned, index + 1, "") })
+}
+
+proof fn still_tells(fewer: [Finding], more: [Finding], batch: Batch) {
+  require every finding in fewer { more.has(finding) }
+  claim every index in 0..batch.changes.size {
+    if tells_of_change(fewer, batch, index) { tells_of_change(more, batch, index) }
+  }
+}
+
+spec fn tells(found: [Finding], kind: Kind, line: Int, her_words: Str) -> Bool {
+  any one in found {
+    one.kind == kind and one.line == line and one.text.ends_with(her_words)
+  }
+}
+
+spec fn tells_of_remark(found: [Finding], remark: Remark, kind: Kind) -> Bool {
+  any one in found {
+    one.kind == kind
+      and one.at == remark.at
+      and one.text == remark.text
+      and one.operator == remark.operator
+  }
+}
+
+spec fn is_true_of(batch: Batch, finding: Finding) -> Bool {
+  line = finding.line else 0
+  match finding.kind {
+    :cut_short => was_cut_short(batch, line)
+    :overran => has_overrun(batch, line)
+    :exposed => batch.changes.get(line - 1) is some(change) and change.coverage is :exposed(_)
+    :withdrawn => batch.withdrawal is not none
+    :begun_early => batch.changes.get(line) is some(change) and is_written(change.early_reason)
+    :warned | :note => true
+  }
+}
+
+spec fn was_cut_short(batch: Batch, line: Int) -> Bool {
+  time_over(batch, line) is some(over) and over < 0
+}
+
+// The change that ends the last bath takes a minute.
+spec fn has_overrun(batch: Batch, line: Int) -> Bool {
+  bath = batch.protocol.steps.get(line - 1) else return false
+  next_change = batch.protocol.steps.get(line)?.hands_minutes else 1
+  not bath.is_safe_overnight
+    and time_over(batch, line) is some(over)
+    and over > (next_change + 5) * 60
+}
+
+// How far past its time the bath on this line ran, if a change has ended it.
+spec fn time_over(batch: Batch, line: Int) -> Seconds? {
+  (began, ended) = (try batch.changes.get(line - 1), try batch.changes.get(line))
+  ended.at - began.at - (try batch.protocol.steps.get(line - 1)).minutes * 60
 }
 
 fn finding_of(remark: Remark, kind: Kind) -> Finding {
