@@ -1,9 +1,9 @@
 // The bench is every batch, open or closed, and the time at which the technician has to leave.
 import ./batch { Batch, Change, Refusal, Remark, is_same_label, keeps_record }
-import ./job { Job, Visit }
+import ./job { Job, Visit, are_distinct, are_in_order }
 import ./leaving
 import ./plan
-import ./protocol { Protocol, Time, hour, is_written }
+import ./protocol { Protocol, Time, are_moves_for, hour, is_written }
 import ./warnings { Warning }
 
 import json { Json }
@@ -118,15 +118,40 @@ pub fn Bench.set_leaving_time(edit self, leaves_at: Time, now: Time, midnight: T
   @leaves_at = leaves_at
 }
 
-pub fn Bench.rest(edit self, id: Int, until: Time) { @rests_until[id] = until }
+pub fn Bench.rest(edit self, id: Int, until: Time) {
+  claim identical(@batches, old @batches)
+  claim every other: Int {
+    @rests_until.get(other) == if other == id { some(until) } else { old @rests_until.get(other) }
+  }
+
+  @rests_until[id] = until
+}
 
 pub fn Bench.resting(self, now: Time) -> List<Int> {
+  claim every id: Int {
+    result.has(id) == (@rests_until.get(id) is some(until) and now < until)
+  }
+
   @rests_until.keys().filter(id => @rests_until[id] > now)
 }
 
 pub fn Bench.jobs(self, now: Time) -> List<Job> {
+  // The planner gets each open batch once, as it really is, and nothing else.
+  claim are_distinct(result)
+  claim every job in result {
+    @batches.get(job.batch_id) is some(batch) and batch.is_open() and stands_for(job, batch, now)
+  }
+
+  claim every id, batch in @batches {
+    if batch.is_open() {
+      any job in result { job.batch_id == id }
+    }
+  }
+
   var jobs = List<Job>()
   for id, batch in @batches {
+    invariant are_distinct(jobs) and every job in jobs { not _rest.has(job.batch_id) }
+
     if not batch.is_open() { continue }
     jobs.push(Job {
       batch_id: id,
@@ -140,8 +165,25 @@ pub fn Bench.jobs(self, now: Time) -> List<Job> {
   jobs
 }
 
+spec fn stands_for(job: Job, batch: Batch, now: Time) -> Bool {
+  job.label == batch.label
+    and job.next == batch.changes.size
+    and job.due == (batch.due() else now)
+    and are_moves_for(job.moves, batch.protocol.steps)
+}
+
 // Without a leaving time, no new stretch is planned.
 pub fn Bench.plan(self, now: Time) -> List<Visit> {
+  claim if @leaves_at is some(leaves_at) {
+    result == plan.plan_day(@jobs(now), @resting(now), now, leaves_at)
+  }
+
+  claim are_in_order(result, now)
+  claim every visit in result {
+    (@leaves_at is some(leaves_at) and visit.end <= leaves_at)
+      or plan.owed_visits(@jobs(now), now).has(visit)
+  }
+
   plan.plan_day(@jobs(now), @resting(now), now, @leaves_at else now)
 }
 

@@ -42,6 +42,15 @@ test "a stretch can't begin until each of its warnings is accepted" {
   expect json.try_decode<Bench>(json.encode(bench)) == bench
 }
 
+test "the planner is given the open batches, each with its own next change and due time" {
+  var bench = two_batches()
+  for label in ["C3", "D4"] { _ = bench.add(label, "Liver", short_protocol()) }
+  bench.confirm(2, 1, 2000, change_at(2000, label: "B2"))
+  bench.withdraw(3, Remark { at: 5, operator: "MK", text: "Vial broke" })
+  expect bench.jobs(2500).map(job => "{job.batch_id} {job.label} {job.next} {job.due}")
+    == ["1 A1 1 1800", "2 B2 2 3200", "4 D4 0 2500"]
+}
+
 test "a batch rests until its time, whatever leaving times are typed meanwhile" {
   var bench = two_batches()
   bench.rest(1, 80_000)

@@ -88,3 +88,9 @@ pub spec fn are_in_order(visits: [Visit], earliest: Time) -> Bool {
     earliest <= visit.start and every earlier in 0..later { visits[earlier].end <= visit.start }
   }
 }
+
+pub spec fn are_distinct(jobs: [Job]) -> Bool {
+  every later, job in jobs {
+    every earlier in 0..later { jobs[earlier].batch_id != job.batch_id }
+  }
+}

@@ -57,15 +57,7 @@ pub data Move { hands: Seconds, bath: Seconds, is_safe: Bool } where hands > 0 a
 
 // There's a move into each bath, and one more that takes the batch out of the last.
 pub fn Protocol.moves(self) -> List<Move> {
-  claim result.size == @steps.size + 1
-  claim every i, step in @steps {
-    result[i].is_safe == step.is_safe_overnight
-      and result[i].bath == step.minutes * 60
-      and result[i].hands == step.hands_minutes * 60
-  }
-
-  // A finished run can be left, so the last stretch has a safe end whatever its last bath is.
-  claim result[@steps.size] is Move { hands: 60, bath: 0, is_safe: true }
+  claim are_moves_for(result, @steps)
 
   var moves = @steps.map(step => Move {
     hands: step.hands_minutes * minute,
@@ -75,6 +67,17 @@ pub fn Protocol.moves(self) -> List<Move> {
 
   moves.push(Move { hands: minute, bath: 0, is_safe: true })
   moves
+}
+
+// A finished run can be left, so the last stretch has a safe end whatever its last bath is.
+pub spec fn are_moves_for(moves: [Move], steps: [Step]) -> Bool {
+  moves.size == steps.size + 1
+    and moves[steps.size] is Move { hands: 60, bath: 0, is_safe: true }
+    and every i, step in steps {
+      moves[i].is_safe == step.is_safe_overnight
+        and moves[i].bath == step.minutes * 60
+        and moves[i].hands == step.hands_minutes * 60
+    }
 }
 
 // The time from the first change to the last, if nothing is ever kept waiting.
