@@ -70,10 +70,18 @@ pub fn Job.confirm(edit self, step: Size, at: Time) {
 // The visits up to the next safe stopping place, if none is kept waiting.
 pub fn Job.stretch(self, free_from: Time) -> List<Visit> {
   claim are_in_order(result, free_from)
-  claim if not @is_done() { result.last() is some(last) and @moves[last.step].is_safe }
+  claim is_stretch_of(self, result)
+  claim if result.first() is some(first) { first.start == max(@due, free_from) }
 
   var job = copy self, visits = List<Visit>()
   while not job.is_done() {
+    invariant leads_to(self, visits, job)
+    invariant every i, visit in visits {
+      not visit.is_safe and visit.start == if i == 0 { max(@due, free_from) } else { visit.due }
+    }
+
+    invariant are_in_order(visits, free_from) and every visit in visits { visit.end <= job.due }
+
     visit = job.advance(free_from)
     visits.push(visit)
     if visit.is_safe { break }
@@ -93,4 +101,43 @@ pub spec fn are_distinct(jobs: [Job]) -> Bool {
   every later, job in jobs {
     every earlier in 0..later { jobs[earlier].batch_id != job.batch_id }
   }
+}
+
+// These are the job's next changes, with none left out. Each takes its hands-on time, and isn't due
+// until the bath before it has had its own.
+pub spec fn follows(job: Job, visits: [Visit]) -> Bool {
+  job.next + visits.size <= job.moves.size and every i, visit in visits {
+    visit.batch_id == job.batch_id
+      and visit.step == job.next + i
+      and visit.end == visit.start + job.moves[visit.step].hands
+      and visit.is_safe == job.moves[visit.step].is_safe
+      and visit.is_urgent == not can_stop(job, visit.step)
+      and visit.due == due_after(job, visits, i)
+  }
+}
+
+// When the job is due, once so many of these visits have been made.
+pub spec fn due_after(job: Job, visits: [Visit], made: Int) -> Time {
+  if made == 0 { job.due } else { visits[made - 1].end + job.moves[job.next + made - 1].bath }
+}
+
+// After so many changes in all, the batch can be left overnight.
+pub spec fn can_stop(job: Job, made: Int) -> Bool { made == 0 or job.moves[made - 1].is_safe }
+
+// `after` is the job once it has had these visits.
+pub spec fn leads_to(job: Job, visits: [Visit], after: Job) -> Bool {
+  follows(job, visits)
+    and after.batch_id == job.batch_id
+    and after.moves == job.moves
+    and after.next == job.next + visits.size
+    and after.due == due_after(job, visits, visits.size)
+}
+
+// The visits go on to the job's next safe stopping place and no further, and none waits.
+pub spec fn is_stretch_of(job: Job, visits: [Visit]) -> Bool {
+  follows(job, visits)
+    and visits.is_empty() == (job.next == job.moves.size)
+    and every i, visit in visits {
+      visit.is_safe == (i == visits.size - 1) and (i == 0 or visit.start == visit.due)
+    }
 }
