@@ -1,5 +1,5 @@
 // Plans the rest of the day for one pair of hands.
-import ./job { Job, Visit, are_in_order }
+import ./job { Job, Visit, are_distinct, are_in_order, can_stop, follows, is_stretch_of, leads_to }
 import ./protocol { Seconds, Time, minute }
 
 // A stretch is planned only where it would still fit if it were begun this much late.
@@ -9,25 +9,79 @@ const time_to_react = minute
 // stretch can begin soonest is added, whole and clear of every other visit, until no more fit
 // before `leaves_at`. Batches that are `resting` begin no stretch. The visits are in order of time.
 pub fn plan_day(jobs: [Job], resting: [Int], now: Time, leaves_at: Time) -> List<Visit> {
+  proved require are_distinct(jobs)
+
   // She's never at two vials at once, and is kept late only by a stretch that has already begun.
   claim are_in_order(result, now)
   claim every visit in result { visit.end <= leaves_at or owed_visits(jobs, now).has(visit) }
+  claim every job in jobs { is_left_safe(job, result) }
+  claim every visit in result {
+    not resting.has(visit.batch_id) or owed_visits(jobs, now).has(visit)
+  }
 
   var remaining = jobs.list()
   var visits = finish_stretches(edit remaining, now)
-  remaining.retain(job => not resting.has(job.batch_id))
-  while soonest_stretch(remaining, visits, now, leaves_at) is some((index, stretch)) {
-    for visit in stretch {
-      remaining[index].confirm(visit.step, visit.end)
-      book(edit visits, visit, now)
+  while soonest_stretch(remaining, resting, visits, now, leaves_at) is some((index, stretch)) {
+    invariant all_lead_to(jobs, visits, remaining)
+    invariant every job in remaining { can_stop(job, job.next) }
+
+    spec booked = visits
+    spec before = remaining
+    book_stretch(edit visits, stretch, now)
+    if stretch.last() is some(last) { remaining[index].confirm(last.step, last.end) }
+    prove every i in 0..jobs.size {
+      leads_to(jobs[i], visits_to(jobs[i].batch_id, visits), remaining[i])
+    } by {
+      picks_all_or_none(stretch, jobs[index].batch_id, jobs[i].batch_id)
+      leads_on(
+        jobs[i],
+        visits_to(jobs[i].batch_id, booked),
+        before[i],
+        visits_to(jobs[i].batch_id, stretch),
+        remaining[i],
+      )
     }
   }
 
   visits
 }
 
+pub spec fn visits_to(id: Int, visits: [Visit]) -> [Visit] {
+  visits.filter(visit => visit.batch_id == id)
+}
+
+// The visits take this job through its baths in turn, cut none short, and end where it can be left.
+pub spec fn is_left_safe(job: Job, visits: [Visit]) -> Bool {
+  follows(job, visits_to(job.batch_id, visits))
+    and can_stop(job, job.next + visits_to(job.batch_id, visits).size)
+}
+
+spec fn all_lead_to(jobs: [Job], visits: [Visit], after: [Job]) -> Bool {
+  after.size == jobs.size
+    and every i, job in jobs { leads_to(job, visits_to(job.batch_id, visits), after[i]) }
+}
+
+proof fn picks_all_or_none(stretch: [Visit], own_id: Int, id: Int) {
+  require every visit in stretch { visit.batch_id == own_id }
+  claim if id == own_id {
+    visits_to(id, stretch) == stretch
+  } else {
+    visits_to(id, stretch).size == 0
+  }
+}
+
+proof fn leads_on(job: Job, first: [Visit], between: Job, second: [Visit], after: Job) {
+  require leads_to(job, first, between) and leads_to(between, second, after)
+  claim leads_to(job, first + second, after)
+}
+
 // The visits that are owed to the stretches that have begun.
 pub fn owed_visits(jobs: [Job], now: Time) -> List<Visit> {
+  claim are_in_order(result, now)
+  claim if are_distinct(jobs) {
+    every job in jobs { is_left_safe(job, result) }
+  }
+
   var remaining = jobs.list()
   finish_stretches(edit remaining, now)
 }
@@ -36,9 +90,13 @@ pub fn owed_visits(jobs: [Job], now: Time) -> List<Visit> {
 // one that fell due first goes first, and the other waits in its bath.
 fn finish_stretches(edit jobs: List<Job>, now: Time) -> List<Visit> {
   claim are_in_order(result, now)
+  claim if are_distinct(old jobs) { all_lead_to(old jobs, result, jobs) }
+  claim every job in jobs { can_stop(job, job.next) }
 
   var visits = List<Visit>(), free_from = now
   while most_urgent(jobs) is some(index) {
+    invariant if are_distinct(old jobs) { all_lead_to(old jobs, visits, jobs) }
+
     visit = jobs[index].advance(free_from)
     free_from = visit.end
     visits.push(visit)
@@ -48,14 +106,29 @@ fn finish_stretches(edit jobs: List<Job>, now: Time) -> List<Visit> {
 }
 
 fn most_urgent(jobs: [Job]) -> Size? {
+  claim if result is some(index) {
+    index < jobs.size and jobs[index].is_mid_stretch()
+  } else {
+    every job in jobs { can_stop(job, job.next) }
+  }
+
   due = try jobs.filter_map(job => if job.is_mid_stretch() { job.due } else { none }).min()
   jobs.find_where(job => job.is_mid_stretch() and job.due == due)
 }
 
 // Of the stretches that can end in time, gives the one that can begin first, and its job's index.
-fn soonest_stretch(jobs: [Job], busy: [Visit], now: Time, leaves_at: Time) -> (Size, List<Visit>)? {
-  claim if result is some((_, stretch)) {
-    are_in_order(stretch, now)
+fn soonest_stretch(
+  jobs: [Job],
+  resting: [Int],
+  busy: [Visit],
+  now: Time,
+  leaves_at: Time,
+) -> (Size, List<Visit>)? {
+  claim if result is some((index, stretch)) {
+    index < jobs.size
+      and not resting.has(jobs[index].batch_id)
+      and is_stretch_of(jobs[index], stretch)
+      and are_in_order(stretch, now)
       and is_clear(stretch, busy, 0, 0)
       and every visit in stretch { visit.end <= leaves_at }
   }
@@ -63,7 +136,7 @@ fn soonest_stretch(jobs: [Job], busy: [Visit], now: Time, leaves_at: Time) -> (S
   var soonest: (Size, List<Visit>)? = none
   var soonest_start = leaves_at
   for index, job in jobs {
-    if job.is_done() { continue }
+    if job.is_done() or resting.has(job.batch_id) { continue }
     stretch = first_opening(job, busy, now)
     if stretch[0].start < soonest_start and stretch.all(visit => visit.end <= leaves_at) {
       soonest_start = stretch[0].start
@@ -77,6 +150,7 @@ fn soonest_stretch(jobs: [Job], busy: [Visit], now: Time, leaves_at: Time) -> (S
 // The job's next stretch, at the first time that it's clear of the visits in `busy`.
 pub fn first_opening(job: Job, busy: [Visit], now: Time) -> List<Visit> {
   claim are_in_order(result, now) and is_clear(result, busy, 0, 0)
+  claim is_stretch_of(job, result)
 
   var start = max(job.due, now)
   loop {
@@ -116,11 +190,40 @@ pub spec fn is_clear(stretch: [Visit], busy: [Visit], lead: Seconds, spare: Seco
   }
 }
 
+fn book_stretch(edit visits: List<Visit>, stretch: [Visit], now: Time) {
+  proved require are_in_order(visits, now) and are_in_order(stretch, now)
+  proved require is_clear(stretch, visits, 0, 0)
+  proved require every visit in stretch { is_latest_of_batch(visit, visits) }
+  claim are_in_order(visits, now)
+  claim every booked in visits { stretch.has(booked) or (old visits).has(booked) }
+  claim every id: Int {
+    visits_to(id, visits) == visits_to(id, old visits) + visits_to(id, stretch)
+  }
+
+  for at, visit in stretch {
+    invariant are_in_order(visits, now)
+    invariant every booked in visits { stretch[..at].has(booked) or (old visits).has(booked) }
+    invariant every id: Int {
+      visits_to(id, visits) == visits_to(id, old visits) + visits_to(id, stretch[..at])
+    }
+
+    book(edit visits, visit, now)
+  }
+}
+
+spec fn is_latest_of_batch(visit: Visit, visits: [Visit]) -> Bool {
+  every other in visits { other.batch_id != visit.batch_id or other.end <= visit.start }
+}
+
 fn book(edit visits: List<Visit>, visit: Visit, now: Time) {
   proved require are_in_order(visits, now) and now <= visit.start
   proved require every other in visits { not other.overlaps(visit) }
+  proved require is_latest_of_batch(visit, visits)
   claim are_in_order(visits, now)
   claim every booked in visits { booked == visit or (old visits).has(booked) }
+  claim every id: Int {
+    visits_to(id, visits) == visits_to(id, old visits) + visits_to(id, [visit])
+  }
 
   visits.insert(visits.find_where(other => other.start >= visit.end) else visits.size, visit)
 }
