@@ -46,8 +46,10 @@ pub live is_offer_for_today =
 // She's asked at the start of a day. At the end of one, she can just go home.
 pub live needs_leaving_time = @current.leaves_at is none or @is_offer_for_today
 
-pub live visits = @current.plan(@now)
-pub live outlooks = outlook.outlooks(@current, @visits, @now)
+live day = outlook.of_day(@current, @now)
+
+pub live visits = @day.visits
+pub live outlooks = @day.outlooks
 
 // The first real change that can't be put off, which practice mustn't hide.
 pub live owed_on_real_bench =

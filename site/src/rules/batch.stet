@@ -68,6 +68,19 @@ pub spec fn keeps_record(was: Batch, now: Batch) -> Bool {
     and (was.withdrawal is none or now.withdrawal == was.withdrawal)
 }
 
+// After so many changes, the batch hasn't been started, is in an overnight bath, or is finished.
+pub spec fn can_be_left(batch: Batch, made: Int) -> Bool {
+  made == 0
+    or made == batch.protocol.steps.size + 1
+    or (batch.protocol.steps.get(made - 1) is some(bath) and bath.is_safe_overnight)
+}
+
+// The batch is in a stretch that has begun, and that doesn't end before the change into this step.
+pub spec fn is_caught(batch: Batch, step: Int) -> Bool {
+  batch.changes.size <= step
+    and every made in batch.changes.size..=step { not can_be_left(batch, made) }
+}
+
 fn is_checked(change: Change, label: Str) -> Bool {
   is_same_label(change.label_read, label)
     and change.coverage.is_accounted_for()
@@ -102,6 +115,8 @@ pub fn Batch.next_bath(self) -> Step? { @protocol.steps.get(@changes.size) }
 
 // Where the change with this number puts the tissue.
 pub fn Batch.place_name(self, step: Int) -> Text {
+  claim if 0 <= step < @protocol.steps.size { result == @protocol.steps[step].fluid }
+
   @protocol.steps.get(step)?.fluid else "End of run"
 }
 

@@ -1,5 +1,5 @@
 // The bench is every batch, open or closed, and the time at which the technician has to leave.
-import ./batch { Batch, Change, Refusal, Remark, is_same_label, keeps_record }
+import ./batch { Batch, Change, Refusal, Remark, is_caught, is_same_label, keeps_record }
 import ./job { Job, Visit, are_distinct, are_in_order }
 import ./leaving
 import ./plan
@@ -168,7 +168,10 @@ pub fn Bench.jobs(self, now: Time) -> List<Job> {
 spec fn stands_for(job: Job, batch: Batch, now: Time) -> Bool {
   job.label == batch.label
     and job.next == batch.changes.size
-    and job.due == (batch.due() else now)
+    and job.due == match batch.changes.last() {
+      some(last) => last.at + batch.protocol.steps[job.next - 1].minutes * 60
+      none => now
+    }
     and are_moves_for(job.moves, batch.protocol.steps)
 }
 
@@ -179,9 +182,12 @@ pub fn Bench.plan(self, now: Time) -> List<Visit> {
   }
 
   claim are_in_order(result, now)
+  claim every job in @jobs(now) { plan.is_left_safe(job, result) }
+
+  // She's kept late only for a batch that can't be left anywhere before that change.
   claim every visit in result {
     (@leaves_at is some(leaves_at) and visit.end <= leaves_at)
-      or plan.owed_visits(@jobs(now), now).has(visit)
+      or (@batches.get(visit.batch_id) is some(batch) and is_caught(batch, visit.step))
   }
 
   plan.plan_day(@jobs(now), @resting(now), now, @leaves_at else now)

@@ -1,5 +1,5 @@
 // What the day's plan means for each open batch.
-import ./batch { Batch }
+import ./batch { Batch, can_be_left, is_caught }
 import ./bench { Bench }
 import ./job { Job, Visit }
 import ./plan
@@ -23,8 +23,25 @@ pub data Outlook {
   is_resting: Bool,
 }
 
-pub fn outlooks(bench: Bench, planned: [Visit], now: Time) -> List<Outlook> {
-  bench.jobs(now).map(job => {
+// The two are worked out together, so that the stops can't come from some other plan.
+pub data Day { visits: List<Visit>, outlooks: List<Outlook> }
+
+pub fn of_day(bench: Bench, now: Time) -> Day {
+  claim result.visits == bench.plan(now)
+  claim every id, batch in bench.batches {
+    if batch.is_open() {
+      any outlook in result.outlooks { outlook.id == id }
+    }
+  }
+
+  claim every outlook in result.outlooks {
+    bench.batches.get(outlook.id) == outlook.batch
+      and outlook.visits == plan.visits_to(outlook.id, result.visits)
+      and has_true_stop(outlook, bench.leaves_at)
+  }
+
+  planned = bench.plan(now)
+  outlooks = bench.jobs(now).map(job => {
     visits = planned.filter(visit => visit.batch_id == job.batch_id)
     Outlook {
       id: job.batch_id,
@@ -35,6 +52,28 @@ pub fn outlooks(bench: Bench, planned: [Visit], now: Time) -> List<Outlook> {
       visits,
     }
   })
+
+  Day { visits: planned, outlooks }
+}
+
+// The stop is where the plan leaves the batch, and the batch's own protocol lets it stay there
+// overnight. It's called reached exactly if she gets it there by her leaving time.
+spec fn has_true_stop(outlook: Outlook, leaves_at: Time?) -> Bool {
+  made = outlook.batch.changes.size
+  tonight = made + outlook.visits.size
+  can_be_left(outlook.batch, tonight) and match outlook.stop {
+    :not_started => tonight == 0
+    :stays => 0 < made == tonight
+    :reached(visit) => is_last(visit, outlook) and leaves_at is some(at) and visit.end <= at
+    :overtime(visit) => is_last(visit, outlook)
+      and is_caught(outlook.batch, visit.step)
+      and not (leaves_at is some(at) and visit.end <= at)
+  }
+}
+
+spec fn is_last(visit: Visit, outlook: Outlook) -> Bool {
+  outlook.visits.last() == visit
+    and visit.step + 1 == outlook.batch.changes.size + outlook.visits.size
 }
 
 fn stop_for(job: Job, visits: [Visit], leaves_at: Time) -> Stop {

@@ -9,7 +9,7 @@ fn outlook_after(changes: [Time], now: Time, leaves_at: Time) -> Outlook {
   id = bench.add("A1", "Kidney", short_protocol())
   for step, at in changes { bench.confirm(id, step, at, change_at(at)) }
   bench.set_leaving_time(leaves_at, now, midnight)
-  outlooks(bench, bench.plan(now), now)[0]
+  of_day(bench, now).outlooks[0]
 }
 
 test "the stop is the last safe one that can be reached, and not the first" {

@@ -16,7 +16,8 @@ pub fn plan_day(jobs: [Job], resting: [Int], now: Time, leaves_at: Time) -> List
   claim every visit in result { visit.end <= leaves_at or owed_visits(jobs, now).has(visit) }
   claim every job in jobs { is_left_safe(job, result) }
   claim every visit in result {
-    not resting.has(visit.batch_id) or owed_visits(jobs, now).has(visit)
+    (visit.end <= leaves_at and not resting.has(visit.batch_id))
+      or any job in jobs { is_owed(job, visit) }
   }
 
   var remaining = jobs.list()
@@ -78,6 +79,10 @@ proof fn leads_on(job: Job, first: [Visit], between: Job, second: [Visit], after
 // The visits that are owed to the stretches that have begun.
 pub fn owed_visits(jobs: [Job], now: Time) -> List<Visit> {
   claim are_in_order(result, now)
+  claim every visit in result {
+    any job in jobs { is_owed(job, visit) }
+  }
+
   claim if are_distinct(jobs) {
     every job in jobs { is_left_safe(job, result) }
   }
@@ -86,15 +91,37 @@ pub fn owed_visits(jobs: [Job], now: Time) -> List<Visit> {
   finish_stretches(edit remaining, now)
 }
 
+// The job can't be left where it is, or anywhere else before this visit.
+pub spec fn is_owed(job: Job, visit: Visit) -> Bool {
+  visit.batch_id == job.batch_id
+    and job.next <= visit.step < job.moves.size
+    and every made in job.next..=visit.step { not can_stop(job, made) }
+}
+
 // Takes each job that's in the middle of a stretch to the end of it. When two are due together, the
 // one that fell due first goes first, and the other waits in its bath.
 fn finish_stretches(edit jobs: List<Job>, now: Time) -> List<Visit> {
   claim are_in_order(result, now)
+  claim every visit in result {
+    any job in old jobs { is_owed(job, visit) }
+  }
+
   claim if are_distinct(old jobs) { all_lead_to(old jobs, result, jobs) }
   claim every job in jobs { can_stop(job, job.next) }
 
   var visits = List<Visit>(), free_from = now
   while most_urgent(jobs) is some(index) {
+    invariant jobs.size == (old jobs).size and every i, job in old jobs {
+      jobs[i].batch_id == job.batch_id
+        and jobs[i].moves == job.moves
+        and job.next <= jobs[i].next
+        and every made in job.next..jobs[i].next { not can_stop(job, made) }
+    }
+
+    invariant every visit in visits {
+      any job in old jobs { is_owed(job, visit) }
+    }
+
     invariant if are_distinct(old jobs) { all_lead_to(old jobs, visits, jobs) }
 
     visit = jobs[index].advance(free_from)

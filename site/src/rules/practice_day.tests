@@ -3,7 +3,7 @@ import ./outlook
 test "the practice morning needs no excuses, and its batches stop in different places" {
   bench = Practice(0, 0).bench
   expect bench.batches.all((_, batch) => batch.changes.all(change => change.accepted.is_empty()))
-  stops = outlook.outlooks(bench, bench.plan(0), 0)
+  stops = outlook.of_day(bench, 0).outlooks
     .map(one => one.batch.protocol.steps[one.changes_by_tonight() - 1].fluid)
   expect stops
     == ["2:1 resin and solvent", "2:1 resin and solvent", "Pure acrylic 1", "70% ethanol"]
