@@ -1,6 +1,8 @@
 // The bench is every batch, open or closed, and the time at which the technician has to leave.
-import ./batch { Batch, Change, Refusal, Remark, is_caught, is_same_label, keeps_record }
-import ./job { Job, Visit, are_distinct, are_in_order }
+import ./batch {
+  Batch, Change, Refusal, Remark, can_be_left, is_caught, is_same_label, keeps_record,
+}
+import ./job { Job, Visit, are_distinct, are_in_order, time_to_stop }
 import ./leaving
 import ./plan
 import ./protocol { Protocol, Time, are_moves_for, hour, is_written }
@@ -72,6 +74,11 @@ pub fn Bench.confirm(edit self, id: Int, step: Int, began: Time, change: Change)
   claim if succeeds { @batches[id].changes == old @batches[id].changes + [change] }
   claim if succeeds {
     warnings.are_accepted(old @warnings(id, began, change.at), change.accepted)
+  }
+
+  // She can't be committed to staying late without having ticked a warning that she would be.
+  claim if succeeds {
+    covers_late_finish(change.accepted, old @batches[id], change.at, @leaves_at)
   }
 
   is_warned = warnings.are_accepted(@warnings(id, began, change.at), change.accepted)
@@ -194,7 +201,37 @@ pub fn Bench.plan(self, now: Time) -> List<Visit> {
 }
 
 pub fn Bench.warnings(self, id: Int, began: Time, now: Time) -> List<Warning> {
+  claim every job in @jobs(now) {
+    if job.batch_id == id {
+      result == warnings.before_stretch(
+        job,
+        @jobs(now).filter(one => one.batch_id != id),
+        began,
+        now,
+        @leaves_at,
+      )
+    }
+  }
+
+  claim if @batches.get(id) is some(batch) { covers_late_finish(result, batch, now, @leaves_at) }
+
   jobs = @jobs(now)
   job = jobs.first_where(one => one.batch_id == id) else return []
   warnings.before_stretch(job, jobs.filter(one => one.batch_id != id), began, now, @leaves_at)
+}
+
+// If a change that's confirmed at this time begins a stretch that can't end by her leaving time, or
+// she has set none, one of these warnings says so.
+spec fn covers_late_finish(given: [Warning], batch: Batch, at: Time, leaves_at: Time?) -> Bool {
+  step = batch.changes.size
+  if batch.is_open() and can_be_left(batch, step) {
+    warnings.warns_if_late(
+      given,
+      batch.label,
+      at + time_to_stop(batch.protocol.moves(), step),
+      leaves_at,
+    )
+  } else {
+    true
+  }
 }

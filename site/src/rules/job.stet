@@ -141,3 +141,12 @@ pub spec fn is_stretch_of(job: Job, visits: [Visit]) -> Bool {
       visit.is_safe == (i == visits.size - 1) and (i == 0 or visit.start == visit.due)
     }
 }
+
+// The least time from confirming the change into this step until the batch can be left.
+pub spec fn time_to_stop(moves: [Move], step: Int) -> Seconds {
+  claim result >= 0
+  decreases moves.size - step
+
+  if step < 0 or step + 1 >= moves.size or moves[step].is_safe { return 0 }
+  moves[step].bath + moves[step + 1].hands + time_to_stop(moves, step + 1)
+}

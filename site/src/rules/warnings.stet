@@ -1,6 +1,6 @@
 // What the technician has to be told before she begins a stretch.
 import json { Json }
-import ./job { Job, Visit }
+import ./job { Job, Visit, are_distinct, can_stop, follows, time_to_stop }
 import ./plan { first_clash, owed_visits }
 import ./protocol { Time }
 
@@ -53,10 +53,29 @@ pub fn before_stretch(
   now: Time,
   leaves_at: Time?,
 ) -> List<Warning> {
+  proved require are_distinct(others) and every other in others { other.batch_id != job.batch_id }
+  spec is_a_choice = job.next < job.moves.size and can_stop(job, job.next)
+  claim if not is_a_choice { result.is_empty() }
+  claim if is_a_choice {
+    warns_if_late(
+      result,
+      job.label,
+      max(min(began, now) + job.moves[job.next].hands, now) + time_to_stop(job.moves, job.next),
+      leaves_at,
+    )
+  }
+
   if job.is_done() or job.is_mid_stretch() { return [] }
   start = min(max(began, now - job.hands()), now)
   stretch = Job { ..job, due: start }.stretch(start)
   late_finishes(job, others, now, stretch[0].end, leaves_at) + clashes(stretch, others, now)
+}
+
+pub spec fn warns_if_late(warnings: [Warning], label: Str, finish: Time, leaves_at: Time?) -> Bool {
+  match leaves_at {
+    none => warnings.has(:no_leaving_time)
+    some(deadline) => finish <= deadline or says_late(warnings, label)
+  }
 }
 
 fn late_finishes(
@@ -66,11 +85,17 @@ fn late_finishes(
   latest: Time,
   leaves_at: Time?,
 ) -> List<Warning> {
+  proved require are_distinct(others) and every other in others { other.batch_id != job.batch_id }
+  claim warns_if_late(result, job.label, latest + time_to_stop(job.moves, job.next), leaves_at)
+
   deadline = leaves_at else return [:no_leaving_time]
   without = owed_visits(others, now)
   with_stretch = visits_if_confirmed(job, others, now) + visits_if_confirmed(job, others, latest)
   var warnings = List<Warning>()
-  for one in [job].list() + others.list() {
+  for index, one in [job].list() + others.list() {
+    invariant index == 0
+      or warns_if_late(warnings, job.label, latest + time_to_stop(job.moves, job.next), leaves_at)
+
     safe_at = last_end(with_stretch, one)
       else if one.batch_id == job.batch_id { latest } else { continue }
 
@@ -101,11 +126,49 @@ fn clashes(stretch: [Visit], others: [Job], now: Time) -> List<Warning> {
   })
 }
 
-fn visits_if_confirmed(take job: Job, others: [Job], at: Time) -> List<Visit> {
-  job.confirm(job.next, at)
-  owed_visits((others.list() + [job]).sorted_by(one => one.batch_id), at)
+fn visits_if_confirmed(job: Job, others: [Job], at: Time) -> List<Visit> {
+  proved require are_distinct(others) and every other in others { other.batch_id != job.batch_id }
+  claim if job.moves[job.next].is_safe {
+    every visit in result { visit.batch_id != job.batch_id }
+  } else {
+    any visit in result {
+      visit.batch_id == job.batch_id and visit.end >= at + time_to_stop(job.moves, job.next)
+    }
+  }
+
+  var confirmed = copy job
+  confirmed.confirm(job.next, at)
+  spec begun = confirmed
+  jobs = (others.list() + [confirmed]).sorted_by(one => one.batch_id)
+  prove are_distinct(jobs) and jobs.has(begun)
+  visits = owed_visits(jobs, at)
+  proof ends_no_sooner(begun, plan.visits_to(job.batch_id, visits))
+  visits
+}
+
+// Waiting for other vials can only make a stretch longer.
+proof fn ends_no_sooner(job: Job, visits: [Visit]) {
+  require follows(job, visits) and can_stop(job, job.next + visits.size)
+  claim if not can_stop(job, job.next) {
+    visits.last() is some(last)
+      and last.end >= job.due + job.moves[job.next].hands + time_to_stop(job.moves, job.next)
+  }
+
+  prove every left in 0..visits.size {
+    visits[visits.size - 1].end
+      >= visits[visits.size - 1 - left].end
+        + time_to_stop(job.moves, job.next + visits.size - 1 - left)
+  }
 }
 
 fn last_end(visits: [Visit], job: Job) -> Time? {
+  claim every visit in visits {
+    if visit.batch_id == job.batch_id { result is some(end) and visit.end <= end }
+  }
+
+  claim if result is some(end) {
+    any visit in visits { visit.batch_id == job.batch_id and visit.end == end }
+  }
+
   visits.filter(visit => visit.batch_id == job.batch_id).map(visit => visit.end).max()
 }
