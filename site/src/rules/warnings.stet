@@ -65,6 +65,15 @@ pub fn before_stretch(
     )
   }
 
+  claim every warning in result {
+    if warning is :late(_, safe_at, deadline) { leaves_at == deadline and deadline < safe_at }
+  }
+
+  // As she takes the vial in hand, she's told of each batch that its stretch would run into.
+  claim if is_a_choice and began == now {
+    names_clashes(result, Job { ..job, due: now }.stretch(now), others, owed_visits(others, now))
+  }
+
   if job.is_done() or job.is_mid_stretch() { return [] }
   start = min(max(began, now - job.hands()), now)
   stretch = Job { ..job, due: start }.stretch(start)
@@ -87,6 +96,9 @@ fn late_finishes(
 ) -> List<Warning> {
   proved require are_distinct(others) and every other in others { other.batch_id != job.batch_id }
   claim warns_if_late(result, job.label, latest + time_to_stop(job.moves, job.next), leaves_at)
+  claim every warning in result {
+    if warning is :late(_, safe_at, limit) { leaves_at == limit and limit < safe_at }
+  }
 
   deadline = leaves_at else return [:no_leaving_time]
   without = owed_visits(others, now)
@@ -108,15 +120,20 @@ fn late_finishes(
   warnings
 }
 
-fn clashes(stretch: [Visit], others: [Job], now: Time) -> List<Warning> {
-  claim every other in others {
-    every taken in owed_visits(others, now) {
+spec fn names_clashes(warnings: [Warning], stretch: [Visit], others: [Job], owed: [Visit]) -> Bool {
+  every other in others {
+    every taken in owed {
       if taken.batch_id == other.batch_id
           and stretch.any(visit => visit.start < taken.end and taken.start < visit.end) {
-        says_clash(result, other.label)
+        says_clash(warnings, other.label)
       }
     }
   }
+}
+
+fn clashes(stretch: [Visit], others: [Job], now: Time) -> List<Warning> {
+  claim names_clashes(result, stretch, others, owed_visits(others, now))
+  claim every warning in result { warning is :clash(_, _) }
 
   owed = owed_visits(others, now)
   others.filter_map(other => {
