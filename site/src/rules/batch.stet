@@ -53,6 +53,8 @@ pub type Batch {
       or is_written(@changes[i].early_reason)
   }
   claim every method { keeps_record(old self, self) }
+  claim every method except [confirm] { @changes == old @changes }
+  claim every method except [withdraw] { @withdrawal == old @withdrawal }
 
 pub Batch is Json
 
@@ -88,6 +90,8 @@ fn is_checked(change: Change, label: Str) -> Bool {
 }
 
 pub fn Coverage.is_accounted_for(self) -> Bool {
+  claim result == not (self is :exposed(account) and not is_written(account))
+
   match self {
     :covered => true
     :exposed(account) => is_written(account)
@@ -103,7 +107,11 @@ pub fn Batch.new(label: Str, specimen: Str, take protocol: Protocol) -> Batch {
 
 pub fn Batch.is_complete(self) -> Bool { @changes.size > @protocol.steps.size }
 
-pub fn Batch.is_open(self) -> Bool { not @is_complete() and @withdrawal is none }
+pub fn Batch.is_open(self) -> Bool {
+  claim result == (@changes.size <= @protocol.steps.size and @withdrawal is none)
+
+  not @is_complete() and @withdrawal is none
+}
 
 pub fn Batch.is_in_bath(self) -> Bool { @is_open() and not @changes.is_empty() }
 
@@ -139,14 +147,7 @@ pub fn Batch.time_left(self, now: Time) -> Seconds { max((@due() else now) - now
 // tab, from moving the batch on twice.
 pub fn Batch.confirm(edit self, step: Int, change: Change) {
   spec was = old self
-  claim succeeds
-    == (was.is_open()
-      and step == was.changes.size
-      and is_checked(change, was.label)
-      and (step == 0 or was.changes[step - 1].at <= change.at)
-      and (step == 0
-        or is_written(change.early_reason)
-        or change.at - was.changes[step - 1].at >= was.protocol.steps[step - 1].minutes * 60))
+  claim succeeds == can_confirm(was, step, change)
   claim if fails { identical(self, was) } else { @changes == was.changes + [change] }
 
   if not @is_open() { fail Refusal.closed }
@@ -159,8 +160,21 @@ pub fn Batch.confirm(edit self, step: Int, change: Change) {
   @changes.push(change)
 }
 
+pub spec fn can_confirm(batch: Batch, step: Int, change: Change) -> Bool {
+  batch.is_open()
+    and step == batch.changes.size
+    and is_checked(change, batch.label)
+    and (step == 0 or batch.changes[step - 1].at <= change.at)
+    and (step == 0
+      or is_written(change.early_reason)
+      or change.at - batch.changes[step - 1].at >= batch.protocol.steps[step - 1].minutes * 60)
+}
+
 // A note is also how a mistake on the record is corrected, so a closed run can take one.
 pub fn Batch.add_note(edit self, note: Remark) {
+  claim succeeds == (is_written(note.text) and is_written(note.operator))
+  claim if fails { identical(self, old self) } else { @notes == old @notes + [note] }
+
   check_remark(note)
   @notes.push(note)
 }

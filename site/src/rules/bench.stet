@@ -1,6 +1,6 @@
 // The bench is every batch, open or closed, and the time at which the technician has to leave.
 import ./batch {
-  Batch, Change, Refusal, Remark, can_be_left, is_caught, is_same_label, keeps_record,
+  Batch, Change, Refusal, Remark, can_be_left, can_confirm, is_caught, is_same_label, keeps_record,
 }
 import ./job { Job, Visit, are_distinct, are_in_order, time_to_stop }
 import ./leaving
@@ -32,6 +32,12 @@ pub type Bench {
     every id, was in old @batches { @batches.get(id) is some(now) and keeps_record(was, now) }
   }
   claim every method except [set_leaving_time] { @leaves_at == old @leaves_at }
+  // Only `confirm` records a change, so there's no way round its warnings.
+  claim every method except [confirm] {
+    every id, batch in @batches {
+      batch.changes.size == ((old @batches).get(id)?.changes.size else 0)
+    }
+  }
 
 pub Bench is Json
 
@@ -43,6 +49,13 @@ pub fn Bench.new() -> Bench { Bench {} }
 
 // The open batch whose vial has this label.
 pub fn Bench.labelled(self, label: Str) -> Batch? {
+  claim match result {
+    some(found) => found.is_open() and is_same_label(found.label, label)
+    none => every _, batch in @batches {
+      not (batch.is_open() and is_same_label(batch.label, label))
+    }
+  }
+
   for _, batch in @batches {
     if batch.is_open() and is_same_label(batch.label, label) { return batch }
   }
@@ -59,6 +72,16 @@ pub fn Bench.last_operator(self) -> Text {
 // Returns the new batch's id.
 pub fn Bench.add(edit self, label: Str, specimen: Str, protocol: Protocol) -> Int {
   claim succeeds == (is_written(label) and (old self).labelled(label) is none)
+  claim if fails { identical(self, old self) }
+  claim if succeeds {
+    not (old @batches).has(result)
+      and changes_only(result, old self, self)
+      and @batches.get(result) is some(added)
+      and added.is_open()
+      and added.label == label
+      and added.specimen == specimen
+      and added.protocol == protocol
+  }
 
   if not is_written(label) { fail Refusal.needs_label }
   if @labelled(label) is not none { fail Refusal.label_in_use }
@@ -72,9 +95,11 @@ pub fn Bench.confirm(edit self, id: Int, step: Int, began: Time, change: Change)
   // However late this batch is, no other's record is touched.
   claim changes_only(id, old self, self)
   claim if succeeds { @batches[id].changes == old @batches[id].changes + [change] }
-  claim if succeeds {
-    warnings.are_accepted(old @warnings(id, began, change.at), change.accepted)
-  }
+  claim if fails { @batches == old @batches }
+  claim succeeds
+    == (old @batches.get(id) is some(was)
+      and can_confirm(was, step, change)
+      and warnings.are_accepted(old @warnings(id, began, change.at), change.accepted))
 
   // She can't be committed to staying late without having ticked a warning that she would be.
   claim if succeeds {
@@ -89,6 +114,7 @@ pub fn Bench.confirm(edit self, id: Int, step: Int, began: Time, change: Change)
 
 pub fn Bench.add_note(edit self, id: Int, note: Remark) {
   claim changes_only(id, old self, self)
+  claim if succeeds { @batches[id].notes == old @batches[id].notes + [note] }
 
   edit batch = @batches.get(id) else fail Refusal.closed
   batch.add_note(note)
@@ -96,6 +122,7 @@ pub fn Bench.add_note(edit self, id: Int, note: Remark) {
 
 pub fn Bench.withdraw(edit self, id: Int, reason: Remark) {
   claim changes_only(id, old self, self)
+  claim if succeeds { @batches[id].withdrawal == reason }
 
   edit batch = @batches.get(id) else fail Refusal.closed
   batch.withdraw(reason)
