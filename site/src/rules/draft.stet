@@ -47,6 +47,11 @@ pub fn Draft.add_row(edit self) {
 
 pub fn Draft.save_to(self, edit protocols: List<Protocol>) {
   claim if fails { identical(protocols, old protocols) }
+  claim if succeeds {
+    any saved in protocols { are_as_entered(saved.steps, @rows) }
+  }
+
+  claim every i, other in old protocols { other.name == @replaces or protocols.get(i) == other }
 
   if not is_written(@name) { fail Flaw { message: "Give the protocol a name." } }
   name_key = unicode.name_key(@name)
@@ -65,7 +70,23 @@ pub fn Draft.save_to(self, edit protocols: List<Protocol>) {
   }
 }
 
+// The plan takes its times and its overnight stops from these steps.
+spec fn are_as_entered(steps: [Step], rows: [Row]) -> Bool {
+  steps.size == rows.size and every i, row in rows { is_as_entered(steps[i], row) }
+}
+
+spec fn is_as_entered(step: Step, row: Row) -> Bool {
+  step.fluid == row.fluid.trim()
+    and step.stage == row.stage
+    and row.minutes.trim().to_int() == step.minutes
+    and row.hands_minutes.trim().to_int() == step.hands_minutes
+    and step.is_safe_overnight == row.is_safe_overnight
+    and step.note == row.note.trim()
+}
+
 fn Row.to_step(self, number: Int) -> Step {
+  claim if succeeds { is_as_entered(result, self) }
+
   if not is_written(@fluid) { fail Flaw { message: "Bath {number} needs a fluid." } }
   minutes = BathMinutes.of(@minutes.trim().to_int() else 0) else fail Flaw {
     message: "Bath {number} needs a time in whole minutes, from 1 to 10080 (a week).",
