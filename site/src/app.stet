@@ -1,5 +1,6 @@
 import ./chime
 import ./navigation { Screen }
+import ./rules/bench { Bench }
 import ./rules/draft { Draft }
 import ./state
 import ./views/bench_screen { BenchScreen }
@@ -13,6 +14,9 @@ import widgets/dialog
 import widgets/tabs
 import widgets/toasts
 import widgets/tooltips
+
+// No handler on any screen deletes a run record without asking her first.
+claim before Bench.remove(_, _) { dialog.confirm returned true }
 
 view Page() {
   // This is kept here so that going to the bench for a change doesn't lose it.
