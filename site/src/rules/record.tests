@@ -1,4 +1,5 @@
 import messages
+import ./protocol { Protocol }
 import ./samples { change_at, short_protocol }
 
 with Intl = messages.English {}
@@ -48,6 +49,56 @@ test "a reason for beginning a change early doesn't hide an overrun" {
   expect told(batch_with([change_at(0), change_at(1800), change_at(6600, reason: "Black")])) == [
     "2 Change begun early: Osmium ran 1 h over even so. Reason: Black",
     "2 Overran: Osmium, by 1 h.",
+  ]
+}
+
+test "all but a note and an accepted warning count as deviations" {
+  expect Kind.all.filter(kind => not kind.is_deviation) == [:warned, :note]
+}
+
+test "the CSV file of a run that had every kind of finding" {
+  var batch = Batch("A1", "Kidney", Protocol { ..short_protocol(), reference: "SOP 12" })
+  expect status(batch) == "Not started"
+  batch.confirm(0, change_at(0))
+  batch.confirm(1, Change {
+    ..change_at(1200, reason: "Thin"),
+    accepted: [:no_leaving_time, :clash("B2", 2400)],
+  })
+
+  batch.add_note(Remark { at: 1300, operator: "AB", text: "Gone black" })
+  batch.confirm(2, Change {
+    ..change_at(3000, label: "a1", reason: "Black"),
+    coverage: :exposed("Stuck"),
+  })
+
+  batch.withdraw(Remark { at: 3060, operator: "AB", text: "Spilled" })
+  file = to_csv("EM-0001", batch)
+  expect file.starts_with("\u{feff}")
+  expect file.replace("\"", "").lines() == [
+    "Run record,EM-0001",
+    "Vial label,A1",
+    "Specimen,Kidney",
+    "Status,Withdrawn",
+    "Protocol,Short",
+    "Checked against,SOP 12",
+    "Time zone,UTC+00:00",
+    "",
+    "No.,Change to,Confirmed,Prescribed,Actual,Label read,Covered,By",
+    "1,Fixative,1970-01-01 00:00:00+00:00,30 min,20 min,A1,Yes,MK",
+    "2,Osmium,1970-01-01 00:20:00+00:00,20 min,30 min,A1,Yes,MK",
+    "3,Water,1970-01-01 00:50:00+00:00,10 min,1 min,a1,No,MK",
+    "4,Ethanol,,10 min,,,,",
+    "5,End of run,,,,,,",
+    "",
+    "No.,Deviation or note,Time,Detail,By",
+    "1,Cut short,1970-01-01 00:20:00+00:00,Fixative, by 10 min. Reason: Thin,MK",
+    "2,Warning accepted,1970-01-01 00:20:00+00:00,No leaving time is set, so a late finish can't be ruled out.,MK",
+    "2,Warning accepted,1970-01-01 00:20:00+00:00,This vial and B2 would both need changing at 00:40.,MK",
+    ",Note,1970-01-01 00:21:40+00:00,Gone black,AB",
+    "2,Change begun early,1970-01-01 00:50:00+00:00,Osmium ran 10 min over even so. Reason: Black,MK",
+    "2,Overran,1970-01-01 00:50:00+00:00,Osmium, by 10 min.,MK",
+    "3,Tissue exposed,1970-01-01 00:50:00+00:00,Stuck,MK",
+    ",Withdrawn,1970-01-01 00:51:00+00:00,Spilled,AB",
   ]
 }
 

@@ -143,6 +143,31 @@ test "the 12 hours are real ones when the clocks change" {
   expect tab.texts(css(".time-left")) == ["12 h until Sun 06:05"]
 }
 
+// New York's clocks go forward at 02:00 on Sunday 2027-03-14.
+test "a bath that runs while the clocks change is recorded at its real length" {
+  set_time_limit(120s)
+  tab = real_bench_in("America/New_York", 12 * 24h + 21h + 59m + 50s)
+  steps.leave_at(tab, "09:00")
+  add_batch(tab, "B1")
+  tab.click("Start B1")
+  steps.read_label(tab, "B1")
+  tab.type("Done by", "MK")
+  steps.confirm_covered(tab)
+  wait(20s)
+  expect on_card(tab, "B1", ".countdown") == "29:40 left, until 03:29"
+  tab.click("Cut short B1")
+  steps.give_reason(tab, "Thin")
+  steps.read_label(tab, "B1")
+  steps.confirm_covered(tab)
+  steps.open_record(tab, "EM-0001")
+  expect tab.is_visible("UTC-05:00, then UTC-04:00")
+  tab.click("Download CSV")
+  expect tab.downloads()[0].text().replace("\"", "").lines()[9..11] == [
+    "1,2.5% glutaraldehyde,2027-03-14 01:59:50-05:00,30 min,20 s,B1,Yes,MK",
+    "2,Buffer rinse,2027-03-14 03:00:10-04:00,5 min,In this bath,B1,Yes,MK",
+  ]
+}
+
 // Nuuk's clocks skip from 23:00 to midnight on Saturday 2027-03-27, which puts 23:30 on Sunday.
 test "a typed time that falls on a later date is held to the limit too" {
   tab = real_bench_in("America/Nuuk", 26 * 24h + 2h)
