@@ -133,6 +133,8 @@ pub fn Bench.remove(edit self, id: Int) {
   claim changes_only(id, old self, self)
   claim if old @batches.get(id) is some(batch) and batch.is_open() and batch.changes.size > 0 {
     identical(self, old self)
+  } else {
+    not @batches.has(id)
   }
 
   batch = @batches.get(id) else return

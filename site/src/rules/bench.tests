@@ -76,3 +76,9 @@ test "a run can't be removed while it's under way, and its number isn't used aga
   expect bench.batches.keys() == [1]
   expect bench.add("C3", "", short_protocol()) == 3
 }
+
+test "the name that's offered is that on the latest change to any batch" {
+  var bench = two_batches()
+  bench.confirm(2, 1, 2000, Change { ..change_at(2000, label: "B2"), operator: "AB" })
+  expect bench.last_operator() == "AB" and Bench().last_operator() == ""
+}

@@ -25,3 +25,17 @@ test "a draft needs a name of its own, and whole baths" {
   expect flaw_of(Draft { ..draft, rows: [Row { id: 0, fluid: "Water", hands_minutes: wrong }] })
     .contains("hands-on")
 }
+
+test "an edited protocol keeps the procedure that it was checked against" {
+  checked = Protocol { ..examples.rapid(), reference: "SOP 12" }
+  var protocols: List<Protocol> = [checked]
+  Draft.editing(checked).save_to(edit protocols)
+  expect protocols == [checked]
+}
+
+test "a bath that's added after one was removed isn't mistaken for another" {
+  var draft = Draft.editing(examples.rapid())
+  _ = draft.rows.remove(0)
+  draft.add_row()
+  expect Set.of(draft.rows.map(row => row.id)).size == 10
+}

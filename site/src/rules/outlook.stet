@@ -37,6 +37,7 @@ pub fn of_day(bench: Bench, now: Time) -> Day {
   claim every outlook in result.outlooks {
     bench.batches.get(outlook.id) == outlook.batch
       and outlook.visits == plan.visits_to(outlook.id, result.visits)
+      and outlook.is_resting == bench.resting(now).has(outlook.id)
       and has_true_stop(outlook, bench.leaves_at)
   }
 

@@ -30,6 +30,17 @@ test "the batch that has been overdue longest goes first" {
     == [(1, 2, 0), (0, 2, 1), (1, 3, 11), (0, 3, 12)]
 }
 
+test "a stretch that's to begin later is given a minute to spare" {
+  // B1 is owed a change at minute 6, which is just when B0's could end.
+  expect outline([job_at(0, 1, 5), job_at(1, 3, 6)], 60)[..2] == [(1, 3, 6), (0, 1, 7)]
+  expect outline([job_at(0, 1, 5), job_at(1, 3, 7)], 60)[..2] == [(0, 1, 5), (1, 3, 7)]
+}
+
+test "only a bath that can't be paused counts as waiting, and only from now" {
+  visits = plan_day([job_at(0, 3, -9), job_at(1, 3, -5), job_at(2, 4, -5)], [], 0, 3 * minute)
+  expect visits.map(visit => (visit.batch_id, visit.wait(0))) == [(0, 0), (1, minute), (2, 0)]
+}
+
 test "every plan can be carried out, leaves each batch safe, and has no room for more" (
   drawn: List<Drawn>,
   minutes_left: u8,

@@ -16,6 +16,7 @@ test "a time names its day unless that's today" {
   expect near(nine + 15 * hour - 1, nine) == "23:59"
   expect near(nine + 15 * hour, nine) == "Tue 00:00"
   expect near(nine - 7 * day, nine) == "2027-02-22 09:00"
+  expect near(nine + 7 * day, nine) == "2027-03-08 09:00"
   expect on_day(nine, o_clock(8, 30), days_later: 1) == nine + day - 30 * minute
 }
 

@@ -39,6 +39,17 @@ test "a bath that's cut short is judged from now, and a slow change from when it
   expect before_stretch(job_at(0, 1, 0), [], 0, 61, 1980) == [:late("B0", 1981, 1980)]
 }
 
+test "a clash that only a quick confirmation would cause goes once it's too late for that" {
+  // B1's change ends at 20:30, and B0's osmium ends 20 minutes after she confirms.
+  other = Job { ..job_at(1, 3, 0), due: 1170 }
+  expect before_stretch(job_at(0, 1, 0), [other], 0, 29, 9000) == [:clash("B1", 1229)]
+  expect before_stretch(job_at(0, 1, 0), [other], 0, 30, 9000) == []
+}
+
+test "if the clock is set back during a change, the stretch is judged from now" {
+  expect before_stretch(job_at(0, 1, 0), [job_at(1, 3, 0)], 3600, 0, 1980) == [:clash("B1", 0)]
+}
+
 test "there's no warning in the middle of a stretch" {
   expect before_stretch(job_at(0, 2, 0), [job_at(1, 2, 0)], 0, 0, 0) == []
 }
