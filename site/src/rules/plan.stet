@@ -15,6 +15,8 @@ pub fn plan_day(jobs: [Job], resting: [Int], now: Time, leaves_at: Time) -> List
   claim are_in_order(result, now)
   claim every visit in result { visit.end <= leaves_at or owed_visits(jobs, now).has(visit) }
   claim every job in jobs { is_left_safe(job, result) }
+
+  // A stretch is begun only if it ends in time, and its batch isn't resting.
   claim every visit in result {
     (visit.end <= leaves_at and not resting.has(visit.batch_id))
       or any job in jobs { is_owed(job, visit) }
@@ -30,6 +32,8 @@ pub fn plan_day(jobs: [Job], resting: [Int], now: Time, leaves_at: Time) -> List
     spec before = remaining
     book_stretch(edit visits, stretch, now)
     if stretch.last() is some(last) { remaining[index].confirm(last.step, last.end) }
+
+    // The chosen job has moved on by this stretch, and every other by no visits at all.
     prove every i in 0..jobs.size {
       leads_to(jobs[i], visits_to(jobs[i].batch_id, visits), remaining[i])
     } by {
@@ -227,15 +231,7 @@ fn book_stretch(edit visits: List<Visit>, stretch: [Visit], now: Time) {
     visits_to(id, visits) == visits_to(id, old visits) + visits_to(id, stretch)
   }
 
-  for at, visit in stretch {
-    invariant are_in_order(visits, now)
-    invariant every booked in visits { stretch[..at].has(booked) or (old visits).has(booked) }
-    invariant every id: Int {
-      visits_to(id, visits) == visits_to(id, old visits) + visits_to(id, stretch[..at])
-    }
-
-    book(edit visits, visit, now)
-  }
+  for visit in stretch { book(edit visits, visit, now) }
 }
 
 spec fn is_latest_of_batch(visit: Visit, visits: [Visit]) -> Bool {

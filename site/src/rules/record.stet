@@ -110,11 +110,7 @@ pub fn findings(batch: Batch) -> List<Finding> {
   for index in 0..batch.changes.size {
     invariant every earlier in 0..index { tells_of_change(found, batch, earlier) }
 
-    spec before = found
-    more = findings_at_change(batch, index)
-    found.extend(more)
-    proof still_tells(before, found, batch)
-    proof still_tells(more, found, batch)
+    found.append(findings_at_change(batch, index))
   }
 
   spec of_changes = found

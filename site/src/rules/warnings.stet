@@ -157,7 +157,6 @@ fn visits_if_confirmed(job: Job, others: [Job], at: Time) -> List<Visit> {
   confirmed.confirm(job.next, at)
   spec begun = confirmed
   jobs = (others.list() + [confirmed]).sorted_by(one => one.batch_id)
-  prove are_distinct(jobs) and jobs.has(begun)
   visits = owed_visits(jobs, at)
   proof ends_no_sooner(begun, plan.visits_to(job.batch_id, visits))
   visits
