@@ -82,3 +82,9 @@ test "the name that's offered is that on the latest change to any batch" {
   bench.confirm(2, 1, 2000, Change { ..change_at(2000, label: "B2"), operator: "AB" })
   expect bench.last_operator() == "AB" and Bench().last_operator() == ""
 }
+
+test "a saved bench doesn't read back if two open vials share a label" {
+  saved = json.encode(two_batches())
+  expect json.try_decode<Bench>(saved.replace("B2", "C3")) is not none
+  expect json.try_decode<Bench>(saved.replace("B2", "a1")) is none
+}
