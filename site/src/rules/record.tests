@@ -52,6 +52,12 @@ test "a reason for beginning a change early doesn't hide an overrun" {
   ]
 }
 
+test "withdrawing a batch doesn't hide that its bath had overrun" {
+  var batch = batch_with([change_at(0), change_at(1800)])
+  batch.withdraw(Remark { at: 75_000, operator: "MK", text: "Not needed" })
+  expect told(batch) == ["2 Overran: Osmium, by 20 h.", "0 Withdrawn: Not needed"]
+}
+
 test "all but a note and an accepted warning count as deviations" {
   expect Kind.all.filter(kind => not kind.is_deviation) == [:warned, :note]
 }
