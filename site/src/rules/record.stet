@@ -101,6 +101,10 @@ fn time_in_bath(batch: Batch, index: Int) -> Seconds? {
 pub fn findings(batch: Batch) -> List<Finding> {
   // No deviation is left off the record, and none is made up.
   claim every index in 0..batch.changes.size { tells_of_change(result, batch, index) }
+  claim every line: Int {
+    if has_overrun(batch, line) { tells(result, :overran, line, "") }
+  }
+
   claim every finding in result { is_true_of(batch, finding) }
   claim every note in batch.notes { tells_of_remark(result, note, :note) }
   claim if batch.withdrawal is some(reason) { tells_of_remark(result, reason, :withdrawn) }
@@ -191,8 +195,9 @@ spec fn is_true_of(batch: Batch, finding: Finding) -> Bool {
   }
 }
 
+// A withdrawal has its own finding and reason, so only a change counts as cutting a bath short.
 spec fn was_cut_short(batch: Batch, line: Int) -> Bool {
-  time_over(batch, line) is some(over) and over < 0
+  line < batch.changes.size and time_over(batch, line) is some(over) and over < 0
 }
 
 // The change that ends the last bath takes a minute.
@@ -204,10 +209,11 @@ spec fn has_overrun(batch: Batch, line: Int) -> Bool {
     and over > (next_change + 5) * 60
 }
 
-// How far past its time the bath on this line ran, if a change has ended it.
+// How far past its time the bath on this line ran, once a change or a withdrawal has ended it.
 spec fn time_over(batch: Batch, line: Int) -> Seconds? {
-  (began, ended) = (try batch.changes.get(line - 1), try batch.changes.get(line))
-  ended.at - began.at - (try batch.protocol.steps.get(line - 1)).minutes * 60
+  began = try batch.changes.get(line - 1)
+  ended = batch.changes.get(line)?.at else (try batch.withdrawal).at
+  ended - began.at - (try batch.protocol.steps.get(line - 1)).minutes * 60
 }
 
 fn finding_of(remark: Remark, kind: Kind) -> Finding {
