@@ -118,7 +118,15 @@ pub fn findings(batch: Batch) -> List<Finding> {
   }
 
   spec of_changes = found
-  if batch.withdrawal is some(reason) { found.push(finding_of(reason, :withdrawn)) }
+  if batch.withdrawal is some(reason) {
+    line = batch.changes.size
+    if overrun_of(batch, line - 1) is some(text) {
+      found.push(Finding { at: reason.at, kind: :overran, line, text, operator: reason.operator })
+    }
+
+    found.push(finding_of(reason, :withdrawn))
+  }
+
   for note in batch.notes { found.push(finding_of(note, :note)) }
   found.sort_by(finding => finding.at)
   proof still_tells(of_changes, found, batch)
