@@ -136,6 +136,23 @@ test "a warning that arises while she dawdles has to be accepted too" {
   expect problem(tab) == "Tick each warning to go ahead in spite of it."
 }
 
+// From the confirmation, the fixative and the quench take 75 minutes, and their changes 2.
+test "a warning goes on the record as it stood when she confirmed" {
+  set_time_limit(120s)
+  tab = real_bench_with("B1")
+  add_batch(tab, "A1", protocol: "Acrylic for immunolabelling (illustrative)")
+  leave_at(tab, "10:18")
+  tab.click("Start A1")
+  tab.click("A1 wouldn't be safe to leave until 10:19, 1 min after the leaving time of 10:18.")
+  read_label(tab, "A1")
+  wait(4m)
+  at_last = "A1 wouldn't be safe to leave until 10:21, 3 min after the leaving time of 10:18."
+  expect tab.is_checked(at_last)
+  confirm_covered(tab)
+  steps.open_record(tab, "EM-0002")
+  expect tab.texts(css(".findings p")) == [at_last]
+}
+
 test "two tabs can't record one change twice, and keep each other's changes" {
   (first, second) = (open_tab("/"), open_tab("/"))
   first.click("+10 min")
