@@ -101,9 +101,9 @@ pub fn Bench.confirm(edit self, id: Int, step: Int, began: Time, change: Change)
       and can_confirm(was, step, change)
       and warnings.are_accepted(old @warnings(id, began, change.at), change.accepted))
 
-  // She can't be committed to staying late without having ticked a warning that she would be.
+  // She can't be committed to staying late unless the record says how late.
   claim if succeeds {
-    covers_late_finish(change.accepted, old @batches[id], change.at, @leaves_at)
+    covers_late_finish(@batches[id].changes[step].accepted, old @batches[id], change.at, @leaves_at)
   }
 
   is_warned = warnings.are_accepted(@warnings(id, began, change.at), change.accepted)

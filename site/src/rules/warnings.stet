@@ -80,10 +80,17 @@ pub fn before_stretch(
   late_finishes(job, others, now, stretch[0].end, leaves_at) + clashes(stretch, others, now)
 }
 
+// If the batch can't be left before `finish`, and that's late, a warning says so and doesn't make
+// it sound any sooner.
 pub spec fn warns_if_late(warnings: [Warning], label: Str, finish: Time, leaves_at: Time?) -> Bool {
   match leaves_at {
     none => warnings.has(:no_leaving_time)
-    some(deadline) => finish <= deadline or says_late(warnings, label)
+    some(deadline) => finish <= deadline or any warning in warnings {
+      warning is :late(named, safe_at, limit)
+        and named == label
+        and limit == deadline
+        and finish <= safe_at
+    }
   }
 }
 
