@@ -94,7 +94,11 @@ pub fn Bench.add(edit self, label: Str, specimen: Str, protocol: Protocol) -> In
 pub fn Bench.confirm(edit self, id: Int, step: Int, began: Time, change: Change) {
   // However late this batch is, no other's record is touched.
   claim changes_only(id, old self, self)
-  claim if succeeds { @batches[id].changes == old @batches[id].changes + [change] }
+  claim if succeeds {
+    accepted = warnings.for_record(old @warnings(id, began, change.at), change.accepted)
+    @batches[id].changes == old @batches[id].changes + [Change { ..change, accepted }]
+  }
+
   claim if fails { @batches == old @batches }
   claim succeeds
     == (old @batches.get(id) is some(was)
@@ -106,10 +110,10 @@ pub fn Bench.confirm(edit self, id: Int, step: Int, began: Time, change: Change)
     covers_late_finish(@batches[id].changes[step].accepted, old @batches[id], change.at, @leaves_at)
   }
 
-  is_warned = warnings.are_accepted(@warnings(id, began, change.at), change.accepted)
+  standing = @warnings(id, began, change.at)
   edit batch = @batches.get(id) else fail Refusal.closed
-  if not is_warned { fail Refusal.not_warned }
-  batch.confirm(step, change)
+  if not warnings.are_accepted(standing, change.accepted) { fail Refusal.not_warned }
+  batch.confirm(step, Change { ..change, accepted: warnings.for_record(standing, change.accepted) })
 }
 
 pub fn Bench.add_note(edit self, id: Int, note: Remark) {

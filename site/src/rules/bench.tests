@@ -42,6 +42,14 @@ test "a stretch can't begin until each of its warnings is accepted" {
   expect json.try_decode<Bench>(json.encode(bench)) == bench
 }
 
+test "a ticked warning is recorded with its present times, or as it was if it has lapsed" {
+  var bench = two_batches()
+  bench.confirm(1, 1, 8000, change_at(8000))
+  ticks = bench.warnings(2, 8030, 8030)
+  bench.confirm(2, 1, 8030, Change { ..change_at(8330, label: "B2"), accepted: ticks })
+  expect bench.batches[2].changes[1].accepted == [:late("B2", 10_250, 10_000), :clash("A1", 9230)]
+}
+
 test "the planner is given the open batches, each with its own next change and due time" {
   var bench = two_batches()
   for label in ["C3", "D4"] { _ = bench.add(label, "Liver", short_protocol()) }

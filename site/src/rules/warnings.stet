@@ -26,6 +26,17 @@ pub fn are_accepted(warnings: [Warning], accepted: [Warning]) -> Bool {
   warnings.all(warning => accepted.any(seen => seen.is_same_concern(warning)))
 }
 
+// What the record keeps of the warnings that she ticked. Those that still stand have their present
+// times. One that has lapsed stays as it was, since she did choose to go ahead in spite of it.
+pub fn for_record(standing: [Warning], ticks: [Warning]) -> List<Warning> {
+  claim every warning: Warning {
+    result.has(warning)
+      == (standing.has(warning) or (ticks.has(warning) and not is_ticked(warning, standing)))
+  }
+
+  standing.list() + ticks.filter(tick => not standing.any(one => one.is_same_concern(tick)))
+}
+
 // A tick counts only for the same kind of warning, about the same batch.
 pub spec fn is_ticked(warning: Warning, ticks: [Warning]) -> Bool {
   match warning {
