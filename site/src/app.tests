@@ -1,4 +1,4 @@
-import ./views/steps { add_batch, on_card, open_record }
+import ./views/steps { add_batch, give_reason, on_card, open_record, read_label, real_bench_with }
 
 import test_tabs { css, open_blank_tab, open_tab }
 
@@ -26,6 +26,54 @@ test "times are the device's own, and the record names the zone" {
   tab.click("Real bench")
   tab.click("Bench")
   expect tab.texts(css(".clock")) == ["14:45:00"]
+}
+
+type Work = protocol | change | note | batch
+
+test "the browser asks before it throws away work in hand" {
+  set_time_limit(120s)
+  tab = real_bench_with("B1")
+  tab.reload()
+  expect tab.browser_messages() == []
+  match each(Work.all) {
+    :protocol => {
+      for button in ["Protocols", "New protocol"] { tab.click(button) }
+      tab.type("Name", "Cells")
+      tab.click("Bench")
+    }
+    :change => {
+      tab.click("Cut short B1")
+      give_reason(tab, "Thin")
+      read_label(tab, "B1")
+    }
+    :note => {
+      for button in ["More for B1", "Add a note"] { tab.click(button) }
+      tab.type("Note", "Gone black")
+    }
+    :batch => {
+      tab.click("Add a batch")
+      tab.type("Vial label", "B2")
+    }
+  }
+
+  tab.reload()
+  expect tab.browser_messages() == ["Leave site?"]
+}
+
+test "the browser asks before it throws away what it had no room to save" {
+  set_time_limit(120s)
+  tab = real_bench_with("B1")
+  is_full = each(false, true)
+  tab.set_storage_full(is_full)
+  if each(Work.batch, Work.protocol) is :batch {
+    add_batch(tab, "B2")
+  } else {
+    for button in ["Protocols", "Copy Rapid biopsy", "Save protocol"] { tab.click(button) }
+    expect tab.is_visible("The protocol is saved.") == not is_full
+  }
+
+  tab.reload()
+  expect tab.browser_messages().has("Leave site?") == is_full
 }
 
 test "the page survives random use" {
