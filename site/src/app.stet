@@ -9,6 +9,7 @@ import ./views/practice_bar { ModeSwitch, PracticeBar }
 import ./views/protocols_screen { ProtocolsScreen }
 import ./views/records_screen { RecordsScreen }
 import ./views/reminders { ChimeSwitch, Reminders }
+import ./views/unsaved_work { UnsavedWork }
 
 import widgets/dialog
 import widgets/tabs
@@ -49,6 +50,7 @@ view Page() {
       </tabs.Panel>
     </main>
     if state.changing is some(changing) { <ChangeDialog changing={changing}/> }
+    if @unsaved_protocol is not none { <UnsavedWork/> }
     <dialog.ConfirmDialog/>
     <toasts.ToastList/>
     <tooltips.Tooltips/>

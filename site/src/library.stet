@@ -6,9 +6,10 @@ import ./rules/protocol { Protocol }
 import storage
 import unicode
 
-live saved = storage.slot("protocols", examples.all(), area: :unsent)
+live saved = storage.slot("protocols", examples.all(), area: :unsent, shows_notice: false)
 
 pub live protocols: List<Protocol> = @saved.value
+pub live is_unsaved = @saved.has_failed
 pub live is_unreadable = @saved.is_unreadable
 pub live missing_examples = examples.all().filter(example => not has_name(@protocols, example.name))
 

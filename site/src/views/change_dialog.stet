@@ -5,6 +5,7 @@ import ../rules/times
 import ../rules/wording
 import ../state { Changing }
 import ./change_checks { Checked, Checks, WarningList }
+import ./unsaved_work { UnsavedWork }
 import ./vial { Vial }
 
 import icons { Icon }
@@ -23,6 +24,7 @@ pub view ChangeDialog(changing: Changing) {
     if state.current.batches.get(changing.id) is some(batch)
         and batch.is_open()
         and batch.changes.size == changing.step {
+      <UnsavedWork/>
       <Heading
         batch={batch}
         part={if @checks is none { "1 of 2 · Check" } else { "2 of 2 · Change and confirm" }}

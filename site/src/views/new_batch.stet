@@ -3,6 +3,7 @@ import ../rules/times
 import ../rules/wording
 import ../state
 import ./route { Route }
+import ./unsaved_work { UnsavedWork }
 
 import widgets/dialog
 
@@ -30,6 +31,7 @@ pub view NewBatchDialog(on.close) {
   }
 
   <dialog.AlertDialog aria-label="Add a batch" on.close={on.close()}>
+    <UnsavedWork/>
     <form on.submit={add()} on.input={@problem = ""}>
       <h2>"Add a batch"</h2>
       <label>

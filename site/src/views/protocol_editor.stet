@@ -15,7 +15,7 @@ pub view ProtocolEditor(edit working: Draft, on.close) {
       return
     }
 
-    toasts.show("The protocol is saved.", kind: :success)
+    if not library.is_unsaved { toasts.show("The protocol is saved.", kind: :success) }
     on.close()
   }
 

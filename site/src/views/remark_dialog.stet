@@ -2,6 +2,7 @@
 import ../rules/batch { Remark }
 import ../rules/wording
 import ../state
+import ./unsaved_work { UnsavedWork }
 
 import widgets/dialog
 import widgets/toasts
@@ -28,6 +29,7 @@ pub view RemarkDialog(id: Int, label: Str, purpose: Purpose, on.close) {
   }
 
   <dialog.AlertDialog aria-label="{purpose.title} {label}" on.close={on.close()}>
+    <UnsavedWork/>
     <form on.submit={record()} on.input={@problem = ""}>
       <h2>"{purpose.title} {label}"</h2>
       <p class="muted">"This goes on the run record, and can't be edited or undone."</p>

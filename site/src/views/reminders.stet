@@ -4,6 +4,7 @@ import ../library
 import ../navigation
 import ../rules/times
 import ../state
+import ./unsaved_work { UnsavedWork }
 
 import icons { Icon }
 
@@ -63,7 +64,8 @@ pub view Reminders() {
       <button class="small" on.click={navigation.show(:bench)}>"Go to the bench"</button>
     </p>
   }
-  if state.is_unsaved {
+  if state.is_unsaved or library.is_unsaved {
+    <UnsavedWork/>
     <p class="reminder grave" role="alert">
       "This browser couldn't save the latest change. Keep the tab open, and download and delete some old records to make room."
     </p>
