@@ -68,3 +68,33 @@ test "an edit can be discarded, and deleted examples restored" {
   tab.click("Restore missing examples")
   expect tab.texts(css(".protocol h3")) == names
 }
+
+test "a protocol that's saved in one tab doesn't undo what another has saved" {
+  set_time_limit(120s)
+  (first, second) = (open_tab("/"), open_tab("/"))
+  for tab in [first, second] {
+    for button in ["Protocols", "Edit Rapid biopsy"] { tab.click(button) }
+  }
+
+  first.click(css("[aria-label='Bath 1'] .night input"))
+  first.click("Save protocol")
+  second.type(css("[aria-label='Bath 2'] .minutes input"), "7")
+  second.click("Save protocol")
+  expect first.texts(css("[aria-label='Rapid biopsy'] li"))[0] == "2.5% glutaraldehyde 30 min"
+  expect problem(second)
+    == "This protocol has been changed in another tab. Give yours a new name to keep both."
+  second.type("Name", "Longer rinse")
+  second.click("Save protocol")
+  expect first.texts(css(".protocol h3"))
+    == ["Standard epoxy", "Rapid biopsy", "Acrylic for immunolabelling", "Longer rinse"]
+}
+
+test "restoring the examples keeps an edit that this tab hasn't heard of" {
+  tab = open_tab("/")
+  for button in ["Protocols", "Delete Rapid biopsy", "Delete the protocol"] { tab.click(button) }
+  edited = tab.stored(:unsent, "protocols").map(text => text.replace("Buffer rinse 1", "Saline"))
+  tab.store(:unsent, "protocols", edited, is_heard: false)
+  tab.click("Restore missing examples")
+  expect tab.texts(css("[aria-label='Standard epoxy'] li"))[1] == "Saline 10 min"
+  expect tab.count(css(".protocol")) == 3
+}
