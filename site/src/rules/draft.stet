@@ -12,8 +12,13 @@ pub data Row {
   note: Text = "",
 }
 
-// `replaces` is the name of the protocol that's being edited, unless this is a new one.
-pub data Draft { replaces: Text? = none, name: Text = "", reference: Text = "", rows: List<Row> }
+// `replaces` is the protocol as it was when she began to edit it, unless this is a new one.
+pub data Draft {
+  replaces: Protocol? = none,
+  name: Text = "",
+  reference: Text = "",
+  rows: List<Row>,
+}
 
 pub data Flaw { message: Text }
 
@@ -21,7 +26,7 @@ pub fn Draft.blank() -> Draft { Draft { rows: [Row { id: 0, stage: :fixation }] 
 
 pub fn Draft.editing(original: Protocol) -> Draft {
   rows = List.filled_by(original.steps.size, id => row_of(id, original.steps[id]))
-  Draft { replaces: original.name, name: original.name, reference: original.reference, rows }
+  Draft { replaces: original, name: original.name, reference: original.reference, rows }
 }
 
 // A copy is made in order to be changed, so it doesn't inherit the original's approval.
@@ -51,11 +56,14 @@ pub fn Draft.save_to(self, edit protocols: List<Protocol>) {
     any saved in protocols { are_as_entered(saved.steps, @rows) }
   }
 
-  claim every i, other in old protocols { other.name == @replaces or protocols.get(i) == other }
+  // Nothing is overwritten but the very version that she opened.
+  claim every i, other in old protocols { other == @replaces or protocols.get(i) == other }
 
   if not is_written(@name) { fail Flaw { message: "Give the protocol a name." } }
   name_key = unicode.name_key(@name)
-  if protocols.any(other => other.name != @replaces and unicode.name_key(other.name) == name_key) {
+  if protocols.any(
+    other => other.name != @replaces?.name and unicode.name_key(other.name) == name_key
+  ) {
     fail Flaw { message: "Another protocol has that name." }
   }
 
@@ -64,7 +72,7 @@ pub fn Draft.save_to(self, edit protocols: List<Protocol>) {
   if steps.is_empty() { fail Flaw { message: "A protocol needs at least one bath." } }
 
   finished = Protocol { name: @name.trim(), reference: @reference.trim(), steps }
-  match protocols.find_where(other => other.name == @replaces) {
+  match protocols.find_where(other => other.name == @replaces?.name) {
     some(index) => protocols[index] = finished
     none => protocols.push(finished)
   }
