@@ -11,13 +11,17 @@ live saved = storage.slot("protocols", examples.all(), area: :unsent, shows_noti
 pub live protocols: List<Protocol> = @saved.value
 pub live is_unsaved = @saved.has_failed
 pub live is_unreadable = @saved.is_unreadable
-pub live missing_examples = examples.all().filter(example => not has_name(@protocols, example.name))
+pub live missing_examples = missing_from(@protocols)
 
 pub fn save(finished: Draft) { @saved.change(all => finished.save_to(edit all)) }
 
 pub fn remove(name: Str) { @saved.change(all => all.retain(one => one.name != name)) }
 
-pub fn restore_examples() { @saved.set(@protocols + @missing_examples) }
+pub fn restore_examples() { @saved.change(all => all.append(missing_from(all))) }
+
+fn missing_from(all: [Protocol]) -> List<Protocol> {
+  examples.all().filter(example => not has_name(all, example.name))
+}
 
 fn has_name(all: [Protocol], name: Str) -> Bool {
   all.any(one => unicode.name_key(one.name) == unicode.name_key(name))

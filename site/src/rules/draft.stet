@@ -61,10 +61,15 @@ pub fn Draft.save_to(self, edit protocols: List<Protocol>) {
 
   if not is_written(@name) { fail Flaw { message: "Give the protocol a name." } }
   name_key = unicode.name_key(@name)
-  if protocols.any(
-    other => other.name != @replaces?.name and unicode.name_key(other.name) == name_key
-  ) {
-    fail Flaw { message: "Another protocol has that name." }
+  others = protocols.filter(other => other != @replaces)
+  if others.first_where(other => unicode.name_key(other.name) == name_key) is some(namesake) {
+    fail Flaw {
+      message: if namesake.name == @replaces?.name {
+        "This protocol has been changed in another tab. Give yours a new name to keep both."
+      } else {
+        "Another protocol has that name."
+      },
+    }
   }
 
   var steps = List<Step>()
@@ -72,7 +77,7 @@ pub fn Draft.save_to(self, edit protocols: List<Protocol>) {
   if steps.is_empty() { fail Flaw { message: "A protocol needs at least one bath." } }
 
   finished = Protocol { name: @name.trim(), reference: @reference.trim(), steps }
-  match protocols.find_where(other => other.name == @replaces?.name) {
+  match protocols.find_where(other => other == @replaces) {
     some(index) => protocols[index] = finished
     none => protocols.push(finished)
   }
