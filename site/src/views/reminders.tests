@@ -44,6 +44,18 @@ test "damaged records are reported, and don't pass for an empty bench" {
   expect tab.has_text(css(".grave"), "The saved batches are damaged")
 }
 
+test "damage is still reported once she has saved something over it" {
+  set_time_limit(120s)
+  (key, what) = each(("bench", "batches"), ("protocols", "protocols"))
+  tab = real_bench_with("B1")
+  tab.store(:unsent, key, "damaged")
+  steps.leave_at(tab, "18:00")
+  for button in ["Protocols", "Copy Rapid biopsy", "Save protocol"] { tab.click(button) }
+  expect tab.count(css(".grave"), showing: "The saved {what} are damaged") == 1
+  tab.reload()
+  expect tab.count(css(".grave"), showing: "The saved {what} are damaged") == 1
+}
+
 test "the chime stays off once it's turned off" {
   tab = open_tab("/")
   tab.click("Chime")
