@@ -42,6 +42,23 @@ html, body { background: var(--desk); font-variant-numeric: tabular-nums }
 
 .problem { margin: 0; color: var(--late); font-weight: 600 }
 
+.reminder {
+  display: flex;
+  flex-wrap: wrap;
+  gap: 0.4rem 1rem;
+  align-items: center;
+  justify-content: space-between;
+  margin: 0;
+  padding: 0.5rem var(--gutter);
+  background: #17585c;
+  color: white;
+  font-weight: 600;
+}
+
+.grave { background: #a92a1e }
+.reminder span { flex: 1 1 20rem }
+.reminder button { flex: none; background: white; color: #1d1b17 }
+
 .section-head {
   display: flex;
   flex-wrap: wrap;
@@ -65,4 +82,5 @@ html, body { background: var(--desk); font-variant-numeric: tabular-nums }
 
 @media print {
   html, body { background: white }
+  .reminder { display: none }
 }

@@ -4,6 +4,7 @@ import ../library
 import ../navigation
 import ../rules/times
 import ../state
+import ./damage_notice { DamageNotice }
 import ./unsaved_work { UnsavedWork }
 
 import icons { Icon }
@@ -70,11 +71,8 @@ pub view Reminders() {
       "This browser couldn't save the latest change. Keep the tab open, and download and delete some old records to make room."
     </p>
   }
-  if state.is_unreadable or library.is_unreadable {
-    <p class="reminder grave" role="alert">
-      "The saved {if state.is_unreadable { "batches" } else { "protocols" }} are damaged or were altered, and can't be shown."
-    </p>
-  }
+  <DamageNotice slot="bench" contents="batches" is_unreadable={state.is_unreadable}/>
+  <DamageNotice slot="protocols" contents="protocols" is_unreadable={library.is_unreadable}/>
 }
 
 fn title() -> Text {

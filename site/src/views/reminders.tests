@@ -42,6 +42,8 @@ test "damaged records are reported, and don't pass for an empty bench" {
   tab = real_bench_with("B1")
   tab.store(:unsent, "bench", "damaged")
   expect tab.has_text(css(".grave"), "The saved batches are damaged")
+  tab.click("Download the damaged batches")
+  expect tab.downloads().map(file => file.text()) == ["damaged"]
 }
 
 test "damage is still reported once she has saved something over it" {
@@ -54,6 +56,15 @@ test "damage is still reported once she has saved something over it" {
   expect tab.count(css(".grave"), showing: "The saved {what} are damaged") == 1
   tab.reload()
   expect tab.count(css(".grave"), showing: "The saved {what} are damaged") == 1
+  tab.click("Delete the damaged {what}")
+  tab.press("escape")
+  tab.click("Download the damaged {what}")
+  expect tab.downloads().map(file => file.text()) == ["damaged"]
+  for button in ["Delete the damaged {what}", "Delete them"] { tab.click(button) }
+  expect tab.count(css(".grave")) == 0
+  tab.reload()
+  wait(1s)
+  expect tab.count(css(".grave")) == 0 and tab.value("I must leave at") == "18:00"
 }
 
 test "the chime stays off once it's turned off" {
