@@ -168,6 +168,22 @@ test "a bath that runs while the clocks change is recorded at its real length" {
   ]
 }
 
+test "the record names the zone of a withdrawal that's made after the clocks change" {
+  set_time_limit(120s)
+  tab = real_bench_in("America/New_York", 12 * 24h + 21h + 59m + 50s)
+  steps.leave_at(tab, "09:00")
+  add_batch(tab, "B1")
+  tab.click("Start B1")
+  steps.read_label(tab, "B1")
+  tab.type("Done by", "MK")
+  steps.confirm_covered(tab)
+  wait(20s)
+  steps.withdraw(tab, "B1", "Spilled")
+  steps.open_record(tab, "EM-0001")
+  expect tab.texts(css(".findings small")) == ["2027-03-14 03:00:10, MK"]
+  expect tab.texts(css(".sheet dd")).last() == "UTC-05:00, then UTC-04:00"
+}
+
 // Nuuk's clocks skip from 23:00 to midnight on Saturday 2027-03-27, which puts 23:30 on Sunday.
 test "a typed time that falls on a later date is held to the limit too" {
   tab = real_bench_in("America/Nuuk", 26 * 24h + 2h)
