@@ -108,6 +108,23 @@ test "the CSV file of a run that had every kind of finding" {
   ]
 }
 
+type Entry = change | note | withdrawal
+
+test "the heading names a zone exactly if the record has a time in it" (entries: List<Entry>) {
+  var batch = batch_with([])
+  for at, entry in entries {
+    remark = Remark { at, operator: "MK", text: "Spilled" }
+    match entry {
+      :note => batch.add_note(remark)
+      _ if not batch.is_open() => continue
+      :change => batch.confirm(batch.changes.size, change_at(at, reason: "Thin"))
+      :withdrawal => batch.withdraw(remark)
+    }
+  }
+
+  expect particulars(batch).has(("Time zone", if entries.is_empty() { "" } else { "UTC+00:00" }))
+}
+
 test "a spreadsheet can't run a note as a formula" {
   var batch = batch_with([])
   batch.add_note(Remark { at: 0, operator: "MK", text: "=1+1" })
