@@ -52,7 +52,6 @@ pub fn status(batch: Batch) -> Text {
 
 // The headings and values at the top of the record.
 pub fn particulars(batch: Batch) -> List<(Text, Text)> {
-  zones = Set.of(batch.changes.map(change => "UTC{times.zone(change.at)}"))
   [
     ("Vial label", batch.label),
     ("Specimen", batch.specimen),
@@ -66,8 +65,20 @@ pub fn particulars(batch: Batch) -> List<(Text, Text)> {
         batch.protocol.reference
       },
     ),
-    ("Time zone", zones.keys().join(", then ")),
+    ("Time zone", zones(batch).join(", then ")),
   ]
+}
+
+// The printout gives its times without their zones, so its heading names each zone in turn.
+fn zones(batch: Batch) -> List<Text> {
+  printed = batch.changes.map(change => change.at) + findings(batch).map(finding => finding.at)
+  var named = List<Text>()
+  for at in printed.sorted() {
+    zone = "UTC{times.zone(at)}"
+    if named.last() != zone { named.push(zone) }
+  }
+
+  named
 }
 
 pub fn lines(batch: Batch) -> List<Line> {
