@@ -116,6 +116,16 @@ test "if she sets nothing, the next morning offers yesterday's time for today" {
   expect on_card(tab, "B1", ".where") == "2:1 resin and solvent by 13:08"
 }
 
+test "if she's still there after midnight, she isn't offered a night at the bench either" {
+  set_time_limit(120s)
+  evening = real_bench_with("B1")
+  steps.leave_at(evening, "23:30")
+  tab = reopened_after(evening, 15h + 5m)
+  expect tab.texts(css(".clock")) == ["00:05:00"]
+  expect offers(tab) == [] and tab.is_visible(advice)
+  expect tab.texts(css(".next h2")) == ["Nothing more before you leave"]
+}
+
 // B1 went into 50% ethanol at 17:00.
 test "a stretch that keeps her late brings no offer for tomorrow" {
   set_time_limit(120s)
