@@ -28,3 +28,13 @@ test "the offer agrees with watching the clock, however old the leaving time is"
   expected = if next < 1440 or next - now <= 720 { some(at(0, next)) } else { none }
   expect offer(at(-24 * Int(days_ago), leaves), at(0, now)) == expected
 }
+
+test "an offer that would keep her at the bench at 03:00 is for at most 12 hours" (
+  leaves: MinuteOfDay,
+  now: MinuteOfDay,
+) {
+  next = offer(at(-24, leaves), at(0, now)) else return
+  if [at(3), at(24 + 3)].any(night => at(0, now) <= night < next) {
+    expect next - at(0, now) <= 12 * hour
+  }
+}
