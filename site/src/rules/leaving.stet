@@ -6,14 +6,19 @@ import ./times
 // than this would have it plan changes all night.
 const furthest_ahead = 12 * hour
 
+// Before this hour she may still be finishing yesterday, so that limit holds for today's offer too.
+const first_hour_of_morning = 4
+
 pub fn is_allowed(leaves_at: Time, now: Time, midnight: Time) -> Bool {
   leaves_at < midnight or leaves_at - now <= furthest_ahead
 }
 
-// When the clocks next show the leaving time that has passed, if she may set that.
+// When the clocks next show the leaving time that has passed, unless that means a long night.
 pub fn offer(passed: Time, now: Time) -> Time? {
   shown = times.time_of_day(passed)
   today = times.on_day(now, shown)
   next = if today > now { today } else { times.on_day(now, shown, days_later: 1) }
-  if is_allowed(next, now, times.next_midnight(now)) { next } else { none }
+  is_daytime = times.time_of_day(now).hour >= first_hour_of_morning
+  is_same_day = is_daytime and next < times.next_midnight(now)
+  if is_same_day or next - now <= furthest_ahead { next } else { none }
 }

@@ -7,12 +7,15 @@ with Intl = messages.English { offset: -8h }
 // A time on Monday 2027-03-01. Hours from 24 on are on the days after it.
 fn at(hours: Int, minutes: Int = 0) -> Time { 1_803_888_000 + hours * hour + minutes * minute }
 
-test "tomorrow is offered from exactly 12 hours before, and today from midnight" {
+test "tomorrow is offered from exactly 12 hours before, and today from 04:00" {
   expect offer(at(5, 6), at(17, 6) - 1) is none
   expect offer(at(5, 6), at(17, 6)) == at(24 + 5, 6)
   expect offer(at(0), at(12) - 1) is none
   expect offer(at(17), at(24) - 1) is none
-  expect offer(at(17), at(24)) == at(24 + 17)
+  expect offer(at(12), at(24)) == at(24 + 12)
+  expect offer(at(17), at(24)) is none
+  expect offer(at(17), at(24 + 4) - 1) is none
+  expect offer(at(17), at(24 + 4)) == at(24 + 17)
   expect offer(at(17), at(24 + 17)) is none
 }
 
@@ -25,7 +28,12 @@ test "the offer agrees with watching the clock, however old the leaving time is"
 ) {
   var next = now + 1
   while next % 1440 != leaves { next += 1 }
-  expected = if next < 1440 or next - now <= 720 { some(at(0, next)) } else { none }
+  expected = if (240 <= now and next < 1440) or next - now <= 720 {
+    some(at(0, next))
+  } else {
+    none
+  }
+
   expect offer(at(-24 * Int(days_ago), leaves), at(0, now)) == expected
 }
 
