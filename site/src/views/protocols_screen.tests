@@ -1,4 +1,4 @@
-import test_tabs { css, open_tab }
+import test_tabs { css, open_tab, role, wait }
 import ./steps { add_batch, on_card, problem, real_bench_with }
 
 with test_tabs
@@ -97,4 +97,12 @@ test "restoring the examples keeps an edit that this tab hasn't heard of" {
   tab.click("Restore missing examples")
   expect tab.texts(css("[aria-label='Standard epoxy'] li"))[1] == "Saline 10 min"
   expect tab.count(css(".protocol")) == 3
+}
+
+test "the keyboard can find out what a hands-on time is" {
+  tab = open_tab("/")
+  for button in ["Protocols", "New protocol"] { tab.click(button) }
+  tab.press_in("Minutes", "tab")
+  wait(1s)
+  expect tab.texts(role(:tooltip)) == ["The minutes that the change into this bath takes you"]
 }
