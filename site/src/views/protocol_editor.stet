@@ -90,9 +90,13 @@ view BathFields(edit bath: Row, number: Int, on.remove) {
       </select>
     </label>
     <label class="minutes">"Minutes" <input inputmode="numeric" value={edit @bath.minutes}/></label>
-    <label class="hands" data-tip="The minutes that the change into this bath takes you">
+    <label class="hands">
       "Hands-on min"
-      <input inputmode="numeric" value={edit @bath.hands_minutes}/>
+      <input
+        inputmode="numeric"
+        data-tip="The minutes that the change into this bath takes you"
+        value={edit @bath.hands_minutes}
+      />
     </label>
     <label class="remark">"Note" <input autocomplete="off" value={edit @bath.note}/></label>
     <label class="night">
