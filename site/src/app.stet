@@ -16,6 +16,8 @@ import widgets/tabs
 import widgets/toasts
 import widgets/tooltips
 
+with chime.Speaker = chime.BrowserSpeaker {}
+
 // No handler on any screen deletes a run record without asking her first.
 claim before Bench.remove(_, _) { dialog.confirm returned true }
 

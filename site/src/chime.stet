@@ -19,7 +19,22 @@ pub fn prepare() {
 }
 
 pub fn ring() {
-  if @is_on and @audio is some(context) {
+  if @is_on { Speaker.sound() }
+}
+
+// A test can't hear, so it counts these calls.
+pub port Speaker {
+  sound()
+}
+
+pub data BrowserSpeaker {}
+
+pub BrowserSpeaker is Speaker {
+  fn sound(self) { strike_twice() }
+}
+
+fn strike_twice() {
+  if @audio is some(context) {
     strike(context, 880.0, context.current_time)
     strike(context, 1174.7, context.current_time + 0.2)
   }

@@ -1,4 +1,5 @@
 import test_tabs { css, open_tab, wait }
+import ../chime { Speaker }
 import ./steps { add_batch, make_change, on_card, real_bench_with }
 
 with test_tabs
@@ -72,4 +73,26 @@ test "the chime stays off once it's turned off" {
   tab.click("Chime")
   tab.reload()
   expect tab.attribute("Chime", "aria-pressed") == "false"
+}
+
+type Listener { heard: Int = 0 }
+
+Listener is Speaker {
+  fn sound(edit self) { @heard += 1 }
+}
+
+test "an overdue real bath chimes each minute until she begins a real change"
+    with Speaker = Listener {} {
+  set_time_limit(120s)
+  real_bench_with("B1", protocol: "Acrylic for immunolabelling (illustrative)").close()
+  wait(1h)
+  tab = open_tab("/")
+  for button in ["Practice", "Change K41"] { tab.click(button) }
+  Speaker.heard = 0
+  wait(61s)
+  expect Speaker.heard == 1
+  for button in ["Not now", "Leave practice", "Change B1"] { tab.click(button) }
+  Speaker.heard = 0
+  wait(61s)
+  expect Speaker.heard == 0
 }
