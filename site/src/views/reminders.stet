@@ -27,7 +27,7 @@ live due_change: (Int, Int)? = if @next is some(visit) and visit.start <= state.
 
 live is_really_due = state.owed_on_real_bench is some(job) and job.due <= state.real_now
 
-// A real bath that can't be paused chimes again each minute, until she begins the change.
+// A real bath that can't be paused chimes again each minute, until she begins a real change.
 task chime_when_due {
   run while @due_change is not none or @is_really_due
   restart on @due_change, @is_really_due
@@ -35,7 +35,7 @@ task chime_when_due {
   chime.ring()
   while @is_really_due {
     await sleep(1m)
-    if state.changing is none { chime.ring() }
+    if state.is_practice or state.changing is none { chime.ring() }
   }
 }
 
