@@ -181,17 +181,20 @@ pub fn Batch.add_note(edit self, note: Remark) {
 
 // Ends the run before its last step.
 pub fn Batch.withdraw(edit self, reason: Remark) {
-  claim succeeds
-    == (old @is_open()
-      and is_written(reason.text)
-      and is_written(reason.operator)
-      and (old @changes.last()?.at else reason.at) <= reason.at)
+  claim succeeds == can_withdraw(old self, reason)
   claim if fails { identical(self, old self) } else { @withdrawal == reason }
 
   if not @is_open() { fail Refusal.closed }
   if @changes.last() is some(last) and reason.at < last.at { fail Refusal.clock_went_back }
   check_remark(reason)
   @withdrawal = reason
+}
+
+pub spec fn can_withdraw(batch: Batch, reason: Remark) -> Bool {
+  batch.is_open()
+    and is_written(reason.text)
+    and is_written(reason.operator)
+    and (batch.changes.last()?.at else reason.at) <= reason.at
 }
 
 fn check_remark(remark: Remark) {

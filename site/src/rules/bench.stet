@@ -1,6 +1,7 @@
 // The bench is every batch, open or closed, and the time at which the technician has to leave.
 import ./batch {
-  Batch, Change, Refusal, Remark, can_be_left, can_confirm, is_caught, is_same_label, keeps_record,
+  Batch, Change, Refusal, Remark, can_be_left, can_confirm, can_withdraw, is_caught, is_same_label,
+  keeps_record,
 }
 import ./job { Job, Visit, are_distinct, are_in_order, time_to_stop }
 import ./leaving
@@ -119,6 +120,7 @@ pub fn Bench.confirm(edit self, id: Int, step: Int, began: Time, change: Change)
 pub fn Bench.add_note(edit self, id: Int, note: Remark) {
   claim changes_only(id, old self, self)
   claim if succeeds { @batches[id].notes == old @batches[id].notes + [note] }
+  claim succeeds == ((old @batches).has(id) and is_written(note.text) and is_written(note.operator))
 
   edit batch = @batches.get(id) else fail Refusal.closed
   batch.add_note(note)
@@ -127,6 +129,7 @@ pub fn Bench.add_note(edit self, id: Int, note: Remark) {
 pub fn Bench.withdraw(edit self, id: Int, reason: Remark) {
   claim changes_only(id, old self, self)
   claim if succeeds { @batches[id].withdrawal == reason }
+  claim succeeds == (old @batches.get(id) is some(was) and can_withdraw(was, reason))
 
   edit batch = @batches.get(id) else fail Refusal.closed
   batch.withdraw(reason)

@@ -53,7 +53,11 @@ pub fn Draft.add_row(edit self) {
 pub fn Draft.save_to(self, edit protocols: List<Protocol>) {
   claim if fails { identical(protocols, old protocols) }
   claim if succeeds {
-    any saved in protocols { are_as_entered(saved.steps, @rows) }
+    any saved in protocols {
+      are_as_entered(saved.steps, @rows)
+        and saved.name == @name.trim()
+        and saved.reference == @reference.trim()
+    }
   }
 
   // Nothing is overwritten but the very version that she opened.
