@@ -1,5 +1,5 @@
-import test_tabs { css, open_tab, role, wait }
-import ./steps { add_batch, on_card, problem, real_bench_with }
+import test_tabs { BrowserTab, css, open_tab, role, wait }
+import ./steps { add_batch, on_card, open_record, problem, real_bench_with }
 
 with test_tabs
 
@@ -105,4 +105,67 @@ test "the keyboard can find out what a hands-on time is" {
   tab.press_in("Minutes", "tab")
   wait(1s)
   expect tab.texts(role(:tooltip)) == ["The minutes that the change into this bath takes you"]
+}
+
+const osmium_minutes = "[aria-label='Bath 3'] .minutes input"
+
+// Saves an edit of Rapid biopsy, and returns what it's then marked as.
+fn edit_rapid(tab: BrowserTab, make_edit: fn()) -> Text {
+  for button in ["Protocols", "Edit Rapid biopsy"] { tab.click(button) }
+  make_edit()
+  tab.click("Save protocol")
+  tab.texts(css(".protocol .badge"))[1]
+}
+
+test "changing a bath clears the procedure for new batches, and she's told why" {
+  set_time_limit(120s)
+  tab = open_tab("/")
+  tab.click("Real bench")
+  _ = edit_rapid(tab, () => tab.type(css(".reference"), "SOP 12"))
+  tab.click("Bench")
+  add_batch(tab, "B1", protocol: "Rapid biopsy")
+  expect edit_rapid(tab, () => tab.type(css(osmium_minutes), "2")) == "Illustrative"
+  expect tab.texts(css(".toast[data-kind=warning]")) == [
+    "“Checked against” has been cleared, because the baths are no longer those checked against SOP 12. The protocol is illustrative until you name a procedure again.",
+  ]
+
+  tab.click("Bench")
+  add_batch(tab, "B2")
+  for (run, cited) in [("EM-0001", "SOP 12"), ("EM-0002", "Nothing: illustrative protocol")] {
+    tab.click("Bench")
+    open_record(tab, run)
+    expect tab.texts(css(".sheet dd"))[4] == cited
+  }
+
+  expect edit_rapid(tab, () => tab.type(css(".reference"), "SOP 12")) == "Checked against SOP 12"
+}
+
+type Edit = overnight | new_procedure | wording | changed_back
+
+test "only a change of baths that names no other procedure clears it" {
+  set_time_limit(120s)
+  tab = open_tab("/")
+  _ = edit_rapid(tab, () => tab.type(css(".reference"), "SOP 12"))
+  made = each(Edit.all)
+  marked = edit_rapid(tab, () => match made {
+    :overnight => tab.click(css("[aria-label='Bath 3'] .night input"))
+    :new_procedure => {
+      tab.type(css(osmium_minutes), "2")
+      tab.type(css(".reference"), "SOP 13")
+    }
+    :wording => {
+      tab.type("Name", "Quick biopsy")
+      tab.type(css("[aria-label='Bath 3'] .remark input"), "Hood 2")
+      tab.type(css("[aria-label='Bath 3'] .hands input"), "3")
+    }
+    :changed_back => for minutes in ["2", "20"] { tab.type(css(osmium_minutes), minutes) }
+  })
+
+  expect marked == match made {
+    :overnight => "Illustrative"
+    :new_procedure => "Checked against SOP 13"
+    :wording | :changed_back => "Checked against SOP 12"
+  }
+
+  expect tab.count(css(".toast[data-kind=warning]")) == if made is :overnight { 1 } else { 0 }
 }
