@@ -56,7 +56,14 @@ pub fn Draft.save_to(self, edit protocols: List<Protocol>) {
     any saved in protocols {
       are_as_entered(saved.steps, @rows)
         and saved.name == @name.trim()
-        and saved.reference == @reference.trim()
+        and saved.reference == if outdates(self, saved.steps) { "" } else { @reference.trim() }
+    }
+  }
+
+  // What's saved goes on citing the procedure that it came with only if it treats tissue the same.
+  claim every saved in protocols {
+    if not (old protocols).has(saved) and @replaces is some(was) and saved.reference != "" {
+      not was.cites(saved.reference) or are_same_baths(was.steps, saved.steps)
     }
   }
 
@@ -84,6 +91,21 @@ pub fn Draft.save_to(self, edit protocols: List<Protocol>) {
   match protocols.find_where(other => other == @replaces) {
     some(index) => protocols[index] = finished
     none => protocols.push(finished)
+  }
+}
+
+// She has changed the baths to these, and left the old procedure's name in its field.
+spec fn outdates(draft: Draft, steps: [Step]) -> Bool {
+  draft.replaces is some(was)
+    and was.cites(draft.reference.trim())
+    and not are_same_baths(was.steps, steps)
+}
+
+spec fn are_same_baths(was: [Step], now: [Step]) -> Bool {
+  was.size == now.size and every i, step in was {
+    now[i].fluid == step.fluid
+      and now[i].minutes == step.minutes
+      and now[i].is_safe_overnight == step.is_safe_overnight
   }
 }
 

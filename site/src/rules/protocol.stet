@@ -48,6 +48,11 @@ pub fn Step.duration(self) -> Seconds { @minutes * minute }
 
 pub fn Protocol.is_illustrative(self) -> Bool { not is_written(@reference) }
 
+// Whether it's checked against the procedure of this name, apart from capitals and outer spaces.
+pub fn Protocol.cites(self, procedure: Str) -> Bool {
+  not @is_illustrative() and unicode.name_key(@reference) == unicode.name_key(procedure)
+}
+
 // Whether someone has typed more than spaces.
 pub fn is_written(text: Str) -> Bool { not unicode.trim(text).is_empty() }
 
