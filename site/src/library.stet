@@ -13,7 +13,8 @@ pub live is_unsaved = @saved.has_failed
 pub live is_unreadable = @saved.is_unreadable
 pub live missing_examples = missing_from(@protocols)
 
-pub fn save(finished: Draft) { @saved.change(all => finished.save_to(edit all)) }
+// Returns whether it cleared the procedure that the protocol was checked against.
+pub fn save(finished: Draft) -> Bool { @saved.change(all => finished.save_to(edit all)) }
 
 pub fn remove(name: Str) { @saved.change(all => all.retain(one => one.name != name)) }
 

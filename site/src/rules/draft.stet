@@ -50,13 +50,15 @@ pub fn Draft.add_row(edit self) {
   @rows.push(Row { id: (@rows.map(row => row.id).max() else 0) + 1 })
 }
 
-pub fn Draft.save_to(self, edit protocols: List<Protocol>) {
+// Returns whether it cleared the procedure that the protocol was checked against.
+pub fn Draft.save_to(self, edit protocols: List<Protocol>) -> Bool {
   claim if fails { identical(protocols, old protocols) }
   claim if succeeds {
     any saved in protocols {
       are_as_entered(saved.steps, @rows)
         and saved.name == @name.trim()
-        and saved.reference == if outdates(self, saved.steps) { "" } else { @reference.trim() }
+        and result == outdates(self, saved.steps)
+        and saved.reference == if result { "" } else { @reference.trim() }
     }
   }
 
@@ -87,12 +89,21 @@ pub fn Draft.save_to(self, edit protocols: List<Protocol>) {
   for index, row in @rows { steps.push(row.to_step(index + 1)) }
   if steps.is_empty() { fail Flaw { message: "A protocol needs at least one bath." } }
 
-  finished = Protocol { name: @name.trim(), reference: @reference.trim(), steps }
+  is_outdated = @replaces is some(was)
+    and was.cites(@reference.trim())
+    and was.steps.map(treatment) != steps.map(treatment)
+  reference = if is_outdated { "" } else { @reference.trim() }
+  finished = Protocol { name: @name.trim(), reference, steps }
   match protocols.find_where(other => other == @replaces) {
     some(index) => protocols[index] = finished
     none => protocols.push(finished)
   }
+
+  is_outdated
 }
+
+// The part of a bath that a procedure vouches for.
+fn treatment(step: Step) -> (Text, Int, Bool) { (step.fluid, step.minutes, step.is_safe_overnight) }
 
 // She has changed the baths to these, and left the old procedure's name in its field.
 spec fn outdates(draft: Draft, steps: [Step]) -> Bool {

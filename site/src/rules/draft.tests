@@ -2,13 +2,13 @@ import ./examples
 
 fn flaw_of(draft: Draft) -> Text {
   var protocols = examples.all()
-  draft.save_to(edit protocols) catch flaw { return flaw.message }
+  _ = draft.save_to(edit protocols) catch flaw { return flaw.message }
   ""
 }
 
 test "saving an untouched draft changes nothing" {
   var protocols = examples.all()
-  Draft.editing(examples.all()[each(0..3)]).save_to(edit protocols)
+  _ = Draft.editing(examples.all()[each(0..3)]).save_to(edit protocols)
   expect protocols == examples.all()
 }
 
@@ -26,11 +26,50 @@ test "a draft needs a name of its own, and whole baths" {
     .contains("hands-on")
 }
 
-test "an edited protocol keeps the procedure that it was checked against" {
+test "an untouched protocol keeps the procedure that it was checked against" {
   checked = Protocol { ..examples.rapid(), reference: "SOP 12" }
   var protocols: List<Protocol> = [checked]
-  Draft.editing(checked).save_to(edit protocols)
+  expect not Draft.editing(checked).save_to(edit protocols)
   expect protocols == [checked]
+}
+
+// What Rapid biopsy cites after this edit, if it cited `was`, and whether she's told of a clearing.
+fn cited_after(make_edit: fn(edit Draft), was: Str = "SOP 12") -> (Text, Bool) {
+  checked = Protocol { ..examples.rapid(), reference: was }
+  var protocols: List<Protocol> = [checked], draft = Draft.editing(checked)
+  make_edit(edit draft)
+  was_cleared = draft.save_to(edit protocols)
+  (protocols[0].reference, was_cleared)
+}
+
+test "adding, removing, moving or changing a bath clears the procedure" {
+  cleared = (Text(""), true)
+  expect cited_after(draft => draft.rows.push(Row { id: 10, fluid: "Water" })) == cleared
+  expect cited_after(draft => draft.rows.truncate(9)) == cleared
+  expect cited_after(draft => draft.rows.swap(5, 6)) == cleared
+  expect cited_after(draft => draft.rows[2].fluid = "2% osmium tetroxide") == cleared
+  expect cited_after(draft => draft.rows[9].minutes = "721") == cleared
+  expect cited_after(draft => draft.rows[0].is_safe_overnight = false) == cleared
+}
+
+test "a stage, or another way of writing the same bath, clears nothing" {
+  kept = (Text("SOP 12"), false)
+  expect cited_after(draft => draft.rows[2].stage = :stain) == kept
+  expect cited_after(draft => draft.rows[2].minutes = " 020") == kept
+  expect cited_after(draft => draft.rows[2].fluid += " ") == kept
+}
+
+fn shorten(edit draft: Draft, naming: Str) {
+  draft.rows[2].minutes = "2"
+  draft.reference = naming
+}
+
+test "a change of baths keeps only a different procedure, and she's told only if one is lost" {
+  same = each("SOP 12 ", "sop 12", "SOP 12\u{a0}")
+  expect cited_after(draft => shorten(edit draft, same)) == ("", true)
+  expect cited_after(draft => shorten(edit draft, "SOP 13")) == ("SOP 13", false)
+  expect cited_after(draft => shorten(edit draft, "SOP 12"), was: "") == ("SOP 12", false)
+  expect cited_after(draft => shorten(edit draft, ""), was: each("", "SOP 12")) == ("", false)
 }
 
 test "a bath that's added after one was removed isn't mistaken for another" {

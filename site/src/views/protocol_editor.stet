@@ -10,12 +10,13 @@ pub view ProtocolEditor(edit working: Draft, on.close) {
   var problem = ""
 
   fn save() {
-    library.save(@working) catch flaw {
+    was_cleared = library.save(@working) catch flaw {
       @problem = flaw.message
       return
     }
 
     if not library.is_unsaved { toasts.show("The protocol is saved.", kind: :success) }
+    if was_cleared { toasts.show(why_cleared(@working.reference), kind: :warning, duration: 20s) }
     on.close()
   }
 
@@ -71,6 +72,11 @@ pub view ProtocolEditor(edit working: Draft, on.close) {
       <button class="primary">"Save protocol"</button>
     </footer>
   </form>
+}
+
+fn why_cleared(procedure: Str) -> Text {
+  "“Checked against” has been cleared, because the baths are no longer those checked against "
+    + "{procedure.trim()}. The protocol is illustrative until you name a procedure again."
 }
 
 view BathFields(edit bath: Row, number: Int, on.remove) {

@@ -126,7 +126,7 @@ test "changing a bath clears the procedure for new batches, and she's told why" 
   add_batch(tab, "B1", protocol: "Rapid biopsy")
   expect edit_rapid(tab, () => tab.type(css(osmium_minutes), "2")) == "Illustrative"
   expect tab.texts(css(".toast[data-kind=warning]")) == [
-    "“Checked against” has been cleared, because the baths are no longer those checked against SOP 12. The protocol is illustrative until you name a procedure again.",
+    "“Checked against” has been cleared, because the baths are no longer those checked against SOP 12. The protocol is illustrative until you name a procedure again. ×",
   ]
 
   tab.click("Bench")
