@@ -1,7 +1,9 @@
 // Small values for the rules' tests to share.
 import ./batch { Change }
+import ./bench { Bench }
+import ./examples
 import ./job { Job }
-import ./protocol { Move, Protocol, Step, Time, minute }
+import ./protocol { Move, Protocol, Step, Time, hour, minute }
 
 // Every change takes a minute. The stretch from osmium to ethanol can't be paused, and takes 33.
 pub fn short_protocol() -> Protocol {
@@ -18,6 +20,21 @@ pub fn short_protocol() -> Protocol {
 
 pub fn change_at(at: Time, label: Str = "A1", reason: Str = "") -> Change {
   Change { at, operator: "MK", label_read: label, coverage: :covered, early_reason: reason }
+}
+
+// An hour of 2027-03-01 in UTC, which is the day that a page test begins on.
+pub fn monday_at(hours: Int) -> Time { 1_803_859_200 + hours * hour }
+
+// Adds a batch on Rapid biopsy that was fixed early on Monday, and went into osmium at this time.
+pub fn add_in_osmium(edit bench: Bench, label: Str, osmium_at: Time) {
+  id = bench.add(label, "Liver", examples.rapid())
+  bench.set_leaving_time(osmium_at + hour, osmium_at, osmium_at)
+  for step, at in [monday_at(7), monday_at(8), osmium_at] {
+    bench.confirm(id, step, at, Change {
+      ..change_at(at, label: label),
+      accepted: bench.warnings(id, at, at),
+    })
+  }
 }
 
 // `due` is in minutes.

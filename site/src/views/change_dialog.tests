@@ -1,8 +1,13 @@
-import test_tabs { css, open_tab, wait }
+import test_tabs { BrowserTab, css, open_tab, wait }
+import ../rules/bench { Bench }
+import ../rules/protocol { minute }
+import ../rules/samples { add_in_osmium, monday_at }
 import ./steps {
-  add_batch, real_bench_with, confirm_covered, give_reason, leave_at, make_change, on_card, problem,
-  read_label,
+  add_batch, bench_storing, real_bench_with, confirm_covered, give_reason, leave_at, make_change,
+  on_card, problem, read_label,
 }
+
+import json
 
 with test_tabs
 
@@ -183,4 +188,68 @@ test "a clash comes with the time at which there would be none" {
   ]
   wait(1m)
   expect tab.count(css(".warnings, .advice")) == 0
+}
+
+// It's 09:00. B2 went into osmium at 08:50, and needs her from 09:10 to 09:12. B1 has just gone in.
+fn two_in_osmium() -> BrowserTab {
+  var bench = Bench()
+  add_in_osmium(edit bench, "B1", monday_at(9))
+  add_in_osmium(edit bench, "B2", monday_at(9) - 10 * minute)
+  bench.set_leaving_time(monday_at(17), monday_at(9), monday_at(24))
+  bench_storing(json.encode(bench))
+}
+
+fn record_of(tab: BrowserTab, run: Str) -> List<Text> {
+  steps.open_record(tab, run)
+  shown = tab.texts(css(".sheet"))
+  tab.click("Bench")
+  shown
+}
+
+// B1's rinse would begin at 09:05, and its change into ethanol would take from 09:10 to 09:11.
+test "cutting a bath short in mid-stretch warns of a clash before the vial is opened" {
+  set_time_limit(120s)
+  tab = two_in_osmium()
+  other_record = record_of(tab, "EM-0002")
+  wait(3m)
+  tab.click("Cut short B1")
+  clash = "This vial and B2 would both need changing at 09:10."
+  expect tab.texts(css(".warnings label")) == [clash]
+  give_reason(tab, "Already black")
+  read_label(tab, "B1")
+  expect problem(tab) == "Tick each warning to go ahead in spite of it."
+  give_reason(tab, "")
+  tab.click(clash)
+  tab.click("Continue")
+  expect problem(tab) == "Give a reason for cutting this bath short."
+  give_reason(tab, "Already black")
+  tab.click("Continue")
+  wait(2m)
+  confirm_covered(tab)
+
+  expect record_of(tab, "EM-0002") == other_record
+  steps.open_record(tab, "EM-0001")
+  expect tab.texts(css(".findings li")) == [
+    "Cut short, no. 3 1% osmium tetroxide, by 15 min. Reason: Already black 2027-03-01 09:05:00, MK",
+    "Warning accepted, no. 4 {clash} 2027-03-01 09:05:00, MK",
+  ]
+}
+
+test "in mid-stretch there's no warning if the rest is clear, or if the change is due" {
+  set_time_limit(120s)
+  tab = two_in_osmium()
+  wait(1m)
+  tab.click("Cut short B1")
+  read_label(tab, "B1")
+  expect problem(tab) == "Give a reason for cutting this bath short."
+  expect tab.count(css(".warnings")) == 0
+  tab.close()
+
+  wait(19m)
+  later = open_tab("/")
+  later.click("Change B1")
+  expect later.count(css(".warnings, .early")) == 0
+  read_label(later, "B1")
+  confirm_covered(later)
+  expect on_card(later, "B1", ".place b") == "Water rinse"
 }

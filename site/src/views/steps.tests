@@ -53,6 +53,15 @@ pub fn real_bench_with(label: Str, protocol: Str = "Rapid biopsy (illustrative)"
   tab
 }
 
+// The real bench at that same time, with this as its saved text.
+pub fn bench_storing(saved: Str) -> BrowserTab {
+  tab = open_tab("/")
+  tab.click("Real bench")
+  tab.store(:unsent, "bench", saved)
+  tab.reload()
+  tab
+}
+
 pub fn withdraw(tab: BrowserTab, label: Str, reason: Str) {
   tab.click("More for {label}")
   tab.click("Withdraw")
