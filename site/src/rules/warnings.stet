@@ -65,9 +65,11 @@ pub fn before_stretch(
   leaves_at: Time?,
 ) -> List<Warning> {
   proved require are_distinct(others) and every other in others { other.batch_id != job.batch_id }
-  spec is_a_choice = job.next < job.moves.size and can_stop(job, job.next)
+  spec begins_stretch = job.next < job.moves.size and can_stop(job, job.next)
+  spec is_a_choice = begins_stretch or (job.next < job.moves.size and began < job.due)
   claim if not is_a_choice { result.is_empty() }
-  claim if is_a_choice {
+  claim begins_stretch or every warning in result { warning is :clash(_, _) }
+  claim if begins_stretch {
     warns_if_late(
       result,
       job.label,

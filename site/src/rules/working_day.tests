@@ -1,6 +1,6 @@
 // Generated days at the bench. These hold the warnings, the stops and the plan against each other,
 // and against what then happens to the batches.
-import ./batch { Batch, Change }
+import ./batch { Batch, Change, Remark }
 import ./bench { Bench }
 import ./job { Visit }
 import ./outlook
@@ -136,4 +136,24 @@ test "nothing that beginning a stretch does to her day comes without a warning" 
     expect owed.filter(visit => visit.batch_id != vial) == without
     expect owed.all(visit => visit.batch_id != vial or visit.start == visit.due)
   }
+}
+
+test "cutting any bath short keeps no vial waiting without a warning" (
+  protocols: [Baths; 3],
+  events: Events,
+  vial: Vial,
+  seconds_taken: u8,
+) {
+  var shift = shift_after(protocols, events)
+
+  // This gets more of the batches into mid-stretch together.
+  for other in 1..=3 { _ = shift.change(other, 0) }
+  batch = copy shift.bench.batches[vial]
+  if not batch.is_open() or batch.time_left(shift.now) == 0 { return }
+  var without = Shift { ..shift, now: shift.now + seconds_taken }
+  without.bench.withdraw(vial, Remark { at: shift.now, operator: "MK", text: "Out of the way" })
+
+  if shift.change(vial, seconds_taken).any(one => one is :clash(_, _)) { return }
+  expect shift.owed().filter(visit => visit.batch_id != vial) == without.owed()
+  expect shift.owed().all(visit => visit.batch_id != vial or visit.start == visit.due)
 }
