@@ -1,4 +1,4 @@
-// What the technician has to be told before she begins a stretch.
+// What the technician has to be told before she begins a stretch, or cuts a bath short.
 import json { Json }
 import ./job { Job, Visit, are_distinct, can_stop, follows, time_to_stop }
 import ./plan { first_clash, owed_visits }
@@ -56,7 +56,8 @@ pub spec fn says_clash(warnings: [Warning], label: Str) -> Bool {
 
 // The warnings for the job's next change, which was taken in hand at `began`. She may confirm it at
 // any time from now until its hands-on time is up, so the warnings cover both ends of that.
-// In the middle of a stretch there are none, since there's no longer a choice.
+// In the middle of a stretch, her only choice is to cut a bath short. That moves the changes that
+// are left, so it brings their clashes. A change that's due there brings no warning.
 pub fn before_stretch(
   job: Job,
   others: [Job],
@@ -87,9 +88,10 @@ pub fn before_stretch(
     names_clashes(result, Job { ..job, due: now }.stretch(now), others, owed_visits(others, now))
   }
 
-  if job.is_done() or job.is_mid_stretch() { return [] }
+  if job.is_done() or (job.is_mid_stretch() and began >= job.due) { return [] }
   start = min(max(began, now - job.hands()), now)
   stretch = Job { ..job, due: start }.stretch(start)
+  if job.is_mid_stretch() { return clashes(stretch, others, now) }
   late_finishes(job, others, now, stretch[0].end, leaves_at) + clashes(stretch, others, now)
 }
 

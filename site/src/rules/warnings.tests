@@ -50,8 +50,22 @@ test "if the clock is set back during a change, the stretch is judged from now" 
   expect before_stretch(job_at(0, 1, 0), [job_at(1, 3, 0)], 3600, 0, 1980) == [:clash("B1", 0)]
 }
 
-test "there's no warning in the middle of a stretch" {
+test "there's no warning for a change that's due in the middle of a stretch" {
   expect before_stretch(job_at(0, 2, 0), [job_at(1, 2, 0)], 0, 0, 0) == []
+}
+
+// If B0 leaves its osmium at time 0, its changes are at minutes 0 and 11.
+test "a bath that's cut short in mid-stretch brings its clashes, and no other warning" {
+  (job, leaves_at) = (job_at(0, 2, 5), each(none, some(0)))
+  expect before_stretch(job, [job_at(1, 3, 11)], 0, 0, leaves_at) == [:clash("B1", 11 * minute)]
+  expect before_stretch(job, [job_at(1, 3, 0)], 0, 0, leaves_at) == [:clash("B1", 0)]
+  expect before_stretch(job, [job_at(1, 3, each(1, 12, 16))], 0, 0, leaves_at) == []
+}
+
+test "a change that was begun early keeps its clash once the bath's time is up" {
+  job = Job { ..job_at(0, 2, 0), due: 1 }
+  expect before_stretch(job, [job_at(1, 3, 11)], 0, 60, none) == [:clash("B1", 11 * minute)]
+  expect before_stretch(job, [job_at(1, 3, 11)], 1, 60, none) == []
 }
 
 test "a tick counts for its own warning as the times creep, and for no other" {
