@@ -190,11 +190,9 @@ pub fn Batch.withdraw(edit self, reason: Remark) {
   @withdrawal = reason
 }
 
+// The time doesn't come into it, since this is her only way out once a stamp is wrong.
 pub spec fn can_withdraw(batch: Batch, reason: Remark) -> Bool {
-  batch.is_open()
-    and is_written(reason.text)
-    and is_written(reason.operator)
-    and (batch.changes.last()?.at else reason.at) <= reason.at
+  batch.is_open() and is_written(reason.text) and is_written(reason.operator)
 }
 
 fn check_remark(remark: Remark) {

@@ -103,6 +103,8 @@ fn line_for(batch: Batch, index: Int) -> Line {
 
 // It's none until the bath has ended.
 fn time_in_bath(batch: Batch, index: Int) -> Seconds? {
+  claim if result is some(length) { length >= 0 }
+
   began = try batch.changes.get(index)
   ended = batch.changes.get(index + 1)?.at else (try batch.withdrawal).at
   ended - began.at

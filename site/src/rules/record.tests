@@ -125,6 +125,24 @@ test "the heading names a zone exactly if the record has a time in it" (entries:
   expect particulars(batch).has(("Time zone", if entries.is_empty() { "" } else { "UTC+00:00" }))
 }
 
+type Readings = List<i16> where it.size <= 4
+
+test "whatever the clock has read, a batch can be withdrawn, and no length is negative" (
+  readings: Readings,
+  withdrawn_at: i16,
+) {
+  var batch = batch_with([])
+  for step, at in readings.sorted() { batch.confirm(step, change_at(at, reason: "Thin")) }
+  stamps = batch.changes.map(change => change.at)
+  expect batch.withdraw(Remark { at: withdrawn_at, operator: "MK", text: "Spilled" }) succeeds
+  expect batch.changes.map(change => change.at) == stamps
+
+  written = lines(batch).map(line => line.actual) + findings(batch).map(finding => finding.text)
+  expect not written.any(text => text.has('-'))
+  last = stamps.last() else return
+  expect (lines(batch)[stamps.size - 1].actual == "") == (withdrawn_at < last)
+}
+
 test "a spreadsheet can't run a note as a formula" {
   var batch = batch_with([])
   batch.add_note(Remark { at: 0, operator: "MK", text: "=1+1" })
