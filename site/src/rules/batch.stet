@@ -185,7 +185,6 @@ pub fn Batch.withdraw(edit self, reason: Remark) {
   claim if fails { identical(self, old self) } else { @withdrawal == reason }
 
   if not @is_open() { fail Refusal.closed }
-  if @changes.last() is some(last) and reason.at < last.at { fail Refusal.clock_went_back }
   check_remark(reason)
   @withdrawal = reason
 }

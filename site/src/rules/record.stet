@@ -31,6 +31,7 @@ pub table Kind | title: Str           | is_deviation: Bool {
   begun_early  | "Change begun early" | true
   overran      | "Overran"            | true
   exposed      | "Tissue exposed"     | true
+  clock_behind | "Clock read earlier" | true
   withdrawn    | "Withdrawn"          | true
   warned       | "Warning accepted"   | false
   note         | "Note"               | false
@@ -101,13 +102,13 @@ fn line_for(batch: Batch, index: Int) -> Line {
   }
 }
 
-// It's none until the bath has ended.
+// It's none until the bath has ended, or if a withdrawal that's dated before the bath ended it.
 fn time_in_bath(batch: Batch, index: Int) -> Seconds? {
   claim if result is some(length) { length >= 0 }
 
   began = try batch.changes.get(index)
   ended = batch.changes.get(index + 1)?.at else (try batch.withdrawal).at
-  ended - began.at
+  if ended < began.at { none } else { ended - began.at }
 }
 
 // In order of time.
@@ -121,6 +122,7 @@ pub fn findings(batch: Batch) -> List<Finding> {
   claim every finding in result { is_true_of(batch, finding) }
   claim every note in batch.notes { tells_of_remark(result, note, :note) }
   claim if batch.withdrawal is some(reason) { tells_of_remark(result, reason, :withdrawn) }
+  claim if is_withdrawn_out_of_order(batch) { tells(result, :clock_behind, batch.changes.size, "") }
   claim every i in 1..result.size { result[i - 1].at <= result[i].at }
 
   var found = List<Finding>()
@@ -132,9 +134,15 @@ pub fn findings(batch: Batch) -> List<Finding> {
 
   spec of_changes = found
   if batch.withdrawal is some(reason) {
-    line = batch.changes.size
+    (at, line, operator) = (reason.at, batch.changes.size, reason.operator)
     if overrun_of(batch, line - 1) is some(text) {
-      found.push(Finding { at: reason.at, kind: :overran, line, text, operator: reason.operator })
+      found.push(Finding { at, kind: :overran, line, text, operator })
+    }
+
+    if batch.changes.last() is some(last) and at < last.at {
+      fluid = batch.place_name(line - 1)
+      text = "The clock read earlier than the last change, so the time in {fluid} isn't known."
+      found.push(Finding { at, kind: :clock_behind, line, text, operator })
     }
 
     found.push(finding_of(reason, :withdrawn))
@@ -210,10 +218,15 @@ spec fn is_true_of(batch: Batch, finding: Finding) -> Bool {
     :cut_short => was_cut_short(batch, line)
     :overran => has_overrun(batch, line)
     :exposed => batch.changes.get(line - 1) is some(change) and change.coverage is :exposed(_)
+    :clock_behind => is_withdrawn_out_of_order(batch) and line == batch.changes.size
     :withdrawn => batch.withdrawal is not none
     :begun_early => batch.changes.get(line) is some(change) and is_written(change.early_reason)
     :warned | :note => true
   }
+}
+
+spec fn is_withdrawn_out_of_order(batch: Batch) -> Bool {
+  batch.withdrawal is some(reason) and batch.changes.last() is some(last) and reason.at < last.at
 }
 
 // A withdrawal has its own finding and reason, so only a change counts as cutting a bath short.

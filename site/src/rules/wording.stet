@@ -7,7 +7,7 @@ import ./warnings { Warning }
 pub table of_refusal(refusal: Refusal) -> Str {
   :closed          => "This run has been closed."
   :already_changed => "This change has already been recorded."
-  :clock_went_back => "This device's clock is earlier than the last change. Correct the clock first."
+  :clock_went_back => "This device's clock is earlier than the last change. If the clock is wrong, correct it first. If that change's stamp was wrong, you can withdraw the batch."
   :wrong_label     => "That isn't this batch's label. Check which vial you're holding."
   :needs_reason    => "Give a reason for cutting this bath short."
   :needs_account   => "Write down what happened."
