@@ -16,7 +16,10 @@ pub view ProtocolEditor(edit working: Draft, on.close) {
     }
 
     if not library.is_unsaved { toasts.show("The protocol is saved.", kind: :success) }
-    if was_cleared { toasts.show(why_cleared(@working.reference), kind: :warning, duration: 20s) }
+    if was_cleared {
+      toasts.show(why_cleared(@working.reference), kind: :warning, duration: 20s)
+    }
+
     on.close()
   }
 
