@@ -20,6 +20,59 @@ test "a label can't be blank, or in use on another open batch" {
   expect bench.add("A1", "", short_protocol()) == 3
 }
 
+// What a keyboard, a paste or a scanner can put in a label, and what she'd read off the vial.
+table Piece       | typed: Str         | read: Str {
+  capital         | "K"                | "k"
+  small           | "k"                | "k"
+  digit           | "1"                | "1"
+  hyphen          | "-"                | "-"
+  accented        | "\u{e9}"           | "\u{e9}"
+  parted_accent   | "E\u{200b}\u{301}" | "\u{e9}"
+  space           | " "                | " "
+  tab             | "\t"               | " "
+  no_break        | "\u{a0}"           | " "
+  wide_space      | "\u{3000}"         | " "
+  zero_width      | "\u{200b}"         | ""
+  byte_order_mark | "\u{feff}"         | ""
+  soft_hyphen     | "\u{ad}"           | ""
+  direction_mark  | "\u{200e}"         | ""
+  filler          | "\u{3164}"         | ""
+  group_separator | "\u{1d}"           | ""
+}
+
+type Pieces = List<Piece> where it.size <= 6
+
+fn as_typed(pieces: [Piece]) -> Text { pieces.map(piece => piece.typed).join("") }
+
+fn as_read(pieces: [Piece]) -> Text {
+  pieces.map(piece => piece.read).join("").words().list().join(" ")
+}
+
+test "two labels are the same exactly if they read the same, and blank if there's nothing to read" (
+  start: Pieces,
+  middles: [Piece; 2],
+  end: Pieces,
+) {
+  (first, second) = (start + [middles[0]] + end, start + [middles[1]] + end)
+  var bench = Bench()
+  if as_read(first) == "" {
+    expect bench.add(as_typed(first), "", short_protocol()) fails Refusal.needs_label
+    return
+  }
+
+  id = bench.add(as_typed(first), "", short_protocol())
+  bench.set_leaving_time(hour, 0, 24 * hour)
+  expect bench.add(as_read(first), "", short_protocol()) fails Refusal.label_in_use
+  change = change_at(0, label: as_typed(second))
+  if as_read(first) == as_read(second) {
+    expect bench.add(as_typed(second), "", short_protocol()) fails Refusal.label_in_use
+    expect bench.confirm(id, 0, 0, change) succeeds
+  } else {
+    expect bench.labelled(as_typed(second)) is none
+    expect bench.confirm(id, 0, 0, change) fails Refusal.wrong_label
+  }
+}
+
 test "running late on one batch leaves the other's times alone" {
   var bench = two_batches()
   bench.confirm(1, 1, 7000, change_at(7000))
