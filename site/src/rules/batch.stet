@@ -98,8 +98,34 @@ pub fn Coverage.is_accounted_for(self) -> Bool {
   }
 }
 
-// Capitals and the spaces at either end don't count. All else does, since K-11 isn't K1-1.
-pub fn is_same_label(a: Str, b: Str) -> Bool { unicode.name_key(a) == unicode.name_key(b) }
+// Capitals, invisible characters and the spaces at either end don't count, and a run of white space
+// is one space. All else counts, since K-11 isn't K1-1.
+pub fn is_same_label(a: Str, b: Str) -> Bool {
+  // A saved change that passed by the narrower rule has to go on passing, or it would read as
+  // damage.
+  claim if is_spelled_alike(a, b) { result }
+
+  is_spelled_alike(a, b) or as_read(a) == as_read(b)
+}
+
+// The same but for capitals and the spaces at either end.
+pub fn is_spelled_alike(a: Str, b: Str) -> Bool { unicode.name_key(a) == unicode.name_key(b) }
+
+pub fn is_blank_label(label: Str) -> Bool { as_read(label).is_empty() }
+
+fn as_read(label: Str) -> Text {
+  var visible = ""
+  for char in label.chars {
+    if not is_invisible(char) { visible.push_char(char) }
+  }
+
+  unicode.name_key(unicode.words(visible).join(" "))
+}
+
+// A scanner can send control characters. Those that are white space, as a tab is, part two words.
+fn is_invisible(char: Char) -> Bool {
+  unicode.is_default_ignorable(char) or (unicode.category(char) is :control and not char.is_space())
+}
 
 pub fn Batch.new(label: Str, specimen: Str, take protocol: Protocol) -> Batch {
   Batch { label, specimen, protocol }

@@ -23,7 +23,7 @@ test "a bath that's short by even a second needs a reason, which is kept" {
   expect batch.changes.map(change => change.early_reason) == ["", "Monolayer", ""]
 }
 
-test "the label has to match, apart from capitals and outer spaces" {
+test "the label has to match, and an inner space or a hyphen counts" {
   var batch = in_fixative()
   expect batch.confirm(
     1,

@@ -1,7 +1,7 @@
 // The bench is every batch, open or closed, and the time at which the technician has to leave.
 import ./batch {
-  Batch, Change, Refusal, Remark, can_be_left, can_confirm, can_withdraw, is_caught, is_same_label,
-  keeps_record,
+  Batch, Change, Refusal, Remark, can_be_left, can_confirm, can_withdraw, is_blank_label, is_caught,
+  is_same_label, is_spelled_alike, keeps_record,
 }
 import ./job { Job, Visit, are_distinct, are_in_order, time_to_stop }
 import ./leaving
@@ -21,11 +21,19 @@ pub type Bench {
 }
   claim every id, _ in @batches { id < @next_id }
   // The check of a label would mean nothing if two vials on the bench could share one.
+  claim every method {
+    every id, one in @batches {
+      (old @batches).has(id) or every other_id, other in @batches {
+        id == other_id or not other.is_open() or not is_same_label(one.label, other.label)
+      }
+    }
+  }
+  // A saved bench may hold labels that only look alike, so it's held to this narrower rule.
   // allow(slow-guard): The inner loop runs only for open batches, and there are few of those.
   claim every id, one in @batches {
     if one.is_open() {
       every other_id, other in @batches {
-        id == other_id or not other.is_open() or not is_same_label(one.label, other.label)
+        id == other_id or not other.is_open() or not is_spelled_alike(one.label, other.label)
       }
     }
   }
@@ -72,7 +80,7 @@ pub fn Bench.last_operator(self) -> Text {
 
 // Returns the new batch's id.
 pub fn Bench.add(edit self, label: Str, specimen: Str, protocol: Protocol) -> Int {
-  claim succeeds == (is_written(label) and (old self).labelled(label) is none)
+  claim succeeds == (not is_blank_label(label) and (old self).labelled(label) is none)
   claim if fails { identical(self, old self) }
   claim if succeeds {
     not (old @batches).has(result)
@@ -84,7 +92,7 @@ pub fn Bench.add(edit self, label: Str, specimen: Str, protocol: Protocol) -> In
       and added.protocol == protocol
   }
 
-  if not is_written(label) { fail Refusal.needs_label }
+  if is_blank_label(label) { fail Refusal.needs_label }
   if @labelled(label) is not none { fail Refusal.label_in_use }
   id = @next_id
   @next_id += 1

@@ -11,7 +11,8 @@ pub type Warning =
 
 pub Warning is Json
 
-// A warning's times creep as the clock runs, which doesn't make it a new one.
+// A warning's times creep as the clock runs, which doesn't make it a new one. Its label stands for
+// a batch, and is compared exactly, since a saved bench may have two that look alike.
 pub fn Warning.is_same_concern(self, other: Warning) -> Bool {
   match self {
     :no_leaving_time => other is :no_leaving_time

@@ -79,6 +79,10 @@ test "a tick counts for its own warning as the times creep, and for no other" {
   expect are_accepted([crept[raised]], [ticks[ticked]]) == (ticked == raised)
 }
 
+test "two batches whose labels look alike need a tick each" {
+  expect not are_accepted([:clash("K 11", 30), :clash("K  11", 90)], [:clash("K 11", 30)])
+}
+
 fn jobs_of(drawn: [Drawn]) -> List<Job> {
   List.filled_by(min(drawn.size, 4), id => drawn[id].job(id))
 }

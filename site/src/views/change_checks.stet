@@ -1,5 +1,5 @@
 // What has to be settled before a vial is opened: its label, its time, and the stretch ahead.
-import ../rules/batch { Batch, is_same_label }
+import ../rules/batch { Batch, is_blank_label, is_same_label }
 import ../rules/protocol { Time, is_written }
 import ../rules/times
 import ../rules/warnings { Warning, are_accepted }
@@ -76,7 +76,7 @@ pub view Checks(id: Int, batch: Batch, on.pass: Checked, on.cancel) {
 }
 
 fn label_problem(label_read: Str) -> Text {
-  if not is_written(label_read) { return wording.of_refusal(:needs_label) }
+  if is_blank_label(label_read) { return wording.of_refusal(:needs_label) }
   other = state.current.labelled(label_read) else return wording.of_refusal(:wrong_label)
   "Wrong vial. That's {other.label}, another batch on the bench. Put it back."
 }
