@@ -10,8 +10,8 @@ import subprocess
 import sys
 import zlib
 
-# The functions of record_sheet.tests that make the benches to print.
-BENCHES = ["with_long_label"]
+# The benches to print, as record_sheet.tests makes them.
+BENCHES = {"long-label": "with_long_label()", "eventful": "eventful([])"}
 
 # Shades run from 0, which is black, to 255. The edges of small letters are paler than their ink.
 PALEST_INK = 140
@@ -20,7 +20,7 @@ WHITE = 255
 
 def take_picture(name, bench, is_dark):
     """Returns the picture's shades, and a (left, top, width, height) for each piece of text."""
-    line = f'picture("{name}", {bench}(), {str(is_dark).lower()})'
+    line = f'picture("{name}", {bench}, {str(is_dark).lower()})'
     command = ["stet", "eval", "site/src/views/record_sheet.stet", "-v", "--for", "5m", line]
     run = subprocess.run(command, capture_output=True, text=True)
     boxes = re.findall(r"x: ([\d.]+), y: ([\d.]+), width: ([\d.]+), height: ([\d.]+)", run.stdout)
@@ -70,9 +70,9 @@ def is_dark_on_white(shades, box):
 
 
 has_failed = False
-for bench in BENCHES:
+for title, bench in BENCHES.items():
     for is_dark in [False, True]:
-        name = f"print-{bench}-{'dark' if is_dark else 'light'}"
+        name = f"print-{title}-{'dark' if is_dark else 'light'}"
         shades, boxes = take_picture(name, bench, is_dark)
         faint = [box for box in boxes if not is_dark_on_white(shades, box)]
         print(f"{name}.png: {len(faint)} of {len(boxes)} pieces aren't dark on white", *faint[:3])

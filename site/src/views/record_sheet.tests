@@ -1,8 +1,9 @@
 // The record as it's printed. A page test can't see colours, so test/print_colours.py checks those.
 import test_tabs { BoundingBox, BrowserTab, css }
-import ../rules/batch { Change }
+import ../rules/batch { Change, Remark }
 import ../rules/bench { Bench }
 import ../rules/examples
+import ../rules/protocol { hour }
 import ../rules/samples { change_at, monday_at }
 import ./steps { bench_storing, open_record }
 
@@ -54,6 +55,47 @@ test "a long label and a long name are printed whole within the width of A4" {
     "2 Buffer rinse 1 2027-03-01 08:00:00 10 min In this bath {long_label} Yes Histotechnologist",
   ]
   expect is_within_a4(tab)
+}
+
+type Typed = label | specimen | protocol | procedure | fluid | operator | words
+
+// A run with every kind of finding and the longest of times. The `long` texts have nowhere to
+// break.
+fn eventful(long: [Typed]) -> Bench {
+  typed = Map.of(Typed.all, one => (one, "W".repeat(if long.has(one) { 150 } else { 2 })))
+  (label, operator, text) = (typed[:label], typed[:operator], typed[:words])
+  var protocol = examples.rapid()
+  protocol.name = typed[:protocol]
+  protocol.reference = typed[:procedure]
+  protocol.steps[2].fluid = typed[:fluid]
+  protocol.steps[2].minutes = 10_079
+
+  var bench = Bench()
+  id = bench.add(label, typed[:specimen], protocol)
+  for step, at in [monday_at(6), monday_at(7), monday_at(7) + 1, monday_at(7) + 9000 * hour] {
+    bench.confirm(id, step, at, Change {
+      at,
+      operator,
+      label_read: label,
+      coverage: :exposed(text),
+      early_reason: text,
+      accepted: [:no_leaving_time, :clash(label, at)],
+    })
+  }
+
+  bench.add_note(id, Remark { at: monday_at(8), operator, text })
+  bench.withdraw(id, Remark { at: monday_at(9), operator, text })
+  bench
+}
+
+test "nothing that she can type makes the printout wider than A4, or squeezes out a column" {
+  set_time_limit(120s)
+  chosen = each(none, some(Typed.label), some(Typed.fluid), some(Typed.operator))
+  long = Typed.all.filter(one => chosen is none or chosen == one)
+  tab = printed(eventful(long), false)
+  expect is_within_a4(tab)
+  typed_cells = tab.bounding_boxes(css(".sheet td:is(:nth-child(2), :nth-child(6), :nth-child(8))"))
+  expect typed_cells.all(box => box.width >= 70.0)
 }
 
 // For test/print_colours.py. Saves a picture of the printout, and returns where its words are.
