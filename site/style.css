@@ -81,6 +81,7 @@ html, body { background: var(--desk); font-variant-numeric: tabular-nums }
 .stage-none { --fluid: transparent }
 
 @media print {
+  :root { color-scheme: light }
   html, body { background: white }
   .reminder { display: none }
 }

@@ -1,5 +1,6 @@
 .sheet { max-width: 60rem; margin: 0 auto; padding: clamp(1rem, 4vw, 3rem); border-radius: 2px }
-p, h2, dd { margin: 0; overflow-wrap: anywhere }
+p, h2, dd { margin: 0 }
+p, h2, dd, small { overflow-wrap: anywhere }
 h2, h3 { font-family: var(--font-heading) }
 h2 { font-size: 2.1rem }
 h3 { margin: 1.75rem 0 0.4rem; font-size: 1.2rem; break-after: avoid }
@@ -59,4 +60,10 @@ footer p { flex: 1; border-top: 1px solid; font-size: 0.8rem }
 @media print {
   .sheet { --paper: white; max-width: none; padding: 0 0.75rem; border: 0; font-size: 9pt }
   .changes :global(:is(th, td)) { padding: 0.2rem 0.3rem; font-size: 8pt }
+
+  /* Paper can't scroll, so what she typed has to wrap, however long its words are. */
+  .changes :global(td:is(.wrap, .label-read, :last-child)) { min-width: 6rem; white-space: normal; overflow-wrap: anywhere }
+
+  /* Otherwise the row under the pointer is shaded. */
+  .changes { pointer-events: none }
 }

@@ -62,7 +62,7 @@ view Changes(batch: Batch, findings: [Finding]) {
     column("confirmed", "Confirmed", sortable: false),
     column("prescribed", "Prescribed", sortable: false),
     column("actual", "Actual", sortable: false),
-    column("label_read", "Label read", sortable: false),
+    column("label_read", "Label read", sortable: false, cell_class: "label-read"),
     column("covered", "Covered", sortable: false),
     column("operator", "By", sortable: false),
   ]
