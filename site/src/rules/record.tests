@@ -148,3 +148,11 @@ test "a spreadsheet can't run a note as a formula" {
   batch.add_note(Remark { at: 0, operator: "MK", text: "=1+1" })
   expect to_csv("EM-0001", batch).contains("'=1+1")
 }
+
+test "a label of digits is written as it is, without an apostrophe" {
+  var batch = Batch("0012", "Kidney", short_protocol())
+  batch.confirm(0, change_at(0, label: "0012"))
+  saved = to_csv("EM-0001", batch).replace("\"", "").lines()
+  expect saved.has("Vial label,0012")
+  expect saved.has("1,Fixative,1970-01-01 00:00:00+00:00,30 min,In this bath,0012,Yes,MK")
+}
