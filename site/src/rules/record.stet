@@ -102,7 +102,7 @@ fn line_for(batch: Batch, index: Int) -> Line {
   }
 }
 
-// It's none until the bath has ended, or if a withdrawal that's dated before the bath ended it.
+// It's none until the bath has ended, and stays none if the withdrawal is dated before it began.
 fn time_in_bath(batch: Batch, index: Int) -> Seconds? {
   claim if result is some(length) { length >= 0 }
 
