@@ -46,6 +46,8 @@ pub live is_offer_for_today =
 // She's asked at the start of a day. At the end of one, she can just go home.
 pub live needs_leaving_time = @current.leaves_at is none or @is_offer_for_today
 
+pub live breaks = @current.breaks_left(@now)
+
 live day = outlook.of_day(@current, @now)
 
 pub live visits = @day.visits

@@ -1,4 +1,5 @@
-// The bench is every batch, open or closed, and the time at which the technician has to leave.
+// The bench is every batch, open or closed, and the times for which the technician is away.
+import ./away { Break }
 import ./batch {
   Batch, Change, Refusal, Remark, can_be_left, can_confirm, can_withdraw, is_blank_label, is_caught,
   is_same_label, is_spelled_alike, keeps_record,
@@ -18,6 +19,7 @@ pub type Bench {
   // She can choose to begin no new stretch of a batch until some time.
   rests_until: Map<Int, Time> = Map(),
   next_id: Int = 1,
+  breaks: List<Break> = [],
 }
   claim every id, _ in @batches { id < @next_id }
   // The check of a label would mean nothing if two vials on the bench could share one.
@@ -41,6 +43,7 @@ pub type Bench {
     every id, was in old @batches { @batches.get(id) is some(now) and keeps_record(was, now) }
   }
   claim every method except [set_leaving_time] { @leaves_at == old @leaves_at }
+  claim every method except [add_break, remove_break] { @breaks == old @breaks }
   // Only `confirm` records a change, so there's no way round its warnings.
   claim every method except [confirm] {
     every id, batch in @batches {
@@ -167,6 +170,43 @@ pub fn Bench.set_leaving_time(edit self, leaves_at: Time, now: Time, midnight: T
 
   if not leaving.is_allowed(leaves_at, now, midnight) { fail Refusal.too_far_ahead }
   @leaves_at = leaves_at
+}
+
+// The breaks that aren't over, in order of their starts.
+pub fn Bench.breaks_left(self, now: Time) -> List<Break> {
+  claim every one: Break { result.has(one) == (@breaks.has(one) and now < one.end) }
+
+  @breaks.filter(one => one.end > now).sorted_by(one => one.start)
+}
+
+// This is also when the breaks that are over are forgotten.
+pub fn Bench.add_break(edit self, start: Time, end: Time, name: Str, now: Time) {
+  claim succeeds == (start < end and now < end)
+  claim if fails { identical(self, old self) }
+  claim if succeeds {
+    any one in @breaks {
+      one.start == start and one.end == end and one.name == name and not (old @breaks).has(one)
+    }
+  }
+
+  claim every one in old @breaks { one.end <= now or @breaks.has(one) }
+  claim identical(@batches, old @batches)
+
+  if end <= start { fail Refusal.break_ends_first }
+  if end <= now { fail Refusal.break_is_over }
+  id = (@breaks.map(one => one.id).max() else 0) + 1
+  @breaks.retain(one => one.end > now)
+  @breaks.push(Break { id, start, end, name })
+}
+
+pub fn Bench.remove_break(edit self, unwanted: Break) {
+  claim every one: Break {
+    @breaks.has(one) == ((old @breaks).has(one) and one != unwanted)
+  }
+
+  claim identical(@batches, old @batches)
+
+  @breaks.retain(one => one != unwanted)
 }
 
 pub fn Bench.rest(edit self, id: Int, until: Time) {

@@ -149,3 +149,12 @@ test "a saved bench doesn't read back if two open vials share a label" {
   expect json.try_decode<Bench>(saved.replace("B2", "C3")) is not none
   expect json.try_decode<Bench>(saved.replace("B2", "a1")) is none
 }
+
+test "breaks that are alike are removed one at a time, and each is over at its end" {
+  var bench = two_batches()
+  expect bench.add_break(50, 100, "Tea", 100) fails Refusal.break_is_over
+  for _ in 0..2 { bench.add_break(50, 100, "Tea", 99) }
+  bench.remove_break(bench.breaks_left(99)[0])
+  expect bench.breaks_left(99) == [Break { id: 2, start: 50, end: 100, name: "Tea" }]
+  expect bench.breaks_left(100) == []
+}

@@ -1,5 +1,6 @@
 import ../state
 import ./agenda { Agenda, Clashes }
+import ./away_panel { AwayPanel }
 import ./batch_card { BatchCard }
 import ./day_chart { DayChart }
 import ./day_panel { DayPanel }
@@ -12,7 +13,7 @@ pub view BenchScreen() {
   var is_adding = false
 
   <div class="bench">
-    <div class="top"><NextUp/><DayPanel/></div>
+    <div class="top"><NextUp/><DayPanel/><AwayPanel/></div>
     <Clashes/>
     <section class="batches" aria-label="Batches" tabindex="-1">
       <header class="section-head">

@@ -6,6 +6,14 @@ pub fn leave_at(tab: BrowserTab, time: Str) {
   tab.press("enter")
 }
 
+pub fn add_break(tab: BrowserTab, start: Str, end: Str, name: Str = "") {
+  tab.click(role(:button, "Add a break"))
+  tab.type("From", start)
+  tab.type("Until", end)
+  tab.type("Name (optional)", name)
+  tab.click("Add the break")
+}
+
 pub fn read_label(tab: BrowserTab, label: Str) {
   tab.type(css("input.reading"), label)
   tab.press("enter")

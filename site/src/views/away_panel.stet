@@ -1,0 +1,84 @@
+// When she'll be away from the bench.
+import ../rules/away { Break }
+import ../rules/times
+import ../rules/wording
+import ../state
+
+import icons { Icon }
+import time { TimeOfDay }
+import widgets/dialog
+
+pub view AwayPanel() {
+  <section class="panel away" aria-label="Your time away">
+    <Breaks/>
+  </section>
+}
+
+view Breaks() {
+  var is_adding = false
+
+  <div class="breaks">
+    <p class="eyebrow">"Breaks today"</p>
+    if state.breaks.is_empty() { <p class="muted">"None"</p> }
+    for one in state.breaks {
+      <p class="break">
+        <span>
+          <b>{one.name}</b>
+          " {times.near(one.start, state.now)} to {times.near(one.end, state.now)}"
+        </span>
+        <button
+          class="ghost icon small"
+          aria-label="Remove {wording.of_break(one, state.now)}"
+          on.click={remove_break(one)}
+        >
+          <Icon name={icons.x}/>
+        </button>
+      </p>
+    }
+    <button class="small" on.click={@is_adding = true}>
+      <Icon name={icons.plus}/>"Add a break"
+    </button>
+    if @is_adding { <BreakDialog on.close={@is_adding = false}/> }
+  </div>
+}
+
+fn remove_break(unwanted: Break) { state.update(bench => bench.remove_break(unwanted)) }
+
+view BreakDialog(on.close) {
+  var from: TimeOfDay? = none
+  var until: TimeOfDay? = none
+  var name = ""
+  var problem = ""
+
+  fn add() {
+    (some(first), some(last)) = (@from, @until) else {
+      @problem = "Enter when the break starts and ends."
+      return
+    }
+
+    now = state.exact_now()
+    (start, end, title) = (times.on_day(now, first), times.on_day(now, last), Text(@name.trim()))
+    state.update(bench => bench.add_break(start, end, title, now)) catch refusal {
+      @problem = wording.of_refusal(refusal)
+      return
+    }
+
+    on.close()
+  }
+
+  <dialog.AlertDialog aria-label="Add a break" on.close={on.close()}>
+    <form on.submit={add()} on.input={@problem = ""}>
+      <h2>"Add a break today"</h2>
+      <div class="pair">
+        <label>"From" <input type="time" autofocus value={edit @from}/></label>
+        <label>"Until" <input type="time" value={edit @until}/></label>
+      </div>
+      <label>"Name (optional)" <input autocomplete="off" value={edit @name}/></label>
+      if @problem != "" { <p class="problem" role="alert">{@problem}</p> }
+      <footer>
+        <button type="button" on.click={on.close()}>"Cancel"</button>
+        <button class="primary">"Add the break"</button>
+      </footer>
+    </form>
+  </dialog.AlertDialog>
+}
