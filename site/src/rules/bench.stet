@@ -1,5 +1,5 @@
 // The bench is every batch, open or closed, and the times for which the technician is away.
-import ./away { Break }
+import ./away { Away, Break }
 import ./batch {
   Batch, Change, Refusal, Remark, can_be_left, can_confirm, can_withdraw, is_blank_label, is_caught,
   is_same_label, is_spelled_alike, keeps_record,
@@ -266,22 +266,27 @@ spec fn stands_for(job: Job, batch: Batch, now: Time) -> Bool {
     and are_moves_for(job.moves, batch.protocol.steps)
 }
 
+pub fn Bench.away(self, now: Time) -> Away { Away { breaks: @breaks_left(now) } }
+
 // Without a leaving time, no new stretch is planned.
 pub fn Bench.plan(self, now: Time) -> List<Visit> {
   claim if @leaves_at is some(leaves_at) {
-    result == plan.plan_day(@jobs(now), @resting(now), now, leaves_at)
+    result == plan.plan_day(@jobs(now), @resting(now), now, leaves_at, @away(now))
   }
 
   claim are_in_order(result, now)
   claim every job in @jobs(now) { plan.is_left_safe(job, result) }
 
-  // She's kept late only for a batch that can't be left anywhere before that change.
+  // She's kept late, or needed in a break, only for a batch that can't be left anywhere before that
+  // change.
   claim every visit in result {
-    (@leaves_at is some(leaves_at) and visit.end <= leaves_at)
+    (@leaves_at is some(leaves_at)
+        and visit.end <= leaves_at
+        and plan.misses_breaks(visit, @breaks))
       or (@batches.get(visit.batch_id) is some(batch) and is_caught(batch, visit.step))
   }
 
-  plan.plan_day(@jobs(now), @resting(now), now, @leaves_at else now)
+  plan.plan_day(@jobs(now), @resting(now), now, @leaves_at else now, @away(now))
 }
 
 pub fn Bench.warnings(self, id: Int, began: Time, now: Time) -> List<Warning> {

@@ -1,4 +1,5 @@
 // The geometry of the chart of the day.
+import ./away { Break }
 import ./job { Visit }
 import ./outlook { Outlook }
 import ./protocol { Step, Time, hour, minute }
@@ -10,9 +11,10 @@ pub data Span { start: Time, end: Time } where start < end
 pub data Bar { key index: Int, step: Step, start: Time, end: Time, is_for_the_night: Bool }
 
 // The span moves in quarter hours, so that the chart doesn't creep with each tick.
-pub fn Span.of_day(now: Time, leaves_at: Time?, visits: [Visit]) -> Span {
+pub fn Span.of_day(now: Time, leaves_at: Time?, visits: [Visit], breaks: [Break]) -> Span {
   quarter = 15 * minute
-  last = max(now, max(leaves_at else now, visits.last()?.end else now))
+  last_break = breaks.map(one => one.end).max() else now
+  last = max(max(now, last_break), max(leaves_at else now, visits.last()?.end else now))
   Span {
     start: (now.floor_div(quarter) - 1) * quarter,
     end: last.ceil_div(quarter) * quarter + hour,

@@ -8,7 +8,7 @@ test "the chart has the bath that began before it, and runs on past a late finis
   for step, at in [0, 1800] { bench.confirm(id, step, at, change_at(at)) }
   bench.set_leaving_time(3000, 4000, 24 * hour)
   day = outlook.of_day(bench, 4000)
-  span = Span.of_day(4000, bench.leaves_at, day.visits)
+  span = Span.of_day(4000, bench.leaves_at, day.visits, [])
   expect span == Span { start: 2700, end: 9000 }
   expect bars(day.outlooks[0], span).map(bar => "{bar.step.fluid} {bar.start} {bar.end}")
     == ["Osmium 1800 4060", "Water 4060 4720", "Ethanol 4720 9000"]

@@ -20,7 +20,12 @@ pub data Visit {
   is_safe: Bool,
 } where due <= start < end
 
-pub fn Visit.overlaps(self, other: Visit) -> Bool { @start < other.end and other.start < @end }
+// A time for which her hands are taken, by a visit or by a break.
+pub data Period { start: Time, end: Time }
+
+pub fn Visit.period(self) -> Period { Period { start: @start, end: @end } }
+
+pub fn Visit.overlaps(self, other: Period) -> Bool { @start < other.end and other.start < @end }
 
 // How much longer a bath that can't be paused will run because the hands are at another vial.
 pub fn Visit.wait(self, now: Time) -> Seconds {

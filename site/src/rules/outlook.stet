@@ -1,7 +1,7 @@
 // What the day's plan means for each open batch.
 import ./batch { Batch, can_be_left, is_caught }
 import ./bench { Bench }
-import ./job { Job, Visit }
+import ./job { Job, Period, Visit }
 import ./plan
 import ./protocol { Time }
 
@@ -42,13 +42,14 @@ pub fn of_day(bench: Bench, now: Time) -> Day {
   }
 
   planned = bench.plan(now)
+  busy = plan.busy_times(planned, bench.away(now))
   outlooks = bench.jobs(now).map(job => {
     visits = planned.filter(visit => visit.batch_id == job.batch_id)
     Outlook {
       id: job.batch_id,
       batch: bench.batches[job.batch_id],
       stop: stop_for(job, visits, bench.leaves_at else now),
-      beyond: stop_beyond(job, visits, planned, now),
+      beyond: stop_beyond(job, visits, busy, now),
       is_resting: bench.resting(now).has(job.batch_id),
       visits,
     }
@@ -84,9 +85,9 @@ fn stop_for(job: Job, visits: [Visit], leaves_at: Time) -> Stop {
   if last.end <= leaves_at { :reached(last) } else { :overtime(last) }
 }
 
-fn stop_beyond(take job: Job, visits: [Visit], planned: [Visit], now: Time) -> Visit? {
+fn stop_beyond(take job: Job, visits: [Visit], busy: [Period], now: Time) -> Visit? {
   if visits.last() is some(last) { job.confirm(last.step, last.end) }
-  if job.is_done() { none } else { plan.first_opening(job, planned, now).last() }
+  if job.is_done() { none } else { plan.first_opening(job, busy, now).last() }
 }
 
 // How many changes the batch will have had by the end of the day.

@@ -1,14 +1,24 @@
 // Plans the rest of the day for one pair of hands.
-import ./job { Job, Visit, are_distinct, are_in_order, can_stop, follows, is_stretch_of, leads_to }
+import ./away { Away, Break }
+import ./job {
+  Job, Period, Visit, are_distinct, are_in_order, can_stop, follows, is_stretch_of, leads_to,
+}
 import ./protocol { Seconds, Time, minute }
 
 // A stretch is planned only where it would still fit if it were begun this much late.
 const time_to_react = minute
 
 // Stretches that have begun are finished first, however late that runs. Then whichever further
-// stretch can begin soonest is added, whole and clear of every other visit, until no more fit
-// before `leaves_at`. Batches that are `resting` begin no stretch. The visits are in order of time.
-pub fn plan_day(jobs: [Job], resting: [Int], now: Time, leaves_at: Time) -> List<Visit> {
+// stretch can begin soonest is added, whole and clear of every other visit and of her breaks, until
+// no more fit before `leaves_at`. Batches that are `resting` begin no stretch. The visits are in
+// order of time.
+pub fn plan_day(
+  jobs: [Job],
+  resting: [Int],
+  now: Time,
+  leaves_at: Time,
+  away: Away,
+) -> List<Visit> {
   proved require are_distinct(jobs)
 
   // She's never at two vials at once, and is kept late only by a stretch that has already begun.
@@ -16,15 +26,19 @@ pub fn plan_day(jobs: [Job], resting: [Int], now: Time, leaves_at: Time) -> List
   claim every visit in result { visit.end <= leaves_at or owed_visits(jobs, now).has(visit) }
   claim every job in jobs { is_left_safe(job, result) }
 
-  // A stretch is begun only if it ends in time, and its batch isn't resting.
+  // A stretch is begun only if it ends in time, keeps out of her breaks, and its batch isn't
+  // resting.
   claim every visit in result {
-    (visit.end <= leaves_at and not resting.has(visit.batch_id))
+    (visit.end <= leaves_at
+        and misses_breaks(visit, away.breaks)
+        and not resting.has(visit.batch_id))
       or any job in jobs { is_owed(job, visit) }
   }
 
   var remaining = jobs.list()
   var visits = finish_stretches(edit remaining, now)
-  while soonest_stretch(remaining, resting, visits, now, leaves_at) is some((index, stretch)) {
+  while soonest_stretch(remaining, resting, busy_times(visits, away), now, leaves_at)
+      is some((index, stretch)) {
     invariant all_lead_to(jobs, visits, remaining)
     invariant every job in remaining { can_stop(job, job.next) }
 
@@ -49,6 +63,17 @@ pub fn plan_day(jobs: [Job], resting: [Int], now: Time, leaves_at: Time) -> List
   }
 
   visits
+}
+
+pub fn busy_times(visits: [Visit], away: Away) -> List<Period> {
+  claim every visit in visits { result.has(visit.period()) }
+  claim every one in away.breaks { result.has(one.period()) }
+
+  visits.map(visit => visit.period()) + away.breaks.map(one => one.period())
+}
+
+pub spec fn misses_breaks(visit: Visit, breaks: [Break]) -> Bool {
+  every one in breaks { visit.end <= one.start or one.end <= visit.start }
 }
 
 pub spec fn visits_to(id: Int, visits: [Visit]) -> [Visit] {
@@ -151,7 +176,7 @@ fn most_urgent(jobs: [Job]) -> Size? {
 fn soonest_stretch(
   jobs: [Job],
   resting: [Int],
-  busy: [Visit],
+  busy: [Period],
   now: Time,
   leaves_at: Time,
 ) -> (Size, List<Visit>)? {
@@ -178,8 +203,8 @@ fn soonest_stretch(
   soonest
 }
 
-// The job's next stretch, at the first time that it's clear of the visits in `busy`.
-pub fn first_opening(job: Job, busy: [Visit], now: Time) -> List<Visit> {
+// The job's next stretch, at the first time that it's clear of the times in `busy`.
+pub fn first_opening(job: Job, busy: [Period], now: Time) -> List<Visit> {
   claim are_in_order(result, now) and is_clear(result, busy, 0, 0)
   claim is_stretch_of(job, result)
 
@@ -192,27 +217,27 @@ pub fn first_opening(job: Job, busy: [Visit], now: Time) -> List<Visit> {
   }
 }
 
-// Finds the first time that a stretch needs the hands while they're busy, and the visit that has
+// Finds the first time that a stretch needs the hands while they're busy, and the period that has
 // them. A first change that's confirmed quickly brings all the others forward, so those are taken
 // to start up to `lead` early. All are taken to end up to `spare` late.
 pub fn first_clash(
   stretch: [Visit],
-  busy: [Visit],
+  busy: [Period],
   lead: Seconds,
   spare: Seconds,
-) -> (Visit, Visit)? {
+) -> (Visit, Period)? {
   require lead >= 0 and spare >= 0
   claim (result is none) == is_clear(stretch, busy, lead, spare)
 
   for index, visit in stretch {
     needed = visit.widened(if index == 0 { 0 } else { lead }, spare)
-    if busy.first_where(other => other.overlaps(needed)) is some(taken) { return (needed, taken) }
+    if busy.first_where(other => needed.overlaps(other)) is some(taken) { return (needed, taken) }
   }
 
   none
 }
 
-pub spec fn is_clear(stretch: [Visit], busy: [Visit], lead: Seconds, spare: Seconds) -> Bool {
+pub spec fn is_clear(stretch: [Visit], busy: [Period], lead: Seconds, spare: Seconds) -> Bool {
   every index, visit in stretch {
     every other in busy {
       visit.end + spare <= other.start
@@ -223,7 +248,10 @@ pub spec fn is_clear(stretch: [Visit], busy: [Visit], lead: Seconds, spare: Seco
 
 fn book_stretch(edit visits: List<Visit>, stretch: [Visit], now: Time) {
   proved require are_in_order(visits, now) and are_in_order(stretch, now)
-  proved require is_clear(stretch, visits, 0, 0)
+  proved require every visit in stretch {
+    every other in visits { not other.overlaps(visit.period()) }
+  }
+
   proved require every visit in stretch { is_latest_of_batch(visit, visits) }
   claim are_in_order(visits, now)
   claim every booked in visits { stretch.has(booked) or (old visits).has(booked) }
@@ -240,7 +268,7 @@ spec fn is_latest_of_batch(visit: Visit, visits: [Visit]) -> Bool {
 
 fn book(edit visits: List<Visit>, visit: Visit, now: Time) {
   proved require are_in_order(visits, now) and now <= visit.start
-  proved require every other in visits { not other.overlaps(visit) }
+  proved require every other in visits { not other.overlaps(visit.period()) }
   proved require is_latest_of_batch(visit, visits)
   claim are_in_order(visits, now)
   claim every booked in visits { booked == visit or (old visits).has(booked) }

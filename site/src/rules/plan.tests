@@ -1,9 +1,14 @@
 import ./protocol { Move }
-import ./samples { Drawn, job_at }
+import ./samples { Breaks, Drawn, away_for, job_at }
 
 // Each visit's batch, step and start. Times are in minutes.
-fn outline(jobs: [Job], leaves_at: Int, resting: [Int] = []) -> List<(Int, Int, Int)> {
-  plan_day(jobs, resting, 0, leaves_at * minute)
+fn outline(
+  jobs: [Job],
+  leaves_at: Int,
+  resting: [Int] = [],
+  breaks: [(Int, Int)] = [],
+) -> List<(Int, Int, Int)> {
+  plan_day(jobs, resting, 0, leaves_at * minute, away_for(breaks))
     .map(visit => (visit.batch_id, Int(visit.step), visit.start / minute))
 }
 
@@ -36,14 +41,30 @@ test "a stretch that's to begin later is given a minute to spare" {
   expect outline([job_at(0, 1, 5), job_at(1, 3, 7)], 60)[..2] == [(0, 1, 5), (1, 3, 7)]
 }
 
+test "a break has the same time to spare around it as another vial" {
+  // Left alone, the changes are at minutes 5, 26 and 37.
+  job = job_at(0, 1, 5)
+  expect outline([job], 38, breaks: [(7, 25), (28, 36)]) == [(0, 1, 5), (0, 2, 26), (0, 3, 37)]
+  expect outline([job], 60, breaks: [(6, 8)])[0] == (0, 1, 8)
+  expect outline([job], 60, breaks: [(20, 26)])[0] == (0, 1, 6)
+  expect outline([job], 60, breaks: [(0, 9), (8, 12)])[0] == (0, 1, 12)
+}
+
 test "only a bath that can't be paused counts as waiting, and only from now" {
-  visits = plan_day([job_at(0, 3, -9), job_at(1, 3, -5), job_at(2, 4, -5)], [], 0, 3 * minute)
+  visits = plan_day(
+    [job_at(0, 3, -9), job_at(1, 3, -5), job_at(2, 4, -5)],
+    [],
+    0,
+    3 * minute,
+    away_for([]),
+  )
   expect visits.map(visit => (visit.batch_id, visit.wait(0))) == [(0, 0), (1, minute), (2, 0)]
 }
 
 test "every plan can be carried out, leaves each batch safe, and has no room for more" (
   drawn: List<Drawn>,
   minutes_left: u8,
+  breaks: Breaks,
 ) {
   var jobs = List<Job>(), resting = List<Int>()
   for id, one in drawn[..min(drawn.size, 5)] {
@@ -52,7 +73,10 @@ test "every plan can be carried out, leaves each batch safe, and has no room for
   }
 
   leaves_at = Int(minutes_left) * minute
-  visits = plan_day(jobs, resting, 0, leaves_at)
+  away = away_for(breaks.map(((start, length)) => (Int(start), Int(start) + length)))
+  visits = plan_day(jobs, resting, 0, leaves_at, away)
+  busy =
+    visits.map(visit => (visit.start, visit.end)) + away.breaks.map(one => (one.start, one.end))
   for job in jobs {
     var next = job.next, due = job.due, was_chosen = false
     for visit in visits.filter(visit => visit.batch_id == job.batch_id) {
@@ -62,6 +86,7 @@ test "every plan can be carried out, leaves each batch safe, and has no room for
       expect visit.end - visit.start == job.moves[next].hands
       if was_chosen {
         expect visit.end <= leaves_at and not resting.has(job.batch_id)
+        expect away.breaks.all(one => visit.end <= one.start or one.end <= visit.start)
         expect starts_stretch or visit.start == due
       }
 
@@ -72,18 +97,18 @@ test "every plan can be carried out, leaves each batch safe, and has no room for
     expect next == 0 or job.moves[next - 1].is_safe
     if next == job.moves.size or resting.has(job.batch_id) { continue }
     for start in max(due, 0)..leaves_at by 20 {
-      expect not has_room(job.moves[next..], start, visits, leaves_at)
+      expect not has_room(job.moves[next..], start, busy, leaves_at)
     }
   }
 }
 
 // A slow check of whether a stretch could begin at this time, with the planner's time to spare.
-fn has_room(moves: [Move], start: Time, busy: [Visit], leaves_at: Time) -> Bool {
+fn has_room(moves: [Move], start: Time, busy: [(Time, Time)], leaves_at: Time) -> Bool {
   var at = start
   for index, move in moves {
     earliest = if index == 0 { at } else { at - moves[0].hands }
     latest = at + move.hands + 60
-    if busy.any(visit => visit.start < latest and earliest < visit.end) { return false }
+    if busy.any(((from, until)) => from < latest and earliest < until) { return false }
     if move.is_safe { return at + move.hands <= leaves_at }
     at += move.hands + move.bath
   }

@@ -1,4 +1,5 @@
 // Small values for the rules' tests to share.
+import ./away { Away, Break }
 import ./batch { Change }
 import ./bench { Bench }
 import ./examples
@@ -36,6 +37,39 @@ pub fn add_in_osmium(edit bench: Bench, label: Str, osmium_at: Time) {
     })
   }
 }
+
+// Adds a batch on Standard epoxy that has had so many changes, the last of them at this time. Each
+// bath before that had a minute more than its time.
+pub fn add_standard(edit bench: Bench, label: Str, made: Int, last_at: Time) {
+  steps = examples.standard().steps
+  id = bench.add(label, "Liver", examples.standard())
+  for step in 0..made {
+    at = last_at - steps[step..made - 1].sum(bath => bath.duration() + minute)
+    bench.confirm(id, step, at, Change {
+      ..change_at(at, label: label),
+      accepted: bench.warnings(id, at, at),
+    })
+  }
+}
+
+// The changes that take Standard epoxy into each of these baths.
+pub const into_rinse = 3
+pub const into_osmium = 4
+pub const into_ethanol = 9
+
+// Each break's start and end are in minutes.
+pub fn away_for(breaks: [(Int, Int)]) -> Away {
+  Away {
+    breaks: List.filled_by(breaks.size, id => Break {
+      id,
+      start: breaks[id].0 * minute,
+      end: breaks[id].1 * minute,
+    }),
+  }
+}
+
+// A generated break's start and length, in minutes.
+pub type Breaks = List<(u8, Bath)> where it.size <= 3
 
 // `due` is in minutes.
 pub fn job_at(batch_id: Int, next: Size, due: Int) -> Job {

@@ -160,7 +160,7 @@ fn clashes(stretch: [Visit], others: [Job], now: Time) -> List<Warning> {
 
   owed = owed_visits(others, now)
   others.filter_map(other => {
-    busy = owed.filter(visit => visit.batch_id == other.batch_id)
+    busy = owed.filter(visit => visit.batch_id == other.batch_id).map(visit => visit.period())
     (needed, taken) = try first_clash(stretch, busy, stretch[0].end - now, 0)
     Warning.clash(other.label, max(needed.start, taken.start))
   })

@@ -1,6 +1,6 @@
 import ./plan { plan_day }
 import ./protocol { minute }
-import ./samples { Drawn, job_at }
+import ./samples { Drawn, away_for, job_at }
 
 // The warnings for taking B0 into osmium at time 0. Its changes are at minutes 0, 21 and 32.
 fn warnings_beside(others: [Job], leaves_at: Int = 600) -> List<Warning> {
@@ -104,7 +104,8 @@ test "with no warning, the stretch ends in time and nothing waits for it" (
 
 test "what the plan says to do now brings no warning" (drawn: List<Drawn>, minutes_left: u8) {
   (jobs, leaves_at) = (jobs_of(drawn), Int(minutes_left) * minute)
-  first = plan_day(jobs, [], 0, leaves_at).first_where(visit => visit.start == 0) else return
+  first = plan_day(jobs, [], 0, leaves_at, away_for([])).first_where(visit => visit.start == 0)
+    else return
   others = jobs.filter(job => job.batch_id != first.batch_id)
   expect before_stretch(jobs[first.batch_id], others, 0, 0, leaves_at) == []
 }

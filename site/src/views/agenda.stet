@@ -1,10 +1,12 @@
 // The day's plan in words.
 import ../rules/job { Visit }
 import ../rules/times
+import ../rules/wording
 import ../state
 
 import fields
 import icons { Icon }
+import locale
 import extra/data_table { column }
 
 pub data Entry { id: Text, time: Text, vial: Text, change: Text, remark: Text }
@@ -21,6 +23,22 @@ pub view Clashes() {
       "until {times.near(visit.start, state.now)} for your hands."
       if @waiting.size > 1 { " In all, {@waiting.size} changes will wait." }
     </p>
+  }
+}
+
+// A stretch that has begun keeps its times, even through a break.
+pub view Interruptions() {
+  for one in state.breaks {
+    for outlook in state.outlooks {
+      needed = outlook.visits
+        .filter(visit => visit.overlaps(one.period()))
+        .map(visit => times.near(visit.start, state.now))
+      first = needed.first() else continue
+      <p class="alert warning interruption">
+        "{outlook.batch.label} needs you at {first}, during {wording.of_break(one, state.now)}"
+        if needed.size > 1 { ", and again at {locale.list(needed[1..])}." } else { "." }
+      </p>
+    }
   }
 }
 

@@ -1,5 +1,5 @@
 import ../state
-import ./agenda { Agenda, Clashes }
+import ./agenda { Agenda, Clashes, Interruptions }
 import ./away_panel { AwayPanel }
 import ./batch_card { BatchCard }
 import ./day_chart { DayChart }
@@ -15,6 +15,7 @@ pub view BenchScreen() {
   <div class="bench">
     <div class="top"><NextUp/><DayPanel/><AwayPanel/></div>
     <Clashes/>
+    <Interruptions/>
     <section class="batches" aria-label="Batches" tabindex="-1">
       <header class="section-head">
         <h2>"On the bench"</h2>

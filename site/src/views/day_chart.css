@@ -13,7 +13,7 @@
   white-space: nowrap;
 }
 
-.bar, .busy, .mark, .past { position: absolute; top: 0; bottom: 0 }
+.bar, .break, .busy, .mark, .past { position: absolute; top: 0; bottom: 0 }
 
 .bar {
   container-type: inline-size;
@@ -47,6 +47,7 @@
 }
 
 .hands { border-radius: 4px; background: var(--desk) }
+.break { container-type: inline-size; border-radius: 4px; outline: 1px solid; background: var(--due-wash); color: var(--due) }
 .busy { min-width: 2px; margin-block: 0.3rem; border-radius: 1px; background: var(--foreground) }
 
 .mark { border-left: 1px solid var(--rule); font-size: 0.75rem; white-space: nowrap }

@@ -3,12 +3,13 @@ import ../rules/chart { Span }
 import ../rules/outlook { Outlook }
 import ../rules/protocol { Time }
 import ../rules/times
+import ../rules/wording
 import ../state
 
 import icons { Icon }
 
 pub view DayChart() {
-  live span = Span.of_day(state.now, state.current.leaves_at, state.visits)
+  live span = Span.of_day(state.now, state.current.leaves_at, state.visits, state.breaks)
 
   <div class="scroller" tabindex="0" role="img" aria-label="A chart of the changes listed below">
     <div class="chart">
@@ -20,6 +21,19 @@ pub view DayChart() {
       for outlook in state.outlooks { <Lane outlook={outlook} span={@span}/> }
       <div class="lane hands">
         <span class="name">"Hands"</span>
+        for one in state.breaks {
+          <Block
+            class="break"
+            data-tip="Away for {wording.of_break(one, state.now)}"
+            span={@span}
+            start={one.start}
+            end={one.end}
+          >
+            <span class="fluid">
+              if one.name == "" { "Break" } else { {one.name} }
+            </span>
+          </Block>
+        }
         for index, visit in state.visits key index {
           <Block class="busy" span={@span} start={visit.start} end={visit.end}/>
         }

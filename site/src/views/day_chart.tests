@@ -1,5 +1,5 @@
 import test_tabs { BrowserTab, css }
-import ./steps { leave_at, real_bench_with }
+import ./steps { add_break, leave_at, real_bench_with }
 
 // The chart runs for 210 minutes from 08:45. This reads off where things begin, in minutes past
 // 09:00.
@@ -18,4 +18,14 @@ test "the chart puts each bath, each change and the leaving time where they belo
   expect starts_of(tab, ".busy") == [30, 36, 58, 65]
   expect starts_of(tab, ".leaving") == [135]
   expect tab.texts(css(".bar.night")) == ["70% ethanol"]
+}
+
+test "the chart shows each break, even one that's after her leaving time" with test_tabs {
+  set_time_limit(120s)
+  tab = real_bench_with("B1")
+  leave_at(tab, "09:20")
+  add_break(tab, "10:30", "11:15", name: "Seminar")
+  add_break(tab, "08:00", "09:30")
+  expect starts_of(tab, ".chart .break") == [-15, 90]
+  expect tab.texts(css(".chart .break")) == ["Break", "Seminar"]
 }

@@ -1,5 +1,10 @@
 // What a technician does again and again, for the page tests to share.
-import test_tabs { BrowserTab, css, open_tab, role }
+import test_tabs { BrowserTab, css, open_tab, role, wait }
+import ../rules/bench { Bench }
+import ../rules/protocol { Time, hour }
+import ../rules/samples { add_standard, monday_at }
+
+import json
 
 pub fn leave_at(tab: BrowserTab, time: Str) {
   tab.type("I must leave at", time)
@@ -67,6 +72,22 @@ pub fn bench_storing(saved: Str) -> BrowserTab {
   tab.click("Real bench")
   tab.store(:unsent, "bench", saved)
   tab.reload()
+  tab
+}
+
+// The real bench at this time, with batches on Standard epoxy. Each has its label, how many changes
+// it has had, and the time of the last.
+pub fn standard_bench(now: Time, leaving: Str, batches: [(Str, Int, Time)]) -> BrowserTab {
+  var saved = Bench()
+  for (label, made, last_at) in batches {
+    saved.set_leaving_time(last_at + 12 * hour, last_at, last_at)
+    add_standard(edit saved, label, made, last_at)
+  }
+
+  open_tab("/").close()
+  wait(Duration.from_ms((now - monday_at(9)) * 1000))
+  tab = bench_storing(json.encode(saved))
+  leave_at(tab, leaving)
   tab
 }
 
