@@ -298,6 +298,7 @@ pub fn Bench.warnings(self, id: Int, began: Time, now: Time) -> List<Warning> {
         began,
         now,
         @leaves_at,
+        @away(now),
       )
     }
   }
@@ -306,7 +307,14 @@ pub fn Bench.warnings(self, id: Int, began: Time, now: Time) -> List<Warning> {
 
   jobs = @jobs(now)
   job = jobs.first_where(one => one.batch_id == id) else return []
-  warnings.before_stretch(job, jobs.filter(one => one.batch_id != id), began, now, @leaves_at)
+  warnings.before_stretch(
+    job,
+    jobs.filter(one => one.batch_id != id),
+    began,
+    now,
+    @leaves_at,
+    @away(now),
+  )
 }
 
 // If a change that's confirmed at this time begins a stretch that can't end by her leaving time, or

@@ -1,5 +1,6 @@
 // What the technician has to be told before she begins a stretch, or cuts a bath short.
 import json { Json }
+import ./away { Away, Break }
 import ./job { Job, Visit, are_distinct, can_stop, follows, time_to_stop }
 import ./plan { first_clash, owed_visits }
 import ./protocol { Time }
@@ -8,6 +9,7 @@ pub type Warning =
   | no_leaving_time
   | late(label: Text, safe_at: Time, leaves_at: Time)
   | clash(label: Text, at: Time)
+  | in_break(during: Break, at: Time)
 
 pub Warning is Json
 
@@ -18,6 +20,7 @@ pub fn Warning.is_same_concern(self, other: Warning) -> Bool {
     :no_leaving_time => other is :no_leaving_time
     :late(label, _, _) => other is :late(other_label, _, _) and label == other_label
     :clash(label, _) => other is :clash(other_label, _) and label == other_label
+    :in_break(during, _) => other is :in_break(other_break, _) and during == other_break
   }
 }
 
@@ -38,12 +41,13 @@ pub fn for_record(standing: [Warning], ticks: [Warning]) -> List<Warning> {
   standing.list() + ticks.filter(tick => not standing.any(one => one.is_same_concern(tick)))
 }
 
-// A tick counts only for the same kind of warning, about the same batch.
+// A tick counts only for the same kind of warning, about the same batch or break.
 pub spec fn is_ticked(warning: Warning, ticks: [Warning]) -> Bool {
   match warning {
     :no_leaving_time => ticks.has(:no_leaving_time)
     :late(label, _, _) => says_late(ticks, label)
     :clash(label, _) => says_clash(ticks, label)
+    :in_break(during, _) => says_in_break(ticks, during)
   }
 }
 
@@ -55,22 +59,28 @@ pub spec fn says_clash(warnings: [Warning], label: Str) -> Bool {
   any warning in warnings { warning is :clash(named, _) and named == label }
 }
 
+pub spec fn says_in_break(warnings: [Warning], one: Break) -> Bool {
+  any warning in warnings { warning is :in_break(named, _) and named == one }
+}
+
 // The warnings for the job's next change, which was taken in hand at `began`. She may confirm it at
 // any time from now until its hands-on time is up, so the warnings cover both ends of that.
 // In the middle of a stretch, her only choice is to cut a bath short. That moves the changes that
-// are left, so it brings their clashes. A change that's due there brings no warning.
+// are left, so it brings their clashes with other vials and with breaks. A change that's due there
+// brings no warning.
 pub fn before_stretch(
   job: Job,
   others: [Job],
   began: Time,
   now: Time,
   leaves_at: Time?,
+  away: Away,
 ) -> List<Warning> {
   proved require are_distinct(others) and every other in others { other.batch_id != job.batch_id }
   spec begins_stretch = job.next < job.moves.size and can_stop(job, job.next)
   spec is_a_choice = begins_stretch or (job.next < job.moves.size and began < job.due)
   claim if not is_a_choice { result.is_empty() }
-  claim begins_stretch or every warning in result { warning is :clash(_, _) }
+  claim begins_stretch or every warning in result { warning is :clash(_, _) | :in_break(_, _) }
   claim if begins_stretch {
     warns_if_late(
       result,
@@ -84,16 +94,23 @@ pub fn before_stretch(
     if warning is :late(_, safe_at, deadline) { leaves_at == deadline and deadline < safe_at }
   }
 
-  // As she takes the vial in hand, she's told of each batch that its stretch would run into.
+  // As she takes the vial in hand, she's told of each batch and each break that its stretch would
+  // run into.
   claim if is_a_choice and began == now {
     names_clashes(result, Job { ..job, due: now }.stretch(now), others, owed_visits(others, now))
+      and names_breaks(result, Job { ..job, due: now }.stretch(now), away.breaks)
   }
 
   if job.is_done() or (job.is_mid_stretch() and began >= job.due) { return [] }
   start = min(max(began, now - job.hands()), now)
   stretch = Job { ..job, due: start }.stretch(start)
-  if job.is_mid_stretch() { return clashes(stretch, others, now) }
-  late_finishes(job, others, now, stretch[0].end, leaves_at) + clashes(stretch, others, now)
+  latest = stretch[0].end
+  after_waits = (
+    visits_if_confirmed(job, others, latest) + visits_if_confirmed(job, others, now)
+  ).filter(visit => visit.batch_id == job.batch_id)
+  conflicts = clashes(stretch, others, now) + interruptions(stretch, after_waits, away.breaks, now)
+  if job.is_mid_stretch() { return conflicts }
+  late_finishes(job, others, now, latest, leaves_at) + conflicts
 }
 
 // If the batch can't be left before `finish`, and that's late, a warning says so and doesn't make
@@ -163,6 +180,32 @@ fn clashes(stretch: [Visit], others: [Job], now: Time) -> List<Warning> {
     busy = owed.filter(visit => visit.batch_id == other.batch_id).map(visit => visit.period())
     (needed, taken) = try first_clash(stretch, busy, stretch[0].end - now, 0)
     Warning.clash(other.label, max(needed.start, taken.start))
+  })
+}
+
+spec fn names_breaks(warnings: [Warning], stretch: [Visit], breaks: [Break]) -> Bool {
+  every one in breaks {
+    if stretch.any(visit => visit.start < one.end and one.start < visit.end) {
+      says_in_break(warnings, one)
+    }
+  }
+}
+
+// `after_waits` are the stretch's later changes as they'd be once they had waited for other vials.
+fn interruptions(
+  stretch: [Visit],
+  after_waits: [Visit],
+  breaks: [Break],
+  now: Time,
+) -> List<Warning> {
+  claim names_breaks(result, stretch, breaks)
+  claim every warning in result { warning is :in_break(one, _) and breaks.has(one) }
+
+  breaks.filter_map(one => {
+    needed = stretch.first_where(visit => visit.overlaps(one.period()))
+      else after_waits.first_where(visit => visit.overlaps(one.period()))
+      else (try first_clash(stretch, [one.period()], stretch[0].end - now, 0)).0
+    Warning.in_break(one, max(needed.start, one.start))
   })
 }
 

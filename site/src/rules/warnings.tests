@@ -2,15 +2,27 @@ import ./plan { plan_day }
 import ./protocol { minute }
 import ./samples { Drawn, away_for, job_at }
 
+// Each break's start and end are in minutes.
+fn warnings_for(
+  job: Job,
+  others: [Job],
+  began: Time,
+  now: Time,
+  leaves_at: Time?,
+  breaks: [(Int, Int)] = [],
+) -> List<Warning> {
+  before_stretch(job, others, began, now, leaves_at, away_for(breaks))
+}
+
 // The warnings for taking B0 into osmium at time 0. Its changes are at minutes 0, 21 and 32.
 fn warnings_beside(others: [Job], leaves_at: Int = 600) -> List<Warning> {
-  before_stretch(job_at(0, 1, 0), others, 0, 0, leaves_at * minute)
+  warnings_for(job_at(0, 1, 0), others, 0, 0, leaves_at * minute)
 }
 
 test "a stretch is late if its last change would end after leaving" {
   expect warnings_beside([], leaves_at: 33) == []
   expect warnings_beside([], leaves_at: 32) == [:late("B0", 33 * minute, 32 * minute)]
-  expect before_stretch(job_at(0, 1, 0), [], 0, 0, none) == [:no_leaving_time]
+  expect warnings_for(job_at(0, 1, 0), [], 0, 0, none) == [:no_leaving_time]
 }
 
 test "a clash is found anywhere in the stretch" {
@@ -34,38 +46,68 @@ test "a stretch that would make another batch late says so" {
 }
 
 test "a bath that's cut short is judged from now, and a slow change from when it ends" {
-  expect before_stretch(job_at(0, 1, 25), [], 0, 0, 33 * minute) == []
-  expect before_stretch(job_at(0, 1, 0), [], 0, 60, 33 * minute) == []
-  expect before_stretch(job_at(0, 1, 0), [], 0, 61, 1980) == [:late("B0", 1981, 1980)]
+  expect warnings_for(job_at(0, 1, 25), [], 0, 0, 33 * minute) == []
+  expect warnings_for(job_at(0, 1, 0), [], 0, 60, 33 * minute) == []
+  expect warnings_for(job_at(0, 1, 0), [], 0, 61, 1980) == [:late("B0", 1981, 1980)]
 }
 
 test "a clash that only a quick confirmation would cause goes once it's too late for that" {
   // B1's change ends at 20:30, and B0's osmium ends 20 minutes after she confirms.
   other = Job { ..job_at(1, 3, 0), due: 1170 }
-  expect before_stretch(job_at(0, 1, 0), [other], 0, 29, 9000) == [:clash("B1", 1229)]
-  expect before_stretch(job_at(0, 1, 0), [other], 0, 30, 9000) == []
+  expect warnings_for(job_at(0, 1, 0), [other], 0, 29, 9000) == [:clash("B1", 1229)]
+  expect warnings_for(job_at(0, 1, 0), [other], 0, 30, 9000) == []
 }
 
 test "if the clock is set back during a change, the stretch is judged from now" {
-  expect before_stretch(job_at(0, 1, 0), [job_at(1, 3, 0)], 3600, 0, 1980) == [:clash("B1", 0)]
+  expect warnings_for(job_at(0, 1, 0), [job_at(1, 3, 0)], 3600, 0, 1980) == [:clash("B1", 0)]
 }
 
 test "there's no warning for a change that's due in the middle of a stretch" {
-  expect before_stretch(job_at(0, 2, 0), [job_at(1, 2, 0)], 0, 0, 0) == []
+  expect warnings_for(job_at(0, 2, 0), [job_at(1, 2, 0)], 0, 0, 0) == []
 }
 
 // If B0 leaves its osmium at time 0, its changes are at minutes 0 and 11.
 test "a bath that's cut short in mid-stretch brings its clashes, and no other warning" {
   (job, leaves_at) = (job_at(0, 2, 5), each(none, some(0)))
-  expect before_stretch(job, [job_at(1, 3, 11)], 0, 0, leaves_at) == [:clash("B1", 11 * minute)]
-  expect before_stretch(job, [job_at(1, 3, 0)], 0, 0, leaves_at) == [:clash("B1", 0)]
-  expect before_stretch(job, [job_at(1, 3, each(1, 12, 16))], 0, 0, leaves_at) == []
+  expect warnings_for(job, [job_at(1, 3, 11)], 0, 0, leaves_at) == [:clash("B1", 11 * minute)]
+  expect warnings_for(job, [job_at(1, 3, 0)], 0, 0, leaves_at) == [:clash("B1", 0)]
+  expect warnings_for(job, [job_at(1, 3, each(1, 12, 16))], 0, 0, leaves_at) == []
 }
 
 test "a change that was begun early keeps its clash once the bath's time is up" {
   job = Job { ..job_at(0, 2, 0), due: 1 }
-  expect before_stretch(job, [job_at(1, 3, 11)], 0, 60, none) == [:clash("B1", 11 * minute)]
-  expect before_stretch(job, [job_at(1, 3, 11)], 1, 60, none) == []
+  expect warnings_for(job, [job_at(1, 3, 11)], 0, 60, none) == [:clash("B1", 11 * minute)]
+  expect warnings_for(job, [job_at(1, 3, 11)], 1, 60, none) == []
+}
+
+// Each break that's warned of, by its place in the list, and the minute at which she'd be needed.
+fn breaks_met(job: Job, breaks: [(Int, Int)], others: [Job] = []) -> List<(Int, Int)> {
+  warnings_for(job, others, 0, 0, 600 * minute, breaks: breaks)
+    .filter_map(one => if one is :in_break(during, at) { (during.id, at / minute) } else { none })
+}
+
+test "each break that a change would fall in is warned of, and none that a bath runs through" {
+  job = job_at(0, 1, 0)
+  expect breaks_met(job, [(1, 20), (22, 31), (33, 40)]) == []
+  expect breaks_met(job, [(-5, 1), (10, 40), (32, 33)]) == [(0, 0), (1, 21), (2, 32)]
+}
+
+test "a break is warned of if a quick confirmation, or a wait, would put a change in it" {
+  expect breaks_met(job_at(0, 1, 0), [(10, 21)]) == [(0, 20)]
+  overdue = [job_at(1, 3, 19), job_at(2, 3, 19), job_at(3, 3, 19)]
+  expect breaks_met(job_at(0, 1, 0), [(22, 30)], others: overdue) == [(0, 22)]
+}
+
+test "in mid-stretch, a break is warned of only if the bath is cut short" {
+  expect breaks_met(job_at(0, 2, 1), [(5, 15)]) == [(0, 11)]
+  expect breaks_met(job_at(0, 2, 0), [(0, 15)]) == []
+}
+
+test "two breaks that are alike need a tick each, which holds as the times creep" {
+  raised = warnings_for(job_at(0, 1, 0), [], 0, 0, 600 * minute, breaks: [(10, 40), (10, 40)])
+  later = warnings_for(job_at(0, 1, 0), [], 9, 9, 600 * minute, breaks: [(10, 40), (10, 40)])
+  expect later != raised and are_accepted(later, raised)
+  expect not are_accepted(raised, [raised[each(0, 1)]])
 }
 
 test "a tick counts for its own warning as the times creep, and for no other" {
@@ -94,7 +136,7 @@ test "with no warning, the stretch ends in time and nothing waits for it" (
   taken: u8,
 ) {
   (job, others, leaves_at) = (first.job(9), jobs_of(drawn), Int(minutes_left) * minute)
-  if job.is_mid_stretch() or before_stretch(job, others, 0, 0, leaves_at) != [] { return }
+  if job.is_mid_stretch() or warnings_for(job, others, 0, 0, leaves_at) != [] { return }
   visits = visits_if_confirmed(job, others, Int(taken) % (job.hands() + 1))
   expect visits.filter(visit => visit.batch_id != 9) == owed_visits(others, 0)
   for visit in visits.filter(visit => visit.batch_id == 9) {
@@ -107,5 +149,5 @@ test "what the plan says to do now brings no warning" (drawn: List<Drawn>, minut
   first = plan_day(jobs, [], 0, leaves_at, away_for([])).first_where(visit => visit.start == 0)
     else return
   others = jobs.filter(job => job.batch_id != first.batch_id)
-  expect before_stretch(jobs[first.batch_id], others, 0, 0, leaves_at) == []
+  expect warnings_for(jobs[first.batch_id], others, 0, 0, leaves_at) == []
 }

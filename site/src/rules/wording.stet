@@ -35,5 +35,8 @@ pub fn of_warning(warning: Warning, now: Time) -> Text {
         + "{times.rough(safe_at - leaves_at)} after the leaving time of {times.near(leaves_at, now)}."
     }
     :clash(label, at) => "This vial and {label} would both need changing at {times.near(at, now)}."
+    :in_break(during, at) => {
+      "This vial would need changing at {times.near(at, now)}, during {of_break(during, now)}."
+    }
   }
 }

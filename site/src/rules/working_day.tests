@@ -16,6 +16,7 @@ type Event =
   | change(vial: Vial, seconds_taken: u8)
   | leave_in(minutes: u8)
   | rest(vial: Vial, minutes: u8)
+  | add_break(in_minutes: Bath, length: Bath)
 
 type Events = List<Event> where it.size <= 20
 data Shift { bench: Bench, now: Time }
@@ -41,6 +42,10 @@ fn shift_after(protocols: [Baths], events: [Event]) -> Shift {
       :change(vial, taken) => _ = shift.change(vial, taken)
       :leave_in(minutes) => shift.leave_in(minutes)
       :rest(vial, minutes) => shift.bench.rest(vial, shift.now + Int(minutes) * minute)
+      :add_break(in_minutes, length) => {
+        start = shift.now + in_minutes * minute
+        shift.bench.add_break(start, start + length * minute, "", shift.now)
+      }
     }
   }
 
@@ -70,6 +75,13 @@ fn Shift.owed(self) -> List<Visit> {
   var resting = copy @bench
   for vial in 1..=3 { resting.rest(vial, @now + 1) }
   resting.plan(@now)
+}
+
+fn Shift.was_told_of_breaks(self, vial: Int, ticked: [Warning]) -> Bool {
+  owed = @owed().filter(visit => visit.batch_id == vial)
+  @bench.breaks_left(@now)
+    .filter(one => owed.any(visit => visit.start < one.end and one.start < visit.end))
+    .all(one => ticked.any(tick => tick is :in_break(named, _) and named == one))
 }
 
 fn is_safe_to_leave(batch: Batch) -> Bool {
@@ -132,13 +144,14 @@ test "nothing that beginning a stretch does to her day comes without a warning" 
     }
   }
 
+  expect shift.was_told_of_breaks(vial, ticked)
   if not ticked.any(one => one is :clash(_, _)) {
     expect owed.filter(visit => visit.batch_id != vial) == without
     expect owed.all(visit => visit.batch_id != vial or visit.start == visit.due)
   }
 }
 
-test "cutting any bath short keeps no vial waiting without a warning" (
+test "cutting any bath short keeps no vial waiting, and interrupts no break, without a warning" (
   protocols: [Baths; 3],
   events: Events,
   vial: Vial,
@@ -153,7 +166,9 @@ test "cutting any bath short keeps no vial waiting without a warning" (
   var without = Shift { ..shift, now: shift.now + seconds_taken }
   without.bench.withdraw(vial, Remark { at: shift.now, operator: "MK", text: "Out of the way" })
 
-  if shift.change(vial, seconds_taken).any(one => one is :clash(_, _)) { return }
+  ticked = shift.change(vial, seconds_taken)
+  expect shift.was_told_of_breaks(vial, ticked)
+  if ticked.any(one => one is :clash(_, _)) { return }
   expect shift.owed().filter(visit => visit.batch_id != vial) == without.owed()
   expect shift.owed().all(visit => visit.batch_id != vial or visit.start == visit.due)
 }

@@ -1,6 +1,12 @@
 import test_tabs { BrowserTab, css, open_tab, wait }
-import ../rules/samples { into_osmium, into_rinse, monday_at }
-import ./steps { add_break, leave_at, on_card, problem, real_bench_with, standard_bench }
+import ../rules/bench { Bench }
+import ../rules/samples { add_in_osmium, into_ethanol, into_osmium, into_rinse, monday_at }
+import ./steps {
+  add_break, bench_storing, confirm_covered, give_reason, leave_at, on_card, open_record, problem,
+  read_label, real_bench_with, standard_bench,
+}
+
+import json
 
 with test_tabs
 
@@ -94,4 +100,44 @@ test "a stretch that has begun keeps its times, and says when it needs her in a 
   later = open_tab("/")
   later.click("Begin the change")
   expect later.count(css(".commitment")) == 1 and later.count(css(".warnings")) == 0
+}
+
+test "a break that a stretch runs into needs a tick, which stays on the record" {
+  set_time_limit(120s)
+  tab = standard_bench(monday_at(11) + 34 * 60, "17:00", [("B1", into_ethanol, monday_at(11))])
+  add_break(tab, "12:00", "12:45", name: "Lunch")
+  add_break(tab, "13:00", "13:45", name: "Seminar")
+  tab.click("Change B1")
+  warning = "This vial would need changing at 12:01, during Lunch (12:00 to 12:45)."
+  expect tab.texts(css(".warnings label")) == [warning]
+  read_label(tab, "B1")
+  expect problem(tab) == "Tick each warning to go ahead in spite of it."
+  tab.click(css(".warnings input"))
+  tab.click("Continue")
+  confirm_covered(tab)
+  tab.click("Remove Lunch (12:00 to 12:45)")
+  tab.reload()
+  open_record(tab, "EM-0001")
+  expect tab.texts(css(".findings b, .findings p")) == ["Warning accepted, no. 10", warning]
+}
+
+test "cutting a bath short needs a tick as well as a reason, if it moves a change into a break" {
+  set_time_limit(120s)
+  var saved = Bench()
+  add_in_osmium(edit saved, "B2", monday_at(9))
+  tab = bench_storing(json.encode(saved))
+  add_break(tab, "09:08", "09:15")
+  wait(3m)
+  tab.click("Cut short B2")
+  expect tab.texts(css(".warnings label"))
+    == ["This vial would need changing at 09:10, during a break (09:08 to 09:15)."]
+  read_label(tab, "B2")
+  expect problem(tab) == "Give a reason for cutting this bath short."
+  give_reason(tab, "Black")
+  tab.click("Continue")
+  expect problem(tab) == "Tick each warning to go ahead in spite of it."
+  tab.click(css(".warnings input"))
+  tab.click("Continue")
+  confirm_covered(tab)
+  expect on_card(tab, "B2", ".place b") == "Water rinse"
 }
