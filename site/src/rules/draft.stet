@@ -9,6 +9,8 @@ pub data Row {
   minutes: Text = "10",
   hands_minutes: Text = "1",
   is_safe_overnight: Bool = false,
+  // This counts only while the bath is safe overnight.
+  longest_hours: Text = "",
   note: Text = "",
 }
 
@@ -42,6 +44,7 @@ fn row_of(id: Int, step: Step) -> Row {
     minutes: "{step.minutes}",
     hands_minutes: "{step.hands_minutes}",
     is_safe_overnight: step.is_safe_overnight,
+    longest_hours: step.longest_hours.map(hours => "{hours}") else "",
     note: step.note,
   }
 }
@@ -103,7 +106,9 @@ pub fn Draft.save_to(self, edit protocols: List<Protocol>) -> Bool {
 }
 
 // The part of a bath that a procedure vouches for.
-fn treatment(step: Step) -> (Text, Int, Bool) { (step.fluid, step.minutes, step.is_safe_overnight) }
+fn treatment(step: Step) -> (Text, Int, Bool, u32?) {
+  (step.fluid, step.minutes, step.is_safe_overnight, step.longest_hours)
+}
 
 // She has changed the baths to these, and left the old procedure's name in its field.
 spec fn outdates(draft: Draft, steps: [Step]) -> Bool {
@@ -117,6 +122,7 @@ spec fn are_same_baths(was: [Step], now: [Step]) -> Bool {
     now[i].fluid == step.fluid
       and now[i].minutes == step.minutes
       and now[i].is_safe_overnight == step.is_safe_overnight
+      and now[i].longest_hours == step.longest_hours
   }
 }
 
@@ -131,6 +137,10 @@ spec fn is_as_entered(step: Step, row: Row) -> Bool {
     and row.minutes.trim().to_int() == step.minutes
     and row.hands_minutes.trim().to_int() == step.hands_minutes
     and step.is_safe_overnight == row.is_safe_overnight
+    and match step.longest_hours {
+      some(hours) => row.longest_hours.trim().to_int() == Int(hours)
+      none => not (row.is_safe_overnight and is_written(row.longest_hours))
+    }
     and step.note == row.note.trim()
 }
 
@@ -146,12 +156,25 @@ fn Row.to_step(self, number: Int) -> Step {
     message: "Bath {number} needs a hands-on time in whole minutes, from 1 to 120.",
   }
 
+  var longest_hours: u32? = none
+  if @is_safe_overnight and is_written(@longest_hours) {
+    hours = u32.of(@longest_hours.trim().to_int() else 0) else 0
+    if Int(hours) * 60 <= minutes {
+      fail Flaw {
+        message: "Bath {number} needs a longest stay in whole hours, longer than its minutes, or none.",
+      }
+    }
+
+    longest_hours = hours
+  }
+
   Step {
     fluid: @fluid.trim(),
     stage: @stage,
     minutes,
     hands_minutes,
     is_safe_overnight: @is_safe_overnight,
+    longest_hours,
     note: @note.trim(),
   }
 }

@@ -50,6 +50,7 @@ test "adding, removing, moving or changing a bath clears the procedure" {
   expect cited_after(draft => draft.rows[2].fluid = "2% osmium tetroxide") == cleared
   expect cited_after(draft => draft.rows[9].minutes = "721") == cleared
   expect cited_after(draft => draft.rows[0].is_safe_overnight = false) == cleared
+  expect cited_after(draft => draft.rows[0].longest_hours = "48") == cleared
 }
 
 test "a stage, or another way of writing the same bath, clears nothing" {
@@ -77,4 +78,22 @@ test "a bath that's added after one was removed isn't mistaken for another" {
   _ = draft.rows.remove(0)
   draft.add_row()
   expect Set.of(draft.rows.map(row => row.id)).size == 10
+}
+
+// What's saved as the longest stay of Standard epoxy's 2:1 resin, which takes 120 minutes.
+fn longest_after(typed: Str, is_safe_overnight: Bool = true) -> u32? {
+  var protocols = examples.all(), draft = Draft.editing(examples.standard())
+  draft.rows[14].longest_hours = typed
+  draft.rows[14].is_safe_overnight = is_safe_overnight
+  _ = draft.save_to(edit protocols)
+  protocols[0].steps[14].longest_hours
+}
+
+test "a longest stay is blank, or whole hours that are longer than the bath's minutes" {
+  expect longest_after(" 3 ") == 3 and longest_after(each("", " ")) is none
+  expect longest_after(each("2", "0", "-3", "2.5", "a day", "9999999999999999")) fails Flaw { .. }
+}
+
+test "a bath that isn't safe overnight is saved with no longest stay" {
+  expect longest_after(each("24", "2"), is_safe_overnight: false) is none
 }

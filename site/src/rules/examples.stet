@@ -27,7 +27,16 @@ pub fn standard() -> Protocol {
       timed("100% ethanol 2", :dehydration, 15),
       timed("Propylene oxide", :solvent, 15, hands: 2, note: "Fume hood. Highly flammable."),
       timed("1:2 resin and solvent", :resin, 90, hands: 2),
-      overnight("2:1 resin and solvent", :resin, 120, hands: 2, note: "Capped, on the rotator."),
+      Step {
+        ..overnight(
+          "2:1 resin and solvent",
+          :resin,
+          120,
+          hands: 2,
+          note: "Capped, on the rotator.",
+        ),
+        longest_hours: 24,
+      },
       timed("Pure resin", :resin, 180, hands: 3),
       overnight("Moulds at 60 °C", :curing, 2880, hands: 10, note: mould_note),
     ],

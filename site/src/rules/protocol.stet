@@ -32,8 +32,10 @@ pub data Step {
   // How long the change into this bath keeps both hands busy.
   hands_minutes: HandsMinutes = 1,
   is_safe_overnight: Bool = false,
+  // The most time that the tissue may spend in an overnight bath, if there's a limit.
+  longest_hours: u32? = none,
   note: Text = "",
-}
+} where if longest_hours is some(hours) { is_safe_overnight and Int(hours) * 60 > minutes }
 
 pub data Protocol {
   name: Text,
@@ -45,6 +47,8 @@ pub data Protocol {
 pub Protocol is Json
 
 pub fn Step.duration(self) -> Seconds { @minutes * minute }
+
+pub fn Step.longest_stay(self) -> Seconds? { Int(try @longest_hours) * hour }
 
 pub fn Protocol.is_illustrative(self) -> Bool { not is_written(@reference) }
 

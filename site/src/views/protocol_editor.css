@@ -20,7 +20,7 @@
 
 .fluid { flex: 2 1 11rem }
 .kind { flex: 0 1 8rem }
-.minutes, .hands { flex: 0 1 5.6rem }
+.minutes, .hands, .longest { flex: 0 1 5.6rem }
 .bath button { margin-left: auto }
 .remark { flex: 3 1 12rem }
 .bath .night { padding-bottom: 0.4rem; color: var(--night); font-size: 0.85rem }

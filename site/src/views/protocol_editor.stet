@@ -111,6 +111,15 @@ view BathFields(edit bath: Row, number: Int, on.remove) {
     <label class="night">
       <input type="checkbox" checked={edit @bath.is_safe_overnight}/>"Safe overnight"
     </label>
+    <label class="longest">
+      "Longest stay, h"
+      <input
+        inputmode="numeric"
+        placeholder={if @bath.is_safe_overnight { "No limit" } else { "" }}
+        disabled={not @bath.is_safe_overnight}
+        value={edit @bath.longest_hours}
+      />
+    </label>
     <button
       type="button"
       class="ghost icon"

@@ -68,7 +68,12 @@ view ProtocolCard(shown: Protocol, on.draft: Draft) {
       for index, step in shown.steps key index {
         <li class="stage-{step.stage.name}" class.overnight={step.is_safe_overnight}>
           <span>{step.fluid}</span>
-          if step.is_safe_overnight { <small><Icon name={icons.moon}/>"overnight stop"</small> }
+          if step.is_safe_overnight {
+            <small>
+              <Icon name={icons.moon}/>
+              if step.longest_hours is some(hours) { "up to {hours} h" } else { "overnight stop" }
+            </small>
+          }
           <span class="length">{times.exact(step.duration())}</span>
         </li>
       }

@@ -169,3 +169,25 @@ test "only a change of baths that names no other procedure clears it" {
 
   expect tab.count(css(".toast[data-kind=warning]")) == if made is :overnight { 1 } else { 0 }
 }
+
+test "a longest stay has to be longer than the bath, and changing it clears the procedure" {
+  set_time_limit(120s)
+  tab = open_tab("/")
+  (longest, resin) =
+    (css("[aria-label='Bath 15'] .longest input"), css(".protocol li:nth-child(15)"))
+  for button in ["Protocols", "Edit Standard epoxy"] { tab.click(button) }
+  tab.type(css(".reference"), "SOP 12")
+  tab.click("Save protocol")
+  expect tab.texts(resin) == ["2:1 resin and solvent up to 24 h 2 h"]
+  tab.click("Edit Standard epoxy")
+  expect tab.value(longest) == "24"
+    and tab.is_disabled(css("[aria-label='Bath 14'] .longest input"))
+  tab.type(longest, "2")
+  tab.click("Save protocol")
+  expect problem(tab)
+    == "Bath 15 needs a longest stay in whole hours, longer than its minutes, or none."
+  tab.type(longest, "3")
+  tab.click("Save protocol")
+  expect tab.texts(css(".protocol .badge"))[0] == "Illustrative"
+  expect tab.texts(resin) == ["2:1 resin and solvent up to 3 h 2 h"]
+}
