@@ -26,15 +26,16 @@ pub data Line {
 
 pub Line is fields.Fields
 
-pub table Kind | title: Str           | is_deviation: Bool {
-  cut_short    | "Cut short"          | true
-  begun_early  | "Change begun early" | true
-  overran      | "Overran"            | true
-  exposed      | "Tissue exposed"     | true
-  clock_behind | "Clock read earlier" | true
-  withdrawn    | "Withdrawn"          | true
-  warned       | "Warning accepted"   | false
-  note         | "Note"               | false
+pub table Kind  | title: Str           | is_deviation: Bool {
+  cut_short     | "Cut short"          | true
+  begun_early   | "Change begun early" | true
+  overran       | "Overran"            | true
+  held_too_long | "Held too long"      | true
+  exposed       | "Tissue exposed"     | true
+  clock_behind  | "Clock read earlier" | true
+  withdrawn     | "Withdrawn"          | true
+  warned        | "Warning accepted"   | false
+  note          | "Note"               | false
 }
 
 // Something that a reader of the record should know. `line` is the number of the line that it's
@@ -119,6 +120,10 @@ pub fn findings(batch: Batch) -> List<Finding> {
     if has_overrun(batch, line) { tells(result, :overran, line, "") }
   }
 
+  claim every line: Int {
+    if was_held_too_long(batch, line) { tells(result, :held_too_long, line, "") }
+  }
+
   claim every finding in result { is_true_of(batch, finding) }
   claim every note in batch.notes { tells_of_remark(result, note, :note) }
   claim if batch.withdrawal is some(reason) { tells_of_remark(result, reason, :withdrawn) }
@@ -137,6 +142,10 @@ pub fn findings(batch: Batch) -> List<Finding> {
     (at, line, operator) = (reason.at, batch.changes.size, reason.operator)
     if overrun_of(batch, line - 1) is some(text) {
       found.push(Finding { at, kind: :overran, line, text, operator })
+    }
+
+    if long_stay_of(batch, line - 1) is some(text) {
+      found.push(Finding { at, kind: :held_too_long, line, text, operator })
     }
 
     if batch.changes.last() is some(last) and at < last.at {
@@ -169,6 +178,10 @@ fn findings_at_change(batch: Batch, index: Int) -> List<Finding> {
     found.push(Finding { at, kind: :overran, line: index, text, operator })
   }
 
+  if long_stay_of(batch, index - 1) is some(text) {
+    found.push(Finding { at, kind: :held_too_long, line: index, text, operator })
+  }
+
   if change.coverage is :exposed(text) {
     found.push(Finding { at, kind: :exposed, line: index + 1, text, operator })
   }
@@ -186,6 +199,7 @@ spec fn tells_of_change(found: [Finding], batch: Batch, index: Int) -> Bool {
   change = batch.changes.get(index) else return false
   (if was_cut_short(batch, index) { tells(found, :cut_short, index, change.early_reason) })
     and (if has_overrun(batch, index) { tells(found, :overran, index, "") })
+    and (if was_held_too_long(batch, index) { tells(found, :held_too_long, index, "") })
     and (if change.coverage is :exposed(account) { tells(found, :exposed, index + 1, account) })
     and (if change.accepted.size > 0 { tells(found, :warned, index + 1, "") })
 }
@@ -217,6 +231,7 @@ spec fn is_true_of(batch: Batch, finding: Finding) -> Bool {
   match finding.kind {
     :cut_short => was_cut_short(batch, line)
     :overran => has_overrun(batch, line)
+    :held_too_long => was_held_too_long(batch, line)
     :exposed => batch.changes.get(line - 1) is some(change) and change.coverage is :exposed(_)
     :clock_behind => is_withdrawn_out_of_order(batch) and line == batch.changes.size
     :withdrawn => batch.withdrawal is not none
@@ -241,6 +256,13 @@ spec fn has_overrun(batch: Batch, line: Int) -> Bool {
   not bath.is_safe_overnight
     and time_over(batch, line) is some(over)
     and over > (next_change + 5) * 60
+}
+
+spec fn was_held_too_long(batch: Batch, line: Int) -> Bool {
+  bath = batch.protocol.steps.get(line - 1) else return false
+  bath.longest_hours is some(hours)
+    and time_over(batch, line) is some(over)
+    and bath.minutes * 60 + over > Int(hours) * 3600
 }
 
 // How far past its time the bath on this line ran, once a change or a withdrawal has ended it.
@@ -275,6 +297,13 @@ fn overrun_of(batch: Batch, index: Int) -> Text? {
   allowed = batch.protocol.moves()[index + 1].hands + tolerated_delay
   if bath.is_safe_overnight or extra <= allowed { return none }
   "{bath.fluid}, by {times.exact(extra)}."
+}
+
+fn long_stay_of(batch: Batch, index: Int) -> Text? {
+  bath = try batch.protocol.steps.get(index)
+  (allowed, taken) = (try bath.longest_stay(), try time_in_bath(batch, index))
+  if taken <= allowed { return none }
+  "{bath.fluid}, with {times.exact(allowed)} allowed and {times.exact(taken)} taken."
 }
 
 pub fn to_csv(run: Str, batch: Batch) -> Text {

@@ -156,3 +156,21 @@ test "a label of digits is written as it is, without an apostrophe" {
   expect saved.has("Vial label,0012")
   expect saved.has("1,Fixative,1970-01-01 00:00:00+00:00,30 min,In this bath,0012,Yes,MK")
 }
+
+test "a bath is held too long once it ends after its longest stay, by a change or a withdrawal" {
+  var limited = short_protocol()
+  limited.steps[0].longest_hours = 24
+  var batch = Batch("A1", "Kidney", limited)
+  batch.confirm(0, change_at(100))
+  expect told(batch) == []
+  over = each(0, 1)
+  at = 100 + 24 * 3600 + over
+  if each(false, true) {
+    batch.confirm(1, change_at(at))
+  } else {
+    batch.withdraw(Remark { at, operator: "MK", text: "Spoiled" })
+  }
+
+  expect told(batch).filter(text => text != "0 Withdrawn: Spoiled").join("")
+    == ["", "1 Held too long: Fixative, with 24 h allowed and 24 h 1 s taken."][over]
+}

@@ -26,6 +26,9 @@ pub fn change_at(at: Time, label: Str = "A1", reason: Str = "") -> Change {
 // An hour of 2027-03-01 in UTC, which is the day that a page test begins on.
 pub fn monday_at(hours: Int) -> Time { 1_803_859_200 + hours * hour }
 
+pub fn thursday_at(hours: Int) -> Time { monday_at(3 * 24 + hours) }
+pub fn friday_at(hours: Int) -> Time { monday_at(4 * 24 + hours) }
+
 // Adds a batch on Rapid biopsy that was fixed early on Monday, and went into osmium at this time.
 pub fn add_in_osmium(edit bench: Bench, label: Str, osmium_at: Time) {
   id = bench.add(label, "Liver", examples.rapid())
@@ -56,6 +59,7 @@ pub fn add_standard(edit bench: Bench, label: Str, made: Int, last_at: Time) {
 pub const into_rinse = 3
 pub const into_osmium = 4
 pub const into_ethanol = 9
+pub const into_resin = 15
 
 // Each break's start and end are in minutes.
 pub fn away_for(breaks: [(Int, Int)]) -> Away {
