@@ -48,6 +48,9 @@ pub live needs_leaving_time = @current.leaves_at is none or @is_offer_for_today
 
 pub live breaks = @current.breaks_left(@now)
 
+pub live back_at: Time =
+  @current.entered_return(@now) else leaving.usual_return(@now, @current.leaves_at)
+
 live day = outlook.of_day(@current, @now)
 
 pub live visits = @day.visits

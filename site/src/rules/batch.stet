@@ -35,6 +35,7 @@ pub type Refusal =
   | too_far_ahead
   | break_ends_first
   | break_is_over
+  | back_too_soon
 
 // `changes[i]` put the tissue into the bath `protocol.steps[i]`, and one more change ends the run.
 // The protocol is the batch's own copy, so a later edit of the original can't reach it.

@@ -20,6 +20,8 @@ pub type Bench {
   rests_until: Map<Int, Time> = Map(),
   next_id: Int = 1,
   breaks: List<Break> = [],
+  // When she has said that she'll be back, in place of the usual time.
+  returns_at: Time? = none,
 }
   claim every id, _ in @batches { id < @next_id }
   // The check of a label would mean nothing if two vials on the bench could share one.
@@ -44,6 +46,7 @@ pub type Bench {
   }
   claim every method except [set_leaving_time] { @leaves_at == old @leaves_at }
   claim every method except [add_break, remove_break] { @breaks == old @breaks }
+  claim every method except [set_return, set_leaving_time] { @returns_at == old @returns_at }
   // Only `confirm` records a change, so there's no way round its warnings.
   claim every method except [confirm] {
     every id, batch in @batches {
@@ -165,11 +168,44 @@ pub fn Bench.set_leaving_time(edit self, leaves_at: Time, now: Time, midnight: T
   claim succeeds == (leaves_at < midnight or leaves_at - now <= 12 * hour)
   claim if succeeds { @leaves_at == leaves_at } else { @leaves_at == old @leaves_at }
 
+  // A return that has lapsed doesn't come back if she then leaves earlier.
+  claim @returns_at
+    == if succeeds and old @returns_at is some(at) and at <= leaves_at {
+      none
+    } else {
+      old @returns_at
+    }
+
   // No batch's record changes, and so no countdown does.
   claim identical(@batches, old @batches)
 
   if not leaving.is_allowed(leaves_at, now, midnight) { fail Refusal.too_far_ahead }
   @leaves_at = leaves_at
+  if @returns_at is some(at) and at <= leaves_at { @returns_at = none }
+}
+
+// None goes back to the usual time.
+pub fn Bench.set_return(edit self, entered: Time?, now: Time) {
+  claim succeeds == (if entered is some(at) { is_after_both(at, now, @leaves_at) })
+  claim if fails { identical(self, old self) } else { @returns_at == entered }
+  claim identical(@batches, old @batches)
+
+  if entered is some(at) and at <= max(now, @leaves_at else now) { fail Refusal.back_too_soon }
+  @returns_at = entered
+}
+
+// The return that she entered, unless it has lapsed.
+pub fn Bench.entered_return(self, now: Time) -> Time? {
+  claim every at: Time {
+    (result == at) == (@returns_at == at and is_after_both(at, now, @leaves_at))
+  }
+
+  at = try @returns_at
+  if at > max(now, @leaves_at else now) { at } else { none }
+}
+
+spec fn is_after_both(at: Time, now: Time, leaves_at: Time?) -> Bool {
+  now < at and (if leaves_at is some(gone) { gone < at })
 }
 
 // The breaks that aren't over, in order of their starts.

@@ -158,3 +158,14 @@ test "breaks that are alike are removed one at a time, and each is over at its e
   expect bench.breaks_left(99) == [Break { id: 2, start: 50, end: 100, name: "Tea" }]
   expect bench.breaks_left(100) == []
 }
+
+test "a return is refused unless it's after both now and her leaving time, and then lapses" {
+  var bench = two_batches()
+  expect bench.set_return(10_000, 0) fails Refusal.back_too_soon
+  expect bench.set_return(20_000, 20_000) fails Refusal.back_too_soon
+  bench.set_return(20_000, 0)
+  bench.set_leaving_time(19_999, 0, 24 * hour)
+  expect bench.entered_return(19_999) == 20_000 and bench.entered_return(20_000) is none
+  for leaves_at in [20_000, 10_000] { bench.set_leaving_time(leaves_at, 0, 24 * hour) }
+  expect bench.entered_return(0) is none
+}

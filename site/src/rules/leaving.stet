@@ -1,4 +1,4 @@
-// Which leaving times can be set, and which is offered once the last has passed.
+// Which leaving times can be set, which is offered once the last has passed, and when she's back.
 import ./protocol { Time, hour }
 import ./times
 
@@ -21,4 +21,15 @@ pub fn offer(passed: Time, now: Time) -> Time? {
   is_daytime = times.time_of_day(now).hour >= first_hour_of_morning
   is_same_day = is_daytime and next < times.next_midnight(now)
   if is_same_day or next - now <= furthest_ahead { next } else { none }
+}
+
+// The first 08:00, Monday to Friday, after both now and her leaving time.
+pub fn usual_return(now: Time, leaves_at: Time?) -> Time {
+  gone = max(now, leaves_at else now)
+  var days_later = 0
+  loop {
+    morning = times.on_day(gone, times.o_clock(8), days_later: days_later)
+    if morning > gone and times.date(morning).weekday() <= 5 { return morning }
+    days_later += 1
+  }
 }

@@ -46,3 +46,12 @@ test "an offer that would keep her at the bench at 03:00 is for at most 12 hours
     expect next - at(0, now) <= 12 * hour
   }
 }
+
+test "she's usually back at the first 08:00 on a weekday that's after now and her leaving time" {
+  expect usual_return(at(9), each(none, some(at(17)))) == at(32)
+  expect usual_return(at(8) - 1, each(none, some(at(-55)))) == at(8)
+  expect usual_return(at(8), none) == at(32)
+  expect usual_return(at(7), at(8)) == at(32)
+  expect usual_return(at(20), at(25)) == at(32)
+  expect usual_return(at(4 * 24 + each(9, 24, 48)), at(4 * 24 + 17)) == at(7 * 24 + 8)
+}

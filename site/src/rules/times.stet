@@ -62,6 +62,10 @@ pub fn time_of_day(at: Time) -> TimeOfDay {
 // When the clocks show this time, on the day of `now` or so many days after it.
 pub fn on_day(now: Time, shown: TimeOfDay, days_later: Int = 0) -> Time {
   wanted = date(now).plus_days(days_later) else panic("the date is far from the calendar's ends")
+  on_date(wanted, shown)
+}
+
+pub fn on_date(wanted: time.Date, shown: TimeOfDay) -> Time {
   moment = locale.moment_at(wanted, shown)
     else locale.moment_at(wanted, shown, zone: "UTC")
     else panic("every host knows UTC")

@@ -19,6 +19,7 @@ pub table of_refusal(refusal: Refusal) -> Str {
   :too_far_ahead    => "A leaving time tomorrow can be at most 12 hours away."
   :break_ends_first => "A break has to end after it starts."
   :break_is_over    => "That break is already over."
+  :back_too_soon    => "Your return has to be after both now and your leaving time."
 }
 
 // As in "Lunch (12:00 to 12:45)".

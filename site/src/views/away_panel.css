@@ -1,4 +1,4 @@
-.away, .breaks { display: flex; flex-wrap: wrap; gap: 0.4rem 0.75rem; align-items: center }
+.away, .breaks, .return { display: flex; flex-wrap: wrap; gap: 0.4rem 0.75rem; align-items: center }
 .away { grid-column: 1 / -1; justify-content: space-between; padding: 0.6rem 1.25rem }
 p { margin: 0 }
 

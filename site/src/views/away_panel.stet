@@ -5,12 +5,14 @@ import ../rules/wording
 import ../state
 
 import icons { Icon }
-import time { TimeOfDay }
+import locale
+import time { Date, TimeOfDay }
 import widgets/dialog
 
 pub view AwayPanel() {
   <section class="panel away" aria-label="Your time away">
     <Breaks/>
+    <Return/>
   </section>
 }
 
@@ -78,6 +80,70 @@ view BreakDialog(on.close) {
       <footer>
         <button type="button" on.click={on.close()}>"Cancel"</button>
         <button class="primary">"Add the break"</button>
+      </footer>
+    </form>
+  </dialog.AlertDialog>
+}
+
+view Return() {
+  var is_editing = false
+
+  live day = times.date(state.back_at)
+
+  <div class="return">
+    <p class="eyebrow">"Back at"</p>
+    <p>
+      <b class="back">"{locale.date(@day, :short_weekday)} {@day} {times.clock(state.back_at)}"</b>
+    </p>
+    <button class="small" aria-label="Change when I'm back" on.click={@is_editing = true}>
+      "Change"
+    </button>
+    if state.current.entered_return(state.now) is not none {
+      <button class="small ghost" aria-label="Clear when I'm back" on.click={clear_return()}>
+        "Clear"
+      </button>
+    }
+    if @is_editing { <ReturnDialog on.close={@is_editing = false}/> }
+  </div>
+}
+
+fn clear_return() {
+  now = state.exact_now()
+  state.update(bench => bench.set_return(none, now)) catch _ { panic("clearing is never refused") }
+}
+
+view ReturnDialog(on.close) {
+  var day: Date? = times.date(state.back_at)
+  var shown: TimeOfDay? = times.time_of_day(state.back_at)
+  var problem = ""
+
+  fn save() {
+    (some(on_day), some(at_time)) = (@day, @shown) else {
+      @problem = "Enter a date and a time."
+      return
+    }
+
+    (at, now) = (times.on_date(on_day, at_time), state.exact_now())
+    state.update(bench => bench.set_return(at, now)) catch refusal {
+      @problem = wording.of_refusal(refusal)
+      return
+    }
+
+    on.close()
+  }
+
+  <dialog.AlertDialog aria-label="When are you back?" on.close={on.close()}>
+    <form on.submit={save()} on.input={@problem = ""}>
+      <h2>"When are you back?"</h2>
+      <p class="muted">"Unless you say otherwise, it's the next 08:00 from Monday to Friday."</p>
+      <div class="pair">
+        <label>"Date" <input type="date" autofocus value={edit @day}/></label>
+        <label>"Time" <input type="time" value={edit @shown}/></label>
+      </div>
+      if @problem != "" { <p class="problem" role="alert">{@problem}</p> }
+      <footer>
+        <button type="button" on.click={on.close()}>"Cancel"</button>
+        <button class="primary">"Set my return"</button>
       </footer>
     </form>
   </dialog.AlertDialog>

@@ -1,9 +1,9 @@
-import test_tabs { BrowserTab, css, open_tab, wait }
+import test_tabs { BrowserTab, css, open_blank_tab, open_tab, wait }
 import ../rules/bench { Bench }
 import ../rules/samples { add_in_osmium, into_ethanol, into_osmium, into_rinse, monday_at }
 import ./steps {
-  add_break, bench_storing, confirm_covered, give_reason, leave_at, on_card, open_record, problem,
-  read_label, real_bench_with, standard_bench,
+  add_break, bench_storing, come_back, confirm_covered, give_reason, leave_at, on_card, open_record,
+  problem, read_label, real_bench_with, standard_bench,
 }
 
 import json
@@ -140,4 +140,35 @@ test "cutting a bath short needs a tick as well as a reason, if it moves a chang
   tab.click("Continue")
   confirm_covered(tab)
   expect on_card(tab, "B2", ".place b") == "Water rinse"
+}
+
+fn back(tab: BrowserTab) -> Text { tab.texts(css(".away .back")).join(" | ") }
+
+test "she can enter a return that's after her leaving time, on one bench, and clear it" {
+  set_time_limit(120s)
+  tab = real_bench_with("B1")
+  expect back(tab) == "Tue 2027-03-02 08:00" and not tab.is_visible("Clear when I'm back")
+  come_back(tab, "2027-03-01", "16:00")
+  expect problem(tab) == "Your return has to be after both now and your leaving time."
+  tab.click("Cancel")
+  come_back(tab, "2027-03-04", "10:15")
+  tab.reload()
+  expect back(tab) == "Thu 2027-03-04 10:15"
+  expect on_card(tab, "B1", ".countdown") == "30:00 left, until 09:30"
+  tab.click("Practice")
+  expect back(tab) == "Tue 2027-03-02 08:00"
+  tab.click("Real bench")
+  tab.click("Clear when I'm back")
+  expect back(tab) == "Tue 2027-03-02 08:00"
+}
+
+// London's clocks go forward on Sunday 2027-03-28.
+test "she's back at 08:00 by the device's clock, even if that changes at the weekend" {
+  open_tab("/").close()
+  wait(25 * 24h)
+  tab = open_blank_tab()
+  tab.set_time_zone("Europe/London")
+  tab.visit("/")
+  tab.click("Real bench")
+  expect back(tab) == "Mon 2027-03-29 08:00"
 }

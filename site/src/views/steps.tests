@@ -19,6 +19,13 @@ pub fn add_break(tab: BrowserTab, start: Str, end: Str, name: Str = "") {
   tab.click("Add the break")
 }
 
+pub fn come_back(tab: BrowserTab, date: Str, time: Str) {
+  tab.click("Change when I'm back")
+  tab.type("Date", date)
+  tab.type("Time", time)
+  tab.click("Set my return")
+}
+
 pub fn read_label(tab: BrowserTab, label: Str) {
   tab.type(css("input.reading"), label)
   tab.press("enter")
