@@ -51,7 +51,7 @@ pub live breaks = @current.breaks_left(@now)
 pub live back_at: Time =
   @current.entered_return(@now) else leaving.usual_return(@now, @current.leaves_at)
 
-live day = outlook.of_day(@current, @now)
+live day = outlook.of_day(@current, @now, @back_at)
 
 pub live visits = @day.visits
 pub live outlooks = @day.outlooks
@@ -172,5 +172,6 @@ fn pace(speed: Speed, slows_at: Time?) {
 
 fn new_practice() -> Practice {
   moment = Clock.now()
-  Practice(times.on_day(moment.seconds(), times.o_clock(10, minutes: 30)), moment.ms())
+  start = times.on_day(moment.seconds(), times.o_clock(10, minutes: 30))
+  Practice(start, times.on_day(start, leaving.usual_arrival, days_later: 1), moment.ms())
 }

@@ -8,4 +8,4 @@ pub data Break { key id: Int, start: Time, end: Time, name: Text = "" } where st
 pub fn Break.period(self) -> Period { Period { start: @start, end: @end } }
 
 // What the plan has to allow for, besides her leaving time.
-pub data Away { breaks: List<Break> }
+pub data Away { breaks: List<Break>, back_at: Time }

@@ -106,11 +106,11 @@ pub fn Bench.add(edit self, label: Str, specimen: Str, protocol: Protocol) -> In
   id
 }
 
-pub fn Bench.confirm(edit self, id: Int, step: Int, began: Time, change: Change) {
+pub fn Bench.confirm(edit self, id: Int, step: Int, began: Time, change: Change, back_at: Time) {
   // However late this batch is, no other's record is touched.
   claim changes_only(id, old self, self)
   claim if succeeds {
-    accepted = warnings.for_record(old @warnings(id, began, change.at), change.accepted)
+    accepted = warnings.for_record(old @warnings(id, began, change.at, back_at), change.accepted)
     @batches[id].changes == old @batches[id].changes + [Change { ..change, accepted }]
   }
 
@@ -118,14 +118,14 @@ pub fn Bench.confirm(edit self, id: Int, step: Int, began: Time, change: Change)
   claim succeeds
     == (old @batches.get(id) is some(was)
       and can_confirm(was, step, change)
-      and warnings.are_accepted(old @warnings(id, began, change.at), change.accepted))
+      and warnings.are_accepted(old @warnings(id, began, change.at, back_at), change.accepted))
 
   // She can't be committed to staying late unless the record says how late.
   claim if succeeds {
     covers_late_finish(@batches[id].changes[step].accepted, old @batches[id], change.at, @leaves_at)
   }
 
-  standing = @warnings(id, began, change.at)
+  standing = @warnings(id, began, change.at, back_at)
   edit batch = @batches.get(id) else fail Refusal.closed
   if not warnings.are_accepted(standing, change.accepted) { fail Refusal.not_warned }
   batch.confirm(step, Change { ..change, accepted: warnings.for_record(standing, change.accepted) })
@@ -302,12 +302,15 @@ spec fn stands_for(job: Job, batch: Batch, now: Time) -> Bool {
     and are_moves_for(job.moves, batch.protocol.steps)
 }
 
-pub fn Bench.away(self, now: Time) -> Away { Away { breaks: @breaks_left(now) } }
+pub fn Bench.away(self, now: Time, back_at: Time) -> Away {
+  Away { breaks: @breaks_left(now), back_at }
+}
 
-// Without a leaving time, no new stretch is planned.
-pub fn Bench.plan(self, now: Time) -> List<Visit> {
+// Without a leaving time, no new stretch is planned. The caller says when she's back, since the
+// usual time depends on the device's zone.
+pub fn Bench.plan(self, now: Time, back_at: Time) -> List<Visit> {
   claim if @leaves_at is some(leaves_at) {
-    result == plan.plan_day(@jobs(now), @resting(now), now, leaves_at, @away(now))
+    result == plan.plan_day(@jobs(now), @resting(now), now, leaves_at, @away(now, back_at))
   }
 
   claim are_in_order(result, now)
@@ -322,10 +325,10 @@ pub fn Bench.plan(self, now: Time) -> List<Visit> {
       or (@batches.get(visit.batch_id) is some(batch) and is_caught(batch, visit.step))
   }
 
-  plan.plan_day(@jobs(now), @resting(now), now, @leaves_at else now, @away(now))
+  plan.plan_day(@jobs(now), @resting(now), now, @leaves_at else now, @away(now, back_at))
 }
 
-pub fn Bench.warnings(self, id: Int, began: Time, now: Time) -> List<Warning> {
+pub fn Bench.warnings(self, id: Int, began: Time, now: Time, back_at: Time) -> List<Warning> {
   claim every job in @jobs(now) {
     if job.batch_id == id {
       result == warnings.before_stretch(
@@ -334,7 +337,7 @@ pub fn Bench.warnings(self, id: Int, began: Time, now: Time) -> List<Warning> {
         began,
         now,
         @leaves_at,
-        @away(now),
+        @away(now, back_at),
       )
     }
   }
@@ -349,7 +352,7 @@ pub fn Bench.warnings(self, id: Int, began: Time, now: Time) -> List<Warning> {
     began,
     now,
     @leaves_at,
-    @away(now),
+    @away(now, back_at),
   )
 }
 

@@ -1,4 +1,4 @@
-import ./samples { change_at, short_protocol }
+import ./samples { any_return, change_at, short_protocol }
 
 // A1 and B2 went into fixative at time 0, and are due out of it at 1800.
 fn two_batches() -> Bench {
@@ -6,7 +6,7 @@ fn two_batches() -> Bench {
   bench.set_leaving_time(10_000, 0, 24 * hour)
   for label in ["A1", "B2"] {
     id = bench.add(label, "Kidney", short_protocol())
-    bench.confirm(id, 0, 0, change_at(0, label: label))
+    bench.confirm(id, 0, 0, change_at(0, label: label), any_return)
   }
 
   bench
@@ -66,47 +66,50 @@ test "two labels are the same exactly if they read the same, and blank if there'
   change = change_at(0, label: as_typed(second))
   if as_read(first) == as_read(second) {
     expect bench.add(as_typed(second), "", short_protocol()) fails Refusal.label_in_use
-    expect bench.confirm(id, 0, 0, change) succeeds
+    expect bench.confirm(id, 0, 0, change, any_return) succeeds
   } else {
     expect bench.labelled(as_typed(second)) is none
-    expect bench.confirm(id, 0, 0, change) fails Refusal.wrong_label
+    expect bench.confirm(id, 0, 0, change, any_return) fails Refusal.wrong_label
   }
 }
 
 test "running late on one batch leaves the other's times alone" {
   var bench = two_batches()
-  bench.confirm(1, 1, 7000, change_at(7000))
+  bench.confirm(1, 1, 7000, change_at(7000), any_return)
   expect bench.batches[2] == two_batches().batches[2] and bench.batches[2].due() == 1800
 }
 
 test "a stretch can't begin until each of its warnings is accepted" {
   var bench = two_batches()
-  bench.confirm(1, 1, 8000, change_at(8000))
-  raised = bench.warnings(2, 8030, 8030)
+  bench.confirm(1, 1, 8000, change_at(8000), any_return)
+  raised = bench.warnings(2, 8030, 8030, any_return)
   expect raised == [:late("B2", 10_010, 10_000), :clash("A1", 9230)]
   change = change_at(8030, label: "B2")
-  expect bench.confirm(2, 1, 8030, Change {
-    ..change,
-    accepted: [raised[each(0, 1)]],
-  }) fails Refusal.not_warned
+  expect bench.confirm(
+    2,
+    1,
+    8030,
+    Change { ..change, accepted: [raised[each(0, 1)]] },
+    any_return,
+  ) fails Refusal.not_warned
 
-  bench.confirm(2, 1, 8030, Change { ..change, accepted: raised })
+  bench.confirm(2, 1, 8030, Change { ..change, accepted: raised }, any_return)
   expect bench.batches[2].changes[1].accepted == raised
   expect json.try_decode<Bench>(json.encode(bench)) == bench
 }
 
 test "a ticked warning is recorded with its present times, or as it was if it has lapsed" {
   var bench = two_batches()
-  bench.confirm(1, 1, 8000, change_at(8000))
-  ticks = bench.warnings(2, 8030, 8030)
-  bench.confirm(2, 1, 8030, Change { ..change_at(8330, label: "B2"), accepted: ticks })
+  bench.confirm(1, 1, 8000, change_at(8000), any_return)
+  ticks = bench.warnings(2, 8030, 8030, any_return)
+  bench.confirm(2, 1, 8030, Change { ..change_at(8330, label: "B2"), accepted: ticks }, any_return)
   expect bench.batches[2].changes[1].accepted == [:late("B2", 10_250, 10_000), :clash("A1", 9230)]
 }
 
 test "the planner is given the open batches, each with its own next change and due time" {
   var bench = two_batches()
   for label in ["C3", "D4"] { _ = bench.add(label, "Liver", short_protocol()) }
-  bench.confirm(2, 1, 2000, change_at(2000, label: "B2"))
+  bench.confirm(2, 1, 2000, change_at(2000, label: "B2"), any_return)
   bench.withdraw(3, Remark { at: 5, operator: "MK", text: "Vial broke" })
   expect bench.jobs(2500).map(job => "{job.batch_id} {job.label} {job.next} {job.due}")
     == ["1 A1 1 1800", "2 B2 2 3200", "4 D4 0 2500"]
@@ -116,8 +119,8 @@ test "a batch rests until its time, whatever leaving times are typed meanwhile" 
   var bench = two_batches()
   bench.rest(1, 80_000)
   for leaves_at in [0, 90_000] { bench.set_leaving_time(leaves_at, 79_999, 24 * hour) }
-  expect bench.plan(79_999).map(visit => visit.batch_id) == [2, 2, 2, 2]
-  expect bench.plan(80_000).size == 8
+  expect bench.plan(79_999, any_return).map(visit => visit.batch_id) == [2, 2, 2, 2]
+  expect bench.plan(80_000, any_return).size == 8
 }
 
 test "a leaving time on a later date is refused if it's more than 12 hours away" {
@@ -140,7 +143,7 @@ test "a run can't be removed while it's under way, and its number isn't used aga
 
 test "the name that's offered is that on the latest change to any batch" {
   var bench = two_batches()
-  bench.confirm(2, 1, 2000, Change { ..change_at(2000, label: "B2"), operator: "AB" })
+  bench.confirm(2, 1, 2000, Change { ..change_at(2000, label: "B2"), operator: "AB" }, any_return)
   expect bench.last_operator() == "AB" and Bench().last_operator() == ""
 }
 

@@ -1,6 +1,9 @@
-// A batch as the planner sees it. A *stretch* is the changes from one safe stopping place to the
-// next, which can't be paused once it has begun.
-import ./protocol { Move, Seconds, Time }
+// A batch as the planner sees it. A *stretch* is the changes from one overnight bath to the next,
+// which can't be paused once it has begun. Such a bath is a safe stop only if it *lasts*.
+import ./protocol { Move, Seconds, Time, hour }
+
+// A bath lasts if its longest stay runs out at least this long after she's back.
+pub const time_to_settle_in = hour
 
 // `moves[next]` is the next change, and may be made from `due` on. The last move is a safe one, so
 // every stretch has a safe end.
@@ -16,7 +19,7 @@ pub data Visit {
   end: Time,
   // The batch is in the middle of a stretch, so this visit can't be put off.
   is_urgent: Bool,
-  // The batch may be left overnight after this visit.
+  // The visit ends its stretch, in an overnight bath or at the end of the run.
   is_safe: Bool,
 } where due <= start < end
 
@@ -72,7 +75,39 @@ pub fn Job.confirm(edit self, step: Size, at: Time) {
   @next = step + 1
 }
 
-// The visits up to the next safe stopping place, if none is kept waiting.
+// The job once it has had these visits of its own.
+pub fn Job.after(self, visits: [Visit]) -> Job {
+  claim if follows(self, visits) { leads_to(self, visits, result) }
+  claim result.label == @label
+
+  var job = copy self
+  if visits.last() is some(last) { job.confirm(last.step, last.end) }
+  job
+}
+
+// The same after one stretch, if each of its changes is confirmed as soon as it's begun. That's the
+// soonest that its last bath's stay could start.
+pub fn Job.after_rushing(self, stretch: [Visit]) -> Job {
+  claim result.moves == @moves and result.next == @after(stretch).next
+  claim result.due <= @after(stretch).due
+
+  var job = @after(stretch)
+  for visit in stretch { job.due -= visit.end - visit.start }
+  job
+}
+
+// When the longest stay of the bath that it's in runs out, if that bath won't last.
+pub fn Job.runs_out(self, back_at: Time) -> Time? {
+  claim (result is none) == lasts_after(self, [], back_at)
+
+  move = try @moves.get(@next - 1)
+  at = @due - move.bath + (try move.longest_stay)
+  if at < back_at + time_to_settle_in { at } else { none }
+}
+
+pub fn Job.lasts(self, back_at: Time) -> Bool { @runs_out(back_at) is none }
+
+// The visits up to the next overnight bath, if none is kept waiting.
 pub fn Job.stretch(self, free_from: Time) -> List<Visit> {
   claim are_in_order(result, free_from)
   claim is_stretch_of(self, result)
@@ -128,6 +163,14 @@ pub spec fn due_after(job: Job, visits: [Visit], made: Int) -> Time {
 
 // After so many changes in all, the batch can be left overnight.
 pub spec fn can_stop(job: Job, made: Int) -> Bool { made == 0 or job.moves[made - 1].is_safe }
+
+// The bath that these visits leave the job in has no longest stay, or has an hour of it left when
+// she's back.
+pub spec fn lasts_after(job: Job, visits: [Visit], back_at: Time) -> Bool {
+  move = job.moves.get(job.next + visits.size - 1) else return true
+  limit = move.longest_stay else return true
+  due_after(job, visits, visits.size) - move.bath + limit >= back_at + 3600
+}
 
 // `after` is the job once it has had these visits.
 pub spec fn leads_to(job: Job, visits: [Visit], after: Job) -> Bool {

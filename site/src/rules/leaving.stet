@@ -9,6 +9,8 @@ const furthest_ahead = 12 * hour
 // Before this hour she may still be finishing yesterday, so that limit holds for today's offer too.
 const first_hour_of_morning = 4
 
+pub const usual_arrival = times.o_clock(8)
+
 pub fn is_allowed(leaves_at: Time, now: Time, midnight: Time) -> Bool {
   leaves_at < midnight or leaves_at - now <= furthest_ahead
 }
@@ -28,7 +30,7 @@ pub fn usual_return(now: Time, leaves_at: Time?) -> Time {
   gone = max(now, leaves_at else now)
   var days_later = 0
   loop {
-    morning = times.on_day(gone, times.o_clock(8), days_later: days_later)
+    morning = times.on_day(gone, usual_arrival, days_later: days_later)
     if morning > gone and times.date(morning).weekday() <= 5 { return morning }
     days_later += 1
   }

@@ -1,7 +1,7 @@
 // What the day's plan means for each open batch.
 import ./batch { Batch, can_be_left, is_caught }
 import ./bench { Bench }
-import ./job { Job, Period, Visit }
+import ./job { Job, Visit }
 import ./plan
 import ./protocol { Time }
 
@@ -10,6 +10,8 @@ pub type Stop =
   | reached(Visit)
   // It's in the middle of a stretch that won't end until after leaving time.
   | overtime(Visit)
+  // It's left in a bath that won't last, whether or not she gets it there by leaving time.
+  | stranded(runs_out: Time)
   | stays
   | not_started
 
@@ -20,14 +22,16 @@ pub data Outlook {
   stop: Stop,
   // How the stretch after today's stop would end, if she stayed on for it.
   beyond: Visit?,
+  // The steps whose baths won't last, from the one that it's in to the one beyond.
+  short_stays: List<Int>,
   is_resting: Bool,
 }
 
 // The two are worked out together, so that the stops can't come from some other plan.
 pub data Day { visits: List<Visit>, outlooks: List<Outlook> }
 
-pub fn of_day(bench: Bench, now: Time) -> Day {
-  claim result.visits == bench.plan(now)
+pub fn of_day(bench: Bench, now: Time, back_at: Time) -> Day {
+  claim result.visits == bench.plan(now, back_at)
   claim every id, batch in bench.batches {
     if batch.is_open() {
       any outlook in result.outlooks { outlook.id == id }
@@ -38,18 +42,31 @@ pub fn of_day(bench: Bench, now: Time) -> Day {
     bench.batches.get(outlook.id) == outlook.batch
       and outlook.visits == plan.visits_to(outlook.id, result.visits)
       and outlook.is_resting == bench.resting(now).has(outlook.id)
-      and has_true_stop(outlook, bench.leaves_at)
+      and has_true_stop(outlook, bench.leaves_at, back_at)
   }
 
-  planned = bench.plan(now)
-  busy = plan.busy_times(planned, bench.away(now))
+  planned = bench.plan(now, back_at)
+  busy = plan.busy_times(planned, bench.away(now, back_at))
   outlooks = bench.jobs(now).map(job => {
     visits = planned.filter(visit => visit.batch_id == job.batch_id)
+    tonight = job.after(visits)
+    beyond: List<Visit> = if tonight.is_done() {
+      []
+    } else {
+      plan.first_opening(tonight, busy, now, now)
+    }
+
+    var short_stays = short_stays_of(job, visits, back_at)
+    if beyond.last() is some(last) and not tonight.after_rushing(beyond).lasts(back_at) {
+      short_stays.push(last.step)
+    }
+
     Outlook {
       id: job.batch_id,
       batch: bench.batches[job.batch_id],
-      stop: stop_for(job, visits, bench.leaves_at else now),
-      beyond: stop_beyond(job, visits, busy, now),
+      stop: stop_for(job, visits, bench.leaves_at else now, back_at),
+      beyond: beyond.last(),
+      short_stays,
       is_resting: bench.resting(now).has(job.batch_id),
       visits,
     }
@@ -59,18 +76,32 @@ pub fn of_day(bench: Bench, now: Time) -> Day {
 }
 
 // The stop is where the plan leaves the batch, and the batch's own protocol lets it stay there
-// overnight. It's called reached exactly if she gets it there by her leaving time.
-spec fn has_true_stop(outlook: Outlook, leaves_at: Time?) -> Bool {
+// overnight. It's called reached exactly if she gets it there by her leaving time. If that bath
+// won't last, the batch is stranded, and has no other kind of stop.
+spec fn has_true_stop(outlook: Outlook, leaves_at: Time?, back_at: Time) -> Bool {
   made = outlook.batch.changes.size
   tonight = made + outlook.visits.size
-  can_be_left(outlook.batch, tonight) and match outlook.stop {
-    :not_started => tonight == 0
-    :stays => 0 < made == tonight
-    :reached(visit) => is_last(visit, outlook) and leaves_at is some(at) and visit.end <= at
-    :overtime(visit) => is_last(visit, outlook)
-      and is_caught(outlook.batch, visit.step)
-      and not (leaves_at is some(at) and visit.end <= at)
-  }
+  wont_last = stay_ends(outlook) is some(end) and end < back_at + 3600
+  can_be_left(outlook.batch, tonight)
+    and wont_last == (outlook.stop is :stranded(_))
+    and match outlook.stop {
+      :stranded(runs_out) => stay_ends(outlook) is some(end)
+        and end == runs_out
+        and every visit in outlook.visits { is_caught(outlook.batch, visit.step) }
+      :not_started => tonight == 0
+      :stays => 0 < made == tonight
+      :reached(visit) => is_last(visit, outlook) and leaves_at is some(at) and visit.end <= at
+      :overtime(visit) => is_last(visit, outlook)
+        and is_caught(outlook.batch, visit.step)
+        and not (leaves_at is some(at) and visit.end <= at)
+    }
+}
+
+// When the longest stay of tonight's bath runs out, counted from the change into it.
+spec fn stay_ends(outlook: Outlook) -> Time? {
+  bath = try outlook.batch.protocol.steps.get(outlook.batch.changes.size + outlook.visits.size - 1)
+  entered = outlook.visits.last()?.end else (try outlook.batch.changes.last()).at
+  entered + Int(try bath.longest_hours) * 3600
 }
 
 spec fn is_last(visit: Visit, outlook: Outlook) -> Bool {
@@ -78,16 +109,22 @@ spec fn is_last(visit: Visit, outlook: Outlook) -> Bool {
     and visit.step + 1 == outlook.batch.changes.size + outlook.visits.size
 }
 
-fn stop_for(job: Job, visits: [Visit], leaves_at: Time) -> Stop {
+fn stop_for(job: Job, visits: [Visit], leaves_at: Time, back_at: Time) -> Stop {
   claim if result is :reached(visit) { visit.end <= leaves_at }
 
+  if job.after(visits).runs_out(back_at) is some(at) { return :stranded(at) }
   last = visits.last() else return if job.next == 0 { :not_started } else { :stays }
   if last.end <= leaves_at { :reached(last) } else { :overtime(last) }
 }
 
-fn stop_beyond(take job: Job, visits: [Visit], busy: [Period], now: Time) -> Visit? {
-  if visits.last() is some(last) { job.confirm(last.step, last.end) }
-  if job.is_done() { none } else { plan.first_opening(job, busy, now).last() }
+fn short_stays_of(job: Job, visits: [Visit], back_at: Time) -> List<Int> {
+  var steps = List<Int>()
+  for made in 0..=visits.size {
+    later = job.after(visits[..made])
+    if not later.lasts(back_at) { steps.push(later.next - 1) }
+  }
+
+  steps
 }
 
 // How many changes the batch will have had by the end of the day.

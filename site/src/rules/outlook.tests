@@ -1,4 +1,4 @@
-import ./samples { change_at, short_protocol }
+import ./samples { any_return, change_at, short_protocol }
 
 const midnight = 100_000
 
@@ -7,9 +7,9 @@ fn outlook_after(changes: [Time], now: Time, leaves_at: Time) -> Outlook {
   var bench = Bench()
   bench.set_leaving_time(99_999, 0, midnight)
   id = bench.add("A1", "Kidney", short_protocol())
-  for step, at in changes { bench.confirm(id, step, at, change_at(at)) }
+  for step, at in changes { bench.confirm(id, step, at, change_at(at), any_return) }
   bench.set_leaving_time(leaves_at, now, midnight)
-  of_day(bench, now).outlooks[0]
+  of_day(bench, now, any_return).outlooks[0]
 }
 
 test "the stop is the last safe one that can be reached, and not the first" {

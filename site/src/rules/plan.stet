@@ -1,17 +1,18 @@
 // Plans the rest of the day for one pair of hands.
 import ./away { Away, Break }
 import ./job {
-  Job, Period, Visit, are_distinct, are_in_order, can_stop, follows, is_stretch_of, leads_to,
+  Job, Period, Visit, are_distinct, are_in_order, can_stop, follows, is_stretch_of, lasts_after,
+  leads_to, time_to_settle_in,
 }
 import ./protocol { Seconds, Time, minute }
 
 // A stretch is planned only where it would still fit if it were begun this much late.
 const time_to_react = minute
 
-// Stretches that have begun are finished first, however late that runs. Then whichever further
-// stretch can begin soonest is added, whole and clear of every other visit and of her breaks, until
-// no more fit before `leaves_at`. Batches that are `resting` begin no stretch. The visits are in
-// order of time.
+// Stretches that have begun are finished first, however late that runs. Then further *routes* are
+// added, whole and clear of every other visit and of her breaks, until no more fit before
+// `leaves_at`. A route is the stretches that take a batch on to its next safe stop. Batches that
+// are `resting` begin no stretch. The visits are in order of time.
 pub fn plan_day(
   jobs: [Job],
   resting: [Int],
@@ -35,28 +36,33 @@ pub fn plan_day(
       or any job in jobs { is_owed(job, visit) }
   }
 
+  // A batch that's given a new stretch ends the day in a bath that lasts.
+  claim every job in jobs {
+    lasts_unless_caught(job, visits_to(job.batch_id, result), away.back_at)
+  }
+
   var remaining = jobs.list()
   var visits = finish_stretches(edit remaining, now)
-  while soonest_stretch(remaining, resting, busy_times(visits, away), now, leaves_at)
-      is some((index, stretch)) {
+  while next_route(remaining, resting, busy_times(visits, away), now, leaves_at, away.back_at)
+      is some((index, route)) {
     invariant all_lead_to(jobs, visits, remaining)
     invariant every job in remaining { can_stop(job, job.next) }
 
     spec booked = visits
     spec before = remaining
-    book_stretch(edit visits, stretch, now)
-    if stretch.last() is some(last) { remaining[index].confirm(last.step, last.end) }
+    book_route(edit visits, route, now)
+    remaining[index] = remaining[index].after(route)
 
-    // The chosen job has moved on by this stretch, and every other by no visits at all.
+    // The chosen job has moved on by this route, and every other by no visits at all.
     prove every i in 0..jobs.size {
       leads_to(jobs[i], visits_to(jobs[i].batch_id, visits), remaining[i])
     } by {
-      picks_all_or_none(stretch, jobs[index].batch_id, jobs[i].batch_id)
+      picks_all_or_none(route, jobs[index].batch_id, jobs[i].batch_id)
       leads_on(
         jobs[i],
         visits_to(jobs[i].batch_id, booked),
         before[i],
-        visits_to(jobs[i].batch_id, stretch),
+        visits_to(jobs[i].batch_id, route),
         remaining[i],
       )
     }
@@ -86,18 +92,18 @@ pub spec fn is_left_safe(job: Job, visits: [Visit]) -> Bool {
     and can_stop(job, job.next + visits_to(job.batch_id, visits).size)
 }
 
+pub spec fn lasts_unless_caught(job: Job, visits: [Visit], back_at: Time) -> Bool {
+  lasts_after(job, visits, back_at) or every visit in visits { is_owed(job, visit) }
+}
+
 spec fn all_lead_to(jobs: [Job], visits: [Visit], after: [Job]) -> Bool {
   after.size == jobs.size
     and every i, job in jobs { leads_to(job, visits_to(job.batch_id, visits), after[i]) }
 }
 
-proof fn picks_all_or_none(stretch: [Visit], own_id: Int, id: Int) {
-  require every visit in stretch { visit.batch_id == own_id }
-  claim if id == own_id {
-    visits_to(id, stretch) == stretch
-  } else {
-    visits_to(id, stretch).size == 0
-  }
+proof fn picks_all_or_none(route: [Visit], own_id: Int, id: Int) {
+  require every visit in route { visit.batch_id == own_id }
+  claim if id == own_id { visits_to(id, route) == route } else { visits_to(id, route).size == 0 }
 }
 
 proof fn leads_on(job: Job, first: [Visit], between: Job, second: [Visit], after: Job) {
@@ -172,43 +178,89 @@ fn most_urgent(jobs: [Job]) -> Size? {
   jobs.find_where(job => job.is_mid_stretch() and job.due == due)
 }
 
-// Of the stretches that can end in time, gives the one that can begin first, and its job's index.
-fn soonest_stretch(
+// Of the routes that can end in time, gives the one to add next, and its job's index. Batches in
+// baths that won't last go first, as their stays run out. Then it's whichever can begin soonest.
+fn next_route(
   jobs: [Job],
   resting: [Int],
   busy: [Period],
   now: Time,
   leaves_at: Time,
+  back_at: Time,
 ) -> (Size, List<Visit>)? {
-  claim if result is some((index, stretch)) {
+  claim if result is some((index, route)) {
     index < jobs.size
       and not resting.has(jobs[index].batch_id)
-      and is_stretch_of(jobs[index], stretch)
-      and are_in_order(stretch, now)
-      and is_clear(stretch, busy, 0, 0)
-      and every visit in stretch { visit.end <= leaves_at }
+      and is_route(route, jobs[index], busy, now, leaves_at, back_at)
   }
 
-  var soonest: (Size, List<Visit>)? = none
-  var soonest_start = leaves_at
+  var best: (Size, List<Visit>)? = none
+  var best_rank = (true, leaves_at)
   for index, job in jobs {
     if job.is_done() or resting.has(job.batch_id) { continue }
-    stretch = first_opening(job, busy, now)
-    if stretch[0].start < soonest_start and stretch.all(visit => visit.end <= leaves_at) {
-      soonest_start = stretch[0].start
-      soonest = (index, stretch)
+    route = route_to_stop(job, busy, now, leaves_at, back_at) else continue
+    rank = (job.lasts(back_at), job.runs_out(back_at) else route[0].start)
+    if rank < best_rank {
+      best_rank = rank
+      best = (index, route)
     }
   }
 
-  soonest
+  best
 }
 
-// The job's next stretch, at the first time that it's clear of the times in `busy`.
-pub fn first_opening(job: Job, busy: [Period], now: Time) -> List<Visit> {
+// The job's next stretch, if its last bath would last however quickly she worked. Otherwise it's
+// that stretch and the route on from there, or failing that, the stretch at a later time.
+fn route_to_stop(
+  job: Job,
+  busy: [Period],
+  now: Time,
+  leaves_at: Time,
+  back_at: Time,
+) -> List<Visit>? {
+  require not job.is_done()
+  claim if result is some(route) { is_route(route, job, busy, now, leaves_at, back_at) }
+
+  var earliest = now
+  loop {
+    stretch = first_opening(job, busy, now, earliest)
+    if stretch.any(visit => visit.end > leaves_at) { return none }
+    runs_out = job.after_rushing(stretch).runs_out(back_at) else return stretch
+    var delay = back_at + time_to_settle_in - runs_out
+    if route_to_stop(job.after(stretch), busy, now, leaves_at, back_at) is some(onward) {
+      // Even on the way through, a batch isn't kept waiting past its longest stay.
+      excess = min(onward[0].start - onward[0].due, onward[0].end - runs_out)
+      if excess <= 0 { return stretch + onward }
+      delay = min(delay, excess)
+    }
+
+    earliest = stretch[0].start + delay
+  }
+}
+
+spec fn is_route(
+  route: [Visit],
+  job: Job,
+  busy: [Period],
+  now: Time,
+  leaves_at: Time,
+  back_at: Time,
+) -> Bool {
+  route.size > 0
+    and follows(job, route)
+    and can_stop(job, job.next + route.size)
+    and lasts_after(job, route, back_at)
+    and are_in_order(route, now)
+    and is_clear(route, busy, 0, 0)
+    and every visit in route { visit.end <= leaves_at }
+}
+
+// The job's next stretch, at the first time from `earliest` on that it's clear of `busy`.
+pub fn first_opening(job: Job, busy: [Period], now: Time, earliest: Time) -> List<Visit> {
   claim are_in_order(result, now) and is_clear(result, busy, 0, 0)
   claim is_stretch_of(job, result)
 
-  var start = max(job.due, now)
+  var start = max(max(job.due, now), earliest)
   loop {
     stretch = job.stretch(start)
     spare = if start == now { 0 } else { time_to_react }
@@ -246,20 +298,20 @@ pub spec fn is_clear(stretch: [Visit], busy: [Period], lead: Seconds, spare: Sec
   }
 }
 
-fn book_stretch(edit visits: List<Visit>, stretch: [Visit], now: Time) {
-  proved require are_in_order(visits, now) and are_in_order(stretch, now)
-  proved require every visit in stretch {
+fn book_route(edit visits: List<Visit>, route: [Visit], now: Time) {
+  proved require are_in_order(visits, now) and are_in_order(route, now)
+  proved require every visit in route {
     every other in visits { not other.overlaps(visit.period()) }
   }
 
-  proved require every visit in stretch { is_latest_of_batch(visit, visits) }
+  proved require every visit in route { is_latest_of_batch(visit, visits) }
   claim are_in_order(visits, now)
-  claim every booked in visits { stretch.has(booked) or (old visits).has(booked) }
+  claim every booked in visits { route.has(booked) or (old visits).has(booked) }
   claim every id: Int {
-    visits_to(id, visits) == visits_to(id, old visits) + visits_to(id, stretch)
+    visits_to(id, visits) == visits_to(id, old visits) + visits_to(id, route)
   }
 
-  for visit in stretch { book(edit visits, visit, now) }
+  for visit in route { book(edit visits, visit, now) }
 }
 
 spec fn is_latest_of_batch(visit: Visit, visits: [Visit]) -> Bool {

@@ -115,3 +115,54 @@ fn has_room(moves: [Move], start: Time, busy: [(Time, Time)], leaves_at: Time) -
 
   false
 }
+
+// Each change takes a minute. After the first bath there's an overnight one of 30 minutes, which
+// has this longest stay, and then one of 100 that can't be paused. Times are in minutes.
+fn limited_job(batch_id: Int, next: Size, due: Int, longest: Int = 600) -> Job {
+  moves: List<Move> = [
+    Move { hands: minute, bath: 10 * minute, is_safe: false },
+    Move { hands: minute, bath: 30 * minute, is_safe: true, longest_stay: longest * minute },
+    Move { hands: minute, bath: 100 * minute, is_safe: false },
+    Move { hands: minute, bath: 0, is_safe: true },
+  ]
+  Job { batch_id, label: "B{batch_id}", moves, next, due: due * minute }
+}
+
+// Each visit's batch and start.
+fn starts(
+  jobs: [Job],
+  leaves_at: Int,
+  back_at: Int,
+  breaks: [(Int, Int)] = [],
+) -> List<(Int, Int)> {
+  away = Away { ..away_for(breaks), back_at: back_at * minute }
+  plan_day(jobs, [], 0, leaves_at * minute, away)
+    .map(visit => (visit.batch_id, visit.start / minute))
+}
+
+test "a bath that won't last is passed through, or else entered later, or else not at all" {
+  jobs = [limited_job(0, 0, 0)]
+  expect starts(jobs, 143, 550) == [(0, 0), (0, 11)]
+  expect starts(jobs, 144, 560) == [(0, 0), (0, 11), (0, 42), (0, 143)]
+  expect starts(jobs, 143, 560) == [(0, 10), (0, 21)]
+  expect starts(jobs, 143, 682) == []
+}
+
+test "a batch that's passing through isn't kept waiting past its longest stay" {
+  expect starts([limited_job(0, 0, 0, longest: 60)], 400, 900, breaks: [(40, 100)])
+    == [(0, 100), (0, 111), (0, 142), (0, 243)]
+  expect starts([limited_job(0, 0, 0, longest: 60)], 400, 900, breaks: [(40, 80)])
+    == [(0, 11), (0, 22), (0, 80), (0, 181)]
+}
+
+test "the stay that runs out first goes first, unless it can't be helped" {
+  (later, sooner) = (limited_job(0, 2, -5), limited_job(1, 2, -9))
+  expect starts([later, sooner], 102, 900) == [(1, 0), (1, 101)]
+  expect starts([later, limited_job(1, 2, 5, longest: 60)], 102, 900) == [(0, 0), (0, 101)]
+}
+
+test "a batch in mid-stretch towards a bath that won't last goes on before another begins" {
+  jobs = [job_at(0, 1, 31), limited_job(1, 1, 0)]
+  expect starts(jobs, 133, 900)[..3] == [(1, 0), (1, 31), (0, 32)]
+  expect starts(jobs, 133, 200)[..2] == [(1, 0), (0, 31)]
+}

@@ -61,8 +61,9 @@ pub fn Protocol.cites(self, procedure: Str) -> Bool {
 pub fn is_written(text: Str) -> Bool { not unicode.trim(text).is_empty() }
 
 // One change at the bench, with the bath that follows it. `is_safe` says that the batch may then be
-// left overnight.
-pub data Move { hands: Seconds, bath: Seconds, is_safe: Bool } where hands > 0 and bath >= 0
+// left overnight, if its longest stay allows.
+pub data Move { hands: Seconds, bath: Seconds, is_safe: Bool, longest_stay: Seconds? = none }
+  where hands > 0 and bath >= 0
 
 // There's a move into each bath, and one more that takes the batch out of the last.
 pub fn Protocol.moves(self) -> List<Move> {
@@ -72,6 +73,7 @@ pub fn Protocol.moves(self) -> List<Move> {
     hands: step.hands_minutes * minute,
     bath: step.duration(),
     is_safe: step.is_safe_overnight,
+    longest_stay: step.longest_stay(),
   })
 
   moves.push(Move { hands: minute, bath: 0, is_safe: true })
@@ -81,11 +83,15 @@ pub fn Protocol.moves(self) -> List<Move> {
 // A finished run can be left, so the last stretch has a safe end whatever its last bath is.
 pub spec fn are_moves_for(moves: [Move], steps: [Step]) -> Bool {
   moves.size == steps.size + 1
-    and moves[steps.size] is Move { hands: 60, bath: 0, is_safe: true }
+    and moves[steps.size] is Move { hands: 60, bath: 0, is_safe: true, longest_stay: none }
     and every i, step in steps {
       moves[i].is_safe == step.is_safe_overnight
         and moves[i].bath == step.minutes * 60
         and moves[i].hands == step.hands_minutes * 60
+        and match step.longest_hours {
+          some(hours) => moves[i].longest_stay is some(limit) and limit == Int(hours) * 3600
+          none => moves[i].longest_stay is none
+        }
     }
 }
 

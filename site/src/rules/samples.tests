@@ -23,6 +23,9 @@ pub fn change_at(at: Time, label: Str = "A1", reason: Str = "") -> Change {
   Change { at, operator: "MK", label_read: label, coverage: :covered, early_reason: reason }
 }
 
+// A return to pass where it makes no difference. Every bath lasts until then.
+pub const any_return: Time = 0
+
 // An hour of 2027-03-01 in UTC, which is the day that a page test begins on.
 pub fn monday_at(hours: Int) -> Time { 1_803_859_200 + hours * hour }
 
@@ -34,10 +37,13 @@ pub fn add_in_osmium(edit bench: Bench, label: Str, osmium_at: Time) {
   id = bench.add(label, "Liver", examples.rapid())
   bench.set_leaving_time(osmium_at + hour, osmium_at, osmium_at)
   for step, at in [monday_at(7), monday_at(8), osmium_at] {
-    bench.confirm(id, step, at, Change {
-      ..change_at(at, label: label),
-      accepted: bench.warnings(id, at, at),
-    })
+    bench.confirm(
+      id,
+      step,
+      at,
+      Change { ..change_at(at, label: label), accepted: bench.warnings(id, at, at, any_return) },
+      any_return,
+    )
   }
 }
 
@@ -48,10 +54,13 @@ pub fn add_standard(edit bench: Bench, label: Str, made: Int, last_at: Time) {
   id = bench.add(label, "Liver", examples.standard())
   for step in 0..made {
     at = last_at - steps[step..made - 1].sum(bath => bath.duration() + minute)
-    bench.confirm(id, step, at, Change {
-      ..change_at(at, label: label),
-      accepted: bench.warnings(id, at, at),
-    })
+    bench.confirm(
+      id,
+      step,
+      at,
+      Change { ..change_at(at, label: label), accepted: bench.warnings(id, at, at, any_return) },
+      any_return,
+    )
   }
 }
 
@@ -64,6 +73,7 @@ pub const into_resin = 15
 // Each break's start and end are in minutes.
 pub fn away_for(breaks: [(Int, Int)]) -> Away {
   Away {
+    back_at: any_return,
     breaks: List.filled_by(breaks.size, id => Break {
       id,
       start: breaks[id].0 * minute,

@@ -5,7 +5,7 @@ import ./bench { Bench }
 import ./job { Visit }
 import ./outlook
 import ./protocol { Protocol, Step, Time, hour, minute }
-import ./samples { Bath, Hands, change_at }
+import ./samples { Bath, Hands, any_return, change_at }
 import ./warnings { Warning }
 
 type Baths = List<(Hands, Bath, Bool)> where 1 <= it.size <= 5
@@ -61,11 +61,14 @@ fn Shift.change(edit self, vial: Int, seconds_taken: Int) -> List<Warning> {
   (began, step) = (@now, @bench.batches[vial].changes.size)
   @now += seconds_taken
   if not @bench.batches[vial].is_open() { return [] }
-  accepted = @bench.warnings(vial, began, @now)
-  @bench.confirm(vial, step, began, Change {
-    ..change_at(@now, label: "V{vial}", reason: "Rush"),
-    accepted,
-  })
+  accepted = @bench.warnings(vial, began, @now, any_return)
+  @bench.confirm(
+    vial,
+    step,
+    began,
+    Change { ..change_at(@now, label: "V{vial}", reason: "Rush"), accepted },
+    any_return,
+  )
 
   accepted
 }
@@ -74,7 +77,7 @@ fn Shift.change(edit self, vial: Int, seconds_taken: Int) -> List<Warning> {
 fn Shift.owed(self) -> List<Visit> {
   var resting = copy @bench
   for vial in 1..=3 { resting.rest(vial, @now + 1) }
-  resting.plan(@now)
+  resting.plan(@now, any_return)
 }
 
 fn Shift.was_told_of_breaks(self, vial: Int, ticked: [Warning]) -> Bool {
@@ -96,17 +99,18 @@ test "doing as the plan says needs no reason or tick, and leaves each batch safe
   var shift = shift_after(protocols, events)
   shift.leave_in(minutes_left)
   leaves_at = shift.now + Int(minutes_left) * minute
-  day = outlook.of_day(shift.bench, shift.now)
+  day = outlook.of_day(shift.bench, shift.now, any_return)
   for visit in day.visits {
-    expect shift.bench.warnings(visit.batch_id, visit.start, visit.start) == []
+    expect shift.bench.warnings(visit.batch_id, visit.start, visit.start, any_return) == []
     change = change_at(visit.end, label: "V{visit.batch_id}")
-    expect shift.bench.confirm(visit.batch_id, visit.step, visit.start, change) succeeds
+    expect shift.bench.confirm(visit.batch_id, visit.step, visit.start, change, any_return) succeeds
   }
 
   for shown in day.outlooks {
     batch = shift.bench.batches[shown.id]
     expect is_safe_to_leave(batch) and batch.changes.size == shown.changes_by_tonight()
     match shown.stop {
+      :stranded(_) => panic("no bath here has a longest stay")
       :not_started => expect batch.changes == []
       :stays => expect batch == shown.batch and batch.changes != []
       :reached(last) | :overtime(last) => {

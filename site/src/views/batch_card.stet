@@ -63,7 +63,8 @@ fn verb_for(batch: Batch) -> Text {
 
 view SafeStop(outlook: Outlook) {
   live batch = outlook.batch
-  live is_late = outlook.stop is :overtime(_) and state.current.leaves_at is not none
+  live is_late = outlook.stop is :stranded(_)
+    or (outlook.stop is :overtime(_) and state.current.leaves_at is not none)
 
   <div class="stop" class.late={@is_late}>
     <p class="eyebrow">
@@ -76,12 +77,22 @@ view SafeStop(outlook: Outlook) {
           <strong>{@batch.place_name(visit.step)}</strong>
           " by {times.done_by(visit.end, state.now)}"
         }
+        :stranded(runs_out) => {
+          "Its stay in "
+          <strong>{@batch.place_name(outlook.changes_by_tonight() - 1)}</strong>
+          if runs_out < state.now { " ran out at " } else { " runs out at " }
+          {times.near(runs_out, state.now)}
+          if times.date(runs_out) == times.date(state.now) { " today" }
+        }
         :stays => <strong>"Stays in {@batch.place_name(@batch.changes.size - 1)}"</strong>
         :not_started if state.needs_leaving_time => <strong>"Not planned yet"</strong>
         :not_started => <strong>"None, so don't start it"</strong>
       }
     </p>
-    <p class="why">{explanation(outlook)}</p>
+    <p class="why">
+      if outlook.stop is :stranded(_) { "It won't last until an hour after you're back. " }
+      {explanation(outlook)}
+    </p>
   </div>
 }
 
@@ -89,6 +100,10 @@ fn explanation(outlook: Outlook) -> Text {
   leaves_at = state.current.leaves_at else return "Enter when you must leave, to plan further."
   if outlook.stop is :overtime(visit) {
     return "That's {times.rough(visit.end - leaves_at)} after you must leave."
+  }
+
+  if outlook.visits.last() is some(last) and last.end > leaves_at {
+    return "It gets there {times.rough(last.end - leaves_at)} after you must leave."
   }
 
   if state.needs_leaving_time { return "Set a new leaving time, to plan further." }
@@ -99,5 +114,8 @@ fn explanation(outlook: Outlook) -> Text {
   }
 
   place = outlook.batch.place_name(beyond.step)
-  "Going on to {place} would take until {times.done_by(beyond.end, state.now)}."
+  going_on = "Going on to {place} would take until {times.done_by(beyond.end, state.now)}"
+  if not outlook.short_stays.has(beyond.step) { return "{going_on}." }
+  if beyond.end > leaves_at { return "{going_on}, and it won't last until you're back." }
+  "{place} won't last until you're back, and there's no time to get past it today."
 }

@@ -17,7 +17,7 @@ pub view Checks(id: Int, batch: Batch, on.pass: Checked, on.cancel) {
   var problem = ""
 
   live time_left = batch.time_left(state.now)
-  live raised = state.current.warnings(id, state.now, state.now)
+  live raised = state.current.warnings(id, state.now, state.now, state.back_at)
   live planned = state.visits.first_where(visit => visit.batch_id == id)?.start
 
   fn first_problem() -> Text? {

@@ -79,7 +79,8 @@ view Confirmation(changing: Changing, batch: Batch, checks: Checked, on.cancel) 
       accepted: @accepted,
     }
 
-    state.update(bench => bench.confirm(id, step, began, change)) catch refusal {
+    back_at = state.back_at
+    state.update(bench => bench.confirm(id, step, began, change, back_at)) catch refusal {
       @problem = wording.of_refusal(refusal)
       return
     }
@@ -118,7 +119,7 @@ view Confirmation(changing: Changing, batch: Batch, checks: Checked, on.cancel) 
       <label>"What happened" <textarea value={edit @account}></textarea></label>
     }
     <WarningList
-      warnings={state.current.warnings(changing.id, checks.began, state.now)}
+      warnings={state.current.warnings(changing.id, checks.began, state.now, state.back_at)}
       accepted={edit @accepted}
     />
     <label>"Done by" <input autocomplete="off" value={edit @operator}/></label>

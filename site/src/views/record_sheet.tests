@@ -4,7 +4,7 @@ import ../rules/batch { Change, Remark }
 import ../rules/bench { Bench }
 import ../rules/examples
 import ../rules/protocol { hour }
-import ../rules/samples { change_at, monday_at }
+import ../rules/samples { any_return, change_at, monday_at }
 import ./steps { bench_storing, open_record }
 
 import json
@@ -30,10 +30,13 @@ fn with_long_label() -> Bench {
   bench.set_leaving_time(monday_at(17), monday_at(6), monday_at(24))
   id = bench.add(long_label, "Kidney", examples.standard())
   for step, at in [monday_at(6), monday_at(8)] {
-    bench.confirm(id, step, at, Change {
-      ..change_at(at, label: long_label),
-      operator: "Histotechnologist",
-    })
+    bench.confirm(
+      id,
+      step,
+      at,
+      Change { ..change_at(at, label: long_label), operator: "Histotechnologist" },
+      any_return,
+    )
   }
 
   bench
@@ -73,14 +76,20 @@ fn eventful(long: [Typed]) -> Bench {
   var bench = Bench()
   id = bench.add(label, typed[:specimen], protocol)
   for step, at in [monday_at(6), monday_at(7), monday_at(7) + 1, monday_at(7) + 9000 * hour] {
-    bench.confirm(id, step, at, Change {
+    bench.confirm(
+      id,
+      step,
       at,
-      operator,
-      label_read: label,
-      coverage: :exposed(text),
-      early_reason: text,
-      accepted: [:no_leaving_time, :clash(label, at)],
-    })
+      Change {
+        at,
+        operator,
+        label_read: label,
+        coverage: :exposed(text),
+        early_reason: text,
+        accepted: [:no_leaving_time, :clash(label, at)],
+      },
+      any_return,
+    )
   }
 
   bench.add_note(id, Remark { at: monday_at(8), operator, text })

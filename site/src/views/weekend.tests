@@ -1,7 +1,7 @@
 // Friday 2027-03-05, when Standard epoxy's 2:1 resin won't last until Monday.
-import test_tabs { css }
-import ../rules/samples { friday_at, into_resin, thursday_at }
-import ./steps { make_change, open_record, standard_bench, withdraw }
+import test_tabs { BrowserTab, css, open_tab, wait }
+import ../rules/samples { friday_at, into_ethanol, into_resin, into_rinse, thursday_at }
+import ./steps { come_back, leave_at, make_change, on_card, open_record, standard_bench, withdraw }
 
 with test_tabs
 
@@ -27,4 +27,68 @@ test "a bath that ends after its longest stay is a deviation, with no reason or 
 
   expect tab.texts(css(".findings b, .findings p")) == shown
   expect tab.downloads()[0].text().replace("\"", "").lines()[29..].join("|") == rows.join("|")
+}
+
+fn due_out_of_ethanol(leaving: Str) -> BrowserTab {
+  standard_bench(friday_at(9), leaving, [("B1", into_ethanol, thursday_at(14))])
+}
+
+test "a batch goes into a bath that won't last only on its way to a safe stop" {
+  set_time_limit(120s)
+  tab = due_out_of_ethanol("17:00")
+  expect tab.texts(css(".back")) == ["Mon 2027-03-08 08:00"]
+  expect on_card(tab, "B1", ".where") == "Moulds at 60 °C by 16:47"
+  leave_at(tab, "16:30")
+  expect tab.texts(css(".where, .why")) == [
+    "Stays in 70% ethanol",
+    "2:1 resin and solvent won't last until you're back, and there's no time to get past it today.",
+  ]
+  come_back(tab, "2027-03-06", "09:00")
+  expect on_card(tab, "B1", ".where") == "2:1 resin and solvent by 11:34"
+  come_back(tab, "2027-03-06", "12:00")
+  expect on_card(tab, "B1", ".where") == "2:1 resin and solvent by 13:09"
+  expect tab.texts(css(".next .eyebrow")) == ["Next, at 10:35"]
+}
+
+fn with_one_in_resin() -> BrowserTab {
+  standard_bench(friday_at(9), "12:14", [
+    ("B1", into_rinse, thursday_at(14)),
+    ("B2", into_resin, thursday_at(14)),
+  ])
+}
+
+test "a batch in a bath that won't last goes first, or else shows when its stay runs out" {
+  set_time_limit(120s)
+  tab = with_one_in_resin()
+  expect tab.texts(css(".where")) == ["70% ethanol by 11:27", "Moulds at 60 °C by 12:13"]
+  expect tab.texts(css(".next .eyebrow")) == ["B2 is due now"]
+  is_resting = each(false, true)
+  if is_resting {
+    for button in ["More for B2", "Begin no new stretch today"] { tab.click(button) }
+  } else {
+    leave_at(tab, "12:00")
+  }
+
+  expect on_card(tab, "B1", ".where") == "70% ethanol by 11:24"
+  expect on_card(tab, "B2", ".stop.late .eyebrow") == "No safe stop before you leave"
+  expect on_card(tab, "B2", ".where") == "Its stay in 2:1 resin and solvent runs out at 14:00 today"
+  expect on_card(tab, "B2", ".why")
+    == "It won't last until an hour after you're back. "
+      + if is_resting {
+        "You chose to take it no further today."
+      } else {
+        "Going on to Moulds at 60 °C would take until 12:15."
+      }
+}
+
+test "practice opens with a safe stop for every batch, whatever the day" {
+  set_time_limit(180s)
+  open_tab("/").close()
+  for _ in 0..7 {
+    wait(24h)
+    tab = open_tab("/")
+    for button in ["Start over", "Reset practice"] { tab.click(button) }
+    expect tab.count(css(".stop")) == 4 and tab.count(css(".stop.late")) == 0
+    tab.close()
+  }
 }
