@@ -56,6 +56,9 @@ live day = outlook.of_day(@current, @now, @back_at)
 pub live visits = @day.visits
 pub live outlooks = @day.outlooks
 
+// The labels of the batches that the plan leaves in a bath that won't last.
+pub live stranded = @outlooks.filter(one => one.stop is :stranded(_)).map(one => one.batch.label)
+
 // The first real change that can't be put off, which practice mustn't hide.
 pub live owed_on_real_bench =
   @saved_bench.value.jobs(@real_now).filter(job => job.is_mid_stretch()).min_by(job => job.due)

@@ -1,4 +1,5 @@
 // The sentences for refusals and warnings, which the dialogs and the record share.
+import locale
 import ./away { Break }
 import ./batch { Refusal }
 import ./protocol { Time }
@@ -26,6 +27,10 @@ pub table of_refusal(refusal: Refusal) -> Str {
 pub fn of_break(one: Break, now: Time) -> Text {
   name = if one.name == "" { "a break" } else { one.name }
   "{name} ({times.near(one.start, now)} to {times.near(one.end, now)})"
+}
+
+pub fn of_stranded(labels: [Text]) -> Text {
+  "{locale.list(labels)} will be left in a bath that won't last until you're back."
 }
 
 pub fn of_warning(warning: Warning, now: Time) -> Text {

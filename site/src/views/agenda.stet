@@ -80,7 +80,9 @@ fn entry_for(visit: Visit) -> Entry {
     remarks.push("Waits {times.rough(visit.wait(state.now))} for your hands.")
   }
 
-  if visit.is_safe {
+  if state.outlooks.any(one => one.id == visit.batch_id and one.short_stays.has(visit.step)) {
+    remarks.push("Won't last until you're back.")
+  } else if visit.is_safe {
     remarks.push("Safe to leave.")
   } else if not visit.is_urgent {
     remarks.push("Begins a stretch that can't be paused.")

@@ -39,6 +39,7 @@ pub view BatchCard(outlook: Outlook) {
           steps={@batch.protocol.steps}
           made={@batch.changes.size}
           tonight={outlook.changes_by_tonight()}
+          short_stays={outlook.short_stays}
         />
       </div>
       <div class="buttons">

@@ -1,5 +1,6 @@
 // What has to be settled before a vial is opened: its label, its time, and the stretch ahead.
 import ../rules/batch { Batch, is_blank_label, is_same_label }
+import ../rules/job { Job }
 import ../rules/protocol { Time, is_written }
 import ../rules/times
 import ../rules/warnings { Warning, are_accepted }
@@ -84,9 +85,11 @@ fn label_problem(label_read: Str) -> Text {
 // Says what this change commits her to.
 view Commitment(id: Int, batch: Batch) {
   job = state.current.jobs(state.now).first_where(one => one.batch_id == id) else return
-  stretch = job.stretch(state.now)
+  stretch = Job { ..job, due: state.now }.stretch(state.now)
   last = stretch.last() else return
   length = times.rough(last.end - stretch[0].start)
+  place = batch.place_name(last.step)
+  will_last = job.after_rushing(stretch).lasts(state.back_at)
 
   if stretch.size > 1 {
     <p class="commitment">
@@ -97,8 +100,15 @@ view Commitment(id: Int, batch: Batch) {
           "This begins a stretch that can't be paused."
         }
       </b>
-      " It's {stretch.size} changes and {length} to the next safe stop, {batch.place_name(last.step)}."
+      " It's {stretch.size} changes and {length} to "
+      if will_last {
+        "the next safe stop, {place}."
+      } else {
+        "{place}, which won't last until you're back."
+      }
     </p>
+  } else if not will_last {
+    <p class="commitment">"{place} won't last until you're back."</p>
   } else if batch.next_bath() is some(bath) {
     <p class="commitment safe">"It can be left overnight in {bath.fluid}."</p>
   }

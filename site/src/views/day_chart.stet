@@ -61,7 +61,9 @@ view Lane(outlook: Outlook, span: Span) {
         end={bar.end}
       >
         <span class="fluid">
-          if bar.step.is_safe_overnight { <Icon name={icons.moon}/> }
+          if bar.step.is_safe_overnight and not outlook.short_stays.has(bar.index) {
+            <Icon name={icons.moon}/>
+          }
           {bar.step.fluid}
         </span>
       </Block>

@@ -1,6 +1,7 @@
 // The clock, the time at which she must leave, and whether she'll make it.
 import ../rules/protocol { Time }
 import ../rules/times
+import ../rules/wording
 import ../state
 
 import locale
@@ -44,29 +45,38 @@ fn leave_at(entered: TimeOfDay?) {
 }
 
 view Verdict(leaves_at: Time) {
-  live late = state.outlooks.filter(one => one.stop is :overtime(_)).map(one => one.batch.label)
+  live late = state.outlooks
+    .filter(one => one.visits.any(visit => visit.end > leaves_at))
+    .map(one => one.batch.label)
 
   <p class="time-left">
     "{times.rough(leaves_at - state.now)} until {times.near(leaves_at, state.now)}"
   </p>
-  <p class="verdict" class.late={not @late.is_empty()}>
+  <p class="verdict" class.late={not @late.is_empty() or not state.stranded.is_empty()}>
     match state.visits.last() {
-      none => "No more changes are planned. You could leave now."
+      none if state.stranded.is_empty() => "No more changes are planned. You could leave now."
+      none => "No more changes are planned."
       some(last)
         if @late.is_empty() => "On this plan, you're finished by {times.done_by(last.end, state.now)}."
       some(last) => "{locale.list(@late)} will keep you until {times.done_by(last.end, state.now)}."
     }
+    if not state.stranded.is_empty() { " {wording.of_stranded(state.stranded)}" }
   </p>
 }
 
 view LeavingTimePassed(leaves_at: Time) {
-  <p class="verdict" class.asks={state.needs_leaving_time} class.late={not state.visits.is_empty()}>
+  <p
+    class="verdict"
+    class.asks={state.needs_leaving_time}
+    class.late={not state.visits.is_empty() or not state.stranded.is_empty()}
+  >
     "Your leaving time, {times.near(leaves_at, state.now)}, has passed. "
     if state.visits.last() is some(last) {
       "You can't leave until {times.done_by(last.end, state.now)}."
-    } else {
+    } else if state.stranded.is_empty() {
       "No batch is in a bath that can't be left."
     }
+    if not state.stranded.is_empty() { " {wording.of_stranded(state.stranded)}" }
   </p>
   if state.offered_leaving_time is some(next) {
     <button on.click={state.set_leaving_time(next)}>

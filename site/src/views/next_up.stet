@@ -2,6 +2,7 @@
 import ../rules/batch { Batch }
 import ../rules/job { Visit }
 import ../rules/times
+import ../rules/wording
 import ../state
 import ./vial { Vial }
 
@@ -67,7 +68,9 @@ view NextChange(visit: Visit, batch: Batch) {
 }
 
 view NothingToDo() {
-  <div class="picture moon"><Icon name={icons.moon}/></div>
+  <div class="picture moon">
+    <Icon name={if state.stranded.is_empty() { icons.moon } else { icons.triangle_alert }}/>
+  </div>
   <div class="what">
     if state.outlooks.is_empty() {
       <h2>"The bench is clear"</h2>
@@ -80,7 +83,11 @@ view NothingToDo() {
     } else {
       <h2>"Nothing more before you leave"</h2>
       <p class="muted">
-        "Every batch that has been started is in a bath where it can stay overnight."
+        if state.stranded.is_empty() {
+          "Every batch that has been started is in a bath where it can stay overnight."
+        } else {
+          {wording.of_stranded(state.stranded)}
+        }
       </p>
     }
   </div>

@@ -81,6 +81,44 @@ test "a batch in a bath that won't last goes first, or else shows when its stay 
       }
 }
 
+test "nothing calls a bath safe on the way through it, if it won't last" {
+  set_time_limit(120s)
+  tab = due_out_of_ethanol("17:00")
+  tab.click("8 changes to come")
+  expect tab.texts(css(".agenda tbody tr:has(td + td)"))[5..] == [
+    "11:32 B1 2:1 resin and solvent Won't last until you're back.",
+    "13:34 B1 Pure resin Begins a stretch that can't be paused.",
+    "16:37 B1 Moulds at 60 °C Safe to leave.",
+  ]
+  expect tab.texts(css(".bar:has(svg)")) == ["70% ethanol", "Moulds at 60 °C"]
+  expect tab.count(css(".route .bath:has(svg)")) == 4
+  tab.click("Change B1")
+  expect tab.texts(css(".commitment")) == [
+    "This begins a stretch that can't be paused. It's 6 changes and 2 h 34 min to 2:1 resin and solvent, which won't last until you're back.",
+  ]
+}
+
+test "she isn't told that she could leave while a batch has no safe stop" {
+  set_time_limit(120s)
+  tab = standard_bench(friday_at(15), "16:00", [("B1", into_resin, thursday_at(14))])
+  notice = "B1 will be left in a bath that won't last until you're back."
+  expect tab.texts(css(".verdict, .next p")) == [notice, "No more changes are planned. {notice}"]
+  expect on_card(tab, "B1", ".where") == "Its stay in 2:1 resin and solvent ran out at 14:00 today"
+  expect tab.count(css(".bar")) == 1 and tab.count(css(".bar.night, .bar svg, .tonight")) == 0
+  leave_at(tab, "14:30")
+  expect tab.texts(css(".verdict.late")) == ["Your leaving time, 14:30, has passed. {notice}"]
+}
+
+test "a stretch that ends late, in a bath that won't last, says both" {
+  set_time_limit(120s)
+  tab = standard_bench(friday_at(9), "10:00", [("B1", into_resin - 1, friday_at(9))])
+  expect tab.texts(css(".verdict, .where, .why")) == [
+    "B1 will keep you until 10:32. B1 will be left in a bath that won't last until you're back.",
+    "Its stay in 2:1 resin and solvent runs out at Sat 10:32",
+    "It won't last until an hour after you're back. It gets there 32 min after you must leave.",
+  ]
+}
+
 test "practice opens with a safe stop for every batch, whatever the day" {
   set_time_limit(180s)
   open_tab("/").close()
