@@ -334,6 +334,7 @@ pub fn Bench.warnings(self, id: Int, began: Time, now: Time, back_at: Time) -> L
       result == warnings.before_stretch(
         job,
         @jobs(now).filter(one => one.batch_id != id),
+        @resting(now),
         began,
         now,
         @leaves_at,
@@ -349,6 +350,7 @@ pub fn Bench.warnings(self, id: Int, began: Time, now: Time, back_at: Time) -> L
   warnings.before_stretch(
     job,
     jobs.filter(one => one.batch_id != id),
+    @resting(now),
     began,
     now,
     @leaves_at,

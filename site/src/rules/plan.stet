@@ -71,6 +71,31 @@ pub fn plan_day(
   visits
 }
 
+// A batch that's left in a bath that won't last.
+pub data Stranded { batch_id: Int, runs_out: Time }
+
+// Those that the plan can't take on to a safe stop.
+pub fn stranded(
+  jobs: [Job],
+  resting: [Int],
+  now: Time,
+  leaves_at: Time,
+  away: Away,
+) -> List<Stranded> {
+  proved require are_distinct(jobs)
+
+  // The plan strands no batch itself, so on most days there's no need to make it.
+  if stranded_by(owed_visits(jobs, now), jobs, away.back_at).is_empty() { return [] }
+  stranded_by(plan_day(jobs, resting, now, leaves_at, away), jobs, away.back_at)
+}
+
+fn stranded_by(visits: [Visit], jobs: [Job], back_at: Time) -> List<Stranded> {
+  jobs.filter_map(job => {
+    tonight = job.after(visits.filter(visit => visit.batch_id == job.batch_id))
+    Stranded { batch_id: job.batch_id, runs_out: try tonight.runs_out(back_at) }
+  })
+}
+
 pub fn busy_times(visits: [Visit], away: Away) -> List<Period> {
   claim every visit in visits { result.has(visit.period()) }
   claim every one in away.breaks { result.has(one.period()) }

@@ -2,7 +2,7 @@
 import json { Json }
 import ./away { Away, Break }
 import ./job { Job, Visit, are_distinct, can_stop, follows, time_to_stop }
-import ./plan { first_clash, owed_visits }
+import ./plan { Stranded, first_clash, owed_visits }
 import ./protocol { Time }
 
 pub type Warning =
@@ -10,6 +10,7 @@ pub type Warning =
   | late(label: Text, safe_at: Time, leaves_at: Time)
   | clash(label: Text, at: Time)
   | in_break(during: Break, at: Time)
+  | wont_last(label: Text, runs_out: Time, back_at: Time)
 
 pub Warning is Json
 
@@ -21,6 +22,7 @@ pub fn Warning.is_same_concern(self, other: Warning) -> Bool {
     :late(label, _, _) => other is :late(other_label, _, _) and label == other_label
     :clash(label, _) => other is :clash(other_label, _) and label == other_label
     :in_break(during, _) => other is :in_break(other_break, _) and during == other_break
+    :wont_last(label, _, _) => other is :wont_last(other_label, _, _) and label == other_label
   }
 }
 
@@ -48,6 +50,7 @@ pub spec fn is_ticked(warning: Warning, ticks: [Warning]) -> Bool {
     :late(label, _, _) => says_late(ticks, label)
     :clash(label, _) => says_clash(ticks, label)
     :in_break(during, _) => says_in_break(ticks, during)
+    :wont_last(label, _, _) => says_wont_last(ticks, label)
   }
 }
 
@@ -63,6 +66,10 @@ pub spec fn says_in_break(warnings: [Warning], one: Break) -> Bool {
   any warning in warnings { warning is :in_break(named, _) and named == one }
 }
 
+pub spec fn says_wont_last(warnings: [Warning], label: Str) -> Bool {
+  any warning in warnings { warning is :wont_last(named, _, _) and named == label }
+}
+
 // The warnings for the job's next change, which was taken in hand at `began`. She may confirm it at
 // any time from now until its hands-on time is up, so the warnings cover both ends of that.
 // In the middle of a stretch, her only choice is to cut a bath short. That moves the changes that
@@ -71,6 +78,7 @@ pub spec fn says_in_break(warnings: [Warning], one: Break) -> Bool {
 pub fn before_stretch(
   job: Job,
   others: [Job],
+  resting: [Int],
   began: Time,
   now: Time,
   leaves_at: Time?,
@@ -110,7 +118,9 @@ pub fn before_stretch(
   ).filter(visit => visit.batch_id == job.batch_id)
   conflicts = clashes(stretch, others, now) + interruptions(stretch, after_waits, away.breaks, now)
   if job.is_mid_stretch() { return conflicts }
-  late_finishes(job, others, now, latest, leaves_at) + conflicts
+  late_finishes(job, others, now, latest, leaves_at)
+    + conflicts
+    + strandings(job, others, resting, min(began, now), now, latest, leaves_at else now, away)
 }
 
 // If the batch can't be left before `finish`, and that's late, a warning says so and doesn't make
@@ -158,6 +168,51 @@ fn late_finishes(
   }
 
   warnings
+}
+
+// Her own batch is named if it would be left in a bath that won't last, even by rushing the
+// stretch. Another is named only if the plan had a safe stop for it when she took this vial in
+// hand.
+fn strandings(
+  job: Job,
+  others: [Job],
+  resting: [Int],
+  began: Time,
+  now: Time,
+  latest: Time,
+  leaves_at: Time,
+  away: Away,
+) -> List<Warning> {
+  proved require are_distinct(others) and every other in others { other.batch_id != job.batch_id }
+  claim every warning in result { warning is :wont_last(_, _, _) }
+
+  var left = List<Stranded>()
+  for at in [latest, now] {
+    var confirmed = copy job
+    confirmed.confirm(job.next, at)
+    left.append(plan.stranded(together(confirmed, others), resting, at, leaves_at, away))
+  }
+
+  rushed = job.after_rushing(Job { ..job, due: now }.stretch(now))
+  if not rushed.lasts(away.back_at) {
+    found = plan.stranded(together(rushed, others), resting, now, leaves_at, away)
+    left.append(found.filter(one => one.batch_id == job.batch_id))
+  }
+
+  anyway = plan.stranded(together(job, others), resting, began, leaves_at, away)
+  at_stake = others.filter(other => not anyway.any(one => one.batch_id == other.batch_id))
+  ([job].list() + at_stake).filter_map(one => {
+    found = try left.first_where(stranded => stranded.batch_id == one.batch_id)
+    Warning.wont_last(one.label, found.runs_out, away.back_at)
+  })
+}
+
+// In the bench's own order, which is how the planner breaks a tie.
+fn together(job: Job, others: [Job]) -> List<Job> {
+  proved require are_distinct(others) and every other in others { other.batch_id != job.batch_id }
+  claim are_distinct(result) and result.has(job)
+
+  (others.list() + [job]).sorted_by(one => one.batch_id)
 }
 
 spec fn names_clashes(warnings: [Warning], stretch: [Visit], others: [Job], owed: [Visit]) -> Bool {
@@ -222,8 +277,7 @@ fn visits_if_confirmed(job: Job, others: [Job], at: Time) -> List<Visit> {
   var confirmed = copy job
   confirmed.confirm(job.next, at)
   spec begun = confirmed
-  jobs = (others.list() + [confirmed]).sorted_by(one => one.batch_id)
-  visits = owed_visits(jobs, at)
+  visits = owed_visits(together(confirmed, others), at)
   proof ends_no_sooner(begun, plan.visits_to(job.batch_id, visits))
   visits
 }

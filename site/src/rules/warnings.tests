@@ -11,7 +11,7 @@ fn warnings_for(
   leaves_at: Time?,
   breaks: [(Int, Int)] = [],
 ) -> List<Warning> {
-  before_stretch(job, others, began, now, leaves_at, away_for(breaks))
+  before_stretch(job, others, [], began, now, leaves_at, away_for(breaks))
 }
 
 // The warnings for taking B0 into osmium at time 0. Its changes are at minutes 0, 21 and 32.
@@ -113,11 +113,13 @@ test "two breaks that are alike need a tick each, which holds as the times creep
 test "a tick counts for its own warning as the times creep, and for no other" {
   ticks: List<Warning> = [
     :no_leaving_time, :late("A1", 90, 60), :late("B2", 90, 60), :clash("A1", 30), :clash("B2", 30),
+    :wont_last("A1", 90, 60), :wont_last("B2", 90, 60),
   ]
   crept: List<Warning> = [
     :no_leaving_time, :late("A1", 95, 60), :late("B2", 95, 60), :clash("A1", 35), :clash("B2", 35),
+    :wont_last("A1", 95, 60), :wont_last("B2", 95, 60),
   ]
-  (ticked, raised) = (each(0..5), each(0..5))
+  (ticked, raised) = (each(0..7), each(0..7))
   expect are_accepted([crept[raised]], [ticks[ticked]]) == (ticked == raised)
 }
 

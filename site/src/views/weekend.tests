@@ -1,7 +1,10 @@
 // Friday 2027-03-05, when Standard epoxy's 2:1 resin won't last until Monday.
 import test_tabs { BrowserTab, css, open_tab, wait }
 import ../rules/samples { friday_at, into_ethanol, into_resin, into_rinse, thursday_at }
-import ./steps { come_back, leave_at, make_change, on_card, open_record, standard_bench, withdraw }
+import ./steps {
+  come_back, leave_at, confirm_covered, make_change, on_card, open_record, problem, read_label,
+  standard_bench, withdraw,
+}
 
 with test_tabs
 
@@ -117,6 +120,44 @@ test "a stretch that ends late, in a bath that won't last, says both" {
     "Its stay in 2:1 resin and solvent runs out at Sat 10:32",
     "It won't last until an hour after you're back. It gets there 32 min after you must leave.",
   ]
+}
+
+// The warnings for beginning this batch's change now.
+fn warnings_for(tab: BrowserTab, label: Str) -> List<Text> {
+  tab.click("Change {label}")
+  raised = tab.texts(css(".warnings label"))
+  tab.click("Not now")
+  raised
+}
+
+test "a stretch that would leave its batch in a bath that won't last needs a tick" {
+  set_time_limit(120s)
+  tab = due_out_of_ethanol("17:00")
+  expect warnings_for(tab, "B1") == []
+  leave_at(tab, "16:30")
+  warning = "B1 would be left in a bath that won't last. Its longest stay ends at Sat 11:34, "
+    + "and must go an hour past the return at Mon 08:00."
+  expect warnings_for(tab, "B1") == [warning]
+  tab.click("Change B1")
+  read_label(tab, "B1")
+  expect problem(tab) == "Tick each warning to go ahead in spite of it."
+  tab.click(css(".warnings input"))
+  tab.click("Continue")
+  confirm_covered(tab)
+  come_back(tab, "2027-03-06", "09:00")
+  open_record(tab, "EM-0001")
+  expect tab.texts(css(".findings p")) == [warning]
+}
+
+test "a stretch that would cost another batch its safe stop names it" {
+  set_time_limit(120s)
+  tab = with_one_in_resin()
+  expect warnings_for(tab, "B2") == []
+  expect warnings_for(tab, "B1") == [
+    "B2 would be left in a bath that won't last. Its longest stay ends at 14:00, and must go an hour past the return at Mon 08:00.",
+  ]
+  leave_at(tab, "12:00")
+  expect warnings_for(tab, "B1") == []
 }
 
 test "practice opens with a safe stop for every batch, whatever the day" {
