@@ -46,8 +46,9 @@ pub fn of_day(bench: Bench, now: Time, back_at: Time) -> Day {
   }
 
   planned = bench.plan(now, back_at)
-  busy = plan.busy_times(planned, bench.away(now, back_at))
-  outlooks = bench.jobs(now).map(job => {
+  jobs = bench.jobs(now)
+  busy = plan.busy_times(jobs, planned, now, bench.away(now, back_at))
+  outlooks = jobs.map(job => {
     visits = planned.filter(visit => visit.batch_id == job.batch_id)
     tonight = job.after(visits)
     beyond: List<Visit> = if tonight.is_done() {

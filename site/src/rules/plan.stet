@@ -43,8 +43,14 @@ pub fn plan_day(
 
   var remaining = jobs.list()
   var visits = finish_stretches(edit remaining, now)
-  while next_route(remaining, resting, busy_times(visits, away), now, leaves_at, away.back_at)
-      is some((index, route)) {
+  while next_route(
+    remaining,
+    resting,
+    busy_times(jobs, visits, now, away),
+    now,
+    leaves_at,
+    away.back_at,
+  ) is some((index, route)) {
     invariant all_lead_to(jobs, visits, remaining)
     invariant every job in remaining { can_stop(job, job.next) }
 
@@ -96,11 +102,39 @@ fn stranded_by(visits: [Visit], jobs: [Job], back_at: Time) -> List<Stranded> {
   })
 }
 
-pub fn busy_times(visits: [Visit], away: Away) -> List<Period> {
+// The times that a further stretch has to keep clear of.
+pub fn busy_times(jobs: [Job], visits: [Visit], now: Time, away: Away) -> List<Period> {
   claim every visit in visits { result.has(visit.period()) }
   claim every one in away.breaks { result.has(one.period()) }
 
-  visits.map(visit => visit.period()) + away.breaks.map(one => one.period())
+  visits.map(visit => visit.period())
+    + away.breaks.map(one => one.period())
+    + jobs.flat_map(job => margins(job, visits, now, away.back_at))
+}
+
+// A stretch out of a bath that won't last keeps its time to spare free of later bookings. Otherwise
+// beginning one of those would push it later, and might leave its batch with no safe stop.
+fn margins(job: Job, visits: [Visit], now: Time, back_at: Time) -> List<Period> {
+  var kept = List<Period>(), moved = copy job, opening: Visit? = none
+  for visit in visits {
+    if visit.batch_id != job.batch_id { continue }
+    if not visit.is_urgent {
+      opening = if moved.lasts(back_at) { none } else { visit }
+    }
+
+    if opening is some(first) {
+      lead = if visit.is_urgent { first.end - first.start } else { 0 }
+      kept.push(visit.widened(lead, time_to_spare(first.start, now)).period())
+    }
+
+    moved.confirm(visit.step, visit.end)
+  }
+
+  kept
+}
+
+fn time_to_spare(start: Time, now: Time) -> Seconds {
+  if start == now { 0 } else { time_to_react }
 }
 
 pub spec fn misses_breaks(visit: Visit, breaks: [Break]) -> Bool {
@@ -288,7 +322,7 @@ pub fn first_opening(job: Job, busy: [Period], now: Time, earliest: Time) -> Lis
   var start = max(max(job.due, now), earliest)
   loop {
     stretch = job.stretch(start)
-    spare = if start == now { 0 } else { time_to_react }
+    spare = time_to_spare(start, now)
     (needed, taken) = first_clash(stretch, busy, job.hands(), spare) else return stretch
     start += taken.end - needed.start
   }

@@ -163,6 +163,12 @@ test "the stay that runs out first goes first, unless it can't be helped" {
 
 test "a batch in mid-stretch towards a bath that won't last goes on before another begins" {
   jobs = [job_at(0, 1, 31), limited_job(1, 1, 0)]
-  expect starts(jobs, 133, 900)[..3] == [(1, 0), (1, 31), (0, 32)]
+  expect starts(jobs, 133, 900)[..3] == [(1, 0), (1, 31), (0, 33)]
   expect starts(jobs, 133, 200)[..2] == [(1, 0), (0, 31)]
+}
+
+test "a stretch out of a bath that won't last keeps its time to spare from a later booking" {
+  jobs = [job_at(0, 4, 108), limited_job(1, 2, 9)]
+  expect starts(jobs, 120, 900) == [(1, 9), (1, 110), (0, 112)]
+  expect starts(jobs, 120, 0) == [(1, 9), (0, 108), (1, 110)]
 }

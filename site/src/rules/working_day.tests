@@ -3,9 +3,12 @@
 import ./batch { Batch, Change, Remark }
 import ./bench { Bench }
 import ./job { Visit }
-import ./outlook
+import ./outlook { Day }
 import ./protocol { Protocol, Step, Time, hour, minute }
-import ./samples { Bath, Hands, any_return, change_at }
+import ./samples {
+  Bath, Hands, add_standard, any_return, change_at, friday_at, into_ethanol, into_resin, into_rinse,
+  thursday_at,
+}
 import ./warnings { Warning }
 
 type Baths = List<(Hands, Bath, Bool)> where 1 <= it.size <= 5
@@ -19,19 +22,27 @@ type Event =
   | add_break(in_minutes: Bath, length: Bath)
 
 type Events = List<Event> where it.size <= 20
-data Shift { bench: Bench, now: Time }
+data Shift { bench: Bench, now: Time, back_at: Time = any_return }
+
+// The longest stay of each protocol's each bath, if it's safe overnight, with 0 for no limit.
+type Hours = Int where 0 <= it <= 3
+type Limits = [[Hours; 5]; 3]
 
 // She does as she likes, cutting baths short and ticking every warning.
-fn shift_after(protocols: [Baths], events: [Event]) -> Shift {
+fn shift_after(protocols: [Baths], events: [Event], limits: Limits = [[0; 5]; 3]) -> Shift {
   var shift = Shift { bench: Bench(), now: 0 }
   for index, baths in protocols {
-    steps = baths.map(((hands_minutes, minutes, is_safe_overnight)) => Step {
+    var steps = baths.map(((hands_minutes, minutes, is_safe_overnight)) => Step {
       fluid: "Buffer",
       stage: :rinse,
       minutes,
       hands_minutes,
       is_safe_overnight,
     })
+
+    for place, hours in limits[index][..steps.size] {
+      if hours > 0 and steps[place].is_safe_overnight { steps[place].longest_hours = u32(hours) }
+    }
 
     _ = shift.bench.add("V{index + 1}", "Liver", Protocol { name: "Drawn", steps })
   }
@@ -61,13 +72,13 @@ fn Shift.change(edit self, vial: Int, seconds_taken: Int) -> List<Warning> {
   (began, step) = (@now, @bench.batches[vial].changes.size)
   @now += seconds_taken
   if not @bench.batches[vial].is_open() { return [] }
-  accepted = @bench.warnings(vial, began, @now, any_return)
+  accepted = @bench.warnings(vial, began, @now, @back_at)
   @bench.confirm(
     vial,
     step,
     began,
     Change { ..change_at(@now, label: "V{vial}", reason: "Rush"), accepted },
-    any_return,
+    @back_at,
   )
 
   accepted
@@ -175,4 +186,122 @@ test "cutting any bath short keeps no vial waiting, and interrupts no break, wit
   if ticked.any(one => one is :clash(_, _)) { return }
   expect shift.owed().filter(visit => visit.batch_id != vial) == without.owed()
   expect shift.owed().all(visit => visit.batch_id != vial or visit.start == visit.due)
+}
+
+fn Shift.day(self) -> Day { outlook.of_day(@bench, @now, @back_at) }
+
+// When the stay of the bath that it's in runs out, by its record.
+fn stay_ends(batch: Batch) -> Time? {
+  (try batch.changes.last()).at + Int(try (try batch.bath()).longest_hours) * hour
+}
+
+test "with longest stays, the plan leaves each batch in a bath that lasts, or says that it doesn't" (
+  protocols: [Baths; 3],
+  limits: Limits,
+  events: Events,
+  minutes_left: u8,
+  minutes_away: Bath,
+) {
+  var shift = shift_after(protocols, events, limits: limits)
+  shift.leave_in(minutes_left)
+  shift.back_at = shift.now + (Int(minutes_left) + minutes_away) * minute
+  (day, owed) = (shift.day(), shift.owed())
+  for visit in day.visits {
+    batch = copy shift.bench.batches[visit.batch_id]
+    has_begun = owed.has(visit)
+    if not has_begun {
+      expect shift.bench.breaks_left(0).all(one => visit.end <= one.start or one.end <= visit.start)
+    }
+
+    // A bath that the plan chose to put it in doesn't keep it waiting past its longest stay.
+    was_chosen = day.visits.any(
+      one => one.batch_id == visit.batch_id and one.step + 1 == visit.step and not owed.has(one)
+    )
+    if was_chosen and stay_ends(batch) is some(end) {
+      expect visit.end <= end or visit.start == visit.due
+    }
+
+    shift.now = visit.start
+    expect shift.change(visit.batch_id, visit.end - visit.start)
+      .all(one => one is :wont_last(_, _, _))
+  }
+
+  for shown in day.outlooks {
+    end = stay_ends(shift.bench.batches[shown.id])
+    if end is some(at) and at < shift.back_at + hour {
+      expect shown.stop == :stranded(at) and shown.visits.all(visit => owed.has(visit))
+    } else {
+      expect shown.stop is not :stranded(_)
+    }
+  }
+}
+
+test "beginning a stretch leaves no batch in a bath that won't last without a warning" (
+  protocols: [Baths; 3],
+  limits: Limits,
+  events: Events,
+  minutes_left: Bath,
+  vial: Vial,
+  seconds_taken: u8,
+) {
+  var shift = shift_after(protocols, events, limits: limits)
+  shift.leave_in(minutes_left * 2)
+  shift.back_at = shift.now + 3 * hour
+  if not is_safe_to_leave(shift.bench.batches[vial]) { return }
+  anyway = shift.day().outlooks.filter(one => one.stop is :stranded(_)).map(one => one.id)
+  ticked = shift.change(vial, seconds_taken)
+  for shown in shift.day().outlooks {
+    is_named = ticked.any(one => one is :wont_last(label, _, _) and label == shown.batch.label)
+    if shown.id != vial and anyway.has(shown.id) {
+      expect not is_named
+    } else if shown.stop is :stranded(_) {
+      expect is_named
+    }
+  }
+}
+
+// Friday at 09:00, with batches on Standard epoxy that have had so many changes.
+fn friday_with(made: [Int], leaves_at: Time, back_at: Time) -> Shift {
+  var bench = Bench()
+  for index, count in made {
+    add_standard(edit bench, "V{index + 1}", count, thursday_at(14) + index * minute)
+  }
+
+  bench.set_leaving_time(leaves_at, friday_at(9), friday_at(24))
+  Shift { bench, now: friday_at(9), back_at }
+}
+
+// She makes each change as the page calls for it. Returns the warnings that she met.
+fn Shift.follow_plan(edit self, seconds_taken: fn(Visit) -> Int) -> List<Warning> {
+  var met = List<Warning>()
+  while @day().visits.first() is some(visit) {
+    if visit.start > @now {
+      @now = visit.start
+      continue
+    }
+
+    met.append(@bench.warnings(visit.batch_id, @now, @now, @back_at))
+    met.append(@change(visit.batch_id, seconds_taken(visit)))
+  }
+
+  met
+}
+
+test "a stretch that's begun later still lasts if she confirms each change quickly" {
+  var shift = friday_with([into_ethanol], friday_at(16) + 30 * minute, friday_at(24 + 12))
+  seconds = each(0, 20)
+  expect shift.follow_plan(_ => seconds) == []
+  expect shift.day().outlooks[0].stop is :stays
+  entered = shift.bench.batches[1].changes[into_resin - 1].at
+  expect entered == friday_at(13) + 6 * seconds
+}
+
+test "on a busy Friday, doing as the plan says brings no warning and strands no batch" {
+  set_time_limit(120s)
+  leaves_at = friday_at(16) + each(0, 47, 60, 75, 120) * minute
+  made = [into_rinse, into_ethanol, each(into_ethanol, into_resin), into_resin]
+  var shift = friday_with(made, leaves_at, friday_at(3 * 24 + 8))
+  shift.bench.add_break(friday_at(12), friday_at(12) + each(1, 30) * minute, "Lunch", shift.now)
+  expect shift.follow_plan(visit => visit.end - visit.start) == []
+  expect shift.day().outlooks.all(one => one.stop is :stays)
 }
