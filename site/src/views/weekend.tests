@@ -2,8 +2,8 @@
 import test_tabs { BrowserTab, css, open_tab, wait }
 import ../rules/samples { friday_at, into_ethanol, into_resin, into_rinse, thursday_at }
 import ./steps {
-  come_back, leave_at, confirm_covered, make_change, on_card, open_record, problem, read_label,
-  standard_bench, withdraw,
+  add_batch, come_back, leave_at, confirm_covered, make_change, on_card, open_record, problem,
+  read_label, standard_bench, withdraw,
 }
 
 with test_tabs
@@ -170,4 +170,19 @@ test "practice opens with a safe stop for every batch, whatever the day" {
     expect tab.count(css(".stop")) == 4 and tab.count(css(".stop.late")) == 0
     tab.close()
   }
+}
+
+test "a batch keeps the longest stay that it was added with" {
+  set_time_limit(120s)
+  tab = standard_bench(friday_at(9), "10:00", [])
+  add_batch(tab, "B1", protocol: "Standard epoxy (illustrative)")
+  for button in ["Protocols", "Edit Standard epoxy"] { tab.click(button) }
+  tab.type(css("[aria-label='Bath 15'] .longest input"), "3")
+  tab.click("Save protocol")
+  tab.click("Bench")
+  add_batch(tab, "B2", protocol: "Standard epoxy (illustrative)")
+  expect tab.attribute(css("[aria-label='Batch B1'] .bath:nth-child(15)"), "data-tip")
+    == "15. 2:1 resin and solvent, 2 h, up to 24 h"
+  expect tab.attribute(css("[aria-label='Batch B2'] .bath:nth-child(15)"), "data-tip")
+    == "15. 2:1 resin and solvent, 2 h, up to 3 h"
 }
