@@ -4,7 +4,7 @@ import ./batch {
   Batch, Change, Refusal, Remark, can_be_left, can_confirm, can_withdraw, is_blank_label, is_caught,
   is_same_label, is_spelled_alike, keeps_record,
 }
-import ./job { Job, Visit, are_distinct, are_in_order, time_to_stop }
+import ./job { Job, Visit, are_distinct, are_in_order, lasts_after, time_to_stop }
 import ./leaving
 import ./plan
 import ./protocol { Protocol, Time, are_moves_for, hour, is_written }
@@ -292,7 +292,7 @@ pub fn Bench.jobs(self, now: Time) -> List<Job> {
   jobs
 }
 
-spec fn stands_for(job: Job, batch: Batch, now: Time) -> Bool {
+pub spec fn stands_for(job: Job, batch: Batch, now: Time) -> Bool {
   job.label == batch.label
     and job.next == batch.changes.size
     and job.due == match batch.changes.last() {
@@ -315,6 +315,13 @@ pub fn Bench.plan(self, now: Time, back_at: Time) -> List<Visit> {
 
   claim are_in_order(result, now)
   claim every job in @jobs(now) { plan.is_left_safe(job, result) }
+
+  // It leaves a batch in a bath that won't last only if that was already bound to happen.
+  claim every job in @jobs(now) {
+    visits = plan.visits_to(job.batch_id, result)
+    lasts_after(job, visits, back_at)
+      or every visit in visits { is_caught(@batches[job.batch_id], visit.step) }
+  }
 
   // She's kept late, or needed in a break, only for a batch that can't be left anywhere before that
   // change.

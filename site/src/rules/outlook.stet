@@ -1,7 +1,7 @@
 // What the day's plan means for each open batch.
 import ./batch { Batch, can_be_left, is_caught }
-import ./bench { Bench }
-import ./job { Job, Visit }
+import ./bench { Bench, stands_for }
+import ./job { Job, Period, Visit, can_stop, follows, lasts_after }
 import ./plan
 import ./protocol { Time }
 
@@ -49,31 +49,38 @@ pub fn of_day(bench: Bench, now: Time, back_at: Time) -> Day {
   jobs = bench.jobs(now)
   busy = plan.busy_times(jobs, planned, now, bench.away(now, back_at))
   outlooks = jobs.map(job => {
+    batch = bench.batches[job.batch_id]
     visits = planned.filter(visit => visit.batch_id == job.batch_id)
-    tonight = job.after(visits)
-    beyond: List<Visit> = if tonight.is_done() {
-      []
-    } else {
-      plan.first_opening(tonight, busy, now, now)
-    }
-
-    var short_stays = short_stays_of(job, visits, back_at)
-    if beyond.last() is some(last) and not tonight.after_rushing(beyond).lasts(back_at) {
-      short_stays.push(last.step)
-    }
-
-    Outlook {
+    beyond = stretch_beyond(job.after(visits), busy, now)
+    outlook = Outlook {
       id: job.batch_id,
-      batch: bench.batches[job.batch_id],
+      batch,
       stop: stop_for(job, visits, bench.leaves_at else now, back_at),
       beyond: beyond.last(),
-      short_stays,
+      short_stays: short_stays_of(job, visits, beyond, back_at),
       is_resting: bench.resting(now).has(job.batch_id),
       visits,
     }
+
+    proof stop_is_true(outlook, job, now, bench.leaves_at, back_at)
+    outlook
   })
 
   Day { visits: planned, outlooks }
+}
+
+proof fn stop_is_true(outlook: Outlook, job: Job, now: Time, leaves_at: Time?, back_at: Time) {
+  require stands_for(job, outlook.batch, now) and outlook.batch.is_open()
+  require follows(job, outlook.visits) and can_stop(job, job.next + outlook.visits.size)
+  require outlook.stop == stop_for(job, outlook.visits, leaves_at else now, back_at)
+  require lasts_after(job, outlook.visits, back_at)
+    or every visit in outlook.visits { is_caught(outlook.batch, visit.step) }
+  require every visit in outlook.visits {
+    now <= visit.start
+      and ((leaves_at is some(at) and visit.end <= at) or is_caught(outlook.batch, visit.step))
+  }
+
+  claim has_true_stop(outlook, leaves_at, back_at)
 }
 
 // The stop is where the plan leaves the batch, and the batch's own protocol lets it stay there
@@ -118,11 +125,19 @@ fn stop_for(job: Job, visits: [Visit], leaves_at: Time, back_at: Time) -> Stop {
   if last.end <= leaves_at { :reached(last) } else { :overtime(last) }
 }
 
-fn short_stays_of(job: Job, visits: [Visit], back_at: Time) -> List<Int> {
+fn stretch_beyond(tonight: Job, busy: [Period], now: Time) -> List<Visit> {
+  if tonight.is_done() { [] } else { plan.first_opening(tonight, busy, now, now) }
+}
+
+fn short_stays_of(job: Job, visits: [Visit], beyond: [Visit], back_at: Time) -> List<Int> {
   var steps = List<Int>()
   for made in 0..=visits.size {
     later = job.after(visits[..made])
     if not later.lasts(back_at) { steps.push(later.next - 1) }
+  }
+
+  if beyond.last() is some(last) and not job.after(visits).after_rushing(beyond).lasts(back_at) {
+    steps.push(last.step)
   }
 
   steps

@@ -151,7 +151,7 @@ pub spec fn is_left_safe(job: Job, visits: [Visit]) -> Bool {
     and can_stop(job, job.next + visits_to(job.batch_id, visits).size)
 }
 
-pub spec fn lasts_unless_caught(job: Job, visits: [Visit], back_at: Time) -> Bool {
+spec fn lasts_unless_caught(job: Job, visits: [Visit], back_at: Time) -> Bool {
   lasts_after(job, visits, back_at) or every visit in visits { is_owed(job, visit) }
 }
 
