@@ -45,8 +45,8 @@ pub fn of_warning(warning: Warning, now: Time) -> Text {
       "This vial would need changing at {times.near(at, now)}, during {of_break(during, now)}."
     }
     :wont_last(label, runs_out, back_at) => {
-      "{label} would be left in a bath that won't last. Its longest stay ends at "
-        + "{times.near(runs_out, now)}, and must go an hour past the return at {times.near(back_at, now)}."
+      "{label} would be left in a bath that won't last. Its longest stay runs out at "
+        + "{times.near(runs_out, now)}, but is needed until an hour after the return at {times.near(back_at, now)}."
     }
   }
 }

@@ -135,8 +135,8 @@ test "a stretch that would leave its batch in a bath that won't last needs a tic
   tab = due_out_of_ethanol("17:00")
   expect warnings_for(tab, "B1") == []
   leave_at(tab, "16:30")
-  warning = "B1 would be left in a bath that won't last. Its longest stay ends at Sat 11:34, "
-    + "and must go an hour past the return at Mon 08:00."
+  warning = "B1 would be left in a bath that won't last. Its longest stay runs out at Sat 11:34, "
+    + "but is needed until an hour after the return at Mon 08:00."
   expect warnings_for(tab, "B1") == [warning]
   tab.click("Change B1")
   read_label(tab, "B1")
@@ -154,7 +154,7 @@ test "a stretch that would cost another batch its safe stop names it" {
   tab = with_one_in_resin()
   expect warnings_for(tab, "B2") == []
   expect warnings_for(tab, "B1") == [
-    "B2 would be left in a bath that won't last. Its longest stay ends at 14:00, and must go an hour past the return at Mon 08:00.",
+    "B2 would be left in a bath that won't last. Its longest stay runs out at 14:00, but is needed until an hour after the return at Mon 08:00.",
   ]
   leave_at(tab, "12:00")
   expect warnings_for(tab, "B1") == []
