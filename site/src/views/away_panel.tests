@@ -172,3 +172,13 @@ test "she's back at 08:00 by the device's clock, even if that changes at the wee
   tab.click("Real bench")
   expect back(tab) == "Mon 2027-03-29 08:00"
 }
+
+test "a break with a long name fits a phone, and so does its warning" {
+  set_time_limit(120s)
+  tab = standard_bench(monday_at(9), "17:00", [("B1", into_osmium, monday_at(9))])
+  tab.resize(360, 740)
+  add_break(tab, "09:10", "10:30", name: "Seminar".repeat(12))
+  expect tab.count(css(".interruption")) == 1 and not tab.overflows_horizontally(css("html"))
+  tab.click("Cut short B1")
+  expect tab.count(css(".warnings")) == 1 and not tab.overflows_horizontally(css("dialog"))
+}

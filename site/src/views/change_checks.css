@@ -7,7 +7,7 @@ p { margin: 0 }
 
 .early { background: var(--due-wash) }
 .early > p { color: var(--due) }
-.warnings { background: var(--late-wash) }
+.warnings { background: var(--late-wash); overflow-wrap: anywhere }
 .warnings > p { color: var(--late) }
 
 .commitment { background: var(--desk) }
