@@ -21,6 +21,10 @@ pub data Change {
 
 pub data Remark { at: Time, operator: Text, text: Text }
 
+// A new label on the vial. The number of changes that came before it says which label each change
+// was checked against. The times can't, since two may be equal, or the clock may have gone back.
+pub data Relabelling { at: Time, operator: Text, from: Text, to: Text, changes_before: Int }
+
 pub type Refusal =
   | closed
   | already_changed
@@ -32,6 +36,7 @@ pub type Refusal =
   | not_warned
   | needs_label
   | label_in_use
+  | label_unchanged
   | too_far_ahead
   | break_ends_first
   | break_is_over
@@ -46,9 +51,14 @@ pub type Batch {
   pub readonly changes: List<Change> = [],
   pub readonly notes: List<Remark> = [],
   pub readonly withdrawal: Remark? = none,
+  pub readonly relabellings: List<Relabelling> = [],
 }
   claim @changes.size <= @protocol.steps.size + 1
-  claim every change in @changes { is_checked(change, @label) }
+  // allow(slow-guard): She enters each relabelling by hand, so a batch has few.
+  claim every step, change in @changes { is_checked(change, label_at(step, @relabellings, @label)) }
+  // No label is missing: each relabelling leads to the next, and the last to the present label.
+  claim every i, one in @relabellings { one.to == (@relabellings.get(i + 1)?.from else @label) }
+  claim every one in @relabellings { one.changes_before <= @changes.size }
   claim every i in 1..@changes.size { @changes[i - 1].at <= @changes[i].at }
   // No bath is short unless the record says why.
   claim every i in 1..@changes.size {
@@ -58,18 +68,22 @@ pub type Batch {
   claim every method { keeps_record(old self, self) }
   claim every method except [confirm] { @changes == old @changes }
   claim every method except [withdraw] { @withdrawal == old @withdrawal }
+  claim every method except [relabel] { @relabellings == old @relabellings }
 
 pub Batch is Json
 
-// All that was on the record is still there, as it was.
+// All that was on the record is still there, as it was. The label is either still in use, or on the
+// record as the next to have been replaced.
 pub spec fn keeps_record(was: Batch, now: Batch) -> Bool {
-  now.label == was.label
+  (now.relabellings.get(was.relabellings.size)?.from else now.label) == was.label
     and now.specimen == was.specimen
     and now.protocol == was.protocol
     and was.changes.size <= now.changes.size
     and was.notes.size <= now.notes.size
+    and was.relabellings.size <= now.relabellings.size
     and every i, change in was.changes { now.changes[i] == change }
     and every i, note in was.notes { now.notes[i] == note }
+    and every i, one in was.relabellings { now.relabellings[i] == one }
     and (was.withdrawal is none or now.withdrawal == was.withdrawal)
 }
 
@@ -84,6 +98,11 @@ pub spec fn can_be_left(batch: Batch, made: Int) -> Bool {
 pub spec fn is_caught(batch: Batch, step: Int) -> Bool {
   batch.changes.size <= step
     and every made in batch.changes.size..=step { not can_be_left(batch, made) }
+}
+
+// The label that the vial had for the change with this number.
+fn label_at(step: Int, relabellings: [Relabelling], present: Str) -> Text {
+  relabellings.first_where(one => step < one.changes_before)?.from else present
 }
 
 fn is_checked(change: Change, label: Str) -> Bool {
@@ -206,6 +225,48 @@ pub fn Batch.add_note(edit self, note: Remark) {
 
   check_remark(note)
   @notes.push(note)
+}
+
+pub fn Batch.relabel(edit self, label: Str, operator: Str, at: Time) {
+  claim succeeds == can_relabel(old self, label, operator)
+  claim if fails {
+    identical(self, old self)
+  } else {
+    is_relabelled(old self, self, label, operator, at)
+  }
+
+  if not @is_open() { fail Refusal.closed }
+  if is_blank_label(label) { fail Refusal.needs_label }
+  if label == @label { fail Refusal.label_unchanged }
+  if not is_written(operator) { fail Refusal.needs_operator }
+  @relabellings.push(Relabelling {
+    at,
+    operator,
+    from: @label,
+    to: label,
+    changes_before: @changes.size,
+  })
+
+  @label = label
+}
+
+// The labels are compared exactly, so that she can put right a capital.
+pub spec fn can_relabel(batch: Batch, label: Str, operator: Str) -> Bool {
+  batch.is_open() and not is_blank_label(label) and label != batch.label and is_written(operator)
+}
+
+// The batch has its new label, and one more entry, which says so.
+pub spec fn is_relabelled(was: Batch, now: Batch, label: Str, operator: Str, at: Time) -> Bool {
+  now.label == label
+    and now.relabellings.size == was.relabellings.size + 1
+    and now.relabellings.last() is some(entry)
+    and entry.from == was.label
+    and entry.to == label
+    and entry.operator == operator
+    and entry.at == at
+    and now.changes == was.changes
+    and now.notes == was.notes
+    and now.withdrawal == was.withdrawal
 }
 
 // Ends the run before its last step.

@@ -77,3 +77,44 @@ test "a saved record reads back, but not once its reason has been removed" {
   expect json.try_decode<Batch>(saved) == batch
   expect json.try_decode<Batch>(saved.replace("Monolayer", "")) is none
 }
+
+test "a relabelling needs a label that differs at all, a name and an open run" {
+  var batch = Batch("bx7", "Kidney", short_protocol())
+  expect batch.relabel(each("", "   ", "\u{200b}"), "MK", 10) fails Refusal.needs_label
+  expect batch.relabel("bx7", "MK", 10) fails Refusal.label_unchanged
+  expect batch.relabel("BX8", " ", 10) fails Refusal.needs_operator
+  expect batch == Batch("bx7", "Kidney", short_protocol())
+  batch.relabel("BX7", "MK", 10)
+  expect batch.relabellings
+    == [Relabelling { at: 10, operator: "MK", from: "bx7", to: "BX7", changes_before: 0 }]
+  batch.withdraw(Remark { at: 20, operator: "MK", text: "Vial broke" })
+  expect batch.relabel("BX8", "MK", 30) fails Refusal.closed
+}
+
+test "the check wants the new label until the run ends, whatever the clock read" {
+  var batch = in_fixative()
+  batch.relabel("S27", "MK", each(0, 1000, 3000, 99_000))
+  expect batch.due() == 2800
+  expect batch.confirm(1, change_at(3000)) fails Refusal.wrong_label
+  for step in 1..=4 { batch.confirm(step, change_at(step * 3000, label: "s27")) }
+  expect batch.changes.map(change => change.label_read) == ["A1", "s27", "s27", "s27", "s27"]
+  expect batch.relabel("S28", "MK", 20_000) fails Refusal.closed
+  expect json.try_decode<Batch>(json.encode(batch)) == batch
+}
+
+test "a relabelled record doesn't read back once one of its labels has been altered" {
+  var batch = in_fixative()
+  batch.relabel("B2", "MK", 2000)
+  batch.confirm(1, change_at(3000, label: "B2"))
+  batch.relabel("C3", "MK", 4000)
+  saved = json.encode(batch)
+  expect json.try_decode<Batch>(saved) == batch
+  (written, altered) = each(
+    (`"label_read":"A1"`, `"label_read":"B2"`),
+    (`"label_read":"B2"`, `"label_read":"C3"`),
+    (`"to":"B2"`, `"to":"D4"`),
+    (`"label":"C3"`, `"label":"D4"`),
+  )
+
+  expect json.try_decode<Batch>(saved.replace(written, altered)) is none
+}

@@ -1,8 +1,8 @@
 // The bench is every batch, open or closed, and the times for which the technician is away.
 import ./away { Away, Break }
 import ./batch {
-  Batch, Change, Refusal, Remark, can_be_left, can_confirm, can_withdraw, is_blank_label, is_caught,
-  is_same_label, is_spelled_alike, keeps_record,
+  Batch, Change, Refusal, Remark, can_be_left, can_confirm, can_relabel, can_withdraw,
+  is_relabelled, is_blank_label, is_caught, is_same_label, is_spelled_alike, keeps_record,
 }
 import ./job { Job, Visit, are_distinct, are_in_order, lasts_after, time_to_stop }
 import ./leaving
@@ -27,7 +27,7 @@ pub type Bench {
   // The check of a label would mean nothing if two vials on the bench could share one.
   claim every method {
     every id, one in @batches {
-      (old @batches).has(id) or every other_id, other in @batches {
+      (old @batches).get(id)?.label == one.label or every other_id, other in @batches {
         id == other_id or not other.is_open() or not is_same_label(one.label, other.label)
       }
     }
@@ -138,6 +138,32 @@ pub fn Bench.add_note(edit self, id: Int, note: Remark) {
 
   edit batch = @batches.get(id) else fail Refusal.closed
   batch.add_note(note)
+}
+
+pub fn Bench.relabel(edit self, id: Int, label: Str, operator: Str, at: Time) {
+  spec is_free = every other_id, other in old @batches {
+    other_id == id or not other.is_open() or not is_same_label(other.label, label)
+  }
+
+  claim succeeds
+    == (is_free and old @batches.get(id) is some(was) and can_relabel(was, label, operator))
+  claim if fails { @batches == old @batches }
+  claim if succeeds {
+    is_relabelled(old @batches[id], @batches[id], label, operator, at)
+  }
+
+  claim changes_only(id, old self, self)
+
+  // No countdown moves, and no batch is taken up or put to rest.
+  claim every any_id, was in old @batches { @batches[any_id].due() == was.due() }
+  claim identical(@rests_until, old @rests_until)
+
+  is_taken = @batches.any(
+    (other_id, other) => other_id != id and other.is_open() and is_same_label(other.label, label)
+  )
+  edit batch = @batches.get(id) else fail Refusal.closed
+  if is_taken { fail Refusal.label_in_use }
+  batch.relabel(label, operator, at)
 }
 
 pub fn Bench.withdraw(edit self, id: Int, reason: Remark) {

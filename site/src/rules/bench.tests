@@ -172,3 +172,58 @@ test "a return is refused unless it's after both now and her leaving time, and t
   for leaves_at in [20_000, 10_000] { bench.set_leaving_time(leaves_at, 0, 24 * hour) }
   expect bench.entered_return(0) is none
 }
+
+test "a vial can't take another open one's label, but can take one that has been given up" {
+  var bench = two_batches()
+  expect bench.relabel(1, each("B2", " b2", "B\u{200b}2"), "MK", 5) fails Refusal.label_in_use
+  expect bench == two_batches()
+  bench.relabel(2, "C3", "MK", 5)
+  bench.relabel(1, "B2", "MK", 6)
+  expect bench.add("c3", "", short_protocol()) fails Refusal.label_in_use
+  expect bench.add("A1", "", short_protocol()) == 3
+  bench.withdraw(2, Remark { at: 7, operator: "MK", text: "Vial broke" })
+  bench.relabel(3, "C3", "MK", 8)
+  expect bench.batches.values().map(batch => batch.label) == ["B2", "C3", "C3"]
+}
+
+type Label = a1 | b2 | c3
+type Act = change | relabel(Label, at: i16)
+type Acts = List<(Bool, Act)> where it.size <= 12
+
+test "a bench with relabellings keeps the same times and plan as one without, and reads back" (
+  acts: Acts,
+) {
+  var plain = two_batches(), relabelled = two_batches()
+  var labels: List<Text> = ["A1", "B2"]
+  for index, (is_first, act) in acts {
+    (id, now) = (if is_first { 1 } else { 2 }, index * 100)
+    if not plain.batches[id].is_open() { continue }
+    match act {
+      :change => {
+        change_early(edit plain, id, ["A1", "B2"][id - 1], now)
+        change_early(edit relabelled, id, labels[id - 1], now)
+      }
+      :relabel(label, at) => {
+        is_in_use = plain.batches[3 - id].is_open() and labels[2 - id].lower_ascii() == label.name
+        if is_in_use or labels[id - 1] == label.name {
+          expect relabelled.relabel(id, label.name, "MK", at) fails _
+        } else {
+          relabelled.relabel(id, label.name, "MK", at)
+          labels[id - 1] = label.name
+        }
+      }
+    }
+
+    expect relabelled.batches.values().map(batch => batch.label) == labels
+    expect relabelled.batches[id].due() == plain.batches[id].due()
+    expect relabelled.plan(now, any_return) == plain.plan(now, any_return)
+  }
+
+  expect json.try_decode<Bench>(json.encode(relabelled)) == relabelled
+}
+
+fn change_early(edit bench: Bench, id: Int, label: Str, at: Time) {
+  accepted = bench.warnings(id, at, at, any_return)
+  change = Change { ..change_at(at, label: label, reason: "Thin"), accepted }
+  bench.confirm(id, bench.batches[id].changes.size, at, change, any_return)
+}

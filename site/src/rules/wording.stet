@@ -17,6 +17,7 @@ pub table of_refusal(refusal: Refusal) -> Str {
   :not_warned       => "Tick each warning to go ahead in spite of it."
   :needs_label      => "Enter the label that's on the vial."
   :label_in_use     => "Another vial on the bench has that label."
+  :label_unchanged  => "That's the label that it already has."
   :too_far_ahead    => "A leaving time tomorrow can be at most 12 hours away."
   :break_ends_first => "A break has to end after it starts."
   :break_is_over    => "That break is already over."
