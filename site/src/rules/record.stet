@@ -1,6 +1,6 @@
 // A batch's run record, in the words that the page, the printout and the CSV file all use. It's
 // made from that batch alone, and doesn't depend on the time at which it's read.
-import ./batch { Batch, Change, Remark }
+import ./batch { Batch, Change, Relabelling, Remark }
 import ./protocol { Seconds, Time, is_written, minute }
 import ./times
 import ./wording
@@ -35,6 +35,7 @@ pub table Kind  | title: Str           | is_deviation: Bool {
   clock_behind  | "Clock read earlier" | true
   withdrawn     | "Withdrawn"          | true
   warned        | "Warning accepted"   | false
+  relabelled    | "Relabelled"         | false
   note          | "Note"               | false
 }
 
@@ -126,6 +127,10 @@ pub fn findings(batch: Batch) -> List<Finding> {
 
   claim every finding in result { is_true_of(batch, finding) }
   claim every note in batch.notes { tells_of_remark(result, note, :note) }
+  claim every one in batch.relabellings {
+    any finding in result { is_entry_for(one, finding) }
+  }
+
   claim if batch.withdrawal is some(reason) { tells_of_remark(result, reason, :withdrawn) }
   claim if is_withdrawn_out_of_order(batch) { tells(result, :clock_behind, batch.changes.size, "") }
   claim every i in 1..result.size { result[i - 1].at <= result[i].at }
@@ -138,6 +143,7 @@ pub fn findings(batch: Batch) -> List<Finding> {
   }
 
   spec of_changes = found
+  found.append(batch.relabellings.map(entry_for))
   if batch.withdrawal is some(reason) {
     (at, line, operator) = (reason.at, batch.changes.size, reason.operator)
     if overrun_of(batch, line - 1) is some(text) {
@@ -226,6 +232,13 @@ spec fn tells_of_remark(found: [Finding], remark: Remark, kind: Kind) -> Bool {
   }
 }
 
+spec fn is_entry_for(relabelling: Relabelling, finding: Finding) -> Bool {
+  finding.kind == :relabelled
+    and finding.at == relabelling.at
+    and finding.text == "From {relabelling.from} to {relabelling.to}"
+    and finding.operator == relabelling.operator
+}
+
 spec fn is_true_of(batch: Batch, finding: Finding) -> Bool {
   line = finding.line else 0
   match finding.kind {
@@ -236,6 +249,7 @@ spec fn is_true_of(batch: Batch, finding: Finding) -> Bool {
     :clock_behind => is_withdrawn_out_of_order(batch) and line == batch.changes.size
     :withdrawn => batch.withdrawal is not none
     :begun_early => batch.changes.get(line) is some(change) and is_written(change.early_reason)
+    :relabelled => any one in batch.relabellings { is_entry_for(one, finding) }
     :warned | :note => true
   }
 }
@@ -274,6 +288,18 @@ spec fn time_over(batch: Batch, line: Int) -> Seconds? {
 
 fn finding_of(remark: Remark, kind: Kind) -> Finding {
   Finding { at: remark.at, kind, line: none, text: remark.text, operator: remark.operator }
+}
+
+// There's no full stop, which could be taken for part of the label.
+fn entry_for(relabelling: Relabelling) -> Finding {
+  text = "From {relabelling.from} to {relabelling.to}"
+  Finding {
+    at: relabelling.at,
+    kind: :relabelled,
+    line: none,
+    text,
+    operator: relabelling.operator,
+  }
 }
 
 // What's to be said, if anything, of a change that was begun before this bath's time was up.

@@ -58,8 +58,8 @@ test "withdrawing a batch doesn't hide that its bath had overrun" {
   expect told(batch) == ["2 Overran: Osmium, by 20 h.", "0 Withdrawn: Not needed"]
 }
 
-test "all but a note and an accepted warning count as deviations" {
-  expect Kind.all.filter(kind => not kind.is_deviation) == [:warned, :note]
+test "all but a note, a relabelling and an accepted warning count as deviations" {
+  expect Kind.all.filter(kind => not kind.is_deviation) == [:warned, :relabelled, :note]
 }
 
 test "the CSV file of a run that had every kind of finding" {
@@ -77,12 +77,13 @@ test "the CSV file of a run that had every kind of finding" {
     coverage: :exposed("Stuck"),
   })
 
+  batch.relabel("S27", "JT", 3060)
   batch.withdraw(Remark { at: 3060, operator: "AB", text: "Spilled" })
   file = to_csv("EM-0001", batch)
   expect file.starts_with("\u{feff}")
   expect file.replace("\"", "").lines() == [
     "Run record,EM-0001",
-    "Vial label,A1",
+    "Vial label,S27",
     "Specimen,Kidney",
     "Status,Withdrawn",
     "Protocol,Short",
@@ -104,11 +105,12 @@ test "the CSV file of a run that had every kind of finding" {
     "2,Change begun early,1970-01-01 00:50:00+00:00,Osmium ran 10 min over even so. Reason: Black,MK",
     "2,Overran,1970-01-01 00:50:00+00:00,Osmium, by 10 min.,MK",
     "3,Tissue exposed,1970-01-01 00:50:00+00:00,Stuck,MK",
+    ",Relabelled,1970-01-01 00:51:00+00:00,From A1 to S27,JT",
     ",Withdrawn,1970-01-01 00:51:00+00:00,Spilled,AB",
   ]
 }
 
-type Entry = change | note | withdrawal
+type Entry = change | note | relabelling | withdrawal
 
 test "the heading names a zone exactly if the record has a time in it" (entries: List<Entry>) {
   var batch = batch_with([])
@@ -117,7 +119,9 @@ test "the heading names a zone exactly if the record has a time in it" (entries:
     match entry {
       :note => batch.add_note(remark)
       _ if not batch.is_open() => continue
-      :change => batch.confirm(batch.changes.size, change_at(at, reason: "Thin"))
+      :change =>
+        batch.confirm(batch.changes.size, change_at(at, label: batch.label, reason: "Thin"))
+      :relabelling => batch.relabel("S{at}", "MK", at)
       :withdrawal => batch.withdraw(remark)
     }
   }
@@ -173,4 +177,12 @@ test "a bath is held too long once it ends after its longest stay, by a change o
 
   expect told(batch).filter(text => text != "0 Withdrawn: Spoiled").join("")
     == ["", "1 Held too long: Fixative, with 24 h allowed and 24 h 1 s taken."][over]
+}
+
+test "every label is on the record, even one that's given twice in a second or dated too early" {
+  var batch = batch_with([change_at(100)])
+  for label in ["B2", "A1", "B2"] { batch.relabel(label, "MK", 200) }
+  batch.relabel("C3", "MK", 50)
+  expect findings(batch).map(finding => "{finding.at} {finding.text}")
+    == ["50 From B2 to C3", "200 From A1 to B2", "200 From B2 to A1", "200 From A1 to B2"]
 }
