@@ -3,6 +3,7 @@ import ../navigation
 import ../rules/outlook { Outlook }
 import ../rules/times
 import ../state
+import ./relabel_dialog { RelabelDialog }
 import ./remark_dialog { Purpose, RemarkDialog }
 
 import icons { Icon }
@@ -10,6 +11,7 @@ import widgets/menus
 
 pub view BatchMenu(outlook: Outlook) {
   var writing: Purpose? = none
+  var is_relabelling = false
 
   <menus.Menu class="ghost icon" aria-label="More for {outlook.batch.label}">
     view label() { <Icon name={icons.ellipsis}/> }
@@ -23,6 +25,7 @@ pub view BatchMenu(outlook: Outlook) {
     <menus.MenuItem on.click={navigation.show_record(outlook.id)}>
       "Open its run record"
     </menus.MenuItem>
+    <menus.MenuItem on.click={@is_relabelling = true}>"Relabel"</menus.MenuItem>
     <menus.MenuItem on.click={@writing = :note}>"Add a note"</menus.MenuItem>
     <menus.MenuItem on.click={@writing = :withdrawal}>"Withdraw"</menus.MenuItem>
   </menus.Menu>
@@ -33,6 +36,9 @@ pub view BatchMenu(outlook: Outlook) {
       purpose={purpose}
       on.close={@writing = none}
     />
+  }
+  if @is_relabelling {
+    <RelabelDialog id={outlook.id} label={outlook.batch.label} on.close={@is_relabelling = false}/>
   }
 }
 

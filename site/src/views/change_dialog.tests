@@ -4,7 +4,7 @@ import ../rules/protocol { minute }
 import ../rules/samples { add_in_osmium, monday_at }
 import ./steps {
   add_batch, bench_storing, real_bench_with, confirm_covered, give_reason, leave_at, make_change,
-  on_card, problem, read_label,
+  on_card, problem, read_label, relabel,
 }
 
 import json
@@ -233,6 +233,26 @@ test "cutting a bath short in mid-stretch warns of a clash before the vial is op
     "Cut short, no. 3 1% osmium tetroxide, by 15 min. Reason: Already black 2027-03-01 09:05:00, MK",
     "Warning accepted, no. 4 {clash} 2027-03-01 09:05:00, MK",
   ]
+}
+
+test "a new warning has the other vial's new label, and a recorded one keeps its words" {
+  set_time_limit(120s)
+  tab = two_in_osmium()
+  wait(1m)
+  relabel(tab, "B2", "R5")
+  wait(2m)
+  tab.click("Cut short B1")
+  clash = "This vial and R5 would both need changing at 09:10."
+  expect tab.texts(css(".warnings label")) == [clash]
+  give_reason(tab, "Already black")
+  tab.click(clash)
+  read_label(tab, "B1")
+  confirm_covered(tab)
+  recorded = record_of(tab, "EM-0001")
+  expect recorded[0].contains(clash)
+  relabel(tab, "R5", "R6")
+  expect tab.texts(css(".batch h3 .vial-label")) == ["B1", "R6"]
+  expect record_of(tab, "EM-0001") == recorded
 }
 
 test "in mid-stretch there's no warning if the rest is clear, or if the change is due" {

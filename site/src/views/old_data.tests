@@ -1,6 +1,6 @@
-// What the page saved before it had breaks, returns or longest stays.
+// What the page saved before it had breaks, returns, longest stays or relabellings.
 import test_tabs { css, open_tab, wait }
-import ./steps { bench_storing, on_card, open_record }
+import ./steps { bench_storing, on_card, open_record, relabel }
 
 with test_tabs
 
@@ -75,6 +75,24 @@ test "an older bench opens undamaged, and its batches have no longest stays" {
   open_record(tab, "EM-0001")
   expect tab.texts(css(".findings p"))
     == ["No leaving time is set, so a late finish can't be ruled out."]
+}
+
+test "an older bench has no relabellings, and its batch can be relabelled" {
+  set_time_limit(120s)
+  open_tab("/").close()
+  wait(4 * 24h)
+  tab = bench_storing(saved_bench)
+  expect on_card(tab, "B1", ".place b") == "70% ethanol"
+  open_record(tab, "EM-0001")
+  expect tab.texts(css(".findings b")) == ["Warning accepted, no. 1"]
+  tab.click("Bench")
+  relabel(tab, "B1", "S27-0412")
+  tab.reload()
+  expect tab.count(css(".grave")) == 0
+  expect on_card(tab, "S27-0412", ".place b") == "70% ethanol"
+  open_record(tab, "EM-0001")
+  expect tab.texts(css(".findings li"))[1..]
+    == ["Relabelled From B1 to S27-0412 2027-03-05 09:00:00, MK"]
 }
 
 test "an older protocol opens undamaged, with no longest stay" {

@@ -105,6 +105,14 @@ pub fn withdraw(tab: BrowserTab, label: Str, reason: Str) {
   tab.click("Withdraw the batch")
 }
 
+pub fn relabel(tab: BrowserTab, label: Str, new_label: Str, operator: Str = "MK") {
+  tab.click("More for {label}")
+  tab.click("Relabel")
+  tab.type("New label", new_label)
+  tab.type("Relabelled by", operator)
+  tab.click("Relabel the vial")
+}
+
 pub fn open_record(tab: BrowserTab, number: Str) {
   tab.click(role(:tab, "Run records"))
   tab.click(number)
