@@ -1,4 +1,9 @@
-.scroller { overflow-x: auto; padding: 2.1rem 1.25rem 2.1rem 5.25rem }
+.scroller {
+  --name-width: clamp(4rem, var(--longest-label) * 0.55rem + 0.5rem, 12rem);
+  overflow-x: auto;
+  padding: 2.1rem 1.25rem 2.1rem calc(var(--name-width) + 1.25rem);
+}
+
 .chart { position: relative; display: grid; gap: 0.4rem; min-width: 44rem; padding: 0.4rem 0 }
 
 .lane { position: relative; height: 1.9rem }
@@ -6,7 +11,7 @@
 .name {
   position: absolute;
   right: 100%;
-  width: 4rem;
+  width: var(--name-width);
   overflow: hidden;
   line-height: 1.9rem;
   text-overflow: ellipsis;

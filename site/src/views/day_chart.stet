@@ -10,8 +10,15 @@ import icons { Icon }
 
 pub view DayChart() {
   live span = Span.of_day(state.now, state.current.leaves_at, state.visits, state.breaks)
+  live longest_label = state.outlooks.map(one => one.batch.label.char_count()).max() else 0
 
-  <div class="scroller" tabindex="0" role="img" aria-label="A chart of the changes listed below">
+  <div
+    class="scroller"
+    style.--longest-label={@longest_label}
+    tabindex="0"
+    role="img"
+    aria-label="A chart of the changes listed below"
+  >
     <div class="chart">
       for at in @span.hours() {
         <div class="mark hour" style.left="{@span.percent(at)}%">

@@ -1,5 +1,5 @@
 import test_tabs { BrowserTab, css }
-import ./steps { add_break, leave_at, real_bench_with }
+import ./steps { add_break, leave_at, real_bench_with, relabel }
 
 // The chart runs for 210 minutes from 08:45. This reads off where things begin, in minutes past
 // 09:00.
@@ -28,4 +28,11 @@ test "the chart shows each break, even one that's after her leaving time" with t
   add_break(tab, "08:00", "09:30")
   expect starts_of(tab, ".chart .break") == [-15, 90]
   expect tab.texts(css(".chart .break")) == ["Break", "Seminar"]
+}
+
+test "the chart makes room for the whole of an accession number" with test_tabs {
+  tab = real_bench_with("B1")
+  relabel(tab, "B1", each("S27-0412", "EM27-000142-KIDNEY-1"))
+  expect not tab.overflows_horizontally(css(".chart .name"))
+  expect tab.bounding_box(css(".chart .vial-label")).x >= tab.bounding_box(css(".plan .scroller")).x
 }
