@@ -26,6 +26,22 @@ pub fn Warning.is_same_concern(self, other: Warning) -> Bool {
   }
 }
 
+// The same warning, under the label that its batch has now. The maps have each batch's label by id.
+pub fn Warning.relabelled(self, was: Map<Int, Text>, now: Map<Int, Text>) -> Warning {
+  match self {
+    :late(label, safe_at, leaves_at) => :late(present_label(label, was, now), safe_at, leaves_at)
+    :clash(label, at) => :clash(present_label(label, was, now), at)
+    :wont_last(label, runs_out, back_at) =>
+      :wont_last(present_label(label, was, now), runs_out, back_at)
+    :no_leaving_time | :in_break(_, _) => self
+  }
+}
+
+fn present_label(label: Str, was: Map<Int, Text>, now: Map<Int, Text>) -> Text {
+  id = was.keys().first_where(one => was[one] == label) else return label
+  now.get(id) else label
+}
+
 pub fn are_accepted(warnings: [Warning], accepted: [Warning]) -> Bool {
   claim result == every warning in warnings { is_ticked(warning, accepted) }
 

@@ -153,3 +153,11 @@ test "what the plan says to do now brings no warning" (drawn: List<Drawn>, minut
   others = jobs.filter(job => job.batch_id != first.batch_id)
   expect warnings_for(jobs[first.batch_id], others, 0, 0, leaves_at) == []
 }
+
+test "a ticked warning follows its batch through a swap of labels, and stays if that has closed" {
+  was = Map.of([(1, "A1"), (2, "B2"), (3, "C3")], ((id, label)) => (id, Text(label)))
+  now = Map.of([(1, "B2"), (2, "A1")], ((id, label)) => (id, Text(label)))
+  ticks: List<Warning> = [:late("A1", 2, 1), :wont_last("B2", 3, 4), :clash("C3", 5)]
+  expect ticks.map(tick => tick.relabelled(was, now))
+    == [:late("B2", 2, 1), :wont_last("A1", 3, 4), :clash("C3", 5)]
+}

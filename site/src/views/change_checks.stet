@@ -115,6 +115,17 @@ view Commitment(id: Int, batch: Batch) {
 }
 
 pub view WarningList(warnings: [Warning], edit accepted: List<Warning>) {
+  live labels = Map.of(state.outlooks, one => (one.id, one.batch.label))
+  var ticked_under = @labels
+
+  // A tick names a batch by its label, which another tab may change, or give to another vial.
+  task follow_relabellings {
+    restart on @labels
+
+    @accepted = @accepted.map(tick => tick.relabelled(@ticked_under, @labels))
+    @ticked_under = @labels
+  }
+
   fn set_accepted(warning: Warning, is_accepted: Bool) {
     @accepted.retain(other => not other.is_same_concern(warning))
     if is_accepted { @accepted.push(warning) }

@@ -1,6 +1,6 @@
 // Guides one fluid change. The checks come first, while she can still put the vial down, and the
 // confirmation comes once the new fluid is in.
-import ../rules/batch { Batch, Change, Coverage }
+import ../rules/batch { Batch, Change, Coverage, is_same_label }
 import ../rules/times
 import ../rules/wording
 import ../state { Changing }
@@ -24,14 +24,20 @@ pub view ChangeDialog(changing: Changing) {
     if state.current.batches.get(changing.id) is some(batch)
         and batch.is_open()
         and batch.changes.size == changing.step {
+      is_checked = @checks is some(made) and is_same_label(made.label_read, batch.label)
       <UnsavedWork/>
       <Heading
         batch={batch}
-        part={if @checks is none { "1 of 2 · Check" } else { "2 of 2 · Change and confirm" }}
+        part={if is_checked { "2 of 2 · Change and confirm" } else { "1 of 2 · Check" }}
       />
-      if @checks is some(passed) {
+      if is_checked and @checks is some(passed) {
         <Confirmation changing={changing} batch={batch} checks={passed} on.cancel={cancel()}/>
       } else {
+        if @checks is not none {
+          <p role="alert">
+            "This vial has just been relabelled in another tab, so check it again."
+          </p>
+        }
         <Checks id={changing.id} batch={batch} on.pass={@checks = value} on.cancel={cancel()}/>
       }
     } else {

@@ -255,6 +255,44 @@ test "a new warning has the other vial's new label, and a recorded one keeps its
   expect record_of(tab, "EM-0001") == recorded
 }
 
+test "a tick stays with its batch when another tab relabels it, and doesn't pass to another" {
+  set_time_limit(120s)
+  (tab, other) = (open_tab("/"), open_tab("/"))
+  leave_at(tab, "10:40")
+  tab.click("Cut short H23")
+  tab.click(css(".warnings label", showing: "H23 wouldn't"))
+  relabel(other, "H23", "R5")
+  relabel(other, "K41", "H23")
+  warnings = [
+    "R5 wouldn't be safe to leave until 10:42, 2 min after the leaving time of 10:40.",
+    "H23 wouldn't be safe to leave until 11:53, 1 h 13 min after the leaving time of 10:40.",
+    "This vial and H23 would both need changing at 10:30.",
+  ]
+  expect warnings.map(warning => tab.is_checked(warning)) == [true, false, false]
+  for warning in warnings[1..] { tab.click(warning) }
+  give_reason(tab, "Thin sample")
+  read_label(tab, "R5")
+  relabel(other, "H23", "R6")
+  confirm_covered(tab)
+  steps.open_record(tab, "PRACTICE-0004")
+  expect tab.texts(css(".findings p")).filter(text => text.contains(" would"))
+    == warnings.map(warning => warning.replace("H23", "R6"))
+}
+
+test "a vial that another tab relabels after its check is checked again" {
+  (tab, other) = (open_tab("/"), open_tab("/"))
+  tab.click("+10 min")
+  tab.click("Change K41")
+  read_label(tab, "K41")
+  relabel(other, "K41", "S27")
+  expect tab.is_visible("This vial has just been relabelled in another tab, so check it again.")
+  read_label(tab, "K41")
+  expect problem(tab) == "That isn't this batch's label. Check which vial you're holding."
+  read_label(tab, "S27")
+  confirm_covered(tab)
+  expect on_card(other, "S27", ".place b") == "Water rinse 1"
+}
+
 test "in mid-stretch there's no warning if the rest is clear, or if the change is due" {
   set_time_limit(120s)
   tab = two_in_osmium()
