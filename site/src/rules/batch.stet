@@ -55,9 +55,10 @@ pub type Batch {
 }
   claim @changes.size <= @protocol.steps.size + 1
   // allow(slow-guard): She enters each relabelling by hand, so a batch has few.
-  claim every step, change in @changes { is_checked(change, label_at(step, @relabellings, @label)) }
+  claim every i in 0..@changes.size { is_checked(@changes[i], label_at(i, @relabellings, @label)) }
   // No label is missing: each relabelling leads to the next, and the last to the present label.
-  claim every i, one in @relabellings { one.to == (@relabellings.get(i + 1)?.from else @label) }
+  claim every i in 1..@relabellings.size { @relabellings[i - 1].to == @relabellings[i].from }
+  claim if @relabellings.last() is some(last) { last.to == @label }
   claim every one in @relabellings { one.changes_before <= @changes.size }
   claim every i in 1..@changes.size { @changes[i - 1].at <= @changes[i].at }
   // No bath is short unless the record says why.
