@@ -92,6 +92,7 @@ fn eventful(long: [Typed]) -> Bench {
     )
   }
 
+  bench.relabel(id, "{label}2", operator, monday_at(8))
   bench.add_note(id, Remark { at: monday_at(8), operator, text })
   bench.withdraw(id, Remark { at: monday_at(9), operator, text })
   bench

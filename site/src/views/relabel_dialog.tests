@@ -141,3 +141,20 @@ test "scanning the new label doesn't record it under someone else's name" {
   tab.press("enter")
   expect problem(tab) == "Give your name or initials."
 }
+
+test "two tabs can't give one label to two vials, and keep each other's relabellings" {
+  set_time_limit(120s)
+  (first, second) = (open_tab("/"), open_tab("/"))
+  for button in ["More for N17", "Relabel"] { second.click(button) }
+  second.type("New label", "S1")
+  second.type("Relabelled by", "JT")
+  relabel(first, "K41", "S1")
+  second.click("Relabel the vial")
+  expect problem(second) == "Another vial on the bench has that label."
+  relabel(first, "N17", "S2")
+  second.type("New label", "S3")
+  second.click("Relabel the vial")
+  expect first.texts(css(".batch h3 .vial-label")) == ["S1", "S3", "L08", "H23"]
+  open_record(first, "PRACTICE-0002")
+  expect first.texts(css(".findings p")) == ["From N17 to S2", "From S2 to S3"]
+}
