@@ -48,3 +48,45 @@ These are gaps that README.md or a claim names, and that could hurt her.
 - **Should a note survive its batch being closed in another tab?** The dialog goes, with what she had typed, and nothing is said.
 
 I also tried cutting a bath short in mid-stretch, into one that then won't last. It needs no tick, as the owner has settled.
+
+## 2027-01-08, of 4bf4261
+
+No code has changed since the review above, so its bugs and questions still stand. This one looks where that one didn't.
+
+**What I tried.** In Chromium I sent a barcode scanner's keys, double-clicked through a change, filled the browser's real storage, damaged a large bench, and killed the browser just after a change. I changed the time zone with a record open, switched mode with one open, put odd text in notes and read their CSV file, and tried an evening shift. The chime started its tones when a change fell due, though I couldn't listen to it. I also ran the rules over 1,500 generated fortnights with invented protocols and longest stays, doing exactly as the plan said. Those 28,660 changes brought no panic, short bath, overrun, warning or late finish. Some brought "Held too long", which is the first question below.
+
+Each bug was seen in Chromium, on the real bench, with a fresh page's protocols.
+
+### Bugs, worst first
+
+**1. Scanning a label twice records the change as done, if the label has a space in it.**
+
+- *Input.* MK started "S27 0412", on Rapid biopsy, at 09:00. At 09:30 she presses "Change" and scans the vial. The scanner types the label and Enter. She scans it again, and touches nothing else.
+- *Right answer.* Nothing is recorded, and the dialog goes on waiting, as it does for "S27-0413". SPEC.md has her confirm the change and that the tissue stayed covered, and starts the bath's time only then. The page asks her to "type or scan", and README.md allows spaces in a label.
+- *What it did.* The dialog closed, and the countdown for Buffer rinse began, with the tissue still in fixative. The record has the change at 09:30:00, with Covered "Yes", by MK. She entered neither, and a change can't be undone.
+- *Also.* It happens too if the second scan is of another vial, "S27 0999".
+
+**2. Once a large bench is damaged, nothing can be saved again, and the page has no way out.**
+
+- *Input.* The saved bench has 650 finished Standard epoxy runs, which take a little over half of the browser's room. Cut off its last five characters, and reload. Add N1, start it, and reload again.
+- *Right answer.* README.md says that "your next entry starts an empty bench", and that the damaged text stays "until you delete that". So N1 is saved, or she can download the damaged text and delete it to make room.
+- *What it did.* It said that it couldn't save, and to "download and delete some old records to make room". No old record was listed, and there was no "Delete the damaged batches". After the browser had asked, the reload lost N1 and its timer, and left the page as it was before. With 1,000 Rapid biopsy runs I also downloaded the damaged text, which changed nothing.
+
+**3. A protocol that there was no room for stays unsaved after she has made room as she was told.**
+
+- *Input.* Fill the browser's storage, which took 1,925 finished Rapid biopsy runs. Copy Rapid biopsy, and save the copy. The page says "Keep the tab open, and download and delete some old records to make room". Delete eight records, wait a minute, add a batch, and reload.
+- *Right answer.* The protocol is saved once there's room, and the notice goes. Or else the notice says what more she has to do.
+- *What it did.* The deletions and the new batch were saved, and the protocol wasn't. The notice stayed, still saying that "the latest change" couldn't be saved, so she would go on deleting records for nothing. After the browser had asked, the reload lost the protocol.
+
+**4. After one stamp that's too far ahead, "Done by" goes on offering that person's name.** This one is small, since she can see the name and change it.
+
+- *Input.* MK starts B1 while the clock is a year ahead. The clock is put right and B1 is withdrawn, as README.md advises. JT starts B2 under his own name. Half an hour later he makes its next change, and leaves "Done by" as it's offered.
+- *Right answer.* It offers JT, who made the last change, as it does on any other bench.
+- *What it did.* It offered MK, and JT's change was recorded as MK's.
+
+### For the owner to decide
+
+- **Should a safe stop look further than her next return?** Give Standard epoxy's moulds, which take 48 h, a longest stay of 72 h. On Thursday the page calls for B1 to go into them at 12:00, as its safe stop, with no warning. They're due on Saturday, and run out on Sunday. She's told only on Friday, when all that's left is to cut them short or come in at the weekend. On Monday the record had "Held too long", with 92 h taken. In the generated fortnights, 141 of 3,725 batches were held too long, and about 100 of those fell due at a weekend.
+- **Should an evening shift's "today" run past midnight?** At 22:00, leaving at 01:00, a break from 00:10 to 00:40 is refused as "already over", though the plan has changes at that time of night. And "Begin no new stretch today", chosen at 00:30, still holds the batch back on her next shift, at 16:00.
+- **Should damage cost the whole bench, and use its run numbers again?** Five missing characters hid all 650 records, and the next batch was a second EM-0001. The page says that the damaged text "may be repairable", but has no way to load it back.
+- **Should scanning a label into "Add a batch" add it at once?** The scanner's Enter adds it on the first protocol in the list, with no specimen. Neither can be changed, so she has to delete the run, or withdraw it if she has started it.
