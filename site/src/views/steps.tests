@@ -31,6 +31,19 @@ pub fn read_label(tab: BrowserTab, label: Str) {
   tab.press("enter")
 }
 
+// A barcode scanner types a label and Enter, wherever the focus is.
+pub fn scan(tab: BrowserTab, label: Str) {
+  for char in label.chars {
+    tab.press(match char {
+      ' ' => Text("space")
+      '\t' => "tab"
+      else => "{char}"
+    })
+  }
+
+  tab.press("enter")
+}
+
 pub fn give_reason(tab: BrowserTab, reason: Str) { tab.type(css(".early input"), reason) }
 
 pub fn confirm_covered(tab: BrowserTab) {
