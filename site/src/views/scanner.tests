@@ -1,6 +1,6 @@
 // A barcode scanner is a keyboard, and she may scan a vial again at any point in a change.
-import test_tabs { css, open_tab, wait }
-import ./steps { add_batch, on_card, open_record, real_bench_with, scan }
+import test_tabs { BrowserTab, css, open_tab, wait }
+import ./steps { add_batch, give_reason, leave_at, on_card, open_record, real_bench_with, scan }
 
 with test_tabs
 
@@ -23,4 +23,72 @@ test "further scans leave a change waiting, and she can finish it by keyboard" {
   open_record(tab, "EM-0001")
   expect tab.texts(css(".changes td")).filter(text => text.starts_with("2027"))
     == ["2027-03-01 09:00:00", "2027-03-01 09:31:00"]
+}
+
+// A letter, and then every mix of up to two letters and keys that can work a control.
+fn odd_labels() -> List<Text> {
+  keys: List<Text> = ["", "é", " ", "\t"]
+  keys.flat_map(first => keys.map(second => "S{first}{second}"))
+}
+
+// All that shows, with each field's text and each tick, and what has been saved.
+fn state_of(tab: BrowserTab) -> (Text, Text?) { (tab.screen(), tab.stored(:local, "practice")) }
+
+fn expect_no_effect(tab: BrowserTab, labels: [Text]) {
+  was = state_of(tab)
+  for label in labels {
+    scan(tab, label)
+    expect state_of(tab) == was
+  }
+}
+
+// H23's label has passed, but cutting it short still needs a reason and three ticks.
+fn with_checks_owed() -> BrowserTab {
+  tab = open_tab("/")
+  leave_at(tab, "10:40")
+  tab.click("Cut short H23")
+  scan(tab, "H23")
+  tab
+}
+
+fn with_checks_passed() -> BrowserTab {
+  tab = with_checks_owed()
+  give_reason(tab, "Thin sample")
+  for warning in tab.texts(css(".warnings label")) { tab.click(warning) }
+  tab.click("Continue")
+  tab
+}
+
+test "once the label has passed, no run of scans changes anything" {
+  set_time_limit(120s)
+  tab = if each(true, false) { with_checks_passed() } else { with_checks_owed() }
+  expect tab.count(css("dialog")) == 1
+  expect_no_effect(tab, odd_labels() + ["H23", " H23", "K41"])
+}
+
+test "a scan works no control, even when the change is ready to be confirmed" {
+  set_time_limit(180s)
+  tab = with_checks_passed()
+  tab.click("Yes, throughout")
+  for control in [
+    "Yes, throughout",
+    "No, it was exposed",
+    tab.texts(css(".warnings label"))[0],
+    "Cancel",
+    "Confirm and start the timer",
+  ] {
+    tab.focus(control)
+    expect_no_effect(tab, odd_labels())
+  }
+
+  tab.press("enter")
+  expect on_card(tab, "H23", ".place b") == "Buffer rinse 1"
+}
+
+test "a scan into a field that she has chosen confirms nothing" {
+  tab = with_checks_passed()
+  tab.click("Yes, throughout")
+  tab.focus("Done by")
+  scan(tab, "H23")
+  expect on_card(tab, "H23", ".place b") == "2.5% glutaraldehyde"
 }
