@@ -31,7 +31,13 @@ pub view Checks(id: Int, batch: Batch, on.pass: Checked, on.cancel) {
   fn check() {
     began = state.exact_now()
     @problem = first_problem() else ""
-    if @problem != "" { return }
+    if @problem != "" {
+      // A label that has passed is left alone by further scans, and Tab goes on as from its field.
+      if is_same_label(@label_read, batch.label) { Window.focus("label-hint") }
+      Window.scroll_into_view("check-problem")
+      return
+    }
+
     early_reason = if @time_left > 0 { @reason.trim() } else { "" }
     on.pass(Checked { began, label_read: @label_read.trim(), early_reason, accepted: @raised })
   }
@@ -46,7 +52,9 @@ pub view Checks(id: Int, batch: Batch, on.pass: Checked, on.cancel) {
         spellcheck="false"
         value={edit @label_read}
       />
-      <small>"Type or scan it from the vial in your hand, and not from the screen."</small>
+      <small id="label-hint" tabindex="-1">
+        "Type or scan it from the vial in your hand, and not from the screen."
+      </small>
     </label>
     if @time_left > 0 {
       <div class="caution early">
@@ -68,7 +76,9 @@ pub view Checks(id: Int, batch: Batch, on.pass: Checked, on.cancel) {
         "The plan has room for this at {times.near(start, state.now)}, if you wait."
       </p>
     }
-    if @problem != "" { <p class="problem" role="alert">{@problem}</p> }
+    if @problem != "" {
+      <p id="check-problem" class="problem" role="alert">{@problem}</p>
+    }
     <footer>
       <button type="button" on.click={on.cancel()}>"Not now"</button>
       <button class="primary">"Continue"</button>

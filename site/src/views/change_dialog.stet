@@ -5,6 +5,7 @@ import ../rules/times
 import ../rules/wording
 import ../state { Changing }
 import ./change_checks { Checked, Checks, WarningList }
+import ./scanner
 import ./unsaved_work { UnsavedWork }
 import ./vial { Vial }
 
@@ -20,7 +21,12 @@ pub view ChangeDialog(changing: Changing) {
     state.end_change()
   }
 
-  <dialog.AlertDialog class="change" aria-label="Fluid change" on.close={cancel()}>
+  <dialog.AlertDialog
+    class="change"
+    aria-label="Fluid change"
+    on.close={cancel()}
+    on.keydown={scanner.ignore_scans(event)}
+  >
     if state.current.batches.get(changing.id) is some(batch)
         and batch.is_open()
         and batch.changes.size == changing.step {
@@ -104,7 +110,6 @@ view Confirmation(changing: Changing, batch: Batch, checks: Checked, on.cancel) 
           <input
             type="radio"
             name="covered"
-            autofocus
             checked={@stayed_covered == true}
             on.change={@stayed_covered = true}
           />
@@ -128,7 +133,15 @@ view Confirmation(changing: Changing, batch: Batch, checks: Checked, on.cancel) 
       warnings={state.current.warnings(changing.id, checks.began, state.now, state.back_at)}
       accepted={edit @accepted}
     />
-    <label>"Done by" <input autocomplete="off" value={edit @operator}/></label>
+    // An Enter here may be a scanner's, so it doesn't confirm.
+    <label>
+      "Done by"
+      <input
+        autocomplete="off"
+        value={edit @operator}
+        on.keydown={if event.key == "Enter" { event.prevent_default() }}
+      />
+    </label>
     if @problem != "" { <p class="problem" role="alert">{@problem}</p> }
     <footer>
       <button type="button" on.click={on.cancel()}>"Cancel"</button>
@@ -143,8 +156,9 @@ view Confirmation(changing: Changing, batch: Batch, checks: Checked, on.cancel) 
   </form>
 }
 
+// These take the focus, so that a further scan lands where it can do nothing.
 view Instructions(batch: Batch) {
-  <div class="instructions">
+  <div class="instructions" tabindex="-1" autofocus>
     match batch.next_bath() {
       none => <p>"Take the batch out, and store it with its label."</p>
       some(next) => {

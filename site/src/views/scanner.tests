@@ -86,9 +86,46 @@ test "a scan works no control, even when the change is ready to be confirmed" {
 }
 
 test "a scan into a field that she has chosen confirms nothing" {
+  set_time_limit(120s)
   tab = with_checks_passed()
   tab.click("Yes, throughout")
   tab.focus("Done by")
   scan(tab, "H23")
   expect on_card(tab, "H23", ".place b") == "2.5% glutaraldehyde"
+}
+
+test "her own keys work again a second after one that she hit by mistake" {
+  set_time_limit(120s)
+  tab = with_checks_passed()
+  tab.press("y")
+  wait(1s)
+  for key in ["tab", "space", "enter"] { tab.press(key) }
+  expect on_card(tab, "H23", ".place b") == "Buffer rinse 1"
+}
+
+test "a change that needs a reason and ticks can be made by keyboard" {
+  set_time_limit(120s)
+  tab = with_checks_owed()
+  for key in ["tab", "x", "tab", "space", "tab", "space", "tab", "space", "enter"] {
+    tab.press(key)
+  }
+
+  for key in ["tab", "down", "tab", "y", "tab", "tab", "tab", "tab", "z", "tab", "tab", "space"] {
+    tab.press(key)
+  }
+
+  open_record(tab, "PRACTICE-0004")
+  expect tab.texts(css(".findings li"))[..2] == [
+    "Cut short, no. 1 2.5% glutaraldehyde, by 1 h 50 min. Reason: x 2027-03-01 10:30:00, z",
+    "Tissue exposed, no. 2 y 2027-03-01 10:30:00, z",
+  ]
+}
+
+test "moving the focus doesn't scroll what's still owed off a small screen" {
+  set_time_limit(120s)
+  tab = with_checks_owed()
+  tab.resize(360, 500)
+  tab.click("Continue")
+  shown = tab.bounding_box(css(".problem"))
+  expect 0.0 < shown.y and shown.y + shown.height < 500.0
 }
