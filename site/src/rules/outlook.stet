@@ -15,6 +15,9 @@ pub type Stop =
   | stays
   | not_started
 
+// The plan keeps a batch in the bath of this step until after its longest stay has run out.
+pub data Overstay { key step: Int, runs_out: Time, until: Time }
+
 pub data Outlook {
   key id: Int,
   batch: Batch,
@@ -24,6 +27,7 @@ pub data Outlook {
   beyond: Visit?,
   // The steps whose baths won't last, from the one that it's in to the one beyond.
   short_stays: List<Int>,
+  overstays: List<Overstay> = [],
   is_resting: Bool,
 }
 
@@ -44,6 +48,9 @@ pub fn of_day(bench: Bench, now: Time, back_at: Time) -> Day {
       and outlook.is_resting == bench.resting(now).has(outlook.id)
       and has_true_stop(outlook, bench.leaves_at, back_at)
   }
+
+  // The plan never keeps a batch in a bath past its longest stay without saying so.
+  claim every outlook in result.outlooks { has_true_overstays(outlook) }
 
   planned = bench.plan(now, back_at)
   jobs = bench.jobs(now)
@@ -89,11 +96,11 @@ proof fn stop_is_true(outlook: Outlook, job: Job, now: Time, leaves_at: Time?, b
 spec fn has_true_stop(outlook: Outlook, leaves_at: Time?, back_at: Time) -> Bool {
   made = outlook.batch.changes.size
   tonight = made + outlook.visits.size
-  wont_last = stay_ends(outlook) is some(end) and end < back_at + 3600
+  wont_last = stay_ends(outlook, outlook.visits.size) is some(end) and end < back_at + 3600
   can_be_left(outlook.batch, tonight)
     and wont_last == (outlook.stop is :stranded(_))
     and match outlook.stop {
-      :stranded(runs_out) => stay_ends(outlook) is some(end)
+      :stranded(runs_out) => stay_ends(outlook, outlook.visits.size) is some(end)
         and end == runs_out
         and every visit in outlook.visits { is_caught(outlook.batch, visit.step) }
       :not_started => tonight == 0
@@ -105,10 +112,28 @@ spec fn has_true_stop(outlook: Outlook, leaves_at: Time?, back_at: Time) -> Bool
     }
 }
 
-// When the longest stay of tonight's bath runs out, counted from the change into it.
-spec fn stay_ends(outlook: Outlook) -> Time? {
-  bath = try outlook.batch.protocol.steps.get(outlook.batch.changes.size + outlook.visits.size - 1)
-  entered = outlook.visits.last()?.end else (try outlook.batch.changes.last()).at
+// Each planned change that ends after the longest stay of the bath that it ends is told of, with
+// the right bath and times, and nothing else is.
+spec fn has_true_overstays(outlook: Outlook) -> Bool {
+  (every made, visit in outlook.visits {
+    if stay_ends(outlook, made) is some(end) and end < visit.end {
+      any one in outlook.overstays { one.step + 1 == visit.step }
+    }
+  }) and every one in outlook.overstays {
+    made = one.step + 1 - outlook.batch.changes.size
+    outlook.visits.get(made) is some(visit)
+      and stay_ends(outlook, made) is some(end)
+      and one.runs_out == end
+      and one.until == visit.end
+      and end < visit.end
+  }
+}
+
+// When the longest stay runs out, counted from the change into it, of the bath that the batch is in
+// once so many of its visits have been made.
+spec fn stay_ends(outlook: Outlook, made: Int) -> Time? {
+  bath = try outlook.batch.protocol.steps.get(outlook.batch.changes.size + made - 1)
+  entered = outlook.visits.get(made - 1)?.end else (try outlook.batch.changes.last()).at
   entered + Int(try bath.longest_hours) * 3600
 }
 

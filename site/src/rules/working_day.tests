@@ -5,11 +5,14 @@ import ./bench { Bench }
 import ./job { Visit }
 import ./outlook { Day }
 import ./protocol { Protocol, Step, Time, hour, minute }
+import ./record
 import ./samples {
   Bath, Hands, add_standard, any_return, change_at, friday_at, into_ethanol, into_resin, into_rinse,
   thursday_at,
 }
 import ./warnings { Warning }
+
+import messages
 
 type Baths = List<(Hands, Bath, Bool)> where 1 <= it.size <= 5
 type Vial = Int where 1 <= it <= 3
@@ -233,6 +236,33 @@ test "with longest stays, the plan leaves each batch in a bath that lasts, or sa
     } else {
       expect shown.stop is not :stranded(_)
     }
+  }
+}
+
+test "doing as the plan says puts “Held too long” on a record just where she was told it would" (
+  protocols: [Baths; 3],
+  limits: Limits,
+  events: Events,
+  minutes_idle: u8,
+  minutes_left: u8,
+) with Intl = messages.English {} {
+  var shift = shift_after(protocols, events, limits: limits)
+
+  // This gets more of the batches into baths, and some near the ends of their stays.
+  for vial in 1..=3 { _ = shift.change(vial, 0) }
+  shift.now += Int(minutes_idle) * minute
+  shift.leave_in(minutes_left)
+  day = shift.day()
+  for visit in day.visits {
+    shift.now = visit.start
+    _ = shift.change(visit.batch_id, visit.end - visit.start)
+  }
+
+  for shown in day.outlooks {
+    held = record.findings(shift.bench.batches[shown.id])
+      .filter(one => one.kind is :held_too_long and (one.line else 0) >= shown.batch.changes.size)
+    expect held.map(one => (one.line, one.at))
+      == shown.overstays.map(one => (some(one.step + 1), one.until))
   }
 }
 
