@@ -27,7 +27,7 @@ pub data Outlook {
   beyond: Visit?,
   // The steps whose baths won't last, from the one that it's in to the one beyond.
   short_stays: List<Int>,
-  overstays: List<Overstay> = [],
+  overstays: List<Overstay>,
   is_resting: Bool,
 }
 
@@ -50,7 +50,9 @@ pub fn of_day(bench: Bench, now: Time, back_at: Time) -> Day {
   }
 
   // The plan never keeps a batch in a bath past its longest stay without saying so.
-  claim every outlook in result.outlooks { has_true_overstays(outlook) }
+  claim every outlook in result.outlooks {
+    are_overstays(outlook.overstays, outlook.batch, outlook.visits, outlook.visits.size)
+  }
 
   planned = bench.plan(now, back_at)
   jobs = bench.jobs(now)
@@ -65,6 +67,7 @@ pub fn of_day(bench: Bench, now: Time, back_at: Time) -> Day {
       stop: stop_for(job, visits, bench.leaves_at else now, back_at),
       beyond: beyond.last(),
       short_stays: short_stays_of(job, visits, beyond, back_at),
+      overstays: overstays_of(batch, visits),
       is_resting: bench.resting(now).has(job.batch_id),
       visits,
     }
@@ -96,11 +99,12 @@ proof fn stop_is_true(outlook: Outlook, job: Job, now: Time, leaves_at: Time?, b
 spec fn has_true_stop(outlook: Outlook, leaves_at: Time?, back_at: Time) -> Bool {
   made = outlook.batch.changes.size
   tonight = made + outlook.visits.size
-  wont_last = stay_ends(outlook, outlook.visits.size) is some(end) and end < back_at + 3600
+  tonights_end = stay_ends(outlook.batch, outlook.visits, outlook.visits.size)
+  wont_last = tonights_end is some(end) and end < back_at + 3600
   can_be_left(outlook.batch, tonight)
     and wont_last == (outlook.stop is :stranded(_))
     and match outlook.stop {
-      :stranded(runs_out) => stay_ends(outlook, outlook.visits.size) is some(end)
+      :stranded(runs_out) => tonights_end is some(end)
         and end == runs_out
         and every visit in outlook.visits { is_caught(outlook.batch, visit.step) }
       :not_started => tonight == 0
@@ -112,28 +116,29 @@ spec fn has_true_stop(outlook: Outlook, leaves_at: Time?, back_at: Time) -> Bool
     }
 }
 
-// Each planned change that ends after the longest stay of the bath that it ends is told of, with
-// the right bath and times, and nothing else is.
-spec fn has_true_overstays(outlook: Outlook) -> Bool {
-  (every made, visit in outlook.visits {
-    if stay_ends(outlook, made) is some(end) and end < visit.end {
-      any one in outlook.overstays { one.step + 1 == visit.step }
+// Each of the first so many visits that ends after the longest stay of the bath that it ends is
+// told of, with the right bath and times, and nothing else is.
+spec fn are_overstays(told: [Overstay], batch: Batch, visits: [Visit], count: Int) -> Bool {
+  (every made in 0..count {
+    if stay_ends(batch, visits, made) is some(end) and end < visits[made].end {
+      any one in told { one.step + 1 == batch.changes.size + made }
     }
-  }) and every one in outlook.overstays {
-    made = one.step + 1 - outlook.batch.changes.size
-    outlook.visits.get(made) is some(visit)
-      and stay_ends(outlook, made) is some(end)
-      and one.runs_out == end
-      and one.until == visit.end
-      and end < visit.end
-  }
+  })
+    and every one in told {
+      made = one.step + 1 - batch.changes.size
+      visits.get(made) is some(visit)
+        and stay_ends(batch, visits, made) is some(end)
+        and one.runs_out == end
+        and one.until == visit.end
+        and end < visit.end
+    }
 }
 
 // When the longest stay runs out, counted from the change into it, of the bath that the batch is in
 // once so many of its visits have been made.
-spec fn stay_ends(outlook: Outlook, made: Int) -> Time? {
-  bath = try outlook.batch.protocol.steps.get(outlook.batch.changes.size + made - 1)
-  entered = outlook.visits.get(made - 1)?.end else (try outlook.batch.changes.last()).at
+spec fn stay_ends(batch: Batch, visits: [Visit], made: Int) -> Time? {
+  bath = try batch.protocol.steps.get(batch.changes.size + made - 1)
+  entered = visits.get(made - 1)?.end else (try batch.changes.last()).at
   entered + Int(try bath.longest_hours) * 3600
 }
 
@@ -166,6 +171,24 @@ fn short_stays_of(job: Job, visits: [Visit], beyond: [Visit], back_at: Time) -> 
   }
 
   steps
+}
+
+fn overstays_of(batch: Batch, visits: [Visit]) -> List<Overstay> {
+  claim are_overstays(result, batch, visits, visits.size)
+
+  var found = List<Overstay>()
+  for made, visit in visits {
+    invariant are_overstays(found, batch, visits, made)
+
+    step = batch.changes.size + made - 1
+    longest = batch.protocol.steps.get(step)?.longest_stay() else continue
+    entered = if made == 0 { batch.changes[step].at } else { visits[made - 1].end }
+    if entered + longest < visit.end {
+      found.push(Overstay { step, runs_out: entered + longest, until: visit.end })
+    }
+  }
+
+  found
 }
 
 // How many changes the batch will have had by the end of the day.

@@ -25,6 +25,17 @@ test "a batch that can't get further stays, and says how long going on would tak
   expect outlook.stop is :stays and outlook.beyond?.end == 3780
 }
 
+test "a change that ends after its bath's longest stay is told of, to the second" {
+  var protocol = short_protocol()
+  protocol.steps[0].longest_hours = 1
+  var bench = Bench()
+  bench.set_leaving_time(99_999, 0, midnight)
+  bench.confirm(bench.add("A1", "Kidney", protocol), 0, 0, change_at(0), any_return)
+  expect of_day(bench, 3540, any_return).outlooks[0].overstays == []
+  expect of_day(bench, 3541, any_return).outlooks[0].overstays
+    == [Overstay { step: 0, runs_out: 3600, until: 3601 }]
+}
+
 test "a batch that's caught in a stretch runs into overtime" {
   expect outlook_after([0, 1800], 2000, 3000).stop is :overtime(Visit { step: 3, end: 3720, .. })
 }

@@ -14,6 +14,7 @@ p, h3 { margin: 0; overflow-wrap: anywhere }
 .timer { grid-area: timer; font-size: 1.6rem; text-align: end }
 .buttons { grid-area: buttons; display: flex; gap: 0.3rem; justify-content: end }
 .progress { grid-area: progress }
+.notice { grid-column: 1 / -1 }
 
 h3 { font-size: 1.15rem }
 .specimen { margin-inline-start: 0.3rem; font-weight: 400 }

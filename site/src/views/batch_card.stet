@@ -5,6 +5,7 @@ import ../rules/times
 import ../state
 import ./batch_menu { BatchMenu }
 import ./countdown { Countdown }
+import ./overstay { OverstayNotice }
 import ./route { Route }
 import ./vial { Vial }
 
@@ -51,6 +52,9 @@ pub view BatchCard(outlook: Outlook) {
         </button>
         <BatchMenu outlook={outlook}/>
       </div>
+      for overstay in outlook.overstays {
+        <div class="notice"><OverstayNotice batch={@batch} overstay={overstay}/></div>
+      }
     </div>
     <SafeStop outlook={outlook}/>
   </article>

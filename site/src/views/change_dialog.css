@@ -8,6 +8,8 @@
   margin-bottom: 1rem;
 }
 
+.change :global(.overstay) { margin-bottom: 1rem }
+
 .heading h2, .heading p, .instructions p { margin: 0 }
 .heading h2 { font-size: 1.35rem }
 

@@ -5,6 +5,7 @@ import ../rules/times
 import ../rules/wording
 import ../state { Changing }
 import ./change_checks { Checked, Checks, WarningList }
+import ./overstay { PresentOverstay }
 import ./scanner
 import ./unsaved_work { UnsavedWork }
 import ./vial { Vial }
@@ -36,6 +37,7 @@ pub view ChangeDialog(changing: Changing) {
         batch={batch}
         part={if is_checked { "2 of 2 · Change and confirm" } else { "1 of 2 · Check" }}
       />
+      <PresentOverstay id={changing.id}/>
       if is_checked and @checks is some(passed) {
         <Confirmation changing={changing} batch={batch} checks={passed} on.cancel={cancel()}/>
       } else {

@@ -4,6 +4,7 @@ import ../rules/job { Visit }
 import ../rules/times
 import ../rules/wording
 import ../state
+import ./overstay { PresentOverstay }
 import ./vial { Vial }
 
 import icons { Icon }
@@ -46,6 +47,7 @@ view NextChange(visit: Visit, batch: Batch) {
     if batch.next_bath() is some(bath) and bath.note != "" {
       <p class="note"><Icon name={icons.info}/>{bath.note}</p>
     }
+    <PresentOverstay id={visit.batch_id}/>
   </div>
   <div class="when">
     <p class="big" role="timer">
