@@ -3,7 +3,10 @@ import test_tabs { BrowserTab, css, open_tab, role }
 import ../rules/batch { Batch }
 import ../rules/examples
 import ../rules/samples { change_at }
-import ./steps { add_batch, bench_storing, open_record, real_bench_with }
+import ./steps {
+  add_batch, add_break, bench_storing, come_back, leave_at, make_change, open_record,
+  real_bench_with, relabel, withdraw,
+}
 
 import json
 
@@ -72,4 +75,107 @@ test "a batch that there was no room for is saved along with a protocol" {
   expect not is_unsaved(tab)
   tab.reload()
   expect tab.texts(css(".batch h3 .vial-label")) == ["B1", "B2"]
+}
+
+// All that she can enter or delete, in an order in which each can follow the last.
+type Entry =
+  | batch
+  | change
+  | note
+  | relabelling
+  | rest
+  | withdrawal
+  | record_deleted
+  | leaving_time
+  | new_break
+  | break_removed
+  | new_return
+  | return_cleared
+  | protocol
+  | protocol_deleted
+  | examples_restored
+  | practice_batch
+  | practice_reset
+
+fn enter(tab: BrowserTab, entry: Entry) {
+  match entry {
+    :batch => add_batch(tab, "B2")
+    :change => make_change(tab, "B2", verb: "Start")
+    :note => {
+      click_all(tab, ["More for B2", "Add a note"])
+      tab.type("Note", "Pale")
+      tab.click("Add to the record")
+    }
+    :relabelling => relabel(tab, "B2", "B3")
+    :rest => click_all(tab, ["More for B3", "Begin no new stretch today"])
+    :withdrawal => withdraw(tab, "B3", "Dropped")
+    :record_deleted => delete_record(tab, "EM-0002")
+    :leaving_time => leave_at(tab, "16:00")
+    :new_break => add_break(tab, "12:00", "13:00")
+    :break_removed => tab.click("Remove a break (12:00 to 13:00)")
+    :new_return => come_back(tab, "2027-03-03", "09:00")
+    :return_cleared => tab.click("Clear when I'm back")
+    :protocol => save_copy(tab, "Kidney")
+    :protocol_deleted =>
+      click_all(tab, ["Protocols", "Delete Standard epoxy", "Delete the protocol"])
+    :examples_restored => click_all(tab, ["Protocols", "Restore missing examples"])
+    :practice_batch => {
+      tab.click("Practice")
+      add_batch(tab, "P1")
+    }
+    :practice_reset => click_all(tab, ["Practice", "Start over", "Reset practice"])
+  }
+}
+
+fn click_all(tab: BrowserTab, buttons: [Text]) {
+  for button in buttons { tab.click(button) }
+}
+
+fn is_stored(tab: BrowserTab, key: Str, text: Str) -> Bool {
+  tab.stored(:unsent, key)?.contains(text) else false
+}
+
+test "every kind of entry and deletion saves both the batches and the protocols that had no room" {
+  set_time_limit(600s)
+  tab = real_bench_with("B1")
+  for index, entry in Entry.all {
+    click_all(tab, ["Real bench", "Bench"])
+    tab.set_storage_full(true)
+    add_break(tab, "20:00", "21:00", name: "P{index}")
+    save_copy(tab, "P{index}")
+    tab.click("Bench")
+    tab.set_storage_full(false)
+    expect is_unsaved(tab)
+    enter(tab, entry)
+    is_saved = ["bench", "protocols"].map(key => is_stored(tab, key, "\"P{index}\""))
+    expect (entry, is_saved, is_unsaved(tab)) == (entry, [true, true], false)
+  }
+}
+
+test "a practice batch that had no room is saved along with a protocol" {
+  set_time_limit(120s)
+  tab = open_tab("/")
+  tab.set_storage_full(true)
+  add_batch(tab, "P1")
+  tab.set_storage_full(false)
+  save_copy(tab, "Kidney")
+  tab.reload()
+  expect tab.texts(css(".batch h3 .vial-label")).last() == "P1"
+}
+
+test "what another tab has saved meanwhile isn't overwritten, and the notice stays" {
+  set_time_limit(120s)
+  tab = real_bench_with("B1")
+  tab.set_storage_full(true)
+  add_batch(tab, "B2")
+  save_copy(tab, "Kidney")
+  tab.set_storage_full(false)
+  other = open_tab("/")
+  is_batch = each(true, false)
+  if is_batch { add_batch(other, "B3") } else { save_copy(other, "Nerve") }
+  click_all(tab, ["Practice", "Start over", "Reset practice"])
+  expect is_unsaved(tab)
+  expect ["B2", "B3"].map(label => is_stored(tab, "bench", label)) == [not is_batch, is_batch]
+  expect ["Kidney", "Nerve"].map(name => is_stored(tab, "protocols", name))
+    == [is_batch, not is_batch]
 }
