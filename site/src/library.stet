@@ -2,6 +2,7 @@
 import ./rules/draft { Draft }
 import ./rules/examples
 import ./rules/protocol { Protocol }
+import ./saving
 
 import storage
 import unicode
@@ -14,11 +15,23 @@ pub live is_unreadable = @saved.is_unreadable
 pub live missing_examples = missing_from(@protocols)
 
 // Returns whether it cleared the procedure that the protocol was checked against.
-pub fn save(finished: Draft) -> Bool { @saved.change(all => finished.save_to(edit all)) }
+pub fn save(finished: Draft) -> Bool { update(all => finished.save_to(edit all)) }
 
-pub fn remove(name: Str) { @saved.change(all => all.retain(one => one.name != name)) }
+pub fn remove(name: Str) { update(all => all.retain(one => one.name != name)) }
 
-pub fn restore_examples() { @saved.change(all => all.append(missing_from(all))) }
+pub fn restore_examples() { update(all => all.append(missing_from(all))) }
+
+fn update<R: Owned, E>(edit_all: pure fn(edit List<Protocol>) -> R fails E) -> R fails E {
+  answer = @saved.change(all => edit_all(edit all))
+  saving.catch_up()
+  answer
+}
+
+pub fn save_again() {
+  if @saved.has_failed {
+    @saved.change(_ => {})
+  }
+}
 
 fn missing_from(all: [Protocol]) -> List<Protocol> {
   examples.all().filter(example => not has_name(all, example.name))

@@ -9,6 +9,7 @@ import ./rules/practice_day { Practice }
 import ./rules/protocol { Time }
 import ./rules/times
 import ./rules/wording
+import ./saving
 
 import storage
 import widgets/toasts
@@ -101,6 +102,19 @@ pub fn update<E>(edit_bench: pure fn(edit Bench) fails E) fails E {
   } else {
     @saved_bench.change(saved => edit_bench(edit saved))
   }
+
+  saving.catch_up()
+}
+
+// Unlike `set`, a change that does nothing won't overwrite another tab's save.
+pub fn save_again() {
+  if @saved_bench.has_failed {
+    @saved_bench.change(_ => {})
+  }
+
+  if @saved_practice.has_failed {
+    @saved_practice.change(_ => {})
+  }
 }
 
 pub fn set_leaving_time(leaves_at: Time) {
@@ -153,6 +167,7 @@ pub fn skip_to(at: Time) {
 pub fn restart_practice() {
   read_clock()
   @saved_practice.set(new_practice())
+  saving.catch_up()
 }
 
 fn slow_for_next_change() {
