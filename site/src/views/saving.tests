@@ -1,11 +1,11 @@
 // What happens to her work when the browser has no room for it.
-import test_tabs { BrowserTab, css, open_tab, role }
+import test_tabs { BrowserTab, css, open_tab, role, wait }
 import ../rules/batch { Batch }
 import ../rules/examples
 import ../rules/samples { change_at }
 import ./steps {
-  add_batch, add_break, bench_storing, come_back, leave_at, make_change, open_record,
-  real_bench_with, relabel, withdraw,
+  add_batch, add_break, bench_storing, come_back, leave_at, make_change, on_card, confirm_covered,
+  read_label, open_record, real_bench_with, relabel, withdraw,
 }
 
 import json
@@ -178,4 +178,27 @@ test "what another tab has saved meanwhile isn't overwritten, and the notice sta
   expect ["B2", "B3"].map(label => is_stored(tab, "bench", label)) == [not is_batch, is_batch]
   expect ["Kidney", "Nerve"].map(name => is_stored(tab, "protocols", name))
     == [is_batch, not is_batch]
+}
+
+test "damaged text that's too large to be set aside can be deleted, which saves her new batch" {
+  set_time_limit(180s)
+  damaged = finished_runs(1200).first_bytes(2_800_000)
+  expect damaged.size == 2_800_000
+  tab = bench_storing(damaged)
+  leave_at(tab, "17:00")
+  add_batch(tab, "N1")
+  tab.click("Start N1")
+  read_label(tab, "N1")
+  tab.type("Done by", "MK")
+  confirm_covered(tab)
+  expect is_unsaved(tab)
+
+  click_all(tab, ["Delete the damaged batches", "Cancel", "Download the damaged batches"])
+  expect tab.downloads().map(file => file.text() == damaged) == [true]
+  click_all(tab, ["Delete the damaged batches", "Delete them"])
+  expect tab.count(css(".grave")) == 0 and tab.stored_keys(:unsent) == ["bench"]
+  tab.reload()
+  wait(1m)
+  expect tab.count(css(".grave")) == 0
+  expect on_card(tab, "N1", ".countdown") == "29:00 left, until 09:30"
 }
