@@ -42,9 +42,8 @@ fn finished_runs(count: Int) -> Text {
 
 // Takes all but a little of the room that's left.
 fn fill_up(tab: BrowserTab) {
-  used = [tab.stored(:unsent, "bench"), tab.stored(:local, "practice")].sum(
-    text => text?.char_count() else 0
-  )
+  texts = tab.stored_keys(:unsent).map(key => tab.stored(:unsent, key))
+  used = (texts + [tab.stored(:local, "practice")]).sum(text => text?.char_count() else 0)
   tab.store(:local, "ballast", "x".repeat(browser_room - used - 500))
 }
 
@@ -201,4 +200,71 @@ test "damaged text that's too large to be set aside can be deleted, which saves 
   wait(1m)
   expect tab.count(css(".grave")) == 0
   expect on_card(tab, "N1", ".countdown") == "29:00 left, until 09:30"
+}
+
+// How far she gets with a batch and a protocol, after the damage.
+type Progress = nothing_entered | all_saved | no_room | room_ran_out
+
+// A tab in which this key's text is damaged.
+fn after_damage(key: Str, damaged: Str, progress: Progress) -> BrowserTab {
+  tab = open_tab("/")
+  tab.click("Real bench")
+  tab.store(:unsent, key, damaged)
+  if progress is :nothing_entered { return tab }
+  if progress is :room_ran_out {
+    add_batch(tab, "N0")
+    save_copy(tab, "Liver")
+    tab.click("Bench")
+  }
+
+  if progress is not :all_saved { fill_up(tab) }
+  add_batch(tab, "N1")
+  save_copy(tab, "Kidney")
+  expect is_unsaved(tab) == (progress is not :all_saved)
+  tab
+}
+
+fn has_her_work(tab: BrowserTab) -> Bool {
+  is_stored(tab, "bench", "N1") and is_stored(tab, "protocols", "Kidney")
+}
+
+fn holds(tab: BrowserTab, damaged: Str) -> Bool {
+  tab.stored_keys(:unsent).any(key => is_stored(tab, key, damaged))
+}
+
+test "whenever damage is reported, it can be downloaded and deleted, and her work is then saved" {
+  set_time_limit(120s)
+  (key, what) = each(("bench", "batches"), ("protocols", "protocols"))
+  (damaged, progress) = ("damaged ".repeat(5000), each(Progress.all))
+  tab = after_damage(key, damaged, progress)
+  click_all(tab, ["Delete the damaged {what}", "Cancel", "Download the damaged {what}"])
+  expect holds(tab, damaged) and tab.downloads().map(file => file.text() == damaged) == [true]
+  click_all(tab, ["Delete the damaged {what}", "Delete them"])
+  expect not holds(tab, damaged) and tab.count(css(".grave")) == 0
+  expect has_her_work(tab) == (progress is not :nothing_entered)
+}
+
+test "once another tab has deleted the damaged text, her next entry saves her work" {
+  set_time_limit(120s)
+  (key, what) = each(("bench", "batches"), ("protocols", "protocols"))
+  damaged = "damaged ".repeat(5000)
+  tab = after_damage(key, damaged, :no_room)
+  click_all(open_tab("/"), ["Delete the damaged {what}", "Delete them"])
+  expect is_unsaved(tab) and tab.count(css(".grave")) == 1
+  click_all(tab, ["Practice", "Start over", "Reset practice"])
+  expect has_her_work(tab) and not holds(tab, damaged) and tab.count(css(".grave")) == 0
+}
+
+test "deleting damaged text never deletes what another tab saved while she was being asked" {
+  set_time_limit(120s)
+  progress = each(Progress.nothing_entered, Progress.no_room)
+  damaged = "damaged ".repeat(5000)
+  tab = after_damage("bench", damaged, progress)
+  tab.click("Delete the damaged batches")
+  tab.store(:local, "ballast", none)
+  add_batch(open_tab("/"), "N2")
+  tab.click("Delete them")
+  expect is_stored(tab, "bench", "N2") and not holds(tab, damaged)
+  expect tab.count(css(".grave"), showing: "are damaged") == 0
+  expect is_unsaved(tab) == (progress is :no_room)
 }
