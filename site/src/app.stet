@@ -2,6 +2,7 @@ import ./chime
 import ./navigation { Screen }
 import ./rules/bench { Bench }
 import ./rules/draft { Draft }
+import ./saving
 import ./state
 import ./views/bench_screen { BenchScreen }
 import ./views/change_dialog { ChangeDialog }
@@ -18,8 +19,9 @@ import widgets/tooltips
 
 with chime.Speaker = chime.BrowserSpeaker {}
 
-// No handler on any screen deletes a run record without asking her first.
+// No handler on any screen deletes a run record, or damaged text, without asking her first.
 claim before Bench.remove(_, _) { dialog.confirm returned true }
+claim before saving.delete_damaged(_, _) { dialog.confirm returned true }
 
 view Page() {
   // This is kept here so that going to the bench for a change doesn't lose it.

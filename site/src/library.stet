@@ -27,9 +27,12 @@ fn update<R: Owned, E>(edit_all: pure fn(edit List<Protocol>) -> R fails E) -> R
   answer
 }
 
+// This works as `state.save_again` does.
 pub fn save_again() {
-  if @saved.has_failed {
+  if @is_unsaved and not @is_unreadable {
     @saved.change(_ => {})
+  } else if @is_unsaved and not saving.has_sound_copy(:protocols) {
+    @saved.set(@protocols)
   }
 }
 

@@ -106,10 +106,13 @@ pub fn update<E>(edit_bench: pure fn(edit Bench) fails E) fails E {
   saving.catch_up()
 }
 
-// Unlike `set`, a change that does nothing won't overwrite another tab's save.
+// An empty `change` won't overwrite another tab's save, but it takes the deletion of damaged text
+// for one, and puts that text back. `set` overwrites anything, after setting aside what's damaged.
 pub fn save_again() {
-  if @saved_bench.has_failed {
+  if @is_unsaved and not @is_unreadable {
     @saved_bench.change(_ => {})
+  } else if @is_unsaved and not saving.has_sound_copy(:batches) {
+    @saved_bench.set(@saved_bench.value)
   }
 
   if @saved_practice.has_failed {

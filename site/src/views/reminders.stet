@@ -68,11 +68,11 @@ pub view Reminders() {
   if state.is_unsaved or library.is_unsaved {
     <UnsavedWork/>
     <p class="reminder grave" role="alert">
-      "This browser couldn't save the latest change. Keep the tab open, and download and delete some old records to make room."
+      "This browser couldn't save the latest change. Keep the tab open, and download and delete some old records, or anything that's reported as damaged, to make room."
     </p>
   }
-  <DamageNotice slot="bench" contents="batches" is_unreadable={state.is_unreadable}/>
-  <DamageNotice slot="protocols" contents="protocols" is_unreadable={library.is_unreadable}/>
+  <DamageNotice contents={:batches} is_unreadable={state.is_unreadable}/>
+  <DamageNotice contents={:protocols} is_unreadable={library.is_unreadable}/>
 }
 
 fn title() -> Text {
