@@ -1,0 +1,95 @@
+// Text that can't be seen is blank, wherever she enters it.
+import test_tabs { BrowserTab, css, open_tab, wait }
+import ../rules/bench { Bench }
+import ../rules/samples { add_in_osmium, any_return, change_at, monday_at }
+import ./steps {
+  bench_storing, confirm_covered, give_reason, on_card, open_record, problem, read_label, relabel,
+  withdraw,
+}
+
+import json
+
+with test_tabs
+
+const unseen = "\u{200b}"
+
+// B1 goes into osmium at 09:00.
+fn in_osmium() -> Bench {
+  var bench = Bench()
+  add_in_osmium(edit bench, "B1", monday_at(9))
+  bench.set_leaving_time(monday_at(17), monday_at(9), monday_at(24))
+  bench
+}
+
+fn findings(tab: BrowserTab) -> List<Text> {
+  open_record(tab, "EM-0001")
+  tab.texts(css(".findings li"))
+}
+
+test "a bath isn't cut short without a reason and a name that can be seen" {
+  set_time_limit(120s)
+  tab = bench_storing(json.encode(in_osmium()))
+  wait(1m)
+  tab.click("Cut short B1")
+  give_reason(tab, unseen)
+  read_label(tab, "B1")
+  expect problem(tab) == "Give a reason for cutting this bath short."
+  give_reason(tab, "Urgent{unseen}")
+  tab.click("Continue")
+  tab.type("Done by", "{unseen} ")
+  confirm_covered(tab)
+  expect problem(tab) == "Give your name or initials."
+  tab.type("Done by", "MK")
+  tab.click("No, it was exposed")
+  tab.type("What happened", unseen)
+  tab.click("Confirm and start the timer")
+  expect problem(tab) == "Write down what happened."
+  confirm_covered(tab)
+  expect findings(tab).map(text => text.replace(unseen, ""))
+    == ["Cut short, no. 3 1% osmium tetroxide, by 19 min. Reason: Urgent 2027-03-01 09:01:00, MK"]
+}
+
+test "a note, a withdrawal and a relabelling need words that can be seen" {
+  set_time_limit(120s)
+  tab = bench_storing(json.encode(in_osmium()))
+  for button in ["More for B1", "Add a note"] { tab.click(button) }
+  tab.type("Note", unseen)
+  tab.click("Add to the record")
+  expect problem(tab) == "Write down what happened."
+  tab.click("Cancel")
+  withdraw(tab, "B1", unseen)
+  expect problem(tab) == "Write down what happened."
+  tab.click("Cancel")
+  relabel(tab, "B1", "B2", operator: unseen)
+  expect problem(tab) == "Give your name or initials."
+  tab.click("Cancel")
+  expect findings(tab) == []
+}
+
+test "a protocol that's checked against nothing that can be seen is still illustrative" {
+  set_time_limit(120s)
+  tab = open_tab("/")
+  for button in ["Protocols", "Edit Rapid biopsy"] { tab.click(button) }
+  tab.type(css("input.reference"), unseen)
+  tab.click("Save protocol")
+  expect tab.texts(css("[aria-label='Rapid biopsy'] .badge")) == ["Illustrative"]
+}
+
+test "a bath that was cut short with no reason or name to be seen is still on its record" {
+  set_time_limit(120s)
+  var bench = in_osmium()
+  at = monday_at(9)
+  bench.confirm(1, 3, at, change_at(at, label: "B1", reason: "Urgent"), any_return)
+  saved = json.encode(bench).replace(`"Urgent"`, "\"{unseen}\"").replace(`"MK"`, "\"{unseen}\"")
+  tab = bench_storing(saved)
+  wait(5m)
+  expect tab.count(css(".grave")) == 0
+  tab.click("Change B1")
+  read_label(tab, "B1")
+  expect tab.value("Done by") == ""
+  tab.type("Done by", "MK")
+  confirm_covered(tab)
+  expect on_card(tab, "B1", ".place b") == "70% ethanol"
+  expect findings(tab).map(text => text.replace(unseen, "?"))
+    == ["Cut short, no. 3 1% osmium tetroxide, by 20 min. Reason: ? 2027-03-01 09:00:00, ?"]
+}
