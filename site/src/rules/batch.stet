@@ -67,6 +67,7 @@ pub type Batch {
       or is_written(@changes[i].early_reason)
   }
   claim every method { keeps_record(old self, self) }
+  claim every method { adds_nothing_blank(old self, self) }
   claim every method except [confirm] { @changes == old @changes }
   claim every method except [withdraw] { @withdrawal == old @withdrawal }
   claim every method except [relabel] { @relabellings == old @relabellings }
@@ -86,6 +87,26 @@ pub spec fn keeps_record(was: Batch, now: Batch) -> Bool {
     and every i, note in was.notes { now.notes[i] == note }
     and every i, one in was.relabellings { now.relabellings[i] == one }
     and (was.withdrawal is none or now.withdrawal == was.withdrawal)
+}
+
+// Each new entry has a name that can be seen, and so do its words, wherever it needs any.
+spec fn adds_nothing_blank(was: Batch, now: Batch) -> Bool {
+  (every i in was.changes.size..now.changes.size {
+    change = now.changes[i]
+    is_short = i > 0 and change.at - now.changes[i - 1].at < now.protocol.steps[i - 1].minutes * 60
+    not is_blank_label(change.operator)
+      and not (is_short and is_blank_label(change.early_reason))
+      and not (change.coverage is :exposed(account) and is_blank_label(account))
+  })
+    and (every i in was.notes.size..now.notes.size { can_be_read(now.notes[i]) })
+    and (if was.withdrawal is none and now.withdrawal is some(reason) { can_be_read(reason) })
+    and every i in was.relabellings.size..now.relabellings.size {
+      not is_blank_label(now.relabellings[i].operator)
+    }
+}
+
+spec fn can_be_read(remark: Remark) -> Bool {
+  not is_blank_label(remark.text) and not is_blank_label(remark.operator)
 }
 
 // After so many changes, the batch hasn't been started, is in an overnight bath, or is finished.

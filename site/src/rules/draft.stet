@@ -1,5 +1,6 @@
 // A protocol while it's being edited, when any part of it may be blank or wrong.
 import unicode
+import ./batch { is_blank_label }
 import ./protocol { BathMinutes, HandsMinutes, Protocol, Stage, Step, is_written }
 
 pub data Row {
@@ -63,6 +64,10 @@ pub fn Draft.save_to(self, edit protocols: List<Protocol>) -> Bool {
         and result == outdates(self, saved.steps)
         and saved.reference == if result { "" } else { @reference.trim() }
     }
+  }
+
+  claim if succeeds {
+    not is_blank_label(@name) and every row in @rows { not is_blank_label(row.fluid) }
   }
 
   // What's saved goes on citing the procedure that it came with only if it treats tissue the same.

@@ -1,6 +1,7 @@
 // A protocol is the list of baths that a batch goes through.
 import json { Json }
 import unicode
+import ./batch { is_blank_label }
 
 // The bench counts in whole seconds, and a Time is the seconds since the start of 1970.
 pub type Seconds = Int
@@ -50,7 +51,11 @@ pub fn Step.duration(self) -> Seconds { @minutes * minute }
 
 pub fn Step.longest_stay(self) -> Seconds? { Int(try @longest_hours) * hour }
 
-pub fn Protocol.is_illustrative(self) -> Bool { not is_written(@reference) }
+pub fn Protocol.is_illustrative(self) -> Bool {
+  claim if is_blank_label(@reference) { result }
+
+  not is_written(@reference)
+}
 
 // Whether it's checked against the procedure of this name, apart from capitals and outer spaces.
 pub fn Protocol.cites(self, procedure: Str) -> Bool {
