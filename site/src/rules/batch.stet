@@ -2,7 +2,8 @@
 // written here, and the methods here only add to the record.
 import json { Json }
 import unicode
-import ./protocol { Protocol, Seconds, Step, Time, is_written }
+import ./protocol { Protocol, Seconds, Step, Time }
+import ./typed { as_read, is_blank_label, is_more_than_spaces, is_written }
 import ./warnings { Warning }
 
 pub type Coverage = covered | exposed(account: Text)
@@ -64,7 +65,7 @@ pub type Batch {
   // No bath is short unless the record says why.
   claim every i in 1..@changes.size {
     @changes[i].at - @changes[i - 1].at >= @protocol.steps[i - 1].minutes * 60
-      or is_written(@changes[i].early_reason)
+      or is_more_than_spaces(@changes[i].early_reason)
   }
   claim every method { keeps_record(old self, self) }
   claim every method { adds_nothing_blank(old self, self) }
@@ -127,10 +128,11 @@ fn label_at(step: Int, relabellings: [Relabelling], present: Str) -> Text {
   relabellings.first_where(one => step < one.changes_before)?.from else present
 }
 
+// What every change on a record has passed, whichever version of the page saved it.
 fn is_checked(change: Change, label: Str) -> Bool {
   is_same_label(change.label_read, label)
-    and change.coverage.is_accounted_for()
-    and is_written(change.operator)
+    and not (change.coverage is :exposed(account) and not is_more_than_spaces(account))
+    and is_more_than_spaces(change.operator)
 }
 
 pub fn Coverage.is_accounted_for(self) -> Bool {
@@ -154,22 +156,6 @@ pub fn is_same_label(a: Str, b: Str) -> Bool {
 
 // The same but for capitals and the spaces at either end.
 pub fn is_spelled_alike(a: Str, b: Str) -> Bool { unicode.name_key(a) == unicode.name_key(b) }
-
-pub fn is_blank_label(label: Str) -> Bool { as_read(label).is_empty() }
-
-fn as_read(label: Str) -> Text {
-  var visible = ""
-  for char in label.chars {
-    if not is_invisible(char) { visible.push_char(char) }
-  }
-
-  unicode.name_key(unicode.words(visible).join(" "))
-}
-
-// A scanner can send control characters. Those that are white space, as a tab is, part two words.
-fn is_invisible(char: Char) -> Bool {
-  unicode.is_default_ignorable(char) or (unicode.category(char) is :control and not char.is_space())
-}
 
 pub fn Batch.new(label: Str, specimen: Str, take protocol: Protocol) -> Batch {
   Batch { label, specimen, protocol }
@@ -233,7 +219,9 @@ pub fn Batch.confirm(edit self, step: Int, change: Change) {
 pub spec fn can_confirm(batch: Batch, step: Int, change: Change) -> Bool {
   batch.is_open()
     and step == batch.changes.size
-    and is_checked(change, batch.label)
+    and is_same_label(change.label_read, batch.label)
+    and change.coverage.is_accounted_for()
+    and is_written(change.operator)
     and (step == 0 or batch.changes[step - 1].at <= change.at)
     and (step == 0
       or is_written(change.early_reason)

@@ -2,12 +2,13 @@
 import ./away { Away, Break }
 import ./batch {
   Batch, Change, Refusal, Remark, can_be_left, can_confirm, can_relabel, can_withdraw,
-  is_relabelled, is_blank_label, is_caught, is_same_label, is_spelled_alike, keeps_record,
+  is_relabelled, is_caught, is_same_label, is_spelled_alike, keeps_record,
 }
 import ./job { Job, Visit, are_distinct, are_in_order, lasts_after, time_to_stop }
 import ./leaving
 import ./plan
-import ./protocol { Protocol, Time, are_moves_for, hour, is_written }
+import ./protocol { Protocol, Time, are_moves_for, hour }
+import ./typed { is_blank_label, is_written, unless_blank }
 import ./warnings { Warning }
 
 import json { Json }
@@ -81,7 +82,7 @@ pub fn Bench.labelled(self, label: Str) -> Batch? {
 // Whoever made the latest change, who will probably make the next one too.
 pub fn Bench.last_operator(self) -> Text {
   latest = @batches.values().filter_map(batch => batch.changes.last())
-  latest.max_by(change => change.at)?.operator else ""
+  unless_blank(latest.max_by(change => change.at)?.operator else "")
 }
 
 // Returns the new batch's id.
@@ -95,14 +96,20 @@ pub fn Bench.add(edit self, label: Str, specimen: Str, protocol: Protocol) -> In
       and added.is_open()
       and added.label == label
       and added.specimen == specimen
-      and added.protocol == protocol
+      and added.protocol.name == protocol.name
+      and added.protocol.steps == protocol.steps
+      and added.protocol.reference
+        == if protocol.is_illustrative() { "" } else { protocol.reference }
   }
 
   if is_blank_label(label) { fail Refusal.needs_label }
   if @labelled(label) is not none { fail Refusal.label_in_use }
   id = @next_id
   @next_id += 1
-  @batches[id] = Batch(label, specimen, protocol)
+
+  // The record would cite a procedure that can't be seen, where it should say that there's none.
+  reference = if protocol.is_illustrative() { "" } else { protocol.reference }
+  @batches[id] = Batch(label, specimen, Protocol { ..protocol, reference })
   id
 }
 

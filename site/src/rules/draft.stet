@@ -1,7 +1,7 @@
 // A protocol while it's being edited, when any part of it may be blank or wrong.
 import unicode
-import ./batch { is_blank_label }
-import ./protocol { BathMinutes, HandsMinutes, Protocol, Stage, Step, is_written }
+import ./protocol { BathMinutes, HandsMinutes, Protocol, Stage, Step }
+import ./typed { is_blank_label, is_written }
 
 pub data Row {
   key id: Int,
@@ -94,7 +94,12 @@ pub fn Draft.save_to(self, edit protocols: List<Protocol>) -> Bool {
   }
 
   var steps = List<Step>()
-  for index, row in @rows { steps.push(row.to_step(index + 1)) }
+  for index, row in @rows {
+    invariant are_as_entered(steps, @rows[..index])
+
+    steps.push(row.to_step(index + 1))
+  }
+
   if steps.is_empty() { fail Flaw { message: "A protocol needs at least one bath." } }
 
   is_outdated = @replaces is some(was)
@@ -150,7 +155,7 @@ spec fn is_as_entered(step: Step, row: Row) -> Bool {
 }
 
 fn Row.to_step(self, number: Int) -> Step {
-  claim if succeeds { is_as_entered(result, self) }
+  claim if succeeds { is_as_entered(result, self) and not is_blank_label(@fluid) }
 
   if not is_written(@fluid) { fail Flaw { message: "Bath {number} needs a fluid." } }
   minutes = BathMinutes.of(@minutes.trim().to_int() else 0) else fail Flaw {

@@ -16,9 +16,12 @@ test "a draft needs a name of its own, and whole baths" {
   draft = Draft.copying(Protocol { ..examples.rapid(), reference: "SOP 12" })
   expect flaw_of(draft) == "" and draft.reference == ""
   expect flaw_of(Draft { ..draft, name: " " }) == "Give the protocol a name."
+  expect flaw_of(Draft { ..draft, name: "\u{200b}" }) == "Give the protocol a name."
   expect flaw_of(Draft { ..draft, name: "rapid BIOPSY " }) == "Another protocol has that name."
   expect flaw_of(Draft { ..draft, rows: [] }) == "A protocol needs at least one bath."
   expect flaw_of(Draft { ..draft, rows: [Row { id: 0 }] }) == "Bath 1 needs a fluid."
+  expect flaw_of(Draft { ..draft, rows: [Row { id: 0, fluid: "\u{200b}" }] })
+    == "Bath 1 needs a fluid."
   wrong = each("", "0", "-5", "1.5", "10081")
   expect flaw_of(Draft { ..draft, rows: [Row { id: 0, fluid: "Water", minutes: wrong }] })
     .contains("a time")

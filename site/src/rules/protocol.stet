@@ -1,7 +1,7 @@
 // A protocol is the list of baths that a batch goes through.
 import json { Json }
 import unicode
-import ./batch { is_blank_label }
+import ./typed { is_blank_label, is_written }
 
 // The bench counts in whole seconds, and a Time is the seconds since the start of 1970.
 pub type Seconds = Int
@@ -61,9 +61,6 @@ pub fn Protocol.is_illustrative(self) -> Bool {
 pub fn Protocol.cites(self, procedure: Str) -> Bool {
   not @is_illustrative() and unicode.name_key(@reference) == unicode.name_key(procedure)
 }
-
-// Whether someone has typed more than spaces.
-pub fn is_written(text: Str) -> Bool { not unicode.trim(text).is_empty() }
 
 // One change at the bench, with the bath that follows it. `is_safe` says that the batch may then be
 // left overnight, if its longest stay allows.

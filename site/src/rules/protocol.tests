@@ -26,21 +26,3 @@ test "the end of a run is a safe stop, even if the last bath isn't" {
   staining = Protocol { name: "Stain", steps: [Step { fluid: "Lead", stage: :stain, minutes: 5 }] }
   expect staining.moves().map(move => move.is_safe) == [false, true]
 }
-
-// White space, control characters, and characters that Unicode says aren't to be drawn.
-const unseen = " \t\n\u{a0}\u{3000}\u{0}\u{1d}\u{85}\u{ad}\u{200b}\u{200d}\u{202e}\u{2060}\u{3164}\u{fe0f}\u{feff}\u{e0041}"
-
-test "no mix of characters that can't be seen is written, until one that can is added" (
-  picks: List<u8>,
-  place: u8,
-) {
-  chars = unseen.chars.list()
-  var pieces = picks.map(pick => "{chars[Int(pick) % chars.size]}")
-  expect not is_written(pieces.join(""))
-  pieces.insert(Int(place) % (pieces.size + 1), each("x", "-", "é", "李"))
-  expect is_written(pieces.join(""))
-}
-
-test "text is blank just if it would be as a label" (text: Text) {
-  expect is_written(text) == not is_blank_label(text)
-}

@@ -1,3 +1,4 @@
+import json
 import messages
 import ./protocol { Protocol }
 import ./samples { change_at, short_protocol }
@@ -185,4 +186,21 @@ test "every label is on the record, even one that's given twice in a second or d
   batch.relabel("C3", "MK", 50)
   expect findings(batch).map(finding => "{finding.at} {finding.text}")
     == ["50 From B2 to C3", "200 From A1 to B2", "200 From B2 to A1", "200 From A1 to B2"]
+}
+
+test "a saved record whose words can't be seen reads back, and says all that it did" {
+  var batch = Batch("A1", "Kidney", Protocol { ..short_protocol(), name: "@", reference: "@" })
+  batch.confirm(0, Change { ..change_at(0), operator: "@", coverage: :exposed("@") })
+  batch.confirm(1, change_at(60, reason: "@"))
+  batch.confirm(2, change_at(1300, reason: "@"))
+  batch.relabel("B2", "@", 1400)
+  batch.add_note(Remark { at: 1500, operator: "@", text: "@" })
+  batch.withdraw(Remark { at: 1600, operator: "@", text: "@" })
+  seen = json.encode(batch).replace("@", "QQ").replace("Osmium", "QQ")
+
+  // A row that has an invisible character gets quotes, which aren't part of what it says.
+  said = [seen, seen.replace("QQ", "\u{200b}")].map(
+    saved => to_csv("EM-0001", json.decode<Batch>(saved)).replace("\"", "")
+  )
+  expect said[0].contains("Change begun early") and said[1] == said[0].replace("QQ", "\u{200b}")
 }

@@ -1,6 +1,7 @@
 // When she'll be away from the bench.
 import ../rules/away { Break }
 import ../rules/times
+import ../rules/typed { unless_blank }
 import ../rules/wording
 import ../state
 
@@ -59,7 +60,7 @@ view BreakDialog(on.close) {
     }
 
     now = state.exact_now()
-    (start, end, title) = (times.on_day(now, first), times.on_day(now, last), Text(@name.trim()))
+    (start, end, title) = (times.on_day(now, first), times.on_day(now, last), unless_blank(@name))
     state.update(bench => bench.add_break(start, end, title, now)) catch refusal {
       @problem = wording.of_refusal(refusal)
       return

@@ -1,10 +1,12 @@
 // Text that can't be seen is blank, wherever she enters it.
-import test_tabs { BrowserTab, css, open_tab, wait }
+import test_tabs { BrowserTab, css, open_tab, role, wait }
 import ../rules/bench { Bench }
+import ../rules/examples
+import ../rules/protocol { Protocol }
 import ../rules/samples { add_in_osmium, any_return, change_at, monday_at }
 import ./steps {
-  bench_storing, confirm_covered, give_reason, on_card, open_record, problem, read_label, relabel,
-  withdraw,
+  add_break, bench_storing, confirm_covered, give_reason, on_card, open_record, problem, read_label,
+  relabel, withdraw,
 }
 
 import json
@@ -92,4 +94,25 @@ test "a bath that was cut short with no reason or name to be seen is still on it
   expect on_card(tab, "B1", ".place b") == "70% ethanol"
   expect findings(tab).map(text => text.replace(unseen, "?"))
     == ["Cut short, no. 3 1% osmium tetroxide, by 20 min. Reason: ? 2027-03-01 09:00:00, ?"]
+}
+
+test "a saved protocol with such text opens, and a new batch's record calls it illustrative" {
+  set_time_limit(120s)
+  var saved = Protocol { ..examples.rapid(), name: unseen, reference: unseen }
+  saved.steps[0].note = unseen
+  saved.steps[1].fluid = unseen
+  tab = open_tab("/")
+  tab.click("Real bench")
+  tab.store(:unsent, "protocols", json.encode<List<Protocol>>([saved]))
+  steps.leave_at(tab, "17:00")
+  tab.click(role(:button, "Add a batch"))
+  tab.type("Vial label", "B1")
+  tab.type("Specimen", unseen)
+  tab.click("Put it on the bench")
+  expect tab.texts(css(".next .eyebrow, .next .note, .grave")) == ["B1 is due now"]
+  add_break(tab, "12:00", "13:00", name: unseen)
+  expect tab.is_visible("Remove a break (12:00 to 13:00)")
+  open_record(tab, "EM-0001")
+  particulars = tab.texts(css(".sheet dd"))
+  expect particulars[1] == "—" and particulars[4] == "Nothing: illustrative protocol"
 }

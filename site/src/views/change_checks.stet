@@ -1,8 +1,9 @@
 // What has to be settled before a vial is opened: its label, its time, and the stretch ahead.
-import ../rules/batch { Batch, is_blank_label, is_same_label }
+import ../rules/batch { Batch, is_same_label }
 import ../rules/job { Job }
-import ../rules/protocol { Time, is_written }
+import ../rules/protocol { Time }
 import ../rules/times
+import ../rules/typed { is_blank_label, is_written }
 import ../rules/warnings { Warning, are_accepted }
 import ../rules/wording
 import ../state

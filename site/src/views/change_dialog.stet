@@ -2,6 +2,7 @@
 // confirmation comes once the new fluid is in.
 import ../rules/batch { Batch, Change, Coverage, is_same_label }
 import ../rules/times
+import ../rules/typed { is_written }
 import ../rules/wording
 import ../state { Changing }
 import ./change_checks { Checked, Checks, WarningList }
@@ -173,7 +174,7 @@ view Instructions(batch: Batch) {
         } else {
           <p>"Move the tissue into " <b>{next.fluid}</b> ", without letting it dry."</p>
         }
-        if next.note != "" { <p class="note"><Icon name={icons.info}/>{next.note}</p> }
+        if is_written(next.note) { <p class="note"><Icon name={icons.info}/>{next.note}</p> }
       }
     }
   </div>

@@ -1,5 +1,6 @@
 import ../library
 import ../rules/times
+import ../rules/typed { unless_blank }
 import ../rules/wording
 import ../state
 import ./route { Route }
@@ -21,7 +22,7 @@ pub view NewBatchDialog(on.close) {
       return
     }
 
-    (on_vial, tissue) = (Text(@label.trim()), Text(@specimen.trim()))
+    (on_vial, tissue) = (Text(@label.trim()), unless_blank(@specimen))
     state.update(bench => _ = bench.add(on_vial, tissue, protocol)) catch refusal {
       @problem = wording.of_refusal(refusal)
       return

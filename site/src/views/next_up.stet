@@ -2,6 +2,7 @@
 import ../rules/batch { Batch }
 import ../rules/job { Visit }
 import ../rules/times
+import ../rules/typed { is_written }
 import ../rules/wording
 import ../state
 import ./overstay { PresentOverstay }
@@ -44,7 +45,7 @@ view NextChange(visit: Visit, batch: Batch) {
         "{if batch.specimen == "" { "Now" } else { ", now" }} in {bath.fluid}"
       }
     </p>
-    if batch.next_bath() is some(bath) and bath.note != "" {
+    if batch.next_bath() is some(bath) and is_written(bath.note) {
       <p class="note"><Icon name={icons.info}/>{bath.note}</p>
     }
     <PresentOverstay id={visit.batch_id}/>
