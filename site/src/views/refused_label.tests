@@ -1,7 +1,8 @@
 // Each scan is read by itself, even if the label before it was refused.
 import test_tabs { BrowserTab, css, open_tab, role, wait }
 import ./steps {
-  add_batch, confirm_covered, give_reason, on_card, open_record, problem, real_bench_with, scan,
+  add_batch, confirm_covered, give_reason, leave_at, on_card, open_record, problem, real_bench_with,
+  scan, state_of,
 }
 
 with test_tabs
@@ -29,7 +30,9 @@ fn two_vials(
 
 fn has_passed(tab: BrowserTab) -> Bool { tab.is_visible("Did the tissue stay covered?") }
 
-fn label_shown(tab: BrowserTab) -> Text { tab.value(css("input.vial-label")) }
+fn label_field() -> Text { css("input.vial-label") }
+
+fn label_shown(tab: BrowserTab) -> Text { tab.value(label_field()) }
 
 test "the right vial passes after wrong ones" {
   set_time_limit(120s)
@@ -160,4 +163,118 @@ test "a vial is relabelled with the label that was scanned last" {
   expect problem(tab) == in_use
   scan(tab, "S27 0500")
   expect_one_relabelling(tab)
+}
+
+// Each place in Practice that refuses a label, or holds it up.
+type Place = changing | adding | adding_without_protocols | relabelling | relabelling_unnamed
+
+// The field that comes after the label's.
+fn next_field() -> Text { css("dialog input:not(.vial-label, [type=checkbox])") }
+
+// She has filled in other fields and ticks, which no scan may disturb.
+fn open_at(place: Place) -> BrowserTab {
+  tab = open_tab("/")
+  match place {
+    :changing => {
+      leave_at(tab, "10:40")
+      tab.click("Cut short H23")
+      tab.click(css(".warnings label", showing: "H23 wouldn't"))
+    }
+    :adding => {
+      tab.click(role(:button, "Add a batch"))
+      tab.type("Protocol", "Rapid biopsy (illustrative)")
+    }
+    :adding_without_protocols => {
+      tab.store(:unsent, "protocols", "[]")
+      tab.click(role(:button, "Add a batch"))
+    }
+    :relabelling | :relabelling_unnamed => begin_relabelling(tab, "H23")
+  }
+
+  if place is not :relabelling_unnamed { tab.type(next_field(), "Hers") }
+  tab
+}
+
+// Some of these would be taken if they were joined, and others refused in other words.
+fn refused_at(place: Place) -> List<Text> {
+  match place {
+    :changing => ["K41", "H2", "3", "é 7"]
+    :adding | :relabelling => ["K41", "n17 ", "H23", "\u{200b}"]
+    :adding_without_protocols | :relabelling_unnamed => ["K41", "H23", "1", "é 7"]
+  }
+}
+
+// How a label is sent, and how she then comes back to its field, if she has left it.
+type Way =
+  | enter
+  | button
+  | enter_in_next_field
+  | back_by_key
+  | back_by_click
+  | back_by_click_on_text
+
+fn send(tab: BrowserTab, label: Str, way: Way) {
+  tab.type(label_field(), label)
+  match way {
+    :button => tab.click(css("dialog .primary"))
+    :enter_in_next_field => tab.press_in(next_field(), "enter")
+    else => tab.press("enter")
+  }
+
+  if way is :enter | :button | :enter_in_next_field { return }
+  tab.click(next_field())
+  if way is :back_by_key {
+    tab.press("shift+tab")
+  } else {
+    tab.point_at(label_field(), if way is :back_by_click { 200.0 } else { 26.0 }, 18.0)
+    tab.pointer_down()
+    tab.pointer_up()
+  }
+}
+
+test "whatever was refused, and however, the next scan does just what it would in an empty field" {
+  set_time_limit(300s)
+  place = each(Place.all)
+  tab = open_at(place)
+  labels = refused_at(place)
+  var alone = Map<Text, (Text, Text?)>()
+  for label in labels {
+    tab.type(label_field(), "")
+    scan(tab, label)
+    expect problem(tab) != "" and label_shown(tab) == label
+    alone[label] = state_of(tab)
+  }
+
+  for way in Way.all {
+    for index, first in labels {
+      send(tab, first, way)
+      expect state_of(tab) == alone[first]
+      second = labels[(index + Int(way)) % labels.size]
+      scan(tab, second)
+      expect state_of(tab) == alone[second]
+    }
+  }
+}
+
+test "in each place, she can correct a refused label once she has moved the cursor in it" {
+  set_time_limit(120s)
+  tab = open_at(each(Place.all))
+  for (keys, corrected) in [
+    ("2", "2"),
+    ("end backspace 2", "K42"),
+    ("home delete 2", "241"),
+    ("right left 2", "K421"),
+  ] {
+    send(tab, "K41", :button)
+    for key in keys.words() { tab.press(key) }
+    expect label_shown(tab) == corrected
+  }
+
+  // A click moves the cursor too, and a label that she has begun to correct is left as she has it.
+  send(tab, "K41", :enter)
+  tab.click(label_field())
+  tab.press("2")
+  for field in [next_field(), label_field()] { tab.click(field) }
+  tab.press("3")
+  expect label_shown(tab) == "K4123"
 }

@@ -1,6 +1,8 @@
 // A barcode scanner is a keyboard, and she may scan a vial again at any point in a change.
 import test_tabs { BrowserTab, css, open_tab, wait }
-import ./steps { add_batch, give_reason, leave_at, on_card, open_record, real_bench_with, scan }
+import ./steps {
+  add_batch, give_reason, leave_at, on_card, open_record, real_bench_with, scan, state_of,
+}
 
 with test_tabs
 
@@ -30,9 +32,6 @@ fn odd_labels() -> List<Text> {
   keys: List<Text> = ["", "é", " ", "\t"]
   keys.flat_map(first => keys.map(second => "S{first}{second}"))
 }
-
-// All that shows, with each field's text and each tick, and what has been saved.
-fn state_of(tab: BrowserTab) -> (Text, Text?) { (tab.screen(), tab.stored(:local, "practice")) }
 
 fn expect_no_effect(tab: BrowserTab, labels: [Text]) {
   was = state_of(tab)

@@ -65,6 +65,9 @@ pub fn on_card(tab: BrowserTab, label: Str, part: Str) -> Text {
 
 pub fn problem(tab: BrowserTab) -> Text { tab.texts(css(".problem")).join(" | ") }
 
+// All that shows, with each field's text and each tick, and what Practice has saved.
+pub fn state_of(tab: BrowserTab) -> (Text, Text?) { (tab.screen(), tab.stored(:local, "practice")) }
+
 pub fn add_batch(tab: BrowserTab, label: Str, protocol: Str = "Rapid biopsy (illustrative)") {
   tab.click(role(:button, "Add a batch"))
   tab.type("Vial label", label)
