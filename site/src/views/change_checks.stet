@@ -7,6 +7,7 @@ import ../rules/typed { is_blank_label, is_written }
 import ../rules/warnings { Warning, are_accepted }
 import ../rules/wording
 import ../state
+import ./label_field { LabelField, await_next_scan }
 
 import icons { Icon }
 
@@ -33,8 +34,14 @@ pub view Checks(id: Int, batch: Batch, on.pass: Checked, on.cancel) {
     began = state.exact_now()
     @problem = first_problem() else ""
     if @problem != "" {
-      // A label that has passed is left alone by further scans, and Tab goes on as from its field.
-      if is_same_label(@label_read, batch.label) { Window.focus("label-hint") }
+      if is_same_label(@label_read, batch.label) {
+        // A label that has passed is left alone by further scans, and Tab goes on as from its
+        // field.
+        Window.focus("label-hint")
+      } else {
+        await_next_scan()
+      }
+
       Window.scroll_into_view("check-problem")
       return
     }
@@ -46,13 +53,7 @@ pub view Checks(id: Int, batch: Batch, on.pass: Checked, on.cancel) {
   <form on.submit={check()} on.input={@problem = ""}>
     <label>
       "Label on the vial"
-      <input
-        class="vial-label reading"
-        autofocus
-        autocomplete="off"
-        spellcheck="false"
-        value={edit @label_read}
-      />
+      <LabelField class="reading" label={edit @label_read}/>
       <small id="label-hint" tabindex="-1">
         "Type or scan it from the vial in your hand, and not from the screen."
       </small>

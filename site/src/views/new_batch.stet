@@ -3,6 +3,7 @@ import ../rules/times
 import ../rules/typed { unless_blank }
 import ../rules/wording
 import ../state
+import ./label_field { LabelField, await_next_scan }
 import ./route { Route }
 import ./unsaved_work { UnsavedWork }
 
@@ -19,12 +20,14 @@ pub view NewBatchDialog(on.close) {
   fn add() {
     protocol = @chosen else {
       @problem = "Choose a protocol. You can write one under Protocols."
+      await_next_scan()
       return
     }
 
     (on_vial, tissue) = (Text(@label.trim()), unless_blank(@specimen))
     state.update(bench => _ = bench.add(on_vial, tissue, protocol)) catch refusal {
       @problem = wording.of_refusal(refusal)
+      await_next_scan()
       return
     }
 
@@ -37,13 +40,7 @@ pub view NewBatchDialog(on.close) {
       <h2>"Add a batch"</h2>
       <label>
         "Vial label"
-        <input
-          class="vial-label"
-          autofocus
-          autocomplete="off"
-          spellcheck="false"
-          value={edit @label}
-        />
+        <LabelField label={edit @label}/>
       </label>
       <label>"Specimen" <input autocomplete="off" value={edit @specimen}/></label>
       <label>

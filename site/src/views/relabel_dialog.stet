@@ -1,6 +1,7 @@
 // Asks for the label that's now on a batch's vial.
 import ../rules/wording
 import ../state
+import ./label_field { LabelField, await_next_scan }
 import ./unsaved_work { UnsavedWork }
 
 import widgets/dialog
@@ -18,6 +19,7 @@ pub view RelabelDialog(id: Int, label: Str, on.close) {
     (on_vial, name) = (Text(@new_label.trim()), Text(@operator.trim()))
     state.update(bench => bench.relabel(batch_id, on_vial, name, at)) catch refusal {
       @problem = wording.of_refusal(refusal)
+      await_next_scan()
       return
     }
 
@@ -34,13 +36,7 @@ pub view RelabelDialog(id: Int, label: Str, on.close) {
       </p>
       <label>
         "New label"
-        <input
-          class="vial-label"
-          autofocus
-          autocomplete="off"
-          spellcheck="false"
-          value={edit @new_label}
-        />
+        <LabelField label={edit @new_label}/>
       </label>
       <label>"Relabelled by" <input autocomplete="off" value={edit @operator}/></label>
       if @problem != "" { <p class="problem" role="alert">{@problem}</p> }
