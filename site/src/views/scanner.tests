@@ -128,3 +128,21 @@ test "moving the focus doesn't scroll what's still owed off a small screen" {
   shown = tab.bounding_box(css(".problem"))
   expect 0.0 < shown.y and shown.y + shown.height < 500.0
 }
+
+test "scanning a new batch's label twice adds one batch" {
+  set_time_limit(120s)
+  tab = open_tab("/")
+  tab.click("Add a batch")
+  for _ in 0..2 { scan(tab, "S27 0500") }
+  expect tab.texts(css(".batch h3 .vial-label")) == ["K41", "N17", "L08", "H23", "S27 0500"]
+}
+
+test "a scan on the button that sends a refused label adds no batch" {
+  set_time_limit(120s)
+  tab = open_tab("/")
+  tab.click("Add a batch")
+  scan(tab, "K41")
+  tab.focus("Put it on the bench")
+  scan(tab, "S27 0500")
+  expect tab.texts(css(".batch h3 .vial-label")) == ["K41", "N17", "L08", "H23"]
+}
