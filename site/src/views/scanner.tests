@@ -146,3 +146,35 @@ test "a scan on the button that sends a refused label adds no batch" {
   scan(tab, "S27 0500")
   expect tab.texts(css(".batch h3 .vial-label")) == ["K41", "N17", "L08", "H23"]
 }
+
+// The focus goes back to one of these when a dialog that reads a label closes.
+test "a scan works no button that leads to a label's field, though her own keys do" {
+  set_time_limit(120s)
+  tab = open_tab("/")
+  tab.click("+10 min")
+  opener = each("Add a batch", "Change K41", "Cut short H23", "More for K41", "next")
+  tab.focus(if opener == "next" { css(".next .primary") } else { opener })
+  expect_no_effect(tab, odd_labels() + ["S27 K41"])
+  tab.press("enter")
+  if opener == "More for K41" {
+    for key in ["r", "enter"] { tab.press(key) }
+  }
+
+  expect tab.is_focused(css("dialog input.vial-label"))
+}
+
+test "a scan works no tick or button beside a label that was refused" {
+  set_time_limit(180s)
+  tab = open_tab("/")
+  for button in each("Cut short H23", "Add a batch", "More for H23,Relabel").split(',') {
+    tab.click(button)
+  }
+
+  scan(tab, "K41")
+  controls = tab.texts(css("dialog button, .warnings label"))
+  expect controls.size >= 2
+  for control in controls {
+    tab.focus(control)
+    expect_no_effect(tab, odd_labels() + ["S27 H23"])
+  }
+}
