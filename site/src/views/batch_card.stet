@@ -7,6 +7,7 @@ import ./batch_menu { BatchMenu }
 import ./countdown { Countdown }
 import ./overstay { OverstayNotice }
 import ./route { Route }
+import ./scanner
 import ./vial { Vial }
 
 import icons { Icon }
@@ -47,6 +48,7 @@ pub view BatchCard(outlook: Outlook) {
         <button
           aria-label="{@verb} {@batch.label}"
           on.click={state.begin_change(outlook.id, @batch.changes.size)}
+          on.keydown={scanner.ignore_scans(event)}
         >
           {@verb}
         </button>

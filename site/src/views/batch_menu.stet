@@ -5,6 +5,7 @@ import ../rules/times
 import ../state
 import ./relabel_dialog { RelabelDialog }
 import ./remark_dialog { Purpose, RemarkDialog }
+import ./scanner
 
 import icons { Icon }
 import widgets/menus
@@ -13,7 +14,11 @@ pub view BatchMenu(outlook: Outlook) {
   var writing: Purpose? = none
   var is_relabelling = false
 
-  <menus.Menu class="ghost icon" aria-label="More for {outlook.batch.label}">
+  <menus.Menu
+    class="ghost icon"
+    aria-label="More for {outlook.batch.label}"
+    on.keydown={scanner.ignore_scans(event)}
+  >
     view label() { <Icon name={icons.ellipsis}/> }
     <menus.MenuItem on.click={set_resting(outlook.id, not outlook.is_resting)}>
       if outlook.is_resting {

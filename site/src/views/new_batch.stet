@@ -5,6 +5,7 @@ import ../rules/wording
 import ../state
 import ./label_field { LabelField, await_next_scan }
 import ./route { Route }
+import ./scanner
 import ./unsaved_work { UnsavedWork }
 
 import widgets/dialog
@@ -34,7 +35,11 @@ pub view NewBatchDialog(on.close) {
     on.close()
   }
 
-  <dialog.AlertDialog aria-label="Add a batch" on.close={on.close()}>
+  <dialog.AlertDialog
+    aria-label="Add a batch"
+    on.close={on.close()}
+    on.keydown={scanner.ignore_scans(event)}
+  >
     <UnsavedWork/>
     <form on.submit={add()} on.input={@problem = ""}>
       <h2>"Add a batch"</h2>

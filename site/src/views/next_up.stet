@@ -6,6 +6,7 @@ import ../rules/typed { is_written }
 import ../rules/wording
 import ../state
 import ./overstay { PresentOverstay }
+import ./scanner
 import ./vial { Vial }
 
 import icons { Icon }
@@ -64,6 +65,7 @@ view NextChange(visit: Visit, batch: Batch) {
       class="primary"
       disabled={not @is_due}
       on.click={state.begin_change(visit.batch_id, visit.step)}
+      on.keydown={scanner.ignore_scans(event)}
     >
       "Begin the change"
     </button>

@@ -2,6 +2,7 @@
 import ../rules/wording
 import ../state
 import ./label_field { LabelField, await_next_scan }
+import ./scanner
 import ./unsaved_work { UnsavedWork }
 
 import widgets/dialog
@@ -27,7 +28,11 @@ pub view RelabelDialog(id: Int, label: Str, on.close) {
     on.close()
   }
 
-  <dialog.AlertDialog aria-label="Relabel {label}" on.close={on.close()}>
+  <dialog.AlertDialog
+    aria-label="Relabel {label}"
+    on.close={on.close()}
+    on.keydown={scanner.ignore_scans(event)}
+  >
     <UnsavedWork/>
     <form on.submit={relabel()} on.input={@problem = ""}>
       <h2>"Relabel {label}"</h2>

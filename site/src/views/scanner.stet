@@ -8,6 +8,7 @@ const longest_gap_ms = 1000.0
 var scanned_at: F64? = none
 
 // Stops a scan from working any control. In a text field it can't be told from her typing.
+// A button that opens a dialog needs this too, or the rest of the scan would be typed into that.
 pub fn ignore_scans(pressed: KeyEvent) {
   if pressed.in_text_field { return }
   is_under_way = @scanned_at is some(at) and pressed.time_stamp - at < longest_gap_ms
