@@ -126,6 +126,7 @@ test "clashes with two batches need a tick each" {
 }
 
 test "a warning that arises while she dawdles has to be accepted too" {
+  set_time_limit(120s)
   tab = open_tab("/")
   wait(45s)
   make_change(tab, "K41")
