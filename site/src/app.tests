@@ -1,8 +1,27 @@
-import ./views/steps { add_batch, give_reason, on_card, open_record, read_label, real_bench_with }
+import ./views/steps {
+  add_batch, give_reason, on_card, open_record, problem, read_label, real_bench_with,
+}
 
 import test_tabs { css, open_blank_tab, open_tab }
 
 with test_tabs
+
+test "the example in README.md runs as it's shown" {
+  set_time_limit(120s)
+  tab = open_tab("/")
+  expect tab.texts(css(".clock")) == ["10:30:00"]
+  for button in ["Pause", "Skip to next change", "Begin the change"] { tab.click(button) }
+  expect tab.texts(css("dialog h2 .vial-label")) == ["K41"]
+  read_label(tab, "N17")
+  expect problem(tab) == "Wrong vial. That's N17, another batch on the bench. Put it back."
+  read_label(tab, "K41")
+  expect tab.value("Done by") == "Trainee"
+  tab.click("Yes, throughout")
+  tab.click("Confirm and start the timer")
+  expect on_card(tab, "K41", ".place b") == "Water rinse 1"
+  expect on_card(tab, "K41", ".countdown") == "10:00 left, until 10:40"
+  expect on_card(tab, "K41", ".where") == "2:1 resin and solvent by 14:37"
+}
 
 test "every screen fits a phone, even with a long label" {
   set_time_limit(120s)

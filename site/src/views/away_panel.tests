@@ -1,9 +1,12 @@
 import test_tabs { BrowserTab, css, open_blank_tab, open_tab, wait }
 import ../rules/bench { Bench }
-import ../rules/samples { add_in_osmium, into_ethanol, into_osmium, into_rinse, monday_at }
+import ../rules/protocol { minute }
+import ../rules/samples {
+  add_in_osmium, friday_at, into_ethanol, into_osmium, into_rinse, monday_at,
+}
 import ./steps {
-  add_break, bench_storing, come_back, confirm_covered, give_reason, leave_at, on_card, open_record,
-  problem, read_label, real_bench_with, standard_bench,
+  add_break, bench_storing, come_back, confirm_covered, due_out_of_ethanol, give_reason, leave_at,
+  on_card, open_record, problem, read_label, real_bench_with, standard_bench,
 }
 
 import json
@@ -28,6 +31,16 @@ test "a break is refused unless it ends after its start and after now" {
   }
 
   expect breaks(tab) == []
+}
+
+test "a break after midnight can be entered only once it's that day" {
+  set_time_limit(120s)
+  tab = due_out_of_ethanol("23:59", now: friday_at(23) + 55 * minute)
+  add_break(tab, "00:10", "00:40")
+  expect problem(tab) == "That break is already over."
+  wait(6m)
+  tab.click("Add the break")
+  expect breaks(tab) == ["00:10 to 00:40"]
 }
 
 test "a break outlasts a reload, belongs to one bench, and is gone the next day" {
@@ -119,6 +132,21 @@ test "a break that a stretch runs into needs a tick, which stays on the record" 
   tab.reload()
   open_record(tab, "EM-0001")
   expect tab.texts(css(".findings b, .findings p")) == ["Warning accepted, no. 10", warning]
+}
+
+test "a ticked warning that lapses before the label is read isn't recorded" {
+  set_time_limit(120s)
+  tab = due_out_of_ethanol("17:00")
+  add_break(tab, "08:30", "09:01", name: "Meeting")
+  tab.click("Change B1")
+  tab.click("This vial would need changing at 09:00, during Meeting (08:30 to 09:01).")
+  wait(70s)
+  expect tab.count(css(".warnings")) == 0
+  read_label(tab, "B1")
+  confirm_covered(tab)
+  expect on_card(tab, "B1", ".place b") == "90% ethanol"
+  open_record(tab, "EM-0001")
+  expect tab.count(css(".findings li")) == 0 and tab.is_visible("None recorded.")
 }
 
 test "cutting a bath short needs a tick as well as a reason, if it moves a change into a break" {

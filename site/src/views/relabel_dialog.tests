@@ -2,8 +2,8 @@ import test_tabs { BrowserTab, css, open_tab, wait }
 import ../rules/protocol { minute }
 import ../rules/samples { into_osmium, monday_at }
 import ./steps {
-  add_batch, confirm_covered, on_card, open_record, problem, read_label, real_bench_with, relabel,
-  standard_bench, withdraw,
+  add_batch, confirm_covered, due_out_of_ethanol, on_card, open_record, problem, read_label,
+  real_bench_with, relabel, standard_bench, withdraw,
 }
 
 with test_tabs
@@ -113,6 +113,29 @@ test "a refused relabelling says why, and adds nothing to the record" {
   open_record(tab, "EM-0001")
   expect tab.texts(css(".findings p")) == ["From bx7 to BX7", "Vial broke"]
   expect not tab.is_visible("Relabel")
+}
+
+test "a label that differs only by an invisible character is a new one" {
+  set_time_limit(120s)
+  tab = real_bench_with("bx7")
+  relabel(tab, "bx7", "bx7\u{200b}")
+  open_record(tab, "EM-0001")
+  expect tab.texts(css(".findings li"))
+    == ["Relabelled From bx7 to bx7\u{200b} 2027-03-01 09:00:00, MK"]
+}
+
+test "a label that has been given up is free at once, and then stands for the new batch" {
+  set_time_limit(120s)
+  tab = due_out_of_ethanol("17:00")
+  relabel(tab, "B1", "S1")
+  add_batch(tab, "B1")
+  expect tab.texts(css(".batch h3 .vial-label")) == ["S1", "B1"]
+  tab.click("Change S1")
+  read_label(tab, "B1")
+  expect problem(tab) == "Wrong vial. That's B1, another batch on the bench. Put it back."
+  for button in ["Not now", "Start B1"] { tab.click(button) }
+  read_label(tab, "B1")
+  expect tab.is_visible("Did the tissue stay covered?")
 }
 
 test "a batch can be relabelled before it's started" {

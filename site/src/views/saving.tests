@@ -268,3 +268,16 @@ test "deleting damaged text never deletes what another tab saved while she was b
   expect tab.count(css(".grave"), showing: "are damaged") == 0
   expect is_unsaved(tab) == (progress is :no_room)
 }
+
+test "a second damaged text is offered until it's set aside, and then the first is again" {
+  set_time_limit(120s)
+  tab = bench_storing("first damaged")
+  add_batch(tab, "N1")
+  tab.store(:unsent, "bench", "second damaged")
+  tab.reload()
+  tab.click("Download the damaged batches")
+  add_batch(tab, "N2")
+  expect tab.texts(css(".batch h3 .vial-label")) == ["N2"]
+  tab.click("Download the damaged batches")
+  expect tab.downloads().map(file => file.text()) == ["second damaged", "first damaged"]
+}

@@ -2,7 +2,7 @@
 import test_tabs { BrowserTab, css, open_tab, role, wait }
 import ../rules/bench { Bench }
 import ../rules/protocol { Time, hour }
-import ../rules/samples { add_standard, monday_at }
+import ../rules/samples { add_standard, friday_at, into_ethanol, monday_at, thursday_at }
 
 import json
 
@@ -112,6 +112,11 @@ pub fn standard_bench(now: Time, leaving: Str, batches: [(Str, Int, Time)]) -> B
   tab = bench_storing(json.encode(saved))
   leave_at(tab, leaving)
   tab
+}
+
+// The real bench on Friday 2027-03-05. MK put B1 into 70% ethanol at 14:00 the day before.
+pub fn due_out_of_ethanol(leaving: Str, now: Time = friday_at(9)) -> BrowserTab {
+  standard_bench(now, leaving, [("B1", into_ethanol, thursday_at(14))])
 }
 
 pub fn withdraw(tab: BrowserTab, label: Str, reason: Str) {

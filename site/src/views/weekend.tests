@@ -1,9 +1,9 @@
 // Friday 2027-03-05, when Standard epoxy's 2:1 resin won't last until Monday.
 import test_tabs { BrowserTab, css, open_tab, wait }
-import ../rules/samples { friday_at, into_ethanol, into_resin, into_rinse, thursday_at }
+import ../rules/samples { friday_at, into_resin, into_rinse, thursday_at }
 import ./steps {
-  add_batch, come_back, leave_at, confirm_covered, make_change, on_card, open_record, problem,
-  read_label, standard_bench, withdraw,
+  add_batch, come_back, leave_at, confirm_covered, due_out_of_ethanol, make_change, on_card,
+  open_record, problem, read_label, standard_bench, withdraw,
 }
 
 with test_tabs
@@ -30,10 +30,6 @@ test "a bath that ends after its longest stay is a deviation, with no reason or 
 
   expect tab.texts(css(".findings b, .findings p")) == shown
   expect tab.downloads()[0].text().replace("\"", "").lines()[29..].join("|") == rows.join("|")
-}
-
-fn due_out_of_ethanol(leaving: Str) -> BrowserTab {
-  standard_bench(friday_at(9), leaving, [("B1", into_ethanol, thursday_at(14))])
 }
 
 test "a batch goes into a bath that won't last only on its way to a safe stop" {
@@ -147,6 +143,26 @@ test "a stretch that would leave its batch in a bath that won't last needs a tic
   come_back(tab, "2027-03-06", "09:00")
   open_record(tab, "EM-0001")
   expect tab.texts(css(".findings p")) == [warning]
+}
+
+test "a change is judged by the return that stands when she confirms it" {
+  set_time_limit(120s)
+  tab = due_out_of_ethanol("16:30")
+  come_back(tab, "2027-03-06", "09:00")
+  tab.click("Change B1")
+  expect tab.count(css(".warnings")) == 0
+  read_label(tab, "B1")
+  come_back(open_tab("/"), "2027-03-08", "08:00")
+  wait(1s)
+  confirm_covered(tab)
+  expect problem(tab) == "Tick each warning to go ahead in spite of it."
+  warning = "B1 would be left in a bath that won't last. Its longest stay runs out at Sat 11:34, "
+    + "but is needed until an hour after the return at Mon 08:00."
+  expect tab.texts(css(".warnings label")) == [warning]
+  tab.click(warning)
+  confirm_covered(tab)
+  open_record(tab, "EM-0001")
+  expect tab.texts(css(".findings b, .findings p")) == ["Warning accepted, no. 10", warning]
 }
 
 test "a stretch that would cost another batch its safe stop names it" {
