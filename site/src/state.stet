@@ -5,13 +5,11 @@ import ./rules/bench { Bench }
 import ./rules/leaving
 import ./rules/outlook
 import ./rules/practice_clock { Speed }
-import ./rules/practice_day { Practice }
 import ./rules/protocol { Time }
 import ./rules/times
 import ./rules/wording
 import ./saving
 
-import storage
 import widgets/toasts
 
 // The change that the technician is being guided through.
@@ -20,20 +18,12 @@ pub data Changing { id: Int, step: Int }
 pub var changing: Changing? = none
 pub var is_practice = starts_in_practice()
 var real_ms: Int = Clock.now().ms()
-var first_practice = new_practice()
 
-live saved_bench = storage.slot("bench", Bench(), area: :unsent, shows_notice: false)
-live saved_practice = storage.slot("practice", @first_practice)
-
-pub live clock = @saved_practice.value.clock
+pub live clock = saving.practice.clock
 pub live real_now: Time = @real_ms.floor_div(1000)
 pub live now: Time = if @is_practice { @clock.read(@real_ms) } else { @real_now }
 
-pub live current: Bench = if @is_practice {
-  @saved_practice.value.bench
-} else {
-  @saved_bench.value
-}
+pub live current: Bench = if @is_practice { saving.practice.bench } else { saving.real_bench }
 
 pub live offered_leaving_time: Time? = if @current.leaves_at is some(at) and at < @now {
   leaving.offer(at, @now)
@@ -62,10 +52,7 @@ pub live stranded = @outlooks.filter(one => one.stop is :stranded(_)).map(one =>
 
 // The first real change that can't be put off, which practice mustn't hide.
 pub live owed_on_real_bench =
-  @saved_bench.value.jobs(@real_now).filter(job => job.is_mid_stretch()).min_by(job => job.due)
-
-pub live is_unsaved = @saved_bench.has_failed
-pub live is_unreadable = @saved_bench.is_unreadable
+  saving.real_bench.jobs(@real_now).filter(job => job.is_mid_stretch()).min_by(job => job.due)
 
 // Ticks only refresh the screen. If a browser holds them back, no time is lost.
 task follow_clock {
@@ -82,11 +69,6 @@ task catch_up_when_shown {
   }
 }
 
-// Until it's saved, a reload would start the practice morning again.
-task keep_first_practice {
-  if @saved_practice.found is none { @saved_practice.set(@first_practice) }
-}
-
 fn read_clock() { @real_ms = Clock.now().ms() }
 
 // The time at this very moment, for the record, and not as of the last tick.
@@ -97,26 +79,10 @@ pub fn exact_now() -> Time {
 
 pub fn update<E>(edit_bench: pure fn(edit Bench) fails E) fails E {
   if @is_practice {
-    @saved_practice.change(practice => edit_bench(edit practice.bench))
+    saving.change_practice_bench(bench => edit_bench(edit bench))
     slow_for_next_change()
   } else {
-    @saved_bench.change(saved => edit_bench(edit saved))
-  }
-
-  saving.catch_up()
-}
-
-// An empty `change` won't overwrite another tab's save, but it takes the deletion of damaged text
-// for one, and puts that text back. `set` overwrites anything, after setting aside what's damaged.
-pub fn save_again() {
-  if @is_unsaved and not @is_unreadable {
-    @saved_bench.change(_ => {})
-  } else if @is_unsaved and not saving.has_sound_copy(:batches) {
-    @saved_bench.set(@saved_bench.value)
-  }
-
-  if @saved_practice.has_failed {
-    @saved_practice.change(_ => {})
+    saving.change_real_bench(bench => edit_bench(edit bench))
   }
 }
 
@@ -163,14 +129,13 @@ pub fn set_speed(speed: Speed) {
 pub fn skip_to(at: Time) {
   read_clock()
   moment_ms = @real_ms
-  @saved_practice.change(practice => practice.clock = practice.clock.skipped_to(moment_ms, at))
+  saving.change_practice_clock(saved => saved.skipped_to(moment_ms, at))
   slow_for_next_change()
 }
 
 pub fn restart_practice() {
   read_clock()
-  @saved_practice.set(new_practice())
-  saving.catch_up()
+  saving.restart_practice()
 }
 
 fn slow_for_next_change() {
@@ -186,13 +151,5 @@ fn next_event() -> Time? {
 fn pace(speed: Speed, slows_at: Time?) {
   read_clock()
   moment_ms = @real_ms
-  @saved_practice.change(
-    practice => practice.clock = practice.clock.paced(moment_ms, speed, slows_at)
-  )
-}
-
-fn new_practice() -> Practice {
-  moment = Clock.now()
-  start = times.on_day(moment.seconds(), times.o_clock(10, minutes: 30))
-  Practice(start, times.on_day(start, leaving.usual_arrival, days_later: 1), moment.ms())
+  saving.change_practice_clock(saved => saved.paced(moment_ms, speed, slows_at))
 }

@@ -1,6 +1,7 @@
 import ../library
 import ../rules/draft { Draft, Row }
 import ../rules/protocol { Stage }
+import ../saving
 
 import icons { Icon }
 import extra/sortable { Sortable }
@@ -15,7 +16,7 @@ pub view ProtocolEditor(edit working: Draft, on.close) {
       return
     }
 
-    if not library.is_unsaved { toasts.show("The protocol is saved.", kind: :success) }
+    if not saving.are_protocols_unsaved { toasts.show("The protocol is saved.", kind: :success) }
     if was_cleared {
       toasts.show(why_cleared(@working.reference), kind: :warning, duration: 20s)
     }

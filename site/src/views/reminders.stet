@@ -1,8 +1,8 @@
 // What calls her back to the bench when she's looking at something else.
 import ../chime
-import ../library
 import ../navigation
 import ../rules/times
+import ../saving
 import ../state
 import ./damage_notice { DamageNotice }
 import ./unsaved_work { UnsavedWork }
@@ -65,14 +65,14 @@ pub view Reminders() {
       <button class="small" on.click={navigation.show(:bench)}>"Go to the bench"</button>
     </p>
   }
-  if state.is_unsaved or library.is_unsaved {
+  if saving.is_work_unsaved {
     <UnsavedWork/>
     <p class="reminder grave" role="alert">
       "This browser couldn't save the latest change. Keep the tab open, and download and delete some old records, or anything that's reported as damaged, to make room."
     </p>
   }
-  <DamageNotice contents={:batches} is_unreadable={state.is_unreadable}/>
-  <DamageNotice contents={:protocols} is_unreadable={library.is_unreadable}/>
+  <DamageNotice contents={:batches}/>
+  <DamageNotice contents={:protocols}/>
 }
 
 fn title() -> Text {
