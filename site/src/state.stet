@@ -4,20 +4,16 @@ import page
 import ./rules/bench { Bench }
 import ./rules/leaving
 import ./rules/outlook
-import ./rules/practice_clock { Speed }
 import ./rules/protocol { Time }
 import ./rules/times
-import ./rules/wording
 import ./saving
-
-import widgets/toasts
 
 // The change that the technician is being guided through.
 pub data Changing { id: Int, step: Int }
 
 pub var changing: Changing? = none
 pub var is_practice = starts_in_practice()
-var real_ms: Int = Clock.now().ms()
+pub var real_ms: Int = Clock.now().ms()
 
 pub live clock = saving.practice.clock
 pub live real_now: Time = @real_ms.floor_div(1000)
@@ -69,7 +65,7 @@ task catch_up_when_shown {
   }
 }
 
-fn read_clock() { @real_ms = Clock.now().ms() }
+pub fn read_clock() { @real_ms = Clock.now().ms() }
 
 // The time at this very moment, for the record, and not as of the last tick.
 pub fn exact_now() -> Time {
@@ -77,32 +73,7 @@ pub fn exact_now() -> Time {
   @now
 }
 
-pub fn update<E>(edit_bench: pure fn(edit Bench) fails E) fails E {
-  if @is_practice {
-    saving.change_practice_bench(bench => edit_bench(edit bench))
-    slow_for_next_change()
-  } else {
-    saving.change_real_bench(bench => edit_bench(edit bench))
-  }
-}
-
-pub fn set_leaving_time(leaves_at: Time) {
-  set_at = exact_now()
-  midnight = times.next_midnight(set_at)
-  update(it => it.set_leaving_time(leaves_at, set_at, midnight)) catch refusal {
-    toasts.show(wording.of_refusal(refusal), kind: :error)
-  }
-}
-
-pub fn begin_change(id: Int, step: Int) {
-  @changing = Changing { id, step }
-  slow_for_next_change()
-}
-
-pub fn end_change() {
-  @changing = none
-  slow_for_next_change()
-}
+pub fn set_changing(changing: Changing?) { @changing = changing }
 
 pub fn set_practice(is_practice: Bool) { @is_practice = is_practice }
 
@@ -118,38 +89,4 @@ task remember_mode {
 // new tab starts in the mode that was last chosen.
 fn starts_in_practice() -> Bool {
   (Storage.get(:session, "mode") else Storage.get(:local, "mode") else "practice") == "practice"
-}
-
-// Choosing a speed while a change is due runs on past it, which is how to practise being late.
-pub fn set_speed(speed: Speed) {
-  next = next_event()
-  pace(speed, if next is some(at) and at > @now { next } else { none })
-}
-
-pub fn skip_to(at: Time) {
-  read_clock()
-  moment_ms = @real_ms
-  saving.change_practice_clock(saved => saved.skipped_to(moment_ms, at))
-  slow_for_next_change()
-}
-
-pub fn restart_practice() {
-  read_clock()
-  saving.restart_practice()
-}
-
-fn slow_for_next_change() {
-  if @is_practice {
-    pace(@clock.speed, if @changing is none { next_event() } else { @now })
-  }
-}
-
-fn next_event() -> Time? {
-  if @visits.first() is some(visit) { visit.start } else { @current.leaves_at }
-}
-
-fn pace(speed: Speed, slows_at: Time?) {
-  read_clock()
-  moment_ms = @real_ms
-  saving.change_practice_clock(saved => saved.paced(moment_ms, speed, slows_at))
 }

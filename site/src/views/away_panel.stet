@@ -1,4 +1,5 @@
 // When she'll be away from the bench.
+import ../entries
 import ../rules/away { Break }
 import ../rules/times
 import ../rules/typed { unless_blank }
@@ -45,7 +46,7 @@ view Breaks() {
   </div>
 }
 
-fn remove_break(unwanted: Break) { state.update(bench => bench.remove_break(unwanted)) }
+fn remove_break(unwanted: Break) { entries.update(bench => bench.remove_break(unwanted)) }
 
 view BreakDialog(on.close) {
   var from: TimeOfDay? = none
@@ -61,7 +62,7 @@ view BreakDialog(on.close) {
 
     now = state.exact_now()
     (start, end, title) = (times.on_day(now, first), times.on_day(now, last), unless_blank(@name))
-    state.update(bench => bench.add_break(start, end, title, now)) catch refusal {
+    entries.update(bench => bench.add_break(start, end, title, now)) catch refusal {
       @problem = wording.of_refusal(refusal)
       return
     }
@@ -110,7 +111,7 @@ view Return() {
 
 fn clear_return() {
   now = state.exact_now()
-  state.update(bench => bench.set_return(none, now)) catch _ { panic("clearing is never refused") }
+  entries.update(bench => bench.set_return(none, now)) catch _ { panic("clearing is never refused") }
 }
 
 view ReturnDialog(on.close) {
@@ -125,7 +126,7 @@ view ReturnDialog(on.close) {
     }
 
     (at, now) = (times.on_date(on_day, at_time), state.exact_now())
-    state.update(bench => bench.set_return(at, now)) catch refusal {
+    entries.update(bench => bench.set_return(at, now)) catch refusal {
       @problem = wording.of_refusal(refusal)
       return
     }

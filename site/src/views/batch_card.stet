@@ -1,4 +1,5 @@
 // One batch on the bench: where it is, how long it has left, and where it can be left tonight.
+import ../entries
 import ../rules/batch { Batch }
 import ../rules/outlook { Outlook }
 import ../rules/times
@@ -47,7 +48,7 @@ pub view BatchCard(outlook: Outlook) {
       <div class="buttons">
         <button
           aria-label="{@verb} {@batch.label}"
-          on.click={state.begin_change(outlook.id, @batch.changes.size)}
+          on.click={entries.begin_change(outlook.id, @batch.changes.size)}
           on.keydown={scanner.ignore_scans(event)}
         >
           {@verb}

@@ -1,4 +1,5 @@
 // The things that are done to a batch only now and then.
+import ../entries
 import ../navigation
 import ../rules/outlook { Outlook }
 import ../rules/times
@@ -51,5 +52,5 @@ pub view BatchMenu(outlook: Outlook) {
 fn set_resting(id: Int, is_resting: Bool) {
   midnight = times.next_midnight(state.now)
   end = if is_resting { max(midnight, state.current.leaves_at else midnight) } else { state.now }
-  state.update(bench => bench.rest(id, end))
+  entries.update(bench => bench.rest(id, end))
 }

@@ -1,5 +1,6 @@
 // Guides one fluid change. The checks come first, while she can still put the vial down, and the
 // confirmation comes once the new fluid is in.
+import ../entries
 import ../rules/batch { Batch, Change, Coverage, is_same_label }
 import ../rules/times
 import ../rules/typed { is_written }
@@ -20,7 +21,7 @@ pub view ChangeDialog(changing: Changing) {
 
   fn cancel() {
     if @checks is not none { toasts.show("Cancelled. Nothing was added to the record.") }
-    state.end_change()
+    entries.end_change()
   }
 
   <dialog.AlertDialog
@@ -51,7 +52,7 @@ pub view ChangeDialog(changing: Changing) {
       }
     } else {
       <p role="alert">"This batch has just been dealt with in another tab."</p>
-      <button on.click={state.end_change()}>"Close"</button>
+      <button on.click={entries.end_change()}>"Close"</button>
     }
   </dialog.AlertDialog>
 }
@@ -95,13 +96,13 @@ view Confirmation(changing: Changing, batch: Batch, checks: Checked, on.cancel) 
     }
 
     back_at = state.back_at
-    state.update(bench => bench.confirm(id, step, began, change, back_at)) catch refusal {
+    entries.update(bench => bench.confirm(id, step, began, change, back_at)) catch refusal {
       @problem = wording.of_refusal(refusal)
       return
     }
 
     toasts.show(news, kind: :success)
-    state.end_change()
+    entries.end_change()
   }
 
   <form on.submit={confirm()} on.input={@problem = ""}>

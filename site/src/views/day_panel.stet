@@ -1,4 +1,5 @@
 // The clock, the time at which she must leave, and whether she'll make it.
+import ../entries
 import ../rules/protocol { Time }
 import ../rules/times
 import ../rules/wording
@@ -41,7 +42,7 @@ pub view DayPanel() {
 // A time is always taken to be today's. Guessing that she meant tomorrow would promise her a day
 // that she hasn't got.
 fn leave_at(entered: TimeOfDay?) {
-  if entered is some(shown) { state.set_leaving_time(times.on_day(state.now, shown)) }
+  if entered is some(shown) { entries.set_leaving_time(times.on_day(state.now, shown)) }
 }
 
 view Verdict(leaves_at: Time) {
@@ -79,7 +80,7 @@ view LeavingTimePassed(leaves_at: Time) {
     if not state.stranded.is_empty() { " {wording.of_stranded(state.stranded)}" }
   </p>
   if state.offered_leaving_time is some(next) {
-    <button on.click={state.set_leaving_time(next)}>
+    <button on.click={entries.set_leaving_time(next)}>
       "Leave at {times.clock(leaves_at)} {if state.is_offer_for_today { "today" } else { "tomorrow" }}"
     </button>
   } else {

@@ -1,3 +1,4 @@
+import ../entries
 import ../library
 import ../rules/times
 import ../rules/typed { unless_blank }
@@ -26,7 +27,7 @@ pub view NewBatchDialog(on.close) {
     }
 
     (on_vial, tissue) = (Text(@label.trim()), unless_blank(@specimen))
-    state.update(bench => _ = bench.add(on_vial, tissue, protocol)) catch refusal {
+    entries.update(bench => _ = bench.add(on_vial, tissue, protocol)) catch refusal {
       @problem = wording.of_refusal(refusal)
       await_next_scan()
       return

@@ -1,4 +1,5 @@
 // The one thing to do next.
+import ../entries
 import ../rules/batch { Batch }
 import ../rules/job { Visit }
 import ../rules/times
@@ -64,7 +65,7 @@ view NextChange(visit: Visit, batch: Batch) {
     <button
       class="primary"
       disabled={not @is_due}
-      on.click={state.begin_change(visit.batch_id, visit.step)}
+      on.click={entries.begin_change(visit.batch_id, visit.step)}
       on.keydown={scanner.ignore_scans(event)}
     >
       "Begin the change"

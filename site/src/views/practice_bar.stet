@@ -1,4 +1,6 @@
 // The controls of the practice clock. The real bench has none.
+import ../entries
+import ../pacing
 import ../rules/practice_clock { Speed }
 import ../rules/protocol { minute }
 import ../rules/times
@@ -31,7 +33,7 @@ pub view PracticeBar() {
         <button
           class="small"
           aria-pressed={speed == state.clock.speed}
-          on.click={state.set_speed(speed)}
+          on.click={pacing.set_speed(speed)}
         >
           {speed.label}
         </button>
@@ -41,7 +43,7 @@ pub view PracticeBar() {
       <Icon name={icons.skip_forward}/>
       if state.visits.is_empty() { "Skip to next morning" } else { "Skip to next change" }
     </button>
-    <button class="small" on.click={state.skip_to(state.exact_now() + 10 * minute)}>
+    <button class="small" on.click={pacing.skip_to(state.exact_now() + 10 * minute)}>
       "+10 min"
     </button>
     <button class="small ghost" on.click={ask_to_restart()}>"Start over"</button>
@@ -49,13 +51,13 @@ pub view PracticeBar() {
 }
 
 fn skip_ahead() {
-  if state.visits.first() is some(visit) { return state.skip_to(visit.start) }
+  if state.visits.first() is some(visit) { return pacing.skip_to(visit.start) }
   arrival = times.o_clock(8, minutes: 30)
   is_before_arrival = times.on_day(state.now, arrival) > state.now
   morning = times.on_day(state.now, arrival, days_later: if is_before_arrival { 0 } else { 1 })
-  state.skip_to(morning)
+  pacing.skip_to(morning)
   if state.current.leaves_at is some(at) {
-    state.set_leaving_time(times.on_day(morning, times.time_of_day(at)))
+    entries.set_leaving_time(times.on_day(morning, times.time_of_day(at)))
   }
 }
 
@@ -64,6 +66,6 @@ action ask_to_restart() {
 
   detail = "The practice batches and their records go. Your real bench and protocols stay."
   if await dialog.confirm("Start the practice over?", detail: detail, accept: "Reset practice") {
-    state.restart_practice()
+    pacing.start_over()
   }
 }

@@ -1,5 +1,5 @@
 // The list of runs, and the record of the one that's chosen.
-import browser
+import ../entries
 import ../navigation
 import ../rules/batch { Batch }
 import ../rules/record
@@ -8,6 +8,7 @@ import ../state
 import ./record_sheet { RecordSheet }
 import ./remark_dialog { RemarkDialog }
 
+import browser
 import fields
 import icons { Icon }
 import extra/data_table { DataTable, column }
@@ -110,6 +111,6 @@ action ask_to_delete(id: Int, number: Text) {
     accept: "Delete the record",
     is_destructive: true,
   ) {
-    state.update(bench => bench.remove(id))
+    entries.update(bench => bench.remove(id))
   }
 }

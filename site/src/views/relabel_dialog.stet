@@ -1,4 +1,5 @@
 // Asks for the label that's now on a batch's vial.
+import ../entries
 import ../rules/wording
 import ../state
 import ./label_field { LabelField, await_next_scan }
@@ -18,7 +19,7 @@ pub view RelabelDialog(id: Int, label: Str, on.close) {
   fn relabel() {
     (batch_id, at) = (id, state.exact_now())
     (on_vial, name) = (Text(@new_label.trim()), Text(@operator.trim()))
-    state.update(bench => bench.relabel(batch_id, on_vial, name, at)) catch refusal {
+    entries.update(bench => bench.relabel(batch_id, on_vial, name, at)) catch refusal {
       @problem = wording.of_refusal(refusal)
       await_next_scan()
       return

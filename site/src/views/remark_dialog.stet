@@ -1,4 +1,5 @@
 // Asks for the words of a note or a withdrawal, and puts them on a batch's record.
+import ../entries
 import ../rules/batch { Remark }
 import ../rules/wording
 import ../state
@@ -48,7 +49,7 @@ pub view RemarkDialog(id: Int, label: Str, purpose: Purpose, on.close) {
 
 fn save(id: Int, purpose: Purpose, remark: Remark) {
   match purpose {
-    :note => state.update(bench => bench.add_note(id, remark))
-    :withdrawal => state.update(bench => bench.withdraw(id, remark))
+    :note => entries.update(bench => bench.add_note(id, remark))
+    :withdrawal => entries.update(bench => bench.withdraw(id, remark))
   }
 }
