@@ -5,6 +5,7 @@ import ../rules/times
 import ../rules/typed { unless_blank }
 import ../rules/wording
 import ../state
+import ./entry_form { EntryForm, Problem }
 
 import icons { Icon }
 import locale
@@ -52,38 +53,26 @@ view BreakDialog(on.close) {
   var from: TimeOfDay? = none
   var until: TimeOfDay? = none
   var name = ""
-  var problem = ""
 
   fn add() {
-    (some(first), some(last)) = (@from, @until) else {
-      @problem = "Enter when the break starts and ends."
-      return
-    }
+    (some(first), some(last)) = (@from, @until)
+      else fail Problem { message: "Enter when the break starts and ends." }
 
     now = state.exact_now()
     (start, end, title) = (times.on_day(now, first), times.on_day(now, last), unless_blank(@name))
-    entries.update(bench => bench.add_break(start, end, title, now)) catch refusal {
-      @problem = wording.of_refusal(refusal)
-      return
-    }
-
+    entries.update(bench => bench.add_break(start, end, title, now))
     on.close()
   }
 
   <dialog.AlertDialog aria-label="Add a break" on.close={on.close()}>
-    <form on.submit={add()} on.input={@problem = ""}>
+    <EntryForm send={add} accept="Add the break" on.cancel={on.close()}>
       <h2>"Add a break today"</h2>
       <div class="pair">
         <label>"From" <input type="time" autofocus value={edit @from}/></label>
         <label>"Until" <input type="time" value={edit @until}/></label>
       </div>
       <label>"Name (optional)" <input autocomplete="off" value={edit @name}/></label>
-      if @problem != "" { <p class="problem" role="alert">{@problem}</p> }
-      <footer>
-        <button type="button" on.click={on.close()}>"Cancel"</button>
-        <button class="primary">"Add the break"</button>
-      </footer>
-    </form>
+    </EntryForm>
   </dialog.AlertDialog>
 }
 
@@ -111,42 +100,32 @@ view Return() {
 
 fn clear_return() {
   now = state.exact_now()
-  entries.update(bench => bench.set_return(none, now)) catch _ { panic("clearing is never refused") }
+  entries.update(bench => bench.set_return(none, now)) catch _ {
+    panic("clearing is never refused")
+  }
 }
 
 view ReturnDialog(on.close) {
   var day: Date? = times.date(state.back_at)
   var shown: TimeOfDay? = times.time_of_day(state.back_at)
-  var problem = ""
 
   fn save() {
-    (some(on_day), some(at_time)) = (@day, @shown) else {
-      @problem = "Enter a date and a time."
-      return
-    }
+    (some(on_day), some(at_time)) = (@day, @shown)
+      else fail Problem { message: "Enter a date and a time." }
 
     (at, now) = (times.on_date(on_day, at_time), state.exact_now())
-    entries.update(bench => bench.set_return(at, now)) catch refusal {
-      @problem = wording.of_refusal(refusal)
-      return
-    }
-
+    entries.update(bench => bench.set_return(at, now))
     on.close()
   }
 
   <dialog.AlertDialog aria-label="When are you back?" on.close={on.close()}>
-    <form on.submit={save()} on.input={@problem = ""}>
+    <EntryForm send={save} accept="Set my return" on.cancel={on.close()}>
       <h2>"When are you back?"</h2>
       <p class="muted">"Unless you say otherwise, it's the next 08:00 from Monday to Friday."</p>
       <div class="pair">
         <label>"Date" <input type="date" autofocus value={edit @day}/></label>
         <label>"Time" <input type="time" value={edit @shown}/></label>
       </div>
-      if @problem != "" { <p class="problem" role="alert">{@problem}</p> }
-      <footer>
-        <button type="button" on.click={on.close()}>"Cancel"</button>
-        <button class="primary">"Set my return"</button>
-      </footer>
-    </form>
+    </EntryForm>
   </dialog.AlertDialog>
 }

@@ -1,5 +1,5 @@
 // What has to be settled before a vial is opened: its label, its time, and the stretch ahead.
-import ../rules/batch { Batch, is_same_label }
+import ../rules/batch { Batch, Refusal, is_same_label }
 import ../rules/job { Job }
 import ../rules/protocol { Time }
 import ../rules/times
@@ -7,6 +7,7 @@ import ../rules/typed { is_blank_label, is_written }
 import ../rules/warnings { Warning, are_accepted }
 import ../rules/wording
 import ../state
+import ./entry_form { EntryForm, Problem }
 import ./label_field { LabelField, await_next_scan }
 
 import icons { Icon }
@@ -17,40 +18,38 @@ pub view Checks(id: Int, batch: Batch, on.pass: Checked, on.cancel) {
   var label_read = ""
   var reason = ""
   var accepted: List<Warning> = []
-  var problem = ""
 
   live time_left = batch.time_left(state.now)
   live raised = state.current.warnings(id, state.now, state.now, state.back_at)
   live planned = state.visits.first_where(visit => visit.batch_id == id)?.start
 
-  fn first_problem() -> Text? {
-    if not is_same_label(@label_read, batch.label) { return label_problem(@label_read) }
-    if @time_left > 0 and not is_written(@reason) { return wording.of_refusal(:needs_reason) }
-    if not are_accepted(@raised, @accepted) { return wording.of_refusal(:not_warned) }
-    none
-  }
-
   fn check() {
     began = state.exact_now()
-    @problem = first_problem() else ""
-    if @problem != "" {
-      if is_same_label(@label_read, batch.label) {
-        // A label that has passed is left alone by further scans, and Tab goes on as from its
-        // field.
-        Window.focus("label-hint")
-      } else {
-        await_next_scan()
-      }
-
-      Window.scroll_into_view("check-problem")
-      return
-    }
-
+    if not is_same_label(@label_read, batch.label) { refuse_label(@label_read) }
+    if @time_left > 0 and not is_written(@reason) { fail Refusal.needs_reason }
+    if not are_accepted(@raised, @accepted) { fail Refusal.not_warned }
     early_reason = if @time_left > 0 { @reason.trim() } else { "" }
     on.pass(Checked { began, label_read: @label_read.trim(), early_reason, accepted: @raised })
   }
 
-  <form on.submit={check()} on.input={@problem = ""}>
+  fn show_refusal() {
+    if is_same_label(@label_read, batch.label) {
+      // A label that has passed is left alone by further scans, and Tab goes on as from its field.
+      Window.focus("label-hint")
+    } else {
+      await_next_scan()
+    }
+
+    entry_form.scroll_to_problem()
+  }
+
+  <EntryForm
+    send={check}
+    accept="Continue"
+    decline="Not now"
+    on.cancel={on.cancel()}
+    on.refuse={show_refusal()}
+  >
     <label>
       "Label on the vial"
       <LabelField class="reading" label={edit @label_read}/>
@@ -78,20 +77,15 @@ pub view Checks(id: Int, batch: Batch, on.pass: Checked, on.cancel) {
         "The plan has room for this at {times.near(start, state.now)}, if you wait."
       </p>
     }
-    if @problem != "" {
-      <p id="check-problem" class="problem" role="alert">{@problem}</p>
-    }
-    <footer>
-      <button type="button" on.click={on.cancel()}>"Not now"</button>
-      <button class="primary">"Continue"</button>
-    </footer>
-  </form>
+  </EntryForm>
 }
 
-fn label_problem(label_read: Str) -> Text {
-  if is_blank_label(label_read) { return wording.of_refusal(:needs_label) }
-  other = state.current.labelled(label_read) else return wording.of_refusal(:wrong_label)
-  "Wrong vial. That's {other.label}, another batch on the bench. Put it back."
+fn refuse_label(label_read: Str) {
+  if is_blank_label(label_read) { fail Refusal.needs_label }
+  other = state.current.labelled(label_read) else fail Refusal.wrong_label
+  fail Problem {
+    message: "Wrong vial. That's {other.label}, another batch on the bench. Put it back.",
+  }
 }
 
 // Says what this change commits her to.

@@ -4,9 +4,9 @@ import ../entries
 import ../rules/batch { Batch, Change, Coverage, is_same_label }
 import ../rules/times
 import ../rules/typed { is_written }
-import ../rules/wording
 import ../state { Changing }
 import ./change_checks { Checked, Checks, WarningList }
+import ./entry_form { EntryForm, Problem }
 import ./overstay { PresentOverstay }
 import ./scanner
 import ./unsaved_work { UnsavedWork }
@@ -77,13 +77,12 @@ view Confirmation(changing: Changing, batch: Batch, checks: Checked, on.cancel) 
   var account = ""
   var operator = state.current.last_operator()
   var accepted = checks.accepted
-  var problem = ""
+
+  live verb = if batch.next_bath() is none { "close the run" } else { "start the timer" }
 
   fn confirm() {
-    is_covered = @stayed_covered else {
-      @problem = "Say whether the tissue stayed covered."
-      return
-    }
+    is_covered = @stayed_covered
+      else fail Problem { message: "Say whether the tissue stayed covered." }
 
     (id, step, began, news) = (changing.id, changing.step, checks.began, news_of(batch))
     change = Change {
@@ -96,16 +95,12 @@ view Confirmation(changing: Changing, batch: Batch, checks: Checked, on.cancel) 
     }
 
     back_at = state.back_at
-    entries.update(bench => bench.confirm(id, step, began, change, back_at)) catch refusal {
-      @problem = wording.of_refusal(refusal)
-      return
-    }
-
+    entries.update(bench => bench.confirm(id, step, began, change, back_at))
     toasts.show(news, kind: :success)
     entries.end_change()
   }
 
-  <form on.submit={confirm()} on.input={@problem = ""}>
+  <EntryForm send={confirm} accept="Confirm and {@verb}" on.cancel={on.cancel()}>
     <Instructions batch={batch}/>
     <fieldset>
       <legend>"Did the tissue stay covered?"</legend>
@@ -146,18 +141,7 @@ view Confirmation(changing: Changing, batch: Batch, checks: Checked, on.cancel) 
         on.keydown={if event.key == "Enter" { event.prevent_default() }}
       />
     </label>
-    if @problem != "" { <p class="problem" role="alert">{@problem}</p> }
-    <footer>
-      <button type="button" on.click={on.cancel()}>"Cancel"</button>
-      <button class="primary">
-        if batch.next_bath() is none {
-          "Confirm and close the run"
-        } else {
-          "Confirm and start the timer"
-        }
-      </button>
-    </footer>
-  </form>
+  </EntryForm>
 }
 
 // These take the focus, so that a further scan lands where it can do nothing.

@@ -2,8 +2,8 @@ import ../entries
 import ../library
 import ../rules/times
 import ../rules/typed { unless_blank }
-import ../rules/wording
 import ../state
+import ./entry_form { EntryForm, Problem }
 import ./label_field { LabelField, await_next_scan }
 import ./route { Route }
 import ./scanner
@@ -15,24 +15,15 @@ pub view NewBatchDialog(on.close) {
   var label = ""
   var specimen = ""
   var protocol_name = library.protocols.first()?.name else ""
-  var problem = ""
 
   live chosen = library.protocols.first_where(one => one.name == @protocol_name)
 
   fn add() {
-    protocol = @chosen else {
-      @problem = "Choose a protocol. You can write one under Protocols."
-      await_next_scan()
-      return
-    }
+    protocol = @chosen
+      else fail Problem { message: "Choose a protocol. You can write one under Protocols." }
 
     (on_vial, tissue) = (Text(@label.trim()), unless_blank(@specimen))
-    entries.update(bench => _ = bench.add(on_vial, tissue, protocol)) catch refusal {
-      @problem = wording.of_refusal(refusal)
-      await_next_scan()
-      return
-    }
-
+    entries.update(bench => _ = bench.add(on_vial, tissue, protocol))
     on.close()
   }
 
@@ -42,7 +33,12 @@ pub view NewBatchDialog(on.close) {
     on.keydown={scanner.ignore_scans(event)}
   >
     <UnsavedWork/>
-    <form on.submit={add()} on.input={@problem = ""}>
+    <EntryForm
+      send={add}
+      accept="Put it on the bench"
+      on.cancel={on.close()}
+      on.refuse={await_next_scan()}
+    >
       <h2>"Add a batch"</h2>
       <label>
         "Vial label"
@@ -66,11 +62,6 @@ pub view NewBatchDialog(on.close) {
           "No timer starts until you confirm that the tissue is in {protocol.steps[0].fluid}."
         </p>
       }
-      if @problem != "" { <p class="problem" role="alert">{@problem}</p> }
-      <footer>
-        <button type="button" on.click={on.close()}>"Cancel"</button>
-        <button class="primary">"Put it on the bench"</button>
-      </footer>
-    </form>
+    </EntryForm>
   </dialog.AlertDialog>
 }

@@ -2,20 +2,15 @@ import ../library
 import ../rules/draft { Draft, Row }
 import ../rules/protocol { Stage }
 import ../saving
+import ./entry_form { EntryForm }
 
 import icons { Icon }
 import extra/sortable { Sortable }
 import widgets/toasts
 
 pub view ProtocolEditor(edit working: Draft, on.close) {
-  var problem = ""
-
   fn save() {
-    was_cleared = library.save(@working) catch flaw {
-      @problem = flaw.message
-      return
-    }
-
+    was_cleared = library.save(@working)
     if not saving.are_protocols_unsaved { toasts.show("The protocol is saved.", kind: :success) }
     if was_cleared {
       toasts.show(why_cleared(@working.reference), kind: :warning, duration: 20s)
@@ -29,7 +24,13 @@ pub view ProtocolEditor(edit working: Draft, on.close) {
     Window.focus_match(".fluid input", @working.rows.size - 1)
   }
 
-  <form class="panel editor" on.submit={save()} on.input={@problem = ""}>
+  <EntryForm
+    class="panel editor"
+    send={save}
+    accept="Save protocol"
+    decline="Discard changes"
+    on.cancel={on.close()}
+  >
     <header class="section-head">
       <h2>
         if @working.replaces is none { "New protocol" } else { "Edit protocol" }
@@ -67,15 +68,12 @@ pub view ProtocolEditor(edit working: Draft, on.close) {
         }
       }
     </Sortable>
-    if @problem != "" { <p class="problem" role="alert">{@problem}</p> }
-    <footer>
+    view more_buttons() {
       <button type="button" class="add" on.click={add_bath()}>
         <Icon name={icons.plus}/>"Add a bath"
       </button>
-      <button type="button" on.click={on.close()}>"Discard changes"</button>
-      <button class="primary">"Save protocol"</button>
-    </footer>
-  </form>
+    }
+  </EntryForm>
 }
 
 fn why_cleared(procedure: Str) -> Text {

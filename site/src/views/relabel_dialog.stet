@@ -1,7 +1,7 @@
 // Asks for the label that's now on a batch's vial.
 import ../entries
-import ../rules/wording
 import ../state
+import ./entry_form { EntryForm }
 import ./label_field { LabelField, await_next_scan }
 import ./scanner
 import ./unsaved_work { UnsavedWork }
@@ -14,17 +14,11 @@ pub view RelabelDialog(id: Int, label: Str, on.close) {
 
   // No name is offered, or a scanner's Enter would record it before she could correct it.
   var operator = ""
-  var problem = ""
 
   fn relabel() {
     (batch_id, at) = (id, state.exact_now())
     (on_vial, name) = (Text(@new_label.trim()), Text(@operator.trim()))
-    entries.update(bench => bench.relabel(batch_id, on_vial, name, at)) catch refusal {
-      @problem = wording.of_refusal(refusal)
-      await_next_scan()
-      return
-    }
-
+    entries.update(bench => bench.relabel(batch_id, on_vial, name, at))
     toasts.show("{label} is now {on_vial}.", kind: :success)
     on.close()
   }
@@ -35,7 +29,12 @@ pub view RelabelDialog(id: Int, label: Str, on.close) {
     on.keydown={scanner.ignore_scans(event)}
   >
     <UnsavedWork/>
-    <form on.submit={relabel()} on.input={@problem = ""}>
+    <EntryForm
+      send={relabel}
+      accept="Relabel the vial"
+      on.cancel={on.close()}
+      on.refuse={await_next_scan()}
+    >
       <h2>"Relabel {label}"</h2>
       <p class="muted">
         "Both labels go on the run record. From now on, the label check takes only the new one."
@@ -45,11 +44,6 @@ pub view RelabelDialog(id: Int, label: Str, on.close) {
         <LabelField label={edit @new_label}/>
       </label>
       <label>"Relabelled by" <input autocomplete="off" value={edit @operator}/></label>
-      if @problem != "" { <p class="problem" role="alert">{@problem}</p> }
-      <footer>
-        <button type="button" on.click={on.close()}>"Cancel"</button>
-        <button class="primary">"Relabel the vial"</button>
-      </footer>
-    </form>
+    </EntryForm>
   </dialog.AlertDialog>
 }

@@ -1,8 +1,8 @@
 // Asks for the words of a note or a withdrawal, and puts them on a batch's record.
 import ../entries
 import ../rules/batch { Remark }
-import ../rules/wording
 import ../state
+import ./entry_form { EntryForm }
 import ./unsaved_work { UnsavedWork }
 
 import widgets/dialog
@@ -16,34 +16,27 @@ pub table Purpose | title: Str      | field: Str                   | button: Str
 pub view RemarkDialog(id: Int, label: Str, purpose: Purpose, on.close) {
   var text = ""
   var operator = state.current.last_operator()
-  var problem = ""
 
   fn record() {
     remark = Remark { at: state.exact_now(), operator: @operator.trim(), text: @text.trim() }
-    save(id, purpose, remark) catch refusal {
-      @problem = wording.of_refusal(refusal)
-      return
-    }
-
+    save(id, purpose, remark)
     toasts.show("That's on the record of {label}.", kind: :success)
     on.close()
   }
 
   <dialog.AlertDialog aria-label="{purpose.title} {label}" on.close={on.close()}>
     <UnsavedWork/>
-    <form on.submit={record()} on.input={@problem = ""}>
+    <EntryForm
+      send={record}
+      accept={purpose.button}
+      is_destructive={purpose is :withdrawal}
+      on.cancel={on.close()}
+    >
       <h2>"{purpose.title} {label}"</h2>
       <p class="muted">"This goes on the run record, and can't be edited or undone."</p>
       <label>{purpose.field} <textarea autofocus value={edit @text}></textarea></label>
       <label>"Written by" <input autocomplete="off" value={edit @operator}/></label>
-      if @problem != "" { <p class="problem" role="alert">{@problem}</p> }
-      <footer>
-        <button type="button" on.click={on.close()}>"Cancel"</button>
-        <button class={if purpose is :note { "primary" } else { "danger" }}>
-          {purpose.button}
-        </button>
-      </footer>
-    </form>
+    </EntryForm>
   </dialog.AlertDialog>
 }
 
