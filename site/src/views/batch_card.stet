@@ -8,7 +8,7 @@ import ./batch_menu { BatchMenu }
 import ./countdown { Countdown }
 import ./overstay { OverstayNotice }
 import ./route { Route }
-import ./scanner
+import ./scanning { OpenerButton }
 import ./vial { Vial }
 
 import icons { Icon }
@@ -46,13 +46,12 @@ pub view BatchCard(outlook: Outlook) {
         />
       </div>
       <div class="buttons">
-        <button
+        <OpenerButton
           aria-label="{@verb} {@batch.label}"
           on.click={entries.begin_change(outlook.id, @batch.changes.size)}
-          on.keydown={scanner.ignore_scans(event)}
         >
           {@verb}
-        </button>
+        </OpenerButton>
         <BatchMenu outlook={outlook}/>
       </div>
       for overstay in outlook.overstays {

@@ -6,7 +6,7 @@ import ../rules/times
 import ../state
 import ./relabel_dialog { RelabelDialog }
 import ./remark_dialog { Purpose, RemarkDialog }
-import ./scanner
+import ./scanning { OpenerMenu }
 
 import icons { Icon }
 import widgets/menus
@@ -15,11 +15,7 @@ pub view BatchMenu(outlook: Outlook) {
   var writing: Purpose? = none
   var is_relabelling = false
 
-  <menus.Menu
-    class="ghost icon"
-    aria-label="More for {outlook.batch.label}"
-    on.keydown={scanner.ignore_scans(event)}
-  >
+  <OpenerMenu class="ghost icon" aria-label="More for {outlook.batch.label}">
     view label() { <Icon name={icons.ellipsis}/> }
     <menus.MenuItem on.click={set_resting(outlook.id, not outlook.is_resting)}>
       if outlook.is_resting {
@@ -34,7 +30,7 @@ pub view BatchMenu(outlook: Outlook) {
     <menus.MenuItem on.click={@is_relabelling = true}>"Relabel"</menus.MenuItem>
     <menus.MenuItem on.click={@writing = :note}>"Add a note"</menus.MenuItem>
     <menus.MenuItem on.click={@writing = :withdrawal}>"Withdraw"</menus.MenuItem>
-  </menus.Menu>
+  </OpenerMenu>
   if @writing is some(purpose) {
     <RemarkDialog
       id={outlook.id}

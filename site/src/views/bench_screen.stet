@@ -6,7 +6,7 @@ import ./day_chart { DayChart }
 import ./day_panel { DayPanel }
 import ./next_up { NextUp }
 import ./new_batch { NewBatchDialog }
-import ./scanner
+import ./scanning { OpenerButton }
 
 import icons { Icon }
 
@@ -21,9 +21,9 @@ pub view BenchScreen() {
       <header class="section-head">
         <h2>"On the bench"</h2>
         <p class="legend"><Icon name={icons.moon}/>"marks a bath that can be left overnight"</p>
-        <button on.click={@is_adding = true} on.keydown={scanner.ignore_scans(event)}>
+        <OpenerButton on.click={@is_adding = true}>
           <Icon name={icons.plus}/>"Add a batch"
-        </button>
+        </OpenerButton>
       </header>
       if state.outlooks.is_empty() { <p class="empty">"There are no batches on the bench."</p> }
       for outlook in state.outlooks { <BatchCard outlook={outlook}/> }

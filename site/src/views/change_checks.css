@@ -1,5 +1,4 @@
 p { margin: 0 }
-#label-hint { outline: none }
 .reading { height: 3rem; font-size: 1.4rem; letter-spacing: 0.06em }
 
 .caution, .commitment { padding: 0.8rem 1rem; border-radius: var(--radius) }

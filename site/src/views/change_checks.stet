@@ -7,8 +7,8 @@ import ../rules/typed { is_blank_label, is_written }
 import ../rules/warnings { Warning, are_accepted }
 import ../rules/wording
 import ../state
-import ./entry_form { EntryForm, Problem }
-import ./label_field { LabelField, await_next_scan }
+import ./entry_form { Problem }
+import ./scanning { LabelField, LabelForm, LabelHint }
 
 import icons { Icon }
 
@@ -19,43 +19,32 @@ pub view Checks(id: Int, batch: Batch, on.pass: Checked, on.cancel) {
   var reason = ""
   var accepted: List<Warning> = []
 
+  live is_right_vial = is_same_label(@label_read, batch.label)
   live time_left = batch.time_left(state.now)
   live raised = state.current.warnings(id, state.now, state.now, state.back_at)
   live planned = state.visits.first_where(visit => visit.batch_id == id)?.start
 
   fn check() {
     began = state.exact_now()
-    if not is_same_label(@label_read, batch.label) { refuse_label(@label_read) }
+    if not @is_right_vial { refuse_label(@label_read) }
     if @time_left > 0 and not is_written(@reason) { fail Refusal.needs_reason }
     if not are_accepted(@raised, @accepted) { fail Refusal.not_warned }
     early_reason = if @time_left > 0 { @reason.trim() } else { "" }
     on.pass(Checked { began, label_read: @label_read.trim(), early_reason, accepted: @raised })
   }
 
-  fn show_refusal() {
-    if is_same_label(@label_read, batch.label) {
-      // A label that has passed is left alone by further scans, and Tab goes on as from its field.
-      Window.focus("label-hint")
-    } else {
-      await_next_scan()
-    }
-
-    entry_form.scroll_to_problem()
-  }
-
-  <EntryForm
+  <LabelForm
     send={check}
     accept="Continue"
     decline="Not now"
+    has_passed={@is_right_vial}
     on.cancel={on.cancel()}
-    on.refuse={show_refusal()}
+    on.refuse={entry_form.scroll_to_problem()}
   >
     <label>
       "Label on the vial"
       <LabelField class="reading" label={edit @label_read}/>
-      <small id="label-hint" tabindex="-1">
-        "Type or scan it from the vial in your hand, and not from the screen."
-      </small>
+      <LabelHint>"Type or scan it from the vial in your hand, and not from the screen."</LabelHint>
     </label>
     if @time_left > 0 {
       <div class="caution early">
@@ -77,7 +66,7 @@ pub view Checks(id: Int, batch: Batch, on.pass: Checked, on.cancel) {
         "The plan has room for this at {times.near(start, state.now)}, if you wait."
       </p>
     }
-  </EntryForm>
+  </LabelForm>
 }
 
 fn refuse_label(label_read: Str) {

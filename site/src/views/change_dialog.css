@@ -13,7 +13,7 @@
 .heading h2, .heading p, .instructions p { margin: 0 }
 .heading h2 { font-size: 1.35rem }
 
-.instructions { display: grid; gap: 0.5rem; padding: 0.9rem 1rem; border-radius: var(--radius); background: var(--desk); font-size: 1.05rem; outline: none }
+.instructions { display: grid; gap: 0.5rem; padding: 0.9rem 1rem; border-radius: var(--radius); background: var(--desk); font-size: 1.05rem }
 .note { display: flex; gap: 0.4rem; align-items: center; color: var(--due); font-size: 0.9rem }
 
 .answers { display: grid; grid-template-columns: repeat(auto-fit, minmax(12rem, 1fr)); gap: 0.5rem }

@@ -8,12 +8,11 @@ import ../state { Changing }
 import ./change_checks { Checked, Checks, WarningList }
 import ./entry_form { EntryForm, Problem }
 import ./overstay { PresentOverstay }
-import ./scanner
+import ./scanning { FocusRest, LabelDialog }
 import ./unsaved_work { UnsavedWork }
 import ./vial { Vial }
 
 import icons { Icon }
-import widgets/dialog
 import widgets/toasts
 
 pub view ChangeDialog(changing: Changing) {
@@ -24,12 +23,7 @@ pub view ChangeDialog(changing: Changing) {
     entries.end_change()
   }
 
-  <dialog.AlertDialog
-    class="change"
-    aria-label="Fluid change"
-    on.close={cancel()}
-    on.keydown={scanner.ignore_scans(event)}
-  >
+  <LabelDialog class="change" aria-label="Fluid change" on.close={cancel()}>
     if state.current.batches.get(changing.id) is some(batch)
         and batch.is_open()
         and batch.changes.size == changing.step {
@@ -54,7 +48,7 @@ pub view ChangeDialog(changing: Changing) {
       <p role="alert">"This batch has just been dealt with in another tab."</p>
       <button on.click={entries.end_change()}>"Close"</button>
     }
-  </dialog.AlertDialog>
+  </LabelDialog>
 }
 
 view Heading(batch: Batch, part: Str) {
@@ -132,21 +126,15 @@ view Confirmation(changing: Changing, batch: Batch, checks: Checked, on.cancel) 
       warnings={state.current.warnings(changing.id, checks.began, state.now, state.back_at)}
       accepted={edit @accepted}
     />
-    // An Enter here may be a scanner's, so it doesn't confirm.
     <label>
       "Done by"
-      <input
-        autocomplete="off"
-        value={edit @operator}
-        on.keydown={if event.key == "Enter" { event.prevent_default() }}
-      />
+      <input autocomplete="off" value={edit @operator} on.keydown={scanning.ignore_enter(event)}/>
     </label>
   </EntryForm>
 }
 
-// These take the focus, so that a further scan lands where it can do nothing.
 view Instructions(batch: Batch) {
-  <div class="instructions" tabindex="-1" autofocus>
+  <FocusRest class="instructions">
     match batch.next_bath() {
       none => <p>"Take the batch out, and store it with its label."</p>
       some(next) => {
@@ -162,7 +150,7 @@ view Instructions(batch: Batch) {
         if is_written(next.note) { <p class="note"><Icon name={icons.info}/>{next.note}</p> }
       }
     }
-  </div>
+  </FocusRest>
 }
 
 fn news_of(batch: Batch) -> Text {

@@ -3,13 +3,10 @@ import ../library
 import ../rules/times
 import ../rules/typed { unless_blank }
 import ../state
-import ./entry_form { EntryForm, Problem }
-import ./label_field { LabelField, await_next_scan }
+import ./entry_form { Problem }
 import ./route { Route }
-import ./scanner
+import ./scanning { LabelDialog, LabelField, LabelForm }
 import ./unsaved_work { UnsavedWork }
-
-import widgets/dialog
 
 pub view NewBatchDialog(on.close) {
   var label = ""
@@ -27,18 +24,9 @@ pub view NewBatchDialog(on.close) {
     on.close()
   }
 
-  <dialog.AlertDialog
-    aria-label="Add a batch"
-    on.close={on.close()}
-    on.keydown={scanner.ignore_scans(event)}
-  >
+  <LabelDialog aria-label="Add a batch" on.close={on.close()}>
     <UnsavedWork/>
-    <EntryForm
-      send={add}
-      accept="Put it on the bench"
-      on.cancel={on.close()}
-      on.refuse={await_next_scan()}
-    >
+    <LabelForm send={add} accept="Put it on the bench" on.cancel={on.close()}>
       <h2>"Add a batch"</h2>
       <label>
         "Vial label"
@@ -62,6 +50,6 @@ pub view NewBatchDialog(on.close) {
           "No timer starts until you confirm that the tissue is in {protocol.steps[0].fluid}."
         </p>
       }
-    </EntryForm>
-  </dialog.AlertDialog>
+    </LabelForm>
+  </LabelDialog>
 }

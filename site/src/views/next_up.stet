@@ -7,7 +7,7 @@ import ../rules/typed { is_written }
 import ../rules/wording
 import ../state
 import ./overstay { PresentOverstay }
-import ./scanner
+import ./scanning { OpenerButton }
 import ./vial { Vial }
 
 import icons { Icon }
@@ -62,14 +62,13 @@ view NextChange(visit: Visit, batch: Batch) {
         "Ready"
       }
     </p>
-    <button
+    <OpenerButton
       class="primary"
       disabled={not @is_due}
       on.click={entries.begin_change(visit.batch_id, visit.step)}
-      on.keydown={scanner.ignore_scans(event)}
     >
       "Begin the change"
-    </button>
+    </OpenerButton>
   </div>
 }
 

@@ -1,12 +1,9 @@
 // Asks for the label that's now on a batch's vial.
 import ../entries
 import ../state
-import ./entry_form { EntryForm }
-import ./label_field { LabelField, await_next_scan }
-import ./scanner
+import ./scanning { LabelDialog, LabelField, LabelForm }
 import ./unsaved_work { UnsavedWork }
 
-import widgets/dialog
 import widgets/toasts
 
 pub view RelabelDialog(id: Int, label: Str, on.close) {
@@ -23,18 +20,9 @@ pub view RelabelDialog(id: Int, label: Str, on.close) {
     on.close()
   }
 
-  <dialog.AlertDialog
-    aria-label="Relabel {label}"
-    on.close={on.close()}
-    on.keydown={scanner.ignore_scans(event)}
-  >
+  <LabelDialog aria-label="Relabel {label}" on.close={on.close()}>
     <UnsavedWork/>
-    <EntryForm
-      send={relabel}
-      accept="Relabel the vial"
-      on.cancel={on.close()}
-      on.refuse={await_next_scan()}
-    >
+    <LabelForm send={relabel} accept="Relabel the vial" on.cancel={on.close()}>
       <h2>"Relabel {label}"</h2>
       <p class="muted">
         "Both labels go on the run record. From now on, the label check takes only the new one."
@@ -44,6 +32,6 @@ pub view RelabelDialog(id: Int, label: Str, on.close) {
         <LabelField label={edit @new_label}/>
       </label>
       <label>"Relabelled by" <input autocomplete="off" value={edit @operator}/></label>
-    </EntryForm>
-  </dialog.AlertDialog>
+    </LabelForm>
+  </LabelDialog>
 }
