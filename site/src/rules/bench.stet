@@ -9,7 +9,7 @@ import ./leaving
 import ./plan
 import ./protocol { Protocol, Time, are_moves_for, hour }
 import ./typed { is_blank_label, is_written, unless_blank }
-import ./warnings { Warning }
+import ./warnings { Today, Warning }
 
 import json { Json }
 
@@ -371,15 +371,13 @@ pub fn Bench.plan(self, now: Time, back_at: Time) -> List<Visit> {
 pub fn Bench.warnings(self, id: Int, began: Time, now: Time, back_at: Time) -> List<Warning> {
   claim every job in @jobs(now) {
     if job.batch_id == id {
-      result == warnings.before_stretch(
-        job,
-        @jobs(now).filter(one => one.batch_id != id),
-        @resting(now),
-        began,
-        now,
-        @leaves_at,
-        @away(now, back_at),
-      )
+      result
+        == warnings.before_stretch(job, @jobs(now).filter(one => one.batch_id != id), began, Today {
+          now,
+          leaves_at: @leaves_at,
+          away: @away(now, back_at),
+          resting: @resting(now),
+        })
     }
   }
 
@@ -387,15 +385,8 @@ pub fn Bench.warnings(self, id: Int, began: Time, now: Time, back_at: Time) -> L
 
   jobs = @jobs(now)
   job = jobs.first_where(one => one.batch_id == id) else return []
-  warnings.before_stretch(
-    job,
-    jobs.filter(one => one.batch_id != id),
-    @resting(now),
-    began,
-    now,
-    @leaves_at,
-    @away(now, back_at),
-  )
+  today = Today { now, leaves_at: @leaves_at, away: @away(now, back_at), resting: @resting(now) }
+  warnings.before_stretch(job, jobs.filter(one => one.batch_id != id), began, today)
 }
 
 // If a change that's confirmed at this time begins a stretch that can't end by her leaving time, or

@@ -130,6 +130,15 @@ pub fn Job.stretch(self, free_from: Time) -> List<Visit> {
   visits
 }
 
+// The same, if its first change is begun at this time, whether or not that's due.
+pub fn Job.stretch_begun_at(self, at: Time) -> List<Visit> {
+  claim are_in_order(result, at)
+  claim is_stretch_of(Job { ..self, due: at }, result)
+  claim if result.first() is some(first) { first.start == at }
+
+  Job { ..self, due: at }.stretch(at)
+}
+
 // None starts before `earliest`, and each ends before any later one starts.
 pub spec fn are_in_order(visits: [Visit], earliest: Time) -> Bool {
   every later, visit in visits {

@@ -86,21 +86,17 @@ pub spec fn says_wont_last(warnings: [Warning], label: Str) -> Bool {
   any warning in warnings { warning is :wont_last(named, _, _) and named == label }
 }
 
+// How her day stands at this moment. The batches that are `resting` are to begin no new stretch.
+pub data Today { now: Time, leaves_at: Time?, away: Away, resting: List<Int> }
+
 // The warnings for the job's next change, which was taken in hand at `began`. She may confirm it at
 // any time from now until its hands-on time is up, so the warnings cover both ends of that.
 // In the middle of a stretch, her only choice is to cut a bath short. That moves the changes that
 // are left, so it brings their clashes with other vials and with breaks. A change that's due there
 // brings no warning.
-pub fn before_stretch(
-  job: Job,
-  others: [Job],
-  resting: [Int],
-  began: Time,
-  now: Time,
-  leaves_at: Time?,
-  away: Away,
-) -> List<Warning> {
-  proved require are_distinct(others) and every other in others { other.batch_id != job.batch_id }
+pub fn before_stretch(job: Job, others: [Job], began: Time, today: Today) -> List<Warning> {
+  proved require are_separate(job, others)
+  spec now = today.now
   spec begins_stretch = job.next < job.moves.size and can_stop(job, job.next)
   spec is_a_choice = begins_stretch or (job.next < job.moves.size and began < job.due)
   claim if not is_a_choice { result.is_empty() }
@@ -110,34 +106,44 @@ pub fn before_stretch(
       result,
       job.label,
       max(min(began, now) + job.moves[job.next].hands, now) + time_to_stop(job.moves, job.next),
-      leaves_at,
+      today.leaves_at,
     )
   }
 
   claim every warning in result {
-    if warning is :late(_, safe_at, deadline) { leaves_at == deadline and deadline < safe_at }
+    if warning is :late(_, safe_at, deadline) { today.leaves_at == deadline and deadline < safe_at }
   }
 
   // As she takes the vial in hand, she's told of each batch and each break that its stretch would
   // run into.
   claim if is_a_choice and began == now {
-    names_clashes(result, Job { ..job, due: now }.stretch(now), others, owed_visits(others, now))
-      and names_breaks(result, Job { ..job, due: now }.stretch(now), away.breaks)
+    names_clashes(result, job.stretch_begun_at(now), others, owed_visits(others, now))
+      and names_breaks(result, job.stretch_begun_at(now), today.away.breaks)
   }
 
   if job.is_done() or (job.is_mid_stretch() and began >= job.due) { return [] }
-  start = min(max(began, now - job.hands()), now)
-  stretch = Job { ..job, due: start }.stretch(start)
-  latest = stretch[0].end
-  after_waits = (
-    visits_if_confirmed(job, others, latest) + visits_if_confirmed(job, others, now)
-  ).filter(visit => visit.batch_id == job.batch_id)
-  conflicts = clashes(stretch, others, now) + interruptions(stretch, after_waits, away.breaks, now)
+  choice = Choice { job, others, began, today }
+  stretch = job.stretch_begun_at(choice.start())
+  conflicts = choice.clashes(stretch) + choice.interruptions(stretch)
   if job.is_mid_stretch() { return conflicts }
-  late_finishes(job, others, now, latest, leaves_at)
-    + conflicts
-    + strandings(job, others, resting, min(began, now), now, latest, leaves_at else now, away)
+  choice.late_finishes() + conflicts + choice.strandings()
 }
+
+// A change that she could still decide against, with all that its warnings depend on.
+type Choice { job: Job, others: List<Job>, began: Time, today: Today }
+  claim are_separate(@job, @others)
+
+// No batch is there twice.
+spec fn are_separate(job: Job, others: [Job]) -> Bool {
+  are_distinct(others) and every other in others { other.batch_id != job.batch_id }
+}
+
+// When the change is taken to have started. One that has outrun its hands-on time is taken to be
+// just ending, and if the clock has been set back, to be just starting.
+fn Choice.start(self) -> Time { min(max(@began, @today.now - @job.hands()), @today.now) }
+
+// The latest that she's expected to confirm the change. The soonest is now.
+fn Choice.latest(self) -> Time { @start() + @job.hands() }
 
 // If the batch can't be left before `finish`, and that's late, a warning says so and doesn't make
 // it sound any sooner.
@@ -153,29 +159,22 @@ pub spec fn warns_if_late(warnings: [Warning], label: Str, finish: Time, leaves_
   }
 }
 
-fn late_finishes(
-  job: Job,
-  others: [Job],
-  now: Time,
-  latest: Time,
-  leaves_at: Time?,
-) -> List<Warning> {
-  proved require are_distinct(others) and every other in others { other.batch_id != job.batch_id }
-  claim warns_if_late(result, job.label, latest + time_to_stop(job.moves, job.next), leaves_at)
+fn Choice.late_finishes(self) -> List<Warning> {
+  spec finish = @latest() + time_to_stop(@job.moves, @job.next)
+  claim warns_if_late(result, @job.label, finish, @today.leaves_at)
   claim every warning in result {
-    if warning is :late(_, safe_at, limit) { leaves_at == limit and limit < safe_at }
+    if warning is :late(_, safe_at, limit) { @today.leaves_at == limit and limit < safe_at }
   }
 
-  deadline = leaves_at else return [:no_leaving_time]
-  without = owed_visits(others, now)
-  with_stretch = visits_if_confirmed(job, others, now) + visits_if_confirmed(job, others, latest)
+  deadline = @today.leaves_at else return [:no_leaving_time]
+  without = owed_visits(@others, @today.now)
+  with_stretch = @visits_if_confirmed(@today.now) + @visits_if_confirmed(@latest())
   var warnings = List<Warning>()
-  for index, one in [job].list() + others.list() {
-    invariant index == 0
-      or warns_if_late(warnings, job.label, latest + time_to_stop(job.moves, job.next), leaves_at)
+  for index, one in [@job].list() + @others {
+    invariant index == 0 or warns_if_late(warnings, @job.label, finish, @today.leaves_at)
 
     safe_at = last_end(with_stretch, one)
-      else if one.batch_id == job.batch_id { latest } else { continue }
+      else if one.batch_id == @job.batch_id { @latest() } else { continue }
 
     // A batch that would be just as late anyway is no reason to hold this one back.
     if safe_at > max(deadline, last_end(without, one) else deadline) {
@@ -189,46 +188,44 @@ fn late_finishes(
 // Her own batch is named if it would be left in a bath that won't last, even by rushing the
 // stretch. Another is named only if the plan had a safe stop for it when she took this vial in
 // hand.
-fn strandings(
-  job: Job,
-  others: [Job],
-  resting: [Int],
-  began: Time,
-  now: Time,
-  latest: Time,
-  leaves_at: Time,
-  away: Away,
-) -> List<Warning> {
-  proved require are_distinct(others) and every other in others { other.batch_id != job.batch_id }
+fn Choice.strandings(self) -> List<Warning> {
   claim every warning in result { warning is :wont_last(_, _, _) }
 
   var left = List<Stranded>()
-  for at in [latest, now] {
-    var confirmed = copy job
-    confirmed.confirm(job.next, at)
-    left.append(plan.stranded(together(confirmed, others), resting, at, leaves_at, away))
+  for at in [@latest(), @today.now] { left.append(@stranded_with(@job_confirmed_at(at), at)) }
+
+  rushed = @job.after_rushing(@job.stretch_begun_at(@today.now))
+  if not rushed.lasts(@today.away.back_at) {
+    left.append(@stranded_with(rushed, @today.now).filter(one => one.batch_id == @job.batch_id))
   }
 
-  rushed = job.after_rushing(Job { ..job, due: now }.stretch(now))
-  if not rushed.lasts(away.back_at) {
-    found = plan.stranded(together(rushed, others), resting, now, leaves_at, away)
-    left.append(found.filter(one => one.batch_id == job.batch_id))
-  }
-
-  anyway = plan.stranded(together(job, others), resting, began, leaves_at, away)
-  at_stake = others.filter(other => not anyway.any(one => one.batch_id == other.batch_id))
-  ([job].list() + at_stake).filter_map(one => {
+  anyway = @stranded_with(@job, min(@began, @today.now))
+  at_stake = @others.filter(other => not anyway.any(one => one.batch_id == other.batch_id))
+  ([@job].list() + at_stake).filter_map(one => {
     found = try left.first_where(stranded => stranded.batch_id == one.batch_id)
-    Warning.wont_last(one.label, found.runs_out, away.back_at)
+    Warning.wont_last(one.label, found.runs_out, @today.away.back_at)
   })
 }
 
-// In the bench's own order, which is how the planner breaks a tie.
-fn together(job: Job, others: [Job]) -> List<Job> {
-  proved require are_distinct(others) and every other in others { other.batch_id != job.batch_id }
-  claim are_distinct(result) and result.has(job)
+// The batches that a plan made at this time would strand, if her own were as `own` has it.
+fn Choice.stranded_with(self, own: Job, at: Time) -> List<Stranded> {
+  proved require own.batch_id == @job.batch_id
 
-  (others.list() + [job]).sorted_by(one => one.batch_id)
+  plan.stranded(@bench_with(own), @today.resting, at, @today.leaves_at else @today.now, @today.away)
+}
+
+// In the bench's own order, which is how the planner breaks a tie.
+fn Choice.bench_with(self, own: Job) -> List<Job> {
+  proved require own.batch_id == @job.batch_id
+  claim are_distinct(result) and result.has(own)
+
+  (@others + [own]).sorted_by(one => one.batch_id)
+}
+
+fn Choice.job_confirmed_at(self, at: Time) -> Job {
+  var confirmed = copy @job
+  confirmed.confirm(@job.next, at)
+  confirmed
 }
 
 spec fn names_clashes(warnings: [Warning], stretch: [Visit], others: [Job], owed: [Visit]) -> Bool {
@@ -242,14 +239,14 @@ spec fn names_clashes(warnings: [Warning], stretch: [Visit], others: [Job], owed
   }
 }
 
-fn clashes(stretch: [Visit], others: [Job], now: Time) -> List<Warning> {
-  claim names_clashes(result, stretch, others, owed_visits(others, now))
+fn Choice.clashes(self, stretch: [Visit]) -> List<Warning> {
+  claim names_clashes(result, stretch, @others, owed_visits(@others, @today.now))
   claim every warning in result { warning is :clash(_, _) }
 
-  owed = owed_visits(others, now)
-  others.filter_map(other => {
+  owed = owed_visits(@others, @today.now)
+  @others.filter_map(other => {
     busy = owed.filter(visit => visit.batch_id == other.batch_id).map(visit => visit.period())
-    (needed, taken) = try first_clash(stretch, busy, stretch[0].end - now, 0)
+    (needed, taken) = try first_clash(stretch, busy, stretch[0].end - @today.now, 0)
     Warning.clash(other.label, max(needed.start, taken.start))
   })
 }
@@ -262,39 +259,34 @@ spec fn names_breaks(warnings: [Warning], stretch: [Visit], breaks: [Break]) -> 
   }
 }
 
-// `after_waits` are the stretch's later changes as they'd be once they had waited for other vials.
-fn interruptions(
-  stretch: [Visit],
-  after_waits: [Visit],
-  breaks: [Break],
-  now: Time,
-) -> List<Warning> {
-  claim names_breaks(result, stretch, breaks)
-  claim every warning in result { warning is :in_break(one, _) and breaks.has(one) }
+fn Choice.interruptions(self, stretch: [Visit]) -> List<Warning> {
+  claim names_breaks(result, stretch, @today.away.breaks)
+  claim every warning in result { warning is :in_break(one, _) and @today.away.breaks.has(one) }
 
-  breaks.filter_map(one => {
+  // These are the stretch's later changes, as they'd be once they had waited for other vials.
+  owed = @visits_if_confirmed(@latest()) + @visits_if_confirmed(@today.now)
+  after_waits = owed.filter(visit => visit.batch_id == @job.batch_id)
+  @today.away.breaks.filter_map(one => {
     needed = stretch.first_where(visit => visit.overlaps(one.period()))
       else after_waits.first_where(visit => visit.overlaps(one.period()))
-      else (try first_clash(stretch, [one.period()], stretch[0].end - now, 0)).0
+      else (try first_clash(stretch, [one.period()], stretch[0].end - @today.now, 0)).0
     Warning.in_break(one, max(needed.start, one.start))
   })
 }
 
-fn visits_if_confirmed(job: Job, others: [Job], at: Time) -> List<Visit> {
-  proved require are_distinct(others) and every other in others { other.batch_id != job.batch_id }
-  claim if job.moves[job.next].is_safe {
-    every visit in result { visit.batch_id != job.batch_id }
+// What she'd owe to every stretch that has begun, this one among them.
+fn Choice.visits_if_confirmed(self, at: Time) -> List<Visit> {
+  claim if @job.moves[@job.next].is_safe {
+    every visit in result { visit.batch_id != @job.batch_id }
   } else {
     any visit in result {
-      visit.batch_id == job.batch_id and visit.end >= at + time_to_stop(job.moves, job.next)
+      visit.batch_id == @job.batch_id and visit.end >= at + time_to_stop(@job.moves, @job.next)
     }
   }
 
-  var confirmed = copy job
-  confirmed.confirm(job.next, at)
-  spec begun = confirmed
-  visits = owed_visits(together(confirmed, others), at)
-  proof ends_no_sooner(begun, plan.visits_to(job.batch_id, visits))
+  confirmed = @job_confirmed_at(at)
+  visits = owed_visits(@bench_with(confirmed), at)
+  proof ends_no_sooner(confirmed, plan.visits_to(@job.batch_id, visits))
   visits
 }
 

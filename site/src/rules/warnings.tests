@@ -11,7 +11,7 @@ fn warnings_for(
   leaves_at: Time?,
   breaks: [(Int, Int)] = [],
 ) -> List<Warning> {
-  before_stretch(job, others, [], began, now, leaves_at, away_for(breaks))
+  before_stretch(job, others, began, Today { now, leaves_at, away: away_for(breaks), resting: [] })
 }
 
 // The warnings for taking B0 into osmium at time 0. Its changes are at minutes 0, 21 and 32.
@@ -139,7 +139,9 @@ test "with no warning, the stretch ends in time and nothing waits for it" (
 ) {
   (job, others, leaves_at) = (first.job(9), jobs_of(drawn), Int(minutes_left) * minute)
   if job.is_mid_stretch() or warnings_for(job, others, 0, 0, leaves_at) != [] { return }
-  visits = visits_if_confirmed(job, others, Int(taken) % (job.hands() + 1))
+  today = Today { now: 0, leaves_at, away: away_for([]), resting: [] }
+  choice = Choice { job, others, began: 0, today }
+  visits = choice.visits_if_confirmed(Int(taken) % (job.hands() + 1))
   expect visits.filter(visit => visit.batch_id != 9) == owed_visits(others, 0)
   for visit in visits.filter(visit => visit.batch_id == 9) {
     expect visit.start == visit.due and visit.end <= leaves_at

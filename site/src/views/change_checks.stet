@@ -1,6 +1,5 @@
 // What has to be settled before a vial is opened: its label, its time, and the stretch ahead.
 import ../rules/batch { Batch, Refusal, is_same_label }
-import ../rules/job { Job }
 import ../rules/protocol { Time }
 import ../rules/times
 import ../rules/typed { is_blank_label, is_written }
@@ -80,7 +79,7 @@ fn refuse_label(label_read: Str) {
 // Says what this change commits her to.
 view Commitment(id: Int, batch: Batch) {
   job = state.current.jobs(state.now).first_where(one => one.batch_id == id) else return
-  stretch = Job { ..job, due: state.now }.stretch(state.now)
+  stretch = job.stretch_begun_at(state.now)
   last = stretch.last() else return
   length = times.rough(last.end - stretch[0].start)
   place = batch.place_name(last.step)
