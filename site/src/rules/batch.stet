@@ -1,9 +1,9 @@
 // A batch is one vial of tissue, and all that has been recorded about it. Its fields can only be
 // written here, and the methods here only add to the record.
 import json { Json }
-import unicode
+import ./older_text { is_written_by_older_rule }
 import ./protocol { Protocol, Seconds, Step, Time }
-import ./typed { as_read, is_blank_label, is_more_than_spaces, is_written }
+import ./typed { is_same_label, is_written }
 import ./warnings { Warning }
 
 pub type Coverage = covered | exposed(account: Text)
@@ -56,7 +56,14 @@ pub type Batch {
 }
   claim @changes.size <= @protocol.steps.size + 1
   // allow(slow-guard): She enters each relabelling by hand, so a batch has few.
-  claim every i in 0..@changes.size { is_checked(@changes[i], label_at(i, @relabellings, @label)) }
+  claim every i in 0..@changes.size {
+    is_same_label(@changes[i].label_read, label_at(i, @relabellings, @label))
+  }
+  // Every change has a name and any account that it needs, whichever version of the page saved it.
+  claim every change in @changes {
+    is_written_by_older_rule(change.operator)
+      and not (change.coverage is :exposed(account) and not is_written_by_older_rule(account))
+  }
   // No label is missing: each relabelling leads to the next, and the last to the present label.
   claim every i in 1..@relabellings.size { @relabellings[i - 1].to == @relabellings[i].from }
   claim if @relabellings.last() is some(last) { last.to == @label }
@@ -65,7 +72,7 @@ pub type Batch {
   // No bath is short unless the record says why.
   claim every i in 1..@changes.size {
     @changes[i].at - @changes[i - 1].at >= @protocol.steps[i - 1].minutes * 60
-      or is_more_than_spaces(@changes[i].early_reason)
+      or is_written_by_older_rule(@changes[i].early_reason)
   }
   claim every method { keeps_record(old self, self) }
   claim every method { adds_nothing_blank(old self, self) }
@@ -95,19 +102,19 @@ spec fn adds_nothing_blank(was: Batch, now: Batch) -> Bool {
   (every i in was.changes.size..now.changes.size {
     change = now.changes[i]
     is_short = i > 0 and change.at - now.changes[i - 1].at < now.protocol.steps[i - 1].minutes * 60
-    not is_blank_label(change.operator)
-      and not (is_short and is_blank_label(change.early_reason))
-      and not (change.coverage is :exposed(account) and is_blank_label(account))
+    is_written(change.operator)
+      and (if is_short { is_written(change.early_reason) })
+      and (if change.coverage is :exposed(account) { is_written(account) })
   })
     and (every i in was.notes.size..now.notes.size { can_be_read(now.notes[i]) })
     and (if was.withdrawal is none and now.withdrawal is some(reason) { can_be_read(reason) })
     and every i in was.relabellings.size..now.relabellings.size {
-      not is_blank_label(now.relabellings[i].operator)
+      is_written(now.relabellings[i].operator)
     }
 }
 
 spec fn can_be_read(remark: Remark) -> Bool {
-  not is_blank_label(remark.text) and not is_blank_label(remark.operator)
+  is_written(remark.text) and is_written(remark.operator)
 }
 
 // After so many changes, the batch hasn't been started, is in an overnight bath, or is finished.
@@ -128,13 +135,6 @@ fn label_at(step: Int, relabellings: [Relabelling], present: Str) -> Text {
   relabellings.first_where(one => step < one.changes_before)?.from else present
 }
 
-// What every change on a record has passed, whichever version of the page saved it.
-fn is_checked(change: Change, label: Str) -> Bool {
-  is_same_label(change.label_read, label)
-    and not (change.coverage is :exposed(account) and not is_more_than_spaces(account))
-    and is_more_than_spaces(change.operator)
-}
-
 pub fn Coverage.is_accounted_for(self) -> Bool {
   claim result == not (self is :exposed(account) and not is_written(account))
 
@@ -143,19 +143,6 @@ pub fn Coverage.is_accounted_for(self) -> Bool {
     :exposed(account) => is_written(account)
   }
 }
-
-// Capitals, invisible characters and the spaces at either end don't count, and a run of white space
-// is one space. All else counts, since K-11 isn't K1-1.
-pub fn is_same_label(a: Str, b: Str) -> Bool {
-  // A saved change that passed by the narrower rule has to go on passing, or it would read as
-  // damage.
-  claim if is_spelled_alike(a, b) { result }
-
-  is_spelled_alike(a, b) or as_read(a) == as_read(b)
-}
-
-// The same but for capitals and the spaces at either end.
-pub fn is_spelled_alike(a: Str, b: Str) -> Bool { unicode.name_key(a) == unicode.name_key(b) }
 
 pub fn Batch.new(label: Str, specimen: Str, take protocol: Protocol) -> Batch {
   Batch { label, specimen, protocol }
@@ -246,7 +233,7 @@ pub fn Batch.relabel(edit self, label: Str, operator: Str, at: Time) {
   }
 
   if not @is_open() { fail Refusal.closed }
-  if is_blank_label(label) { fail Refusal.needs_label }
+  if not is_written(label) { fail Refusal.needs_label }
   if label == @label { fail Refusal.label_unchanged }
   if not is_written(operator) { fail Refusal.needs_operator }
   @relabellings.push(Relabelling {
@@ -262,7 +249,7 @@ pub fn Batch.relabel(edit self, label: Str, operator: Str, at: Time) {
 
 // The labels are compared exactly, so that she can put right a capital.
 pub spec fn can_relabel(batch: Batch, label: Str, operator: Str) -> Bool {
-  batch.is_open() and not is_blank_label(label) and label != batch.label and is_written(operator)
+  batch.is_open() and is_written(label) and label != batch.label and is_written(operator)
 }
 
 // The batch has its new label, and one more entry, which says so.

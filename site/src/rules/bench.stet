@@ -2,13 +2,14 @@
 import ./away { Away, Break }
 import ./batch {
   Batch, Change, Refusal, Remark, can_be_left, can_confirm, can_relabel, can_withdraw,
-  is_relabelled, is_caught, is_same_label, is_spelled_alike, keeps_record,
+  is_relabelled, is_caught, keeps_record,
 }
 import ./job { Job, Visit, are_distinct, are_in_order, lasts_after, time_to_stop }
 import ./leaving
+import ./older_text { is_same_label_by_older_rule }
 import ./plan
 import ./protocol { Protocol, Time, are_moves_for, hour }
-import ./typed { is_blank_label, is_written, unless_blank }
+import ./typed { is_same_label, is_written, unless_blank }
 import ./warnings { Today, Warning }
 
 import json { Json }
@@ -33,12 +34,14 @@ pub type Bench {
       }
     }
   }
-  // A saved bench may hold labels that only look alike, so it's held to this narrower rule.
+  // A saved bench may hold labels that only look alike, so it's held to the older rule.
   // allow(slow-guard): The inner loop runs only for open batches, and there are few of those.
   claim every id, one in @batches {
     if one.is_open() {
       every other_id, other in @batches {
-        id == other_id or not other.is_open() or not is_spelled_alike(one.label, other.label)
+        id == other_id
+          or not other.is_open()
+          or not is_same_label_by_older_rule(one.label, other.label)
       }
     }
   }
@@ -87,7 +90,7 @@ pub fn Bench.last_operator(self) -> Text {
 
 // Returns the new batch's id.
 pub fn Bench.add(edit self, label: Str, specimen: Str, protocol: Protocol) -> Int {
-  claim succeeds == (not is_blank_label(label) and (old self).labelled(label) is none)
+  claim succeeds == (is_written(label) and (old self).labelled(label) is none)
   claim if fails { identical(self, old self) }
   claim if succeeds {
     not (old @batches).has(result)
@@ -96,20 +99,14 @@ pub fn Bench.add(edit self, label: Str, specimen: Str, protocol: Protocol) -> In
       and added.is_open()
       and added.label == label
       and added.specimen == specimen
-      and added.protocol.name == protocol.name
-      and added.protocol.steps == protocol.steps
-      and added.protocol.reference
-        == if protocol.is_illustrative() { "" } else { protocol.reference }
+      and added.protocol == protocol.for_new_batch()
   }
 
-  if is_blank_label(label) { fail Refusal.needs_label }
+  if not is_written(label) { fail Refusal.needs_label }
   if @labelled(label) is not none { fail Refusal.label_in_use }
   id = @next_id
   @next_id += 1
-
-  // The record would cite a procedure that can't be seen, where it should say that there's none.
-  reference = if protocol.is_illustrative() { "" } else { protocol.reference }
-  @batches[id] = Batch(label, specimen, Protocol { ..protocol, reference })
+  @batches[id] = Batch(label, specimen, protocol.for_new_batch())
   id
 }
 

@@ -1,7 +1,7 @@
 // A protocol while it's being edited, when any part of it may be blank or wrong.
 import unicode
 import ./protocol { BathMinutes, HandsMinutes, Protocol, Stage, Step }
-import ./typed { is_blank_label, is_written }
+import ./typed { is_written }
 
 pub data Row {
   key id: Int,
@@ -67,7 +67,7 @@ pub fn Draft.save_to(self, edit protocols: List<Protocol>) -> Bool {
   }
 
   claim if succeeds {
-    not is_blank_label(@name) and every row in @rows { not is_blank_label(row.fluid) }
+    is_written(@name) and every row in @rows { is_written(row.fluid) }
   }
 
   // What's saved goes on citing the procedure that it came with only if it treats tissue the same.
@@ -155,7 +155,7 @@ spec fn is_as_entered(step: Step, row: Row) -> Bool {
 }
 
 fn Row.to_step(self, number: Int) -> Step {
-  claim if succeeds { is_as_entered(result, self) and not is_blank_label(@fluid) }
+  claim if succeeds { is_as_entered(result, self) and is_written(@fluid) }
 
   if not is_written(@fluid) { fail Flaw { message: "Bath {number} needs a fluid." } }
   minutes = BathMinutes.of(@minutes.trim().to_int() else 0) else fail Flaw {

@@ -1,7 +1,7 @@
 // A protocol is the list of baths that a batch goes through.
 import json { Json }
 import unicode
-import ./typed { is_blank_label, is_written }
+import ./typed { is_written }
 
 // The bench counts in whole seconds, and a Time is the seconds since the start of 1970.
 pub type Seconds = Int
@@ -52,9 +52,18 @@ pub fn Step.duration(self) -> Seconds { @minutes * minute }
 pub fn Step.longest_stay(self) -> Seconds? { Int(try @longest_hours) * hour }
 
 pub fn Protocol.is_illustrative(self) -> Bool {
-  claim if is_blank_label(@reference) { result }
+  claim if not is_written(@reference) { result }
 
   not is_written(@reference)
+}
+
+// The copy that a new batch keeps. Its record is read by the older rule, and would cite a procedure
+// that can't be seen where it should say that there's none.
+pub fn Protocol.for_new_batch(self) -> Protocol {
+  claim result.name == @name and result.steps == @steps
+  claim result.reference == if @is_illustrative() { "" } else { @reference }
+
+  Protocol { ..self, reference: if @is_illustrative() { "" } else { @reference } }
 }
 
 // Whether it's checked against the procedure of this name, apart from capitals and outer spaces.

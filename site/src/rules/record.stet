@@ -1,9 +1,9 @@
 // A batch's run record, in the words that the page, the printout and the CSV file all use. It's
 // made from that batch alone, and doesn't depend on the time at which it's read.
 import ./batch { Batch, Change, Relabelling, Remark }
+import ./older_text { is_written_by_older_rule }
 import ./protocol { Seconds, Time, minute }
 import ./times
-import ./typed { is_more_than_spaces }
 import ./wording
 
 import csv
@@ -63,7 +63,7 @@ pub fn particulars(batch: Batch) -> List<(Text, Text)> {
     ("Protocol", batch.protocol.name),
     (
       "Checked against",
-      if is_more_than_spaces(batch.protocol.reference) {
+      if is_written_by_older_rule(batch.protocol.reference) {
         batch.protocol.reference
       } else {
         "Nothing: illustrative protocol"
@@ -250,7 +250,7 @@ spec fn is_true_of(batch: Batch, finding: Finding) -> Bool {
     :clock_behind => is_withdrawn_out_of_order(batch) and line == batch.changes.size
     :withdrawn => batch.withdrawal is not none
     :begun_early =>
-      batch.changes.get(line) is some(change) and is_more_than_spaces(change.early_reason)
+      batch.changes.get(line) is some(change) and is_written_by_older_rule(change.early_reason)
     :relabelled => any one in batch.relabellings { is_entry_for(one, finding) }
     :warned | :note => true
   }
@@ -312,7 +312,7 @@ fn early_end_of(batch: Batch, index: Int, ending: Change) -> (Kind, Text)? {
     return (:cut_short, "{bath.fluid}, by {times.exact(-extra)}. Reason: {ending.early_reason}")
   }
 
-  if not is_more_than_spaces(ending.early_reason) { return none }
+  if not is_written_by_older_rule(ending.early_reason) { return none }
   (
     :begun_early,
     "{bath.fluid} ran {times.exact(extra)} over even so. Reason: {ending.early_reason}",

@@ -1,23 +1,41 @@
 // What counts, and what doesn't, in text that she has typed or scanned.
 import unicode
+import ./older_text { is_same_label_by_older_rule, is_written_by_older_rule }
 
-// Whether there's anything in the text that can be seen. All that she enters is judged by this.
-pub fn is_written(text: Str) -> Bool { is_more_than_spaces(text) and not is_blank_label(text) }
+// Whether there's anything in the text that can be seen. A label, a name, a reason and all else
+// that she enters is blank if there isn't.
+pub fn is_written(text: Str) -> Bool {
+  claim if result { not as_read(text).is_empty() }
+  claim if not result {
+    as_read(text).is_empty() or not is_written_by_older_rule(text)
+  }
 
-// A saved record may have only invisible characters for a reason or a name. It's held to this wider
-// rule, so that it doesn't read as damage, or say anything else than it did.
-pub fn is_more_than_spaces(text: Str) -> Bool { not unicode.trim(text).is_empty() }
+  // What's taken today has to open again as saved data.
+  claim if result { is_written_by_older_rule(text) }
+
+  // The older rule alters no answer here, since what it calls blank has nothing to read. But that's
+  // only tested, so the prover has to see it being asked.
+  is_written_by_older_rule(text) and not as_read(text).is_empty()
+}
 
 // What's kept of a field that may be left blank.
 pub fn unless_blank(text: Str) -> Text {
   if is_written(text) { text.trim() } else { "" }
 }
 
-pub fn is_blank_label(label: Str) -> Bool { as_read(label).is_empty() }
+// Capitals, invisible characters and the spaces at either end don't count, and a run of white space
+// is one space. All else counts, since K-11 isn't K1-1.
+pub fn is_same_label(a: Str, b: Str) -> Bool {
+  // A saved change whose label passed has to go on passing, or it would read as damage.
+  claim if is_same_label_by_older_rule(a, b) { result }
 
-pub fn as_read(label: Str) -> Text {
+  is_same_label_by_older_rule(a, b) or as_read(a) == as_read(b)
+}
+
+// What someone would read in the text, in a form that can be compared.
+fn as_read(text: Str) -> Text {
   var visible = ""
-  for char in label.chars {
+  for char in text.chars {
     if not is_invisible(char) { visible.push_char(char) }
   }
 

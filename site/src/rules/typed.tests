@@ -12,6 +12,13 @@ test "no mix of characters that can't be seen is written, until one that can is 
   expect is_written(pieces.join(""))
 }
 
-test "text is blank just if it would be as a label" (text: Text) {
-  expect is_written(text) == not is_blank_label(text)
+test "text is blank just if there's nothing to read in it" (text: Text) {
+  expect is_written(text) == not as_read(text).is_empty()
+}
+
+test "no character that the older rule took for a space can be read" {
+  for code in 0..=0x10ffff {
+    char = Char.of(code) else continue
+    expect is_written_by_older_rule("{char}") or as_read("{char}").is_empty()
+  }
 }

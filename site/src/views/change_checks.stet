@@ -1,8 +1,8 @@
 // What has to be settled before a vial is opened: its label, its time, and the stretch ahead.
-import ../rules/batch { Batch, Refusal, is_same_label }
+import ../rules/batch { Batch, Refusal }
 import ../rules/protocol { Time }
 import ../rules/times
-import ../rules/typed { is_blank_label, is_written }
+import ../rules/typed { is_same_label, is_written }
 import ../rules/warnings { Warning, are_accepted }
 import ../rules/wording
 import ../state
@@ -69,7 +69,7 @@ pub view Checks(id: Int, batch: Batch, on.pass: Checked, on.cancel) {
 }
 
 fn refuse_label(label_read: Str) {
-  if is_blank_label(label_read) { fail Refusal.needs_label }
+  if not is_written(label_read) { fail Refusal.needs_label }
   other = state.current.labelled(label_read) else fail Refusal.wrong_label
   fail Problem {
     message: "Wrong vial. That's {other.label}, another batch on the bench. Put it back.",

@@ -1,9 +1,9 @@
 // Guides one fluid change. The checks come first, while she can still put the vial down, and the
 // confirmation comes once the new fluid is in.
 import ../entries
-import ../rules/batch { Batch, Change, Coverage, is_same_label }
+import ../rules/batch { Batch, Change, Coverage }
 import ../rules/times
-import ../rules/typed { is_written }
+import ../rules/typed { is_same_label, is_written }
 import ../state { Changing }
 import ./change_checks { Checked, Checks, WarningList }
 import ./entry_form { EntryForm, Problem }
