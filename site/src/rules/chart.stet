@@ -46,7 +46,7 @@ pub fn bars(outlook: Outlook, span: Span) -> List<Bar> {
     start = changes.get(index) else break
     end = changes.get(index + 1) else span.end
     if end > span.start {
-      is_for_the_night = index == changes.size - 1 and not outlook.short_stays.has(index)
+      is_for_the_night = index == changes.size - 1 and not outlook.wont_last.has(index)
       found.push(Bar { index, step, start, end, is_for_the_night })
     }
   }

@@ -96,16 +96,21 @@ pub fn Job.after_rushing(self, stretch: [Visit]) -> Job {
   job
 }
 
-// When the longest stay of the bath that it's in runs out, if that bath won't last.
-pub fn Job.runs_out(self, back_at: Time) -> Time? {
+// When the longest stay of the bath that it's in runs out, if that has one.
+pub fn Job.runs_out(self) -> Time? {
+  move = try @moves.get(@next - 1)
+  @due - move.bath + (try move.longest_stay)
+}
+
+// The same, but only if that bath won't last.
+pub fn Job.runs_out_too_soon(self, back_at: Time) -> Time? {
   claim (result is none) == lasts_after(self, [], back_at)
 
-  move = try @moves.get(@next - 1)
-  at = @due - move.bath + (try move.longest_stay)
+  at = try @runs_out()
   if at < back_at + time_to_settle_in { at } else { none }
 }
 
-pub fn Job.lasts(self, back_at: Time) -> Bool { @runs_out(back_at) is none }
+pub fn Job.lasts(self, back_at: Time) -> Bool { @runs_out_too_soon(back_at) is none }
 
 // The visits up to the next overnight bath, if none is kept waiting.
 pub fn Job.stretch(self, free_from: Time) -> List<Visit> {

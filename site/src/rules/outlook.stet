@@ -1,7 +1,12 @@
-// What the day's plan means for each open batch.
+// What the day's plan means for each open batch. Longest stays come into it in three ways:
+// - A bath *won't last* if its stay would run out less than an hour after she's back. That's no
+//   harm to a batch that only passes through it.
+// - A batch is *stranded* if the plan leaves it in such a bath.
+// - An *overstay* is a change that's planned for today, but after its bath's stay has run out. The
+//   record will call that "Held too long".
 import ./batch { Batch, can_be_left, is_caught }
 import ./bench { Bench, stands_for }
-import ./job { Job, Period, Visit, can_stop, follows, lasts_after }
+import ./job { Job, Period, Visit, can_stop, follows, lasts_after, leads_to }
 import ./plan
 import ./protocol { Time }
 
@@ -26,7 +31,7 @@ pub data Outlook {
   // How the stretch after today's stop would end, if she stayed on for it.
   beyond: Visit?,
   // The steps whose baths won't last, from the one that it's in to the one beyond.
-  short_stays: List<Int>,
+  wont_last: List<Int>,
   overstays: List<Overstay>,
   is_resting: Bool,
 }
@@ -66,8 +71,8 @@ pub fn of_day(bench: Bench, now: Time, back_at: Time) -> Day {
       batch,
       stop: stop_for(job, visits, bench.leaves_at else now, back_at),
       beyond: beyond.last(),
-      short_stays: short_stays_of(job, visits, beyond, back_at),
-      overstays: overstays_of(batch, visits),
+      wont_last: steps_that_wont_last(job, visits, beyond, back_at),
+      overstays: overstays_of(job, visits),
       is_resting: bench.resting(now).has(job.batch_id),
       visits,
     }
@@ -150,7 +155,7 @@ spec fn is_last(visit: Visit, outlook: Outlook) -> Bool {
 fn stop_for(job: Job, visits: [Visit], leaves_at: Time, back_at: Time) -> Stop {
   claim if result is :reached(visit) { visit.end <= leaves_at }
 
-  if job.after(visits).runs_out(back_at) is some(at) { return :stranded(at) }
+  if job.after(visits).runs_out_too_soon(back_at) is some(at) { return :stranded(at) }
   last = visits.last() else return if job.next == 0 { :not_started } else { :stays }
   if last.end <= leaves_at { :reached(last) } else { :overtime(last) }
 }
@@ -159,7 +164,7 @@ fn stretch_beyond(tonight: Job, busy: [Period], now: Time) -> List<Visit> {
   if tonight.is_done() { [] } else { plan.first_opening(tonight, busy, now, now) }
 }
 
-fn short_stays_of(job: Job, visits: [Visit], beyond: [Visit], back_at: Time) -> List<Int> {
+fn steps_that_wont_last(job: Job, visits: [Visit], beyond: [Visit], back_at: Time) -> List<Int> {
   var steps = List<Int>()
   for made in 0..=visits.size {
     later = job.after(visits[..made])
@@ -173,22 +178,31 @@ fn short_stays_of(job: Job, visits: [Visit], beyond: [Visit], back_at: Time) -> 
   steps
 }
 
-fn overstays_of(batch: Batch, visits: [Visit]) -> List<Overstay> {
-  claim are_overstays(result, batch, visits, visits.size)
+fn overstays_of(job: Job, visits: [Visit]) -> List<Overstay> {
+  proved require follows(job, visits)
+  claim every batch: Batch {
+    if is_job_of(batch, job) { are_overstays(result, batch, visits, visits.size) }
+  }
 
-  var found = List<Overstay>()
+  var found = List<Overstay>(), waiting = copy job
   for made, visit in visits {
-    invariant are_overstays(found, batch, visits, made)
-
-    step = batch.changes.size + made - 1
-    longest = batch.protocol.steps.get(step)?.longest_stay() else continue
-    entered = if made == 0 { batch.changes[step].at } else { visits[made - 1].end }
-    if entered + longest < visit.end {
-      found.push(Overstay { step, runs_out: entered + longest, until: visit.end })
+    invariant leads_to(job, visits[..made], waiting)
+    invariant every batch: Batch {
+      if is_job_of(batch, job) { are_overstays(found, batch, visits, made) }
     }
+
+    if waiting.runs_out() is some(runs_out) and runs_out < visit.end {
+      found.push(Overstay { step: waiting.next - 1, runs_out, until: visit.end })
+    }
+
+    waiting.confirm(visit.step, visit.end)
   }
 
   found
+}
+
+spec fn is_job_of(batch: Batch, job: Job) -> Bool {
+  batch.is_open() and stands_for(job, batch, job.due)
 }
 
 // How many changes the batch will have had by the end of the day.

@@ -98,7 +98,7 @@ pub fn stranded(
 fn stranded_by(visits: [Visit], jobs: [Job], back_at: Time) -> List<Stranded> {
   jobs.filter_map(job => {
     tonight = job.after(visits.filter(visit => visit.batch_id == job.batch_id))
-    Stranded { batch_id: job.batch_id, runs_out: try tonight.runs_out(back_at) }
+    Stranded { batch_id: job.batch_id, runs_out: try tonight.runs_out_too_soon(back_at) }
   })
 }
 
@@ -258,7 +258,7 @@ fn next_route(
   for index, job in jobs {
     if job.is_done() or resting.has(job.batch_id) { continue }
     route = route_to_stop(job, busy, now, leaves_at, back_at) else continue
-    rank = (job.lasts(back_at), job.runs_out(back_at) else route[0].start)
+    rank = (job.lasts(back_at), job.runs_out_too_soon(back_at) else route[0].start)
     if rank < best_rank {
       best_rank = rank
       best = (index, route)
@@ -284,7 +284,7 @@ fn route_to_stop(
   loop {
     stretch = first_opening(job, busy, now, earliest)
     if stretch.any(visit => visit.end > leaves_at) { return none }
-    runs_out = job.after_rushing(stretch).runs_out(back_at) else return stretch
+    runs_out = job.after_rushing(stretch).runs_out_too_soon(back_at) else return stretch
     var delay = back_at + time_to_settle_in - runs_out
     if route_to_stop(job.after(stretch), busy, now, leaves_at, back_at) is some(onward) {
       // Even on the way through, a batch isn't kept waiting past its longest stay.

@@ -147,14 +147,7 @@ pub fn findings(batch: Batch) -> List<Finding> {
   found.append(batch.relabellings.map(entry_for))
   if batch.withdrawal is some(reason) {
     (at, line, operator) = (reason.at, batch.changes.size, reason.operator)
-    if overrun_of(batch, line - 1) is some(text) {
-      found.push(Finding { at, kind: :overran, line, text, operator })
-    }
-
-    if long_stay_of(batch, line - 1) is some(text) {
-      found.push(Finding { at, kind: :held_too_long, line, text, operator })
-    }
-
+    found.append(findings_of_delay(batch, line, at, operator))
     if batch.changes.last() is some(last) and at < last.at {
       fluid = batch.place_name(line - 1)
       text = "The clock read earlier than the last change, so the time in {fluid} isn't known."
@@ -181,14 +174,7 @@ fn findings_at_change(batch: Batch, index: Int) -> List<Finding> {
     found.push(Finding { at, kind, line: index, text, operator })
   }
 
-  if overrun_of(batch, index - 1) is some(text) {
-    found.push(Finding { at, kind: :overran, line: index, text, operator })
-  }
-
-  if long_stay_of(batch, index - 1) is some(text) {
-    found.push(Finding { at, kind: :held_too_long, line: index, text, operator })
-  }
-
+  found.append(findings_of_delay(batch, index, at, operator))
   if change.coverage is :exposed(text) {
     found.push(Finding { at, kind: :exposed, line: index + 1, text, operator })
   }
@@ -196,6 +182,20 @@ fn findings_at_change(batch: Batch, index: Int) -> List<Finding> {
   for warning in change.accepted {
     text = wording.of_warning(warning, at)
     found.push(Finding { at, kind: :warned, line: index + 1, text, operator })
+  }
+
+  found
+}
+
+// Whether the bath on this line went on too long, before a change or a withdrawal ended it.
+fn findings_of_delay(batch: Batch, line: Int, at: Time, operator: Str) -> List<Finding> {
+  var found = List<Finding>()
+  if overran_text(batch, line - 1) is some(text) {
+    found.push(Finding { at, kind: :overran, line, text, operator })
+  }
+
+  if held_too_long_text(batch, line - 1) is some(text) {
+    found.push(Finding { at, kind: :held_too_long, line, text, operator })
   }
 
   found
@@ -319,7 +319,7 @@ fn early_end_of(batch: Batch, index: Int, ending: Change) -> (Kind, Text)? {
   )
 }
 
-fn overrun_of(batch: Batch, index: Int) -> Text? {
+fn overran_text(batch: Batch, index: Int) -> Text? {
   bath = try batch.protocol.steps.get(index)
   extra = (try time_in_bath(batch, index)) - bath.duration()
   allowed = batch.protocol.moves()[index + 1].hands + tolerated_delay
@@ -327,7 +327,7 @@ fn overrun_of(batch: Batch, index: Int) -> Text? {
   "{bath.fluid}, by {times.exact(extra)}."
 }
 
-fn long_stay_of(batch: Batch, index: Int) -> Text? {
+fn held_too_long_text(batch: Batch, index: Int) -> Text? {
   bath = try batch.protocol.steps.get(index)
   (allowed, taken) = (try bath.longest_stay(), try time_in_bath(batch, index))
   if taken <= allowed { return none }

@@ -80,7 +80,7 @@ fn entry_for(visit: Visit) -> Entry {
     remarks.push("Waits {times.rough(visit.wait(state.now))} for your hands.")
   }
 
-  if state.outlooks.any(one => one.id == visit.batch_id and one.short_stays.has(visit.step)) {
+  if state.outlooks.any(one => one.id == visit.batch_id and one.wont_last.has(visit.step)) {
     remarks.push("Won't last until you're back.")
   } else if visit.is_safe {
     remarks.push("Safe to leave.")

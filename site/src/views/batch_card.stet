@@ -42,7 +42,7 @@ pub view BatchCard(outlook: Outlook) {
           steps={@batch.protocol.steps}
           made={@batch.changes.size}
           tonight={outlook.changes_by_tonight()}
-          short_stays={outlook.short_stays}
+          wont_last={outlook.wont_last}
         />
       </div>
       <div class="buttons">
@@ -122,7 +122,7 @@ fn explanation(outlook: Outlook) -> Text {
 
   place = outlook.batch.place_name(beyond.step)
   going_on = "Going on to {place} would take until {times.done_by(beyond.end, state.now)}"
-  if not outlook.short_stays.has(beyond.step) { return "{going_on}." }
+  if not outlook.wont_last.has(beyond.step) { return "{going_on}." }
   if beyond.end > leaves_at { return "{going_on}, and it won't last until you're back." }
   "{place} won't last until you're back, and there's no time to get past it today."
 }

@@ -68,7 +68,7 @@ view Lane(outlook: Outlook, span: Span) {
         end={bar.end}
       >
         <span class="fluid">
-          if bar.step.is_safe_overnight and not outlook.short_stays.has(bar.index) {
+          if bar.step.is_safe_overnight and not outlook.wont_last.has(bar.index) {
             <Icon name={icons.moon}/>
           }
           {bar.step.fluid}
