@@ -22,7 +22,7 @@ pub fn set_leaving_time(leaves_at: Time) {
   set_at = state.exact_now()
   midnight = times.next_midnight(set_at)
   update(bench => bench.set_leaving_time(leaves_at, set_at, midnight)) catch refusal {
-    toasts.show(wording.of_refusal(refusal), kind: :error)
+    toasts.show(wording.of_away_refusal(refusal), kind: :error)
   }
 }
 

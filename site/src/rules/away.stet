@@ -9,3 +9,6 @@ pub fn Break.period(self) -> Period { Period { start: @start, end: @end } }
 
 // What the plan has to allow for, besides her leaving time.
 pub data Away { breaks: List<Break>, back_at: Time }
+
+// Why a leaving time, a break or a return isn't taken.
+pub type AwayRefusal = too_far_ahead | break_ends_first | break_is_over | back_too_soon

@@ -26,6 +26,7 @@ pub data Remark { at: Time, operator: Text, text: Text }
 // was checked against. The times can't, since two may be equal, or the clock may have gone back.
 pub data Relabelling { at: Time, operator: Text, from: Text, to: Text, changes_before: Int }
 
+// Why a batch, or an entry on its record, isn't taken.
 pub type Refusal =
   | closed
   | already_changed
@@ -38,10 +39,6 @@ pub type Refusal =
   | needs_label
   | label_in_use
   | label_unchanged
-  | too_far_ahead
-  | break_ends_first
-  | break_is_over
-  | back_too_soon
 
 // `changes[i]` put the tissue into the bath `protocol.steps[i]`, and one more change ends the run.
 // The protocol is the batch's own copy, so a later edit of the original can't reach it.

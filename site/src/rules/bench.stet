@@ -1,5 +1,5 @@
 // The bench is every batch, open or closed, and the times for which the technician is away.
-import ./away { Away, Break }
+import ./away { Away, AwayRefusal, Break }
 import ./batch {
   Batch, Change, Refusal, Remark, can_be_left, can_confirm, can_relabel, can_withdraw,
   is_relabelled, is_caught, keeps_record,
@@ -209,7 +209,7 @@ pub fn Bench.set_leaving_time(edit self, leaves_at: Time, now: Time, midnight: T
   // No batch's record changes, and so no countdown does.
   claim identical(@batches, old @batches)
 
-  if not leaving.is_allowed(leaves_at, now, midnight) { fail Refusal.too_far_ahead }
+  if not leaving.is_allowed(leaves_at, now, midnight) { fail AwayRefusal.too_far_ahead }
   @leaves_at = leaves_at
   if @returns_at is some(at) and at <= leaves_at { @returns_at = none }
 }
@@ -220,7 +220,7 @@ pub fn Bench.set_return(edit self, entered: Time?, now: Time) {
   claim if fails { identical(self, old self) } else { @returns_at == entered }
   claim identical(@batches, old @batches)
 
-  if entered is some(at) and at <= max(now, @leaves_at else now) { fail Refusal.back_too_soon }
+  if entered is some(at) and at <= max(now, @leaves_at else now) { fail AwayRefusal.back_too_soon }
   @returns_at = entered
 }
 
@@ -258,8 +258,8 @@ pub fn Bench.add_break(edit self, start: Time, end: Time, name: Str, now: Time) 
   claim every one in old @breaks { one.end <= now or @breaks.has(one) }
   claim identical(@batches, old @batches)
 
-  if end <= start { fail Refusal.break_ends_first }
-  if end <= now { fail Refusal.break_is_over }
+  if end <= start { fail AwayRefusal.break_ends_first }
+  if end <= now { fail AwayRefusal.break_is_over }
   id = (@breaks.map(one => one.id).max() else 0) + 1
   @breaks.retain(one => one.end > now)
   @breaks.push(Break { id, start, end, name })

@@ -126,7 +126,7 @@ test "a batch rests until its time, whatever leaving times are typed meanwhile" 
 test "a leaving time on a later date is refused if it's more than 12 hours away" {
   var bench = two_batches()
   (now, midnight) = (17 * hour, 24 * hour)
-  expect bench.set_leaving_time(29 * hour + 1, now, midnight) fails Refusal.too_far_ahead
+  expect bench.set_leaving_time(29 * hour + 1, now, midnight) fails AwayRefusal.too_far_ahead
   expect bench == two_batches()
   bench.set_leaving_time(29 * hour, now, midnight)
   expect bench.leaves_at == 29 * hour
@@ -155,7 +155,7 @@ test "a saved bench doesn't read back if two open vials share a label" {
 
 test "breaks that are alike are removed one at a time, and each is over at its end" {
   var bench = two_batches()
-  expect bench.add_break(50, 100, "Tea", 100) fails Refusal.break_is_over
+  expect bench.add_break(50, 100, "Tea", 100) fails AwayRefusal.break_is_over
   for _ in 0..2 { bench.add_break(50, 100, "Tea", 99) }
   bench.remove_break(bench.breaks_left(99)[0])
   expect bench.breaks_left(99) == [Break { id: 2, start: 50, end: 100, name: "Tea" }]
@@ -164,8 +164,8 @@ test "breaks that are alike are removed one at a time, and each is over at its e
 
 test "a return is refused unless it's after both now and her leaving time, and then lapses" {
   var bench = two_batches()
-  expect bench.set_return(10_000, 0) fails Refusal.back_too_soon
-  expect bench.set_return(20_000, 20_000) fails Refusal.back_too_soon
+  expect bench.set_return(10_000, 0) fails AwayRefusal.back_too_soon
+  expect bench.set_return(20_000, 20_000) fails AwayRefusal.back_too_soon
   bench.set_return(20_000, 0)
   bench.set_leaving_time(19_999, 0, 24 * hour)
   expect bench.entered_return(19_999) == 20_000 and bench.entered_return(20_000) is none

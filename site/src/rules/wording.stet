@@ -1,23 +1,26 @@
 // The sentences for refusals and warnings, which the dialogs and the record share.
 import locale
-import ./away { Break }
+import ./away { AwayRefusal, Break }
 import ./batch { Refusal }
 import ./protocol { Time }
 import ./times
 import ./warnings { Warning }
 
 pub table of_refusal(refusal: Refusal) -> Str {
-  :closed           => "This run has been closed."
-  :already_changed  => "This change has already been recorded."
-  :clock_went_back  => "This device's clock is earlier than the last change. If the clock is wrong, correct it first. If that change's stamp was wrong, you can withdraw the batch."
-  :wrong_label      => "That isn't this batch's label. Check which vial you're holding."
-  :needs_reason     => "Give a reason for cutting this bath short."
-  :needs_account    => "Write down what happened."
-  :needs_operator   => "Give your name or initials."
-  :not_warned       => "Tick each warning to go ahead in spite of it."
-  :needs_label      => "Enter the label that's on the vial."
-  :label_in_use     => "Another vial on the bench has that label."
-  :label_unchanged  => "That's the label that it already has."
+  :closed          => "This run has been closed."
+  :already_changed => "This change has already been recorded."
+  :clock_went_back => "This device's clock is earlier than the last change. If the clock is wrong, correct it first. If that change's stamp was wrong, you can withdraw the batch."
+  :wrong_label     => "That isn't this batch's label. Check which vial you're holding."
+  :needs_reason    => "Give a reason for cutting this bath short."
+  :needs_account   => "Write down what happened."
+  :needs_operator  => "Give your name or initials."
+  :not_warned      => "Tick each warning to go ahead in spite of it."
+  :needs_label     => "Enter the label that's on the vial."
+  :label_in_use    => "Another vial on the bench has that label."
+  :label_unchanged => "That's the label that it already has."
+}
+
+pub table of_away_refusal(refusal: AwayRefusal) -> Str {
   :too_far_ahead    => "A leaving time tomorrow can be at most 12 hours away."
   :break_ends_first => "A break has to end after it starts."
   :break_is_over    => "That break is already over."

@@ -1,4 +1,5 @@
 // The form in which she makes an entry, with the line that says why it wasn't taken.
+import ../rules/away { AwayRefusal }
 import ../rules/batch { Refusal }
 import ../rules/draft { Flaw }
 import ../rules/wording
@@ -11,7 +12,7 @@ pub data Problem { message: Text }
 
 // `send` makes the entry, or fails. The failure is then shown in words until she alters a field.
 pub view EntryForm(
-  send: later nonblocking fn() fails Problem | Refusal | Flaw,
+  send: later nonblocking fn() fails Problem | Refusal | AwayRefusal | Flaw,
   accept: Str,
   decline: Str = "Cancel",
   is_destructive: Bool = false,
@@ -28,6 +29,7 @@ pub view EntryForm(
       @problem = match failure {
         Problem(found) => found.message
         Refusal(refusal) => wording.of_refusal(refusal)
+        AwayRefusal(refusal) => wording.of_away_refusal(refusal)
         Flaw(flaw) => flaw.message
       }
 
