@@ -1,5 +1,5 @@
 import ./views/steps {
-  add_batch, give_reason, on_card, open_record, problem, read_label, real_bench_with,
+  add_batch, click_all, give_reason, on_card, open_record, problem, read_label, real_bench_with,
 }
 
 import test_tabs { css, open_blank_tab, open_tab }
@@ -10,7 +10,7 @@ test "the example in README.md runs as it's shown" {
   set_time_limit(120s)
   tab = open_tab("/")
   expect tab.texts(css(".clock")) == ["10:30:00"]
-  for button in ["Pause", "Skip to next change", "Begin the change"] { tab.click(button) }
+  click_all(tab, ["Pause", "Skip to next change", "Begin the change"])
   expect tab.texts(css("dialog h2 .vial-label")) == ["K41"]
   read_label(tab, "N17")
   expect problem(tab) == "Wrong vial. That's N17, another batch on the bench. Put it back."
@@ -56,7 +56,7 @@ test "the browser asks before it throws away work in hand" {
   expect tab.browser_messages() == []
   match each(Work.all) {
     :protocol => {
-      for button in ["Protocols", "New protocol"] { tab.click(button) }
+      click_all(tab, ["Protocols", "New protocol"])
       tab.type("Name", "Cells")
       tab.click("Bench")
     }
@@ -66,7 +66,7 @@ test "the browser asks before it throws away work in hand" {
       read_label(tab, "B1")
     }
     :note => {
-      for button in ["More for B1", "Add a note"] { tab.click(button) }
+      click_all(tab, ["More for B1", "Add a note"])
       tab.type("Note", "Gone black")
     }
     :batch => {
@@ -87,7 +87,7 @@ test "the browser asks before it throws away what it had no room to save" {
   if each(Work.batch, Work.protocol) is :batch {
     add_batch(tab, "B2")
   } else {
-    for button in ["Protocols", "Copy Rapid biopsy", "Save protocol"] { tab.click(button) }
+    click_all(tab, ["Protocols", "Copy Rapid biopsy", "Save protocol"])
     expect tab.is_visible("The protocol is saved.") == not is_full
   }
 

@@ -34,26 +34,26 @@ pub fn friday_at(hours: Int) -> Time { monday_at(4 * 24 + hours) }
 
 // Adds a batch on Rapid biopsy that was fixed early on Monday, and went into osmium at this time.
 pub fn add_in_osmium(edit bench: Bench, label: Str, osmium_at: Time) {
-  id = bench.add(label, "Liver", examples.rapid())
   bench.set_leaving_time(osmium_at + hour, osmium_at, osmium_at)
-  for step, at in [monday_at(7), monday_at(8), osmium_at] {
-    bench.confirm(
-      id,
-      step,
-      at,
-      Change { ..change_at(at, label: label), accepted: bench.warnings(id, at, at, any_return) },
-      any_return,
-    )
-  }
+  add_with_changes(edit bench, label, examples.rapid(), [monday_at(7), monday_at(8), osmium_at])
 }
 
 // Adds a batch on Standard epoxy that has had so many changes, the last of them at this time. Each
 // bath before that had a minute more than its time.
 pub fn add_standard(edit bench: Bench, label: Str, made: Int, last_at: Time) {
   steps = examples.standard().steps
-  id = bench.add(label, "Liver", examples.standard())
-  for step in 0..made {
-    at = last_at - steps[step..made - 1].sum(bath => bath.duration() + minute)
+  change_times = List.filled_by(
+    made,
+    step => last_at - steps[step..made - 1].sum(bath => bath.duration() + minute),
+  )
+
+  add_with_changes(edit bench, label, examples.standard(), change_times)
+}
+
+// MK made a change at each of these times, and ticked whatever warnings it brought.
+fn add_with_changes(edit bench: Bench, label: Str, protocol: Protocol, change_times: [Time]) {
+  id = bench.add(label, "Liver", protocol)
+  for step, at in change_times {
     bench.confirm(
       id,
       step,

@@ -1,5 +1,5 @@
 import test_tabs { css, open_tab }
-import ./steps { add_batch, leave_at, on_card, real_bench_with }
+import ./steps { add_batch, leave_at, on_card, real_bench_with, table_row }
 
 with test_tabs
 
@@ -7,7 +7,7 @@ test "the changes to come are listed up to the last safe stop" {
   tab = real_bench_with("B1")
   leave_at(tab, "11:15")
   tab.click("4 changes to come")
-  expect tab.texts(css(".agenda tbody tr:has(td + td)")) == [
+  expect tab.texts(css(".agenda {table_row}")) == [
     "09:30 B1 Buffer rinse Safe to leave.",
     "09:36 B1 1% osmium tetroxide Begins a stretch that can't be paused.",
     "09:58 B1 Water rinse",
@@ -32,7 +32,7 @@ test "a run whose last bath can't be left is safe only once it has ended" {
   leave_at(tab, "09:12")
   expect on_card(tab, "B1", ".where") == "End of run by 09:12"
   tab.click("2 changes to come")
-  expect tab.texts(css(".agenda tbody tr:has(td + td)")) == [
+  expect tab.texts(css(".agenda {table_row}")) == [
     "09:00 B1 Lead Begins a stretch that can't be paused.",
     "09:11 B1 End of run Safe to leave.",
   ]
@@ -44,6 +44,6 @@ test "running late brings a notice of the clash that it has caused" {
   tab.click("+10 min")
   expect tab.has_text(css(".clashes"), "N17 will have to wait until 10:42 for your hands.")
   tab.click(css(".agenda button"))
-  expect tab.texts(css(".agenda tbody tr:has(td + td)"))[..2]
+  expect tab.texts(css(".agenda {table_row}"))[..2]
     == ["10:40 K41 Water rinse 1", "10:42 N17 100% ethanol 1 Waits 2 min for your hands."]
 }

@@ -1,12 +1,13 @@
-import test_tabs { BrowserTab, css, open_blank_tab, open_tab, wait }
+import test_tabs { BrowserTab, css, open_tab, wait }
 import ../rules/bench { Bench }
 import ../rules/protocol { minute }
 import ../rules/samples {
   add_in_osmium, friday_at, into_ethanol, into_osmium, into_rinse, monday_at,
 }
 import ./steps {
-  add_break, bench_storing, come_back, confirm_covered, due_out_of_ethanol, give_reason, leave_at,
-  on_card, open_record, problem, read_label, real_bench_with, standard_bench,
+  add_break, bench_storing, click_all, come_back, confirm_covered, due_out_of_ethanol, give_reason,
+  leave_at, on_card, open_record, problem, read_label, real_bench_in, real_bench_with,
+  reopened_after, standard_bench, table_row,
 }
 
 import json
@@ -56,16 +57,14 @@ test "a break outlasts a reload, belongs to one bench, and is gone the next day"
   tab.click("Real bench")
   tab.click("Remove a break (08:30 to 09:30)")
   expect breaks(tab) == ["Lunch 12:00 to 12:45"]
-  tab.close()
-  wait(24h)
-  expect breaks(open_tab("/")) == []
+  expect breaks(reopened_after(tab, 24h)) == []
 }
 
 test "breaks that two tabs add at once are both kept" {
   set_time_limit(120s)
   (first, second) = (open_tab("/"), open_tab("/"))
   for tab in [first, second] {
-    for button in ["Real bench", "Add a break"] { tab.click(button) }
+    click_all(tab, ["Real bench", "Add a break"])
     tab.type("From", "12:00")
     tab.type("Until", "12:45")
   }
@@ -77,7 +76,7 @@ test "breaks that two tabs add at once are both kept" {
 // The times of the changes to come.
 fn planned(tab: BrowserTab) -> List<Text> {
   tab.click(css(".agenda button[aria-expanded]"))
-  times = tab.texts(css(".agenda tbody tr:has(td + td) td:first-child"))
+  times = tab.texts(css(".agenda {table_row} td:first-child"))
   tab.click(css(".agenda button[aria-expanded]"))
   times
 }
@@ -108,9 +107,7 @@ test "a stretch that has begun keeps its times, and says when it needs her in a 
   expect planned(tab)[..3] == ["10:00", "10:12", "10:23"]
   expect tab.texts(css(".interruption"))
     == ["B1 needs you at 10:00, during Meeting (09:45 to 10:30), and again at 10:12 and 10:23."]
-  tab.close()
-  wait(1h)
-  later = open_tab("/")
+  later = reopened_after(tab, 1h)
   later.click("Begin the change")
   expect later.count(css(".commitment")) == 1 and later.count(css(".warnings")) == 0
 }
@@ -192,12 +189,7 @@ test "she can enter a return that's after her leaving time, on one bench, and cl
 
 // London's clocks go forward on Sunday 2027-03-28.
 test "she's back at 08:00 by the device's clock, even if that changes at the weekend" {
-  open_tab("/").close()
-  wait(25 * 24h)
-  tab = open_blank_tab()
-  tab.set_time_zone("Europe/London")
-  tab.visit("/")
-  tab.click("Real bench")
+  tab = real_bench_in("Europe/London", 25 * 24h)
   expect back(tab) == "Mon 2027-03-29 08:00"
 }
 

@@ -3,8 +3,8 @@ import ../rules/bench { Bench }
 import ../rules/protocol { hour }
 import ../rules/samples { add_in_osmium, monday_at }
 import ./steps {
-  add_batch, bench_storing, confirm_covered, give_reason, on_card, open_record, problem, read_label,
-  withdraw,
+  add_batch, bench_storing, confirm_covered, download_csv, give_reason, labels_on_bench, on_card,
+  open_record, problem, read_label, table_row, withdraw,
 }
 
 import json
@@ -27,7 +27,7 @@ test "a batch leaves the bench when it's withdrawn, which takes a reason" {
   expect problem(tab) == "Write down what happened."
   tab.click("Cancel")
   withdraw(tab, "K41", "Vial broke")
-  expect tab.texts(css(".batch h3 .vial-label")) == ["N17", "L08", "H23"]
+  expect labels_on_bench(tab) == ["N17", "L08", "H23"]
 }
 
 test "a batch that was stopped for the day goes on the next morning" {
@@ -61,7 +61,7 @@ test "a batch whose last change was stamped a year ahead can be withdrawn, but n
   for _ in 0..2 {
     open_record(tab, "EM-0001")
     expect tab.texts(css(".sheet dd"))[2] == "Withdrawn"
-    expect tab.texts(css("tbody tr:has(td + td)"))[2]
+    expect tab.texts(css(table_row))[2]
       == "3 1% osmium tetroxide † 2028-02-29 09:00:00 20 min — B1 Yes MK"
     expect tab.texts(css(".findings li")) == [
       "Clock read earlier, no. 3 {said} 2027-03-01 09:00:00, MK",
@@ -71,8 +71,7 @@ test "a batch whose last change was stamped a year ahead can be withdrawn, but n
   }
 
   open_record(tab, "EM-0001")
-  tab.click("Download CSV")
-  saved = tab.downloads()[0].text().replace("\"", "").lines()
+  saved = download_csv(tab)
   expect saved.has("3,1% osmium tetroxide,2028-02-29 09:00:00+00:00,20 min,,B1,Yes,MK")
   expect saved[saved.size - 2..] == [
     "3,Clock read earlier,2027-03-01 09:00:00+00:00,{said},MK",

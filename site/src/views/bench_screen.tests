@@ -1,5 +1,5 @@
 import test_tabs { css, open_tab, wait }
-import ./steps { leave_at, on_card, real_bench_with }
+import ./steps { leave_at, on_card, real_bench_with, reopened_after }
 
 with test_tabs
 
@@ -50,18 +50,14 @@ test "a leaving time that has passed means tomorrow only if she says so" {
   expect tab.texts(css(".verdict"))
     == ["Your leaving time, 02:00, has passed. You can't leave until 12:57."]
   expect not tab.is_visible("Leave at 02:00 tomorrow")
-  tab.close()
-  wait(3h + 30m)
-  later = open_tab("/")
+  later = reopened_after(tab, 3h + 30m)
   later.click("Leave at 02:00 tomorrow")
   expect later.texts(css(".time-left")) == ["12 h until Tue 02:00"]
 }
 
 // From the rinse into the moulds, the baths take 130 minutes and the changes 20.
 test "the next morning, the page asks for a new leaving time before it plans" {
-  real_bench_with("B1").close()
-  wait(23h)
-  tab = open_tab("/")
+  tab = reopened_after(real_bench_with("B1"), 23h)
   expect tab.is_visible("When must you leave?")
   expect on_card(tab, "B1", ".countdown") == "Ready since Mon 09:30"
   expect on_card(tab, "B1", ".why") == "Set a new leaving time, to plan further."

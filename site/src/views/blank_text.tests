@@ -5,8 +5,8 @@ import ../rules/examples
 import ../rules/protocol { Protocol }
 import ../rules/samples { add_in_osmium, any_return, change_at, monday_at }
 import ./steps {
-  add_break, bench_storing, confirm_covered, give_reason, on_card, open_record, problem, read_label,
-  relabel, withdraw,
+  add_break, bench_storing, click_all, confirm_covered, give_reason, leave_at, on_card, open_record,
+  problem, read_label, relabel, withdraw,
 }
 
 import json
@@ -54,7 +54,7 @@ test "a bath isn't cut short without a reason and a name that can be seen" {
 test "a note, a withdrawal and a relabelling need words that can be seen" {
   set_time_limit(120s)
   tab = bench_storing(json.encode(in_osmium()))
-  for button in ["More for B1", "Add a note"] { tab.click(button) }
+  click_all(tab, ["More for B1", "Add a note"])
   tab.type("Note", unseen)
   tab.click("Add to the record")
   expect problem(tab) == "Write down what happened."
@@ -71,7 +71,7 @@ test "a note, a withdrawal and a relabelling need words that can be seen" {
 test "a protocol that's checked against nothing that can be seen is still illustrative" {
   set_time_limit(120s)
   tab = open_tab("/")
-  for button in ["Protocols", "Edit Rapid biopsy"] { tab.click(button) }
+  click_all(tab, ["Protocols", "Edit Rapid biopsy"])
   tab.type(css("input.reference"), unseen)
   tab.click("Save protocol")
   expect tab.texts(css("[aria-label='Rapid biopsy'] .badge")) == ["Illustrative"]
@@ -104,7 +104,7 @@ test "a saved protocol with such text opens, and a new batch's record calls it i
   tab = open_tab("/")
   tab.click("Real bench")
   tab.store(:unsent, "protocols", json.encode<List<Protocol>>([saved]))
-  steps.leave_at(tab, "17:00")
+  leave_at(tab, "17:00")
   tab.click(role(:button, "Add a batch"))
   tab.type("Vial label", "B1")
   tab.type("Specimen", unseen)

@@ -3,8 +3,8 @@ import ../rules/bench { Bench }
 import ../rules/protocol { minute }
 import ../rules/samples { add_in_osmium, monday_at }
 import ./steps {
-  add_batch, bench_storing, real_bench_with, confirm_covered, give_reason, leave_at, make_change,
-  on_card, problem, read_label, relabel,
+  add_batch, bench_storing, confirm_covered, give_reason, labels_on_bench, leave_at, make_change,
+  on_card, open_record, problem, read_label, real_bench_with, relabel, reopened_after,
 }
 
 import json
@@ -30,9 +30,7 @@ test "a bath's time starts at the confirmation, and stays true while the tab is 
   wait(2m)
   tab.show()
   expect on_card(tab, "K41", ".countdown") == "8:00 left, until 10:42"
-  tab.close()
-  wait(1h)
-  expect on_card(open_tab("/"), "K41", ".countdown") == "+52:00 over, due 10:42"
+  expect on_card(reopened_after(tab, 1h), "K41", ".countdown") == "+52:00 over, due 10:42"
 }
 
 test "each check has to be passed" {
@@ -121,7 +119,7 @@ test "clashes with two batches need a tick each" {
   tab.click(first)
   tab.click("Continue")
   confirm_covered(tab)
-  steps.open_record(tab, "EM-0003")
+  open_record(tab, "EM-0003")
   expect tab.texts(css(".findings p")) == [first, second]
 }
 
@@ -155,7 +153,7 @@ test "a warning goes on the record as it stood when she confirmed" {
   at_last = "A1 wouldn't be safe to leave until 10:21, 3 min after the leaving time of 10:18."
   expect tab.is_checked(at_last)
   confirm_covered(tab)
-  steps.open_record(tab, "EM-0002")
+  open_record(tab, "EM-0002")
   expect tab.texts(css(".findings p")) == [at_last]
 }
 
@@ -201,7 +199,7 @@ fn two_in_osmium() -> BrowserTab {
 }
 
 fn record_of(tab: BrowserTab, run: Str) -> List<Text> {
-  steps.open_record(tab, run)
+  open_record(tab, run)
   shown = tab.texts(css(".sheet"))
   tab.click("Bench")
   shown
@@ -229,7 +227,7 @@ test "cutting a bath short in mid-stretch warns of a clash before the vial is op
   confirm_covered(tab)
 
   expect record_of(tab, "EM-0002") == other_record
-  steps.open_record(tab, "EM-0001")
+  open_record(tab, "EM-0001")
   expect tab.texts(css(".findings li")) == [
     "Cut short, no. 3 1% osmium tetroxide, by 15 min. Reason: Already black 2027-03-01 09:05:00, MK",
     "Warning accepted, no. 4 {clash} 2027-03-01 09:05:00, MK",
@@ -252,7 +250,7 @@ test "a new warning has the other vial's new label, and a recorded one keeps its
   recorded = record_of(tab, "EM-0001")
   expect recorded[0].contains(clash)
   relabel(tab, "R5", "R6")
-  expect tab.texts(css(".batch h3 .vial-label")) == ["B1", "R6"]
+  expect labels_on_bench(tab) == ["B1", "R6"]
   expect record_of(tab, "EM-0001") == recorded
 }
 
@@ -275,7 +273,7 @@ test "a tick stays with its batch when another tab relabels it, and doesn't pass
   read_label(tab, "R5")
   relabel(other, "H23", "R6")
   confirm_covered(tab)
-  steps.open_record(tab, "PRACTICE-0004")
+  open_record(tab, "PRACTICE-0004")
   expect tab.texts(css(".findings p")).filter(text => text.contains(" would"))
     == warnings.map(warning => warning.replace("H23", "R6"))
 }
@@ -302,10 +300,7 @@ test "in mid-stretch there's no warning if the rest is clear, or if the change i
   read_label(tab, "B1")
   expect problem(tab) == "Give a reason for cutting this bath short."
   expect tab.count(css(".warnings")) == 0
-  tab.close()
-
-  wait(19m)
-  later = open_tab("/")
+  later = reopened_after(tab, 19m)
   later.click("Change B1")
   expect later.count(css(".warnings, .early")) == 0
   read_label(later, "B1")

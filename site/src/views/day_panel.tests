@@ -1,17 +1,13 @@
-import test_tabs { BrowserTab, css, open_blank_tab, open_tab, wait }
-import ./steps { add_batch, make_change, on_card, real_bench_with }
+import test_tabs { BrowserTab, css, wait }
+import ./steps {
+  add_batch, confirm_covered, download_csv, give_reason, make_change, on_card, open_record,
+  read_label, real_bench_in, real_bench_with, reopened_after, start_batch, withdraw,
+}
 
 with test_tabs
 
 const advice =
   "If you're staying on, you can enter a later time. Otherwise, set tomorrow's when you're back."
-
-// A closed tab has no ticks to run, so hours pass at once.
-fn reopened_after(tab: BrowserTab, away: Duration) -> BrowserTab {
-  tab.close()
-  wait(away)
-  open_tab("/")
-}
 
 // Monday at 17:05:00, with a leaving time of 17:00. B1 was started at 09:00, and then changed after
 // each of these baths.
@@ -28,16 +24,6 @@ fn after_leaving_time(baths: [Duration]) -> BrowserTab {
 
 // B1 has been in Buffer rinse 2 since 15:00.
 fn safe_after_leaving_time() -> BrowserTab { after_leaving_time([5h + 50m, 10m]) }
-
-fn real_bench_in(zone: Str, since_monday_morning: Duration) -> BrowserTab {
-  open_tab("/").close()
-  wait(since_monday_morning)
-  tab = open_blank_tab()
-  tab.set_time_zone(zone)
-  tab.visit("/")
-  tab.click("Real bench")
-  tab
-}
 
 fn offers(tab: BrowserTab) -> List<Text> { tab.texts(css(".day button")) }
 
@@ -159,20 +145,16 @@ test "a bath that runs while the clocks change is recorded at its real length" {
   tab = real_bench_in("America/New_York", 12 * 24h + 21h + 59m + 50s)
   steps.leave_at(tab, "09:00")
   add_batch(tab, "B1")
-  tab.click("Start B1")
-  steps.read_label(tab, "B1")
-  tab.type("Done by", "MK")
-  steps.confirm_covered(tab)
+  start_batch(tab, "B1")
   wait(20s)
   expect on_card(tab, "B1", ".countdown") == "29:40 left, until 03:29"
   tab.click("Cut short B1")
-  steps.give_reason(tab, "Thin")
-  steps.read_label(tab, "B1")
-  steps.confirm_covered(tab)
-  steps.open_record(tab, "EM-0001")
+  give_reason(tab, "Thin")
+  read_label(tab, "B1")
+  confirm_covered(tab)
+  open_record(tab, "EM-0001")
   expect tab.is_visible("UTC-05:00, then UTC-04:00")
-  tab.click("Download CSV")
-  expect tab.downloads()[0].text().replace("\"", "").lines()[9..11] == [
+  expect download_csv(tab)[9..11] == [
     "1,2.5% glutaraldehyde,2027-03-14 01:59:50-05:00,30 min,20 s,B1,Yes,MK",
     "2,Buffer rinse,2027-03-14 03:00:10-04:00,5 min,In this bath,B1,Yes,MK",
   ]
@@ -183,13 +165,10 @@ test "the record names the zone of a withdrawal that's made after the clocks cha
   tab = real_bench_in("America/New_York", 12 * 24h + 21h + 59m + 50s)
   steps.leave_at(tab, "09:00")
   add_batch(tab, "B1")
-  tab.click("Start B1")
-  steps.read_label(tab, "B1")
-  tab.type("Done by", "MK")
-  steps.confirm_covered(tab)
+  start_batch(tab, "B1")
   wait(20s)
-  steps.withdraw(tab, "B1", "Spilled")
-  steps.open_record(tab, "EM-0001")
+  withdraw(tab, "B1", "Spilled")
+  open_record(tab, "EM-0001")
   expect tab.texts(css(".findings small")) == ["2027-03-14 03:00:10, MK"]
   expect tab.texts(css(".sheet dd")).last() == "UTC-05:00, then UTC-04:00"
 }

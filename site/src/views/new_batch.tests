@@ -1,7 +1,7 @@
 import test_tabs { css, open_tab, wait }
 import ./steps {
-  add_batch, bench_storing, confirm_covered, give_reason, leave_at, on_card, open_record, problem,
-  read_label, real_bench_with,
+  add_batch, bench_storing, confirm_covered, give_reason, labels_on_bench, leave_at, on_card,
+  open_record, problem, read_label, real_bench_with, table_row,
 }
 
 with test_tabs
@@ -54,7 +54,7 @@ test "a label that only looks new is refused, and one that only looks different 
   expect problem(tab) == "Enter the label that's on the vial."
   tab.click("Cancel")
   add_batch(tab, "K11")
-  expect tab.texts(css(".batch h3 .vial-label")) == ["K 11", "K11"]
+  expect labels_on_bench(tab) == ["K 11", "K11"]
 
   tab.click("Cut short K 11")
   give_reason(tab, "Thin")
@@ -107,7 +107,6 @@ test "a saved bench with look-alike labels opens, and each batch can be changed 
     open_record(tab, run)
     status = if index == withdrawn { "Withdrawn" } else { "In progress" }
     expect tab.texts(css(".sheet dd"))[2] == status
-    expect tab.texts(css("tbody tr:has(td + td)"))[0]
-      == "1 Fixative 2027-03-01 08:00:00 30 min 1 h K 11 Yes MK"
+    expect tab.texts(css(table_row))[0] == "1 Fixative 2027-03-01 08:00:00 30 min 1 h K 11 Yes MK"
   }
 }

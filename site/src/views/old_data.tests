@@ -1,6 +1,6 @@
 // What the page saved before it had breaks, returns, longest stays or relabellings.
-import test_tabs { css, open_tab, wait }
-import ./steps { bench_storing, on_card, open_record, relabel }
+import test_tabs { css, open_tab }
+import ./steps { bench_storing, on_card, open_record, relabel, wait_with_no_tab }
 
 with test_tabs
 
@@ -66,8 +66,7 @@ const saved_bench =
 
 test "an older bench opens undamaged, and its batches have no longest stays" {
   set_time_limit(120s)
-  open_tab("/").close()
-  wait(4 * 24h)
+  wait_with_no_tab(4 * 24h)
   tab = bench_storing(saved_bench)
   expect tab.count(css(".grave, .break")) == 0
   expect tab.texts(css(".back")) == ["Mon 2027-03-08 08:00"]
@@ -79,8 +78,7 @@ test "an older bench opens undamaged, and its batches have no longest stays" {
 
 test "an older bench has no relabellings, and its batch can be relabelled" {
   set_time_limit(120s)
-  open_tab("/").close()
-  wait(4 * 24h)
+  wait_with_no_tab(4 * 24h)
   tab = bench_storing(saved_bench)
   expect on_card(tab, "B1", ".place b") == "70% ethanol"
   open_record(tab, "EM-0001")

@@ -1,11 +1,11 @@
 // Tuesday 2027-03-02, when the plan keeps a batch in 2:1 resin past its longest stay.
-import test_tabs { BrowserTab, css, open_tab, wait }
+import test_tabs { BrowserTab, css, wait }
 import ../rules/bench { Bench }
 import ../rules/protocol { Time, minute }
 import ../rules/samples { add_standard, into_ethanol, into_resin, monday_at }
 import ./steps {
-  add_break, bench_storing, confirm_covered, leave_at, on_card, open_record, read_label,
-  standard_bench,
+  add_break, bench_storing, click_all, confirm_covered, leave_at, on_card, open_record, read_label,
+  reopened_after, standard_bench, wait_with_no_tab,
 }
 
 import json
@@ -35,16 +35,14 @@ test "she's told in time that a break would keep a batch past its longest stay" 
   told = "{resin} runs out at 10:30, and the plan keeps it there until 11:03."
   expect said_of_stay(tab) == [told, told, told]
 
-  for button in ["Not now", "Remove a break (12:00 to 14:00)"] { tab.click(button) }
+  click_all(tab, ["Not now", "Remove a break (12:00 to 14:00)"])
   expect tab.texts(css(".next .eyebrow")) == ["B1 is due now"]
   expect said_of_stay(tab) == ["", "", ""]
 }
 
 test "a stay that has run out is told of, with no tick and nothing more on the record" {
   set_time_limit(120s)
-  in_resin_since(monday_at(10) + 30 * minute).close()
-  wait(2h)
-  tab = open_tab("/")
+  tab = reopened_after(in_resin_since(monday_at(10) + 30 * minute), 2h)
   told = "{resin} ran out at 10:30, and the plan keeps it there until 11:03."
   expect said_of_stay(tab) == [told, told, told]
   read_label(tab, "B1")
@@ -84,8 +82,7 @@ test "the card tells of a bath that the batch has yet to enter" {
   set_time_limit(120s)
   var saved = Bench()
   add_standard(edit saved, "B1", into_ethanol, monday_at(14))
-  open_tab("/").close()
-  wait(24h)
+  wait_with_no_tab(24h)
   tab = bench_storing(json.encode(saved).replace(`"longest_hours":24`, `"longest_hours":3`))
   leave_at(tab, "19:00")
   add_break(tab, "16:30", "18:00")

@@ -1,5 +1,5 @@
 import test_tabs { BrowserTab, css, open_tab, role, wait }
-import ./steps { add_batch, on_card, open_record, problem, real_bench_with }
+import ./steps { add_batch, click_all, on_card, open_record, problem, real_bench_with }
 
 with test_tabs
 
@@ -72,9 +72,7 @@ test "an edit can be discarded, and deleted examples restored" {
 test "a protocol that's saved in one tab doesn't undo what another has saved" {
   set_time_limit(120s)
   (first, second) = (open_tab("/"), open_tab("/"))
-  for tab in [first, second] {
-    for button in ["Protocols", "Edit Rapid biopsy"] { tab.click(button) }
-  }
+  for tab in [first, second] { click_all(tab, ["Protocols", "Edit Rapid biopsy"]) }
 
   first.click(css("[aria-label='Bath 1'] .night input"))
   first.click("Save protocol")
@@ -91,7 +89,7 @@ test "a protocol that's saved in one tab doesn't undo what another has saved" {
 
 test "restoring the examples keeps an edit that this tab hasn't heard of" {
   tab = open_tab("/")
-  for button in ["Protocols", "Delete Rapid biopsy", "Delete the protocol"] { tab.click(button) }
+  click_all(tab, ["Protocols", "Delete Rapid biopsy", "Delete the protocol"])
   edited = tab.stored(:unsent, "protocols").map(text => text.replace("Buffer rinse 1", "Saline"))
   tab.store(:unsent, "protocols", edited, is_heard: false)
   tab.click("Restore missing examples")
@@ -101,7 +99,7 @@ test "restoring the examples keeps an edit that this tab hasn't heard of" {
 
 test "the keyboard can find out what a hands-on time is" {
   tab = open_tab("/")
-  for button in ["Protocols", "New protocol"] { tab.click(button) }
+  click_all(tab, ["Protocols", "New protocol"])
   tab.press_in("Minutes", "tab")
   wait(1s)
   expect tab.texts(role(:tooltip)) == ["The minutes that the change into this bath takes you"]
@@ -111,7 +109,7 @@ const osmium_minutes = "[aria-label='Bath 3'] .minutes input"
 
 // Saves an edit of Rapid biopsy, and returns what it's then marked as.
 fn edit_rapid(tab: BrowserTab, make_edit: fn()) -> Text {
-  for button in ["Protocols", "Edit Rapid biopsy"] { tab.click(button) }
+  click_all(tab, ["Protocols", "Edit Rapid biopsy"])
   make_edit()
   tab.click("Save protocol")
   tab.texts(css(".protocol .badge"))[1]
@@ -175,7 +173,7 @@ test "a longest stay has to be longer than the bath, and changing it clears the 
   tab = open_tab("/")
   (longest, resin) =
     (css("[aria-label='Bath 15'] .longest input"), css(".protocol li:nth-child(15)"))
-  for button in ["Protocols", "Edit Standard epoxy"] { tab.click(button) }
+  click_all(tab, ["Protocols", "Edit Standard epoxy"])
   tab.type(css(".reference"), "SOP 12")
   tab.click("Save protocol")
   expect tab.texts(resin) == ["2:1 resin and solvent up to 24 h 2 h"]

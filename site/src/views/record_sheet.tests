@@ -5,7 +5,7 @@ import ../rules/bench { Bench }
 import ../rules/examples
 import ../rules/protocol { hour }
 import ../rules/samples { any_return, change_at, monday_at }
-import ./steps { bench_storing, open_record }
+import ./steps { bench_storing, open_record, table_row }
 
 import json
 
@@ -53,7 +53,7 @@ fn is_within_a4(tab: BrowserTab) -> Bool {
 test "a long label and a long name are printed whole within the width of A4" {
   set_time_limit(120s)
   tab = printed(with_long_label(), each(false, true))
-  expect tab.texts(css("tbody tr:has(td + td)"))[..2] == [
+  expect tab.texts(css(table_row))[..2] == [
     "1 2.5% glutaraldehyde 2027-03-01 06:00:00 2 h 2 h {long_label} Yes Histotechnologist",
     "2 Buffer rinse 1 2027-03-01 08:00:00 10 min In this bath {long_label} Yes Histotechnologist",
   ]

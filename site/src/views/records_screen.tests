@@ -1,12 +1,10 @@
-import test_tabs { css, open_tab, role, wait }
+import test_tabs { css, open_tab, wait }
 import ./steps {
   confirm_covered, give_reason, leave_at, make_change, open_record, read_label, real_bench_with,
-  withdraw,
+  table_row, withdraw,
 }
 
 with test_tabs
-
-const rows = "tbody tr:has(td + td)"
 
 test "the record and its CSV file show all that happened" {
   set_time_limit(120s)
@@ -29,13 +27,13 @@ test "the record and its CSV file show all that happened" {
 
   tab.reload()
   tab.click("Run records")
-  expect tab.texts(css(rows)) == ["EM-0001 B1 Liver 2027-03-01 09:00:00 In progress 3"]
+  expect tab.texts(css(table_row)) == ["EM-0001 B1 Liver 2027-03-01 09:00:00 In progress 3"]
   tab.click("EM-0001")
   expect tab.texts(css(".sheet dd"))
     == ["B1", "Liver", "In progress", "Rapid biopsy", "Nothing: illustrative protocol", "UTC+00:00"]
   expect tab.count(css(".stamp")) == 0
   expect not tab.overflows_horizontally(css(".changes, .changes td"))
-  expect tab.texts(css(rows))[..4] == [
+  expect tab.texts(css(table_row))[..4] == [
     "1 2.5% glutaraldehyde † 2027-03-01 09:00:00 30 min 10 s B1 Yes MK",
     "2 Buffer rinse † 2027-03-01 09:00:10 5 min 5 s b1 No AB",
     "3 1% osmium tetroxide 2027-03-01 09:00:15 20 min In this bath B1 Yes AB",
@@ -79,7 +77,7 @@ test "a practice run can be followed to its end over three days, and is marked a
   expect tab.count(css(".stamp")) == 1
     and tab.is_visible("Complete")
     and tab.is_visible("None recorded.")
-  expect tab.texts(css(rows))[7..] == [
+  expect tab.texts(css(table_row))[7..] == [
     "8 Pure acrylic 1 2027-03-01 13:13:00 8 h 19 h 17 min L08 Yes Trainee",
     "9 Pure acrylic 2 2027-03-02 08:30:00 1 h 1 h L08 Yes Trainee",
     "10 Capsules at 50 °C 2027-03-02 09:30:00 24 h 24 h L08 Yes Trainee",

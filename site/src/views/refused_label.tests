@@ -1,8 +1,8 @@
 // Each scan is read by itself, even if the label before it was refused.
 import test_tabs { BrowserTab, css, open_tab, role, wait }
 import ./steps {
-  add_batch, confirm_covered, give_reason, leave_at, on_card, open_record, problem, real_bench_with,
-  scan, state_of,
+  add_batch, click_all, confirm_covered, give_reason, labels_on_bench, leave_at, on_card,
+  open_record, problem, real_bench_with, reopened_after, scan, state_of,
 }
 
 with test_tabs
@@ -23,9 +23,7 @@ fn two_vials(
 ) -> BrowserTab {
   first = real_bench_with(started)
   add_batch(first, other)
-  first.close()
-  wait(ago)
-  open_tab("/")
+  reopened_after(first, ago)
 }
 
 fn has_passed(tab: BrowserTab) -> Bool { tab.is_visible("Did the tissue stay covered?") }
@@ -117,15 +115,14 @@ test "a batch is added with the label that was scanned last" {
   scan(tab, "S27 0412")
   expect problem(tab) == in_use
   scan(tab, "S27 0500")
-  expect tab.texts(css(".batch h3 .vial-label")) == ["S27 0412", "S27 0999", "S27 0500"]
+  expect labels_on_bench(tab) == ["S27 0412", "S27 0999", "S27 0500"]
   open_record(tab, "EM-0003")
   expect tab.texts(css(".sheet dd"))[..2] == ["S27 0500", "Kidney"]
   expect tab.has_text(css(".sheet"), "Rapid biopsy")
 }
 
 fn begin_relabelling(tab: BrowserTab, label: Str) {
-  tab.click("More for {label}")
-  tab.click("Relabel")
+  click_all(tab, ["More for {label}", "Relabel"])
 }
 
 fn expect_one_relabelling(tab: BrowserTab) {

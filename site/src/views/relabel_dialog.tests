@@ -2,21 +2,14 @@ import test_tabs { BrowserTab, css, open_tab, wait }
 import ../rules/protocol { minute }
 import ../rules/samples { into_osmium, monday_at }
 import ./steps {
-  add_batch, confirm_covered, due_out_of_ethanol, on_card, open_record, problem, read_label,
-  real_bench_with, relabel, standard_bench, withdraw,
+  add_batch, click_all, confirm_covered, download_csv, due_out_of_ethanol, labels_on_bench, on_card,
+  open_record, problem, read_label, real_bench_with, relabel, reopened_after, standard_bench,
+  table_row, withdraw,
 }
 
 with test_tabs
 
-const rows = "tbody tr:has(td + td)"
 const wrong_label = "That isn't this batch's label. Check which vial you're holding."
-
-// A tab that's left open follows the clock four times a second, which is slow to simulate.
-fn reopened_after(tab: BrowserTab, time: Duration) -> BrowserTab {
-  tab.close()
-  wait(time)
-  open_tab("/")
-}
 
 // BX1 went into osmium at 09:00. It's 09:20, and MK has just relabelled it.
 fn relabelled_in_osmium() -> BrowserTab {
@@ -42,9 +35,9 @@ test "a batch goes by its new label, and keeps its countdown and its stop" {
   expect on_card(tab, "S27-0412", ".countdown") == "40:00 left, until 10:00"
   expect on_card(tab, "S27-0412", ".where") == "2:1 resin and solvent by 14:06"
   tab.click(css(".agenda button"))
-  expect tab.texts(css(".agenda {rows}"))[0] == "10:00 S27-0412 Water rinse 1"
+  expect tab.texts(css(".agenda {table_row}"))[0] == "10:00 S27-0412 Water rinse 1"
   tab.click("Run records")
-  expect tab.texts(css(rows)) == ["EM-0001 S27-0412 Liver 2027-03-01 06:37:00 In progress 0"]
+  expect tab.texts(css(table_row)) == ["EM-0001 S27-0412 Liver 2027-03-01 06:37:00 In progress 0"]
 }
 
 test "the record and its CSV file have both labels, and each change has the one that was read" {
@@ -63,8 +56,7 @@ test "the record and its CSV file have both labels, and each change has the one 
   }
 
   open_record(tab, "EM-0001")
-  tab.click("Download CSV")
-  saved = tab.downloads()[0].text().replace("\"", "").lines()
+  saved = download_csv(tab)
   expect saved[..2] == ["Run record,EM-0001", "Vial label,S27-0412"]
   expect saved[9..14].map(line => Text(line.split(',').list()[5]))
     == ["BX1", "BX1", "BX1", "BX1", "s27-0412"]
@@ -129,11 +121,11 @@ test "a label that has been given up is free at once, and then stands for the ne
   tab = due_out_of_ethanol("17:00")
   relabel(tab, "B1", "S1")
   add_batch(tab, "B1")
-  expect tab.texts(css(".batch h3 .vial-label")) == ["S1", "B1"]
+  expect labels_on_bench(tab) == ["S1", "B1"]
   tab.click("Change S1")
   read_label(tab, "B1")
   expect problem(tab) == "Wrong vial. That's B1, another batch on the bench. Put it back."
-  for button in ["Not now", "Start B1"] { tab.click(button) }
+  click_all(tab, ["Not now", "Start B1"])
   read_label(tab, "B1")
   expect tab.is_visible("Did the tissue stay covered?")
 }
@@ -168,7 +160,7 @@ test "scanning the new label doesn't record it under someone else's name" {
 test "two tabs can't give one label to two vials, and keep each other's relabellings" {
   set_time_limit(120s)
   (first, second) = (open_tab("/"), open_tab("/"))
-  for button in ["More for N17", "Relabel"] { second.click(button) }
+  click_all(second, ["More for N17", "Relabel"])
   second.type("New label", "S1")
   second.type("Relabelled by", "JT")
   relabel(first, "K41", "S1")
@@ -177,7 +169,7 @@ test "two tabs can't give one label to two vials, and keep each other's relabell
   relabel(first, "N17", "S2")
   second.type("New label", "S3")
   second.click("Relabel the vial")
-  expect first.texts(css(".batch h3 .vial-label")) == ["S1", "S3", "L08", "H23"]
+  expect labels_on_bench(first) == ["S1", "S3", "L08", "H23"]
   open_record(first, "PRACTICE-0002")
   expect first.texts(css(".findings p")) == ["From N17 to S2", "From S2 to S3"]
 }

@@ -1,6 +1,9 @@
 import test_tabs { css, open_tab, wait }
 import ../chime { Speaker }
-import ./steps { add_batch, make_change, on_card, real_bench_with }
+import ./steps {
+  add_batch, click_all, labels_on_bench, leave_at, make_change, on_card, real_bench_with,
+  reopened_after,
+}
 
 with test_tabs
 
@@ -36,7 +39,7 @@ test "a change that couldn't be saved is reported, and is saved with the next on
   add_batch(tab, "B3")
   expect tab.count(css(".grave")) == 0
   tab.reload()
-  expect tab.texts(css(".batch h3 .vial-label")) == ["B1", "B2", "B3"]
+  expect labels_on_bench(tab) == ["B1", "B2", "B3"]
 }
 
 test "damaged records are reported, and don't pass for an empty bench" {
@@ -52,8 +55,8 @@ test "damage is still reported once she has saved something over it" {
   (key, what) = each(("bench", "batches"), ("protocols", "protocols"))
   tab = real_bench_with("B1")
   tab.store(:unsent, key, "damaged")
-  steps.leave_at(tab, "18:00")
-  for button in ["Protocols", "Copy Rapid biopsy", "Save protocol"] { tab.click(button) }
+  leave_at(tab, "18:00")
+  click_all(tab, ["Protocols", "Copy Rapid biopsy", "Save protocol"])
   expect tab.count(css(".grave"), showing: "The saved {what} are damaged") == 1
   tab.reload()
   expect tab.count(css(".grave"), showing: "The saved {what} are damaged") == 1
@@ -61,7 +64,7 @@ test "damage is still reported once she has saved something over it" {
   tab.press("escape")
   tab.click("Download the damaged {what}")
   expect tab.downloads().map(file => file.text()) == ["damaged"]
-  for button in ["Delete the damaged {what}", "Delete them"] { tab.click(button) }
+  click_all(tab, ["Delete the damaged {what}", "Delete them"])
   expect tab.count(css(".grave")) == 0
   tab.reload()
   wait(1s)
@@ -84,14 +87,15 @@ Listener is Speaker {
 test "an overdue real bath chimes each minute until she begins a real change"
     with Speaker = Listener {} {
   set_time_limit(120s)
-  real_bench_with("B1", protocol: "Acrylic for immunolabelling (illustrative)").close()
-  wait(1h)
-  tab = open_tab("/")
-  for button in ["Practice", "Change K41"] { tab.click(button) }
+  tab = reopened_after(
+    real_bench_with("B1", protocol: "Acrylic for immunolabelling (illustrative)"),
+    1h,
+  )
+  click_all(tab, ["Practice", "Change K41"])
   Speaker.heard = 0
   wait(61s)
   expect Speaker.heard == 1
-  for button in ["Not now", "Leave practice", "Change B1"] { tab.click(button) }
+  click_all(tab, ["Not now", "Leave practice", "Change B1"])
   Speaker.heard = 0
   wait(61s)
   expect Speaker.heard == 0

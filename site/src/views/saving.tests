@@ -4,8 +4,8 @@ import ../rules/batch { Batch }
 import ../rules/examples
 import ../rules/samples { change_at }
 import ./steps {
-  add_batch, add_break, bench_storing, come_back, leave_at, make_change, on_card, confirm_covered,
-  read_label, open_record, real_bench_with, relabel, withdraw,
+  add_batch, add_break, bench_storing, click_all, come_back, labels_on_bench, leave_at, make_change,
+  on_card, open_record, real_bench_with, relabel, start_batch, withdraw,
 }
 
 import json
@@ -18,14 +18,14 @@ const browser_room = 5 * 1024 * 1024
 fn is_unsaved(tab: BrowserTab) -> Bool { tab.count(css(".grave"), showing: "couldn't save") == 1 }
 
 fn save_copy(tab: BrowserTab, name: Str) {
-  for button in [role(:tab, "Protocols"), "Copy Rapid biopsy"] { tab.click(button) }
+  click_all(tab, [role(:tab, "Protocols"), "Copy Rapid biopsy"])
   tab.type("Name", name)
   tab.click("Save protocol")
 }
 
 fn delete_record(tab: BrowserTab, number: Str) {
   open_record(tab, number)
-  for button in ["Delete", "Delete the record"] { tab.click(button) }
+  click_all(tab, ["Delete", "Delete the record"])
 }
 
 // A saved bench with so many finished runs of Rapid biopsy.
@@ -73,7 +73,7 @@ test "a batch that there was no room for is saved along with a protocol" {
   save_copy(tab, "Kidney")
   expect not is_unsaved(tab)
   tab.reload()
-  expect tab.texts(css(".batch h3 .vial-label")) == ["B1", "B2"]
+  expect labels_on_bench(tab) == ["B1", "B2"]
 }
 
 // All that she can enter or delete, in an order in which each can follow the last.
@@ -126,10 +126,6 @@ fn enter(tab: BrowserTab, entry: Entry) {
   }
 }
 
-fn click_all(tab: BrowserTab, buttons: [Text]) {
-  for button in buttons { tab.click(button) }
-}
-
 fn is_stored(tab: BrowserTab, key: Str, text: Str) -> Bool {
   tab.stored(:unsent, key)?.contains(text) else false
 }
@@ -159,7 +155,7 @@ test "a practice batch that had no room is saved along with a protocol" {
   tab.set_storage_full(false)
   save_copy(tab, "Kidney")
   tab.reload()
-  expect tab.texts(css(".batch h3 .vial-label")).last() == "P1"
+  expect labels_on_bench(tab).last() == "P1"
 }
 
 test "what another tab has saved meanwhile isn't overwritten, and the notice stays" {
@@ -186,10 +182,7 @@ test "damaged text that's too large to be set aside can be deleted, which saves 
   tab = bench_storing(damaged)
   leave_at(tab, "17:00")
   add_batch(tab, "N1")
-  tab.click("Start N1")
-  read_label(tab, "N1")
-  tab.type("Done by", "MK")
-  confirm_covered(tab)
+  start_batch(tab, "N1")
   expect is_unsaved(tab)
 
   click_all(tab, ["Delete the damaged batches", "Cancel", "Download the damaged batches"])
@@ -277,7 +270,7 @@ test "a second damaged text is offered until it's set aside, and then the first 
   tab.reload()
   tab.click("Download the damaged batches")
   add_batch(tab, "N2")
-  expect tab.texts(css(".batch h3 .vial-label")) == ["N2"]
+  expect labels_on_bench(tab) == ["N2"]
   tab.click("Download the damaged batches")
   expect tab.downloads().map(file => file.text()) == ["second damaged", "first damaged"]
 }

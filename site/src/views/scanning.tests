@@ -1,7 +1,8 @@
 // A barcode scanner is a keyboard, and she may scan a vial again at any point in a change.
 import test_tabs { BrowserTab, css, open_tab, wait }
 import ./steps {
-  add_batch, give_reason, leave_at, on_card, open_record, real_bench_with, scan, state_of,
+  add_batch, click_all, give_reason, labels_on_bench, leave_at, on_card, open_record,
+  real_bench_with, reopened_after, scan, state_of,
 }
 
 with test_tabs
@@ -10,9 +11,7 @@ test "further scans leave a change waiting, and she can finish it by keyboard" {
   set_time_limit(120s)
   first = real_bench_with("S27 0412")
   add_batch(first, "S27 0999")
-  first.close()
-  wait(30m)
-  tab = open_tab("/")
+  tab = reopened_after(first, 30m)
   tab.click("Change S27 0412")
   for label in ["S27 0412", "S27 0412", "S27 0412", "S27 0999"] { scan(tab, label) }
   expect on_card(tab, "S27 0412", ".place b") == "2.5% glutaraldehyde"
@@ -134,7 +133,7 @@ test "scanning a new batch's label twice adds one batch" {
   tab = open_tab("/")
   tab.click("Add a batch")
   for _ in 0..2 { scan(tab, "S27 0500") }
-  expect tab.texts(css(".batch h3 .vial-label")) == ["K41", "N17", "L08", "H23", "S27 0500"]
+  expect labels_on_bench(tab) == ["K41", "N17", "L08", "H23", "S27 0500"]
 }
 
 test "a scan on the button that sends a refused label adds no batch" {
@@ -144,7 +143,7 @@ test "a scan on the button that sends a refused label adds no batch" {
   scan(tab, "K41")
   tab.focus("Put it on the bench")
   scan(tab, "S27 0500")
-  expect tab.texts(css(".batch h3 .vial-label")) == ["K41", "N17", "L08", "H23"]
+  expect labels_on_bench(tab) == ["K41", "N17", "L08", "H23"]
 }
 
 // The focus goes back to one of these when a dialog that reads a label closes.
@@ -166,10 +165,7 @@ test "a scan works no button that leads to a label's field, though her own keys 
 test "a scan works no tick or button beside a label that was refused" {
   set_time_limit(180s)
   tab = open_tab("/")
-  for button in each("Cut short H23", "Add a batch", "More for H23,Relabel").split(',') {
-    tab.click(button)
-  }
-
+  click_all(tab, each<List<Text>>(["Cut short H23"], ["Add a batch"], ["More for H23", "Relabel"]))
   scan(tab, "K41")
   controls = tab.texts(css("dialog button, .warnings label"))
   expect controls.size >= 2

@@ -1,10 +1,32 @@
 // What a technician does again and again, for the page tests to share.
-import test_tabs { BrowserTab, css, open_tab, role, wait }
+import test_tabs { BrowserTab, css, open_blank_tab, open_tab, role, wait }
 import ../rules/bench { Bench }
 import ../rules/protocol { Time, hour }
 import ../rules/samples { add_standard, friday_at, into_ethanol, monday_at, thursday_at }
 
 import json
+
+// A table's rows, without any that's just one cell across it.
+pub const table_row = "tbody tr:has(td + td)"
+
+pub fn click_all(tab: BrowserTab, buttons: [Text]) {
+  for button in buttons { tab.click(button) }
+}
+
+// An open tab follows the clock four times a second, which is slow to simulate. With it closed,
+// hours pass at once.
+pub fn reopened_after(tab: BrowserTab, time: Duration) -> BrowserTab {
+  tab.close()
+  wait(time)
+  open_tab("/")
+}
+
+// A test begins at 09:00 on Monday 2027-03-01, and this moves it on. A plain `wait` before the
+// test's first tab would be counted twice, so this opens one and closes it.
+pub fn wait_with_no_tab(time: Duration) {
+  open_tab("/").close()
+  wait(time)
+}
 
 pub fn leave_at(tab: BrowserTab, time: Str) {
   tab.type("I must leave at", time)
@@ -58,6 +80,16 @@ pub fn make_change(tab: BrowserTab, label: Str, verb: Str = "Change") {
   confirm_covered(tab)
 }
 
+// MK puts the batch into its first bath.
+pub fn start_batch(tab: BrowserTab, label: Str) {
+  tab.click("Start {label}")
+  read_label(tab, label)
+  tab.type("Done by", "MK")
+  confirm_covered(tab)
+}
+
+pub fn labels_on_bench(tab: BrowserTab) -> List<Text> { tab.texts(css(".batch h3 .vial-label")) }
+
 // The text of one part of a batch's card.
 pub fn on_card(tab: BrowserTab, label: Str, part: Str) -> Text {
   tab.texts(css("[aria-label='Batch {label}'] {part}")).join(" | ")
@@ -82,10 +114,7 @@ pub fn real_bench_with(label: Str, protocol: Str = "Rapid biopsy (illustrative)"
   tab.click("Real bench")
   leave_at(tab, "17:00")
   add_batch(tab, label, protocol: protocol)
-  tab.click("Start {label}")
-  read_label(tab, label)
-  tab.type("Done by", "MK")
-  confirm_covered(tab)
+  start_batch(tab, label)
   tab
 }
 
@@ -107,8 +136,7 @@ pub fn standard_bench(now: Time, leaving: Str, batches: [(Str, Int, Time)]) -> B
     add_standard(edit saved, label, made, last_at)
   }
 
-  open_tab("/").close()
-  wait(Duration.from_ms((now - monday_at(9)) * 1000))
+  wait_with_no_tab(Duration.from_ms((now - monday_at(9)) * 1000))
   tab = bench_storing(json.encode(saved))
   leave_at(tab, leaving)
   tab
@@ -117,6 +145,16 @@ pub fn standard_bench(now: Time, leaving: Str, batches: [(Str, Int, Time)]) -> B
 // The real bench on Friday 2027-03-05. MK put B1 into 70% ethanol at 14:00 the day before.
 pub fn due_out_of_ethanol(leaving: Str, now: Time = friday_at(9)) -> BrowserTab {
   standard_bench(now, leaving, [("B1", into_ethanol, thursday_at(14))])
+}
+
+// The real bench, empty, on a device that's in this time zone.
+pub fn real_bench_in(zone: Str, since_monday_morning: Duration) -> BrowserTab {
+  wait_with_no_tab(since_monday_morning)
+  tab = open_blank_tab()
+  tab.set_time_zone(zone)
+  tab.visit("/")
+  tab.click("Real bench")
+  tab
 }
 
 pub fn withdraw(tab: BrowserTab, label: Str, reason: Str) {
@@ -137,4 +175,11 @@ pub fn relabel(tab: BrowserTab, label: Str, new_label: Str, operator: Str = "MK"
 pub fn open_record(tab: BrowserTab, number: Str) {
   tab.click(role(:tab, "Run records"))
   tab.click(number)
+}
+
+// The lines of the open record's CSV file, without its quotation marks.
+pub fn download_csv(tab: BrowserTab) -> List<Text> {
+  tab.click("Download CSV")
+  file = tab.downloads().last() else panic("a file has been downloaded")
+  file.text().replace("\"", "").lines().map(line => Text(line))
 }

@@ -1,9 +1,10 @@
 // Friday 2027-03-05, when Standard epoxy's 2:1 resin won't last until Monday.
 import test_tabs { BrowserTab, css, open_tab, wait }
-import ../rules/samples { friday_at, into_resin, into_rinse, thursday_at }
+import ../rules/samples { Bath, friday_at, into_resin, into_rinse, thursday_at }
 import ./steps {
-  add_batch, come_back, leave_at, confirm_covered, due_out_of_ethanol, make_change, on_card,
-  open_record, problem, read_label, standard_bench, withdraw,
+  add_batch, click_all, come_back, confirm_covered, download_csv, due_out_of_ethanol, leave_at,
+  make_change, on_card, open_record, problem, read_label, standard_bench, table_row,
+  wait_with_no_tab, withdraw,
 }
 
 with test_tabs
@@ -15,7 +16,6 @@ test "a bath that ends after its longest stay is a deviation, with no reason or 
   tab = standard_bench(now, "18:00", [("B1", into_resin, thursday_at(14))])
   if is_withdrawn { withdraw(tab, "B1", "Spoiled") } else { make_change(tab, "B1") }
   open_record(tab, "EM-0001")
-  tab.click("Download CSV")
   detail = "2:1 resin and solvent, with 24 h allowed and 24 h 1 min taken."
   var shown = List<Text>(), rows = List<Text>()
   if minutes_over > 0 {
@@ -29,7 +29,7 @@ test "a bath that ends after its longest stay is a deviation, with no reason or 
   }
 
   expect tab.texts(css(".findings b, .findings p")) == shown
-  expect tab.downloads()[0].text().replace("\"", "").lines()[29..].join("|") == rows.join("|")
+  expect download_csv(tab)[29..].join("|") == rows.join("|")
 }
 
 test "a batch goes into a bath that won't last only on its way to a safe stop" {
@@ -63,7 +63,7 @@ test "a batch in a bath that won't last goes first, or else shows when its stay 
   expect tab.texts(css(".next .eyebrow")) == ["B2 is due now"]
   is_resting = each(false, true)
   if is_resting {
-    for button in ["More for B2", "Begin no new stretch today"] { tab.click(button) }
+    click_all(tab, ["More for B2", "Begin no new stretch today"])
   } else {
     leave_at(tab, "12:00")
   }
@@ -84,7 +84,7 @@ test "nothing calls a bath safe on the way through it, if it won't last" {
   set_time_limit(120s)
   tab = due_out_of_ethanol("17:00")
   tab.click("8 changes to come")
-  expect tab.texts(css(".agenda tbody tr:has(td + td)"))[5..] == [
+  expect tab.texts(css(".agenda {table_row}"))[5..] == [
     "11:32 B1 2:1 resin and solvent Won't last until you're back.",
     "13:34 B1 Pure resin Begins a stretch that can't be paused.",
     "16:37 B1 Moulds at 60 °C Safe to leave.",
@@ -178,11 +178,10 @@ test "a stretch that would cost another batch its safe stop names it" {
 
 test "practice opens with a safe stop for every batch, whatever the day" {
   set_time_limit(180s)
-  open_tab("/").close()
   for _ in 0..7 {
-    wait(24h)
+    wait_with_no_tab(24h)
     tab = open_tab("/")
-    for button in ["Start over", "Reset practice"] { tab.click(button) }
+    click_all(tab, ["Start over", "Reset practice"])
     expect tab.count(css(".stop")) == 4 and tab.count(css(".stop.late")) == 0
     tab.close()
   }
@@ -192,7 +191,7 @@ test "a batch keeps the longest stay that it was added with" {
   set_time_limit(120s)
   tab = standard_bench(friday_at(9), "10:00", [])
   add_batch(tab, "B1", protocol: "Standard epoxy (illustrative)")
-  for button in ["Protocols", "Edit Standard epoxy"] { tab.click(button) }
+  click_all(tab, ["Protocols", "Edit Standard epoxy"])
   tab.type(css("[aria-label='Bath 15'] .longest input"), "3")
   tab.click("Save protocol")
   tab.click("Bench")
