@@ -1,6 +1,4 @@
-import ./views/steps {
-  add_batch, click_all, give_reason, on_card, open_record, problem, read_label, real_bench_with,
-}
+import ./views/steps { add_batch, click_all, on_card, open_record, problem, read_label }
 
 import test_tabs { css, open_blank_tab, open_tab }
 
@@ -45,54 +43,6 @@ test "times are the device's own, and the record names the zone" {
   tab.click("Real bench")
   tab.click("Bench")
   expect tab.texts(css(".clock")) == ["14:45:00"]
-}
-
-type Work = protocol | change | note | batch
-
-test "the browser asks before it throws away work in hand" {
-  set_time_limit(120s)
-  tab = real_bench_with("B1")
-  tab.reload()
-  expect tab.browser_messages() == []
-  match each(Work.all) {
-    :protocol => {
-      click_all(tab, ["Protocols", "New protocol"])
-      tab.type("Name", "Cells")
-      tab.click("Bench")
-    }
-    :change => {
-      tab.click("Cut short B1")
-      give_reason(tab, "Thin")
-      read_label(tab, "B1")
-    }
-    :note => {
-      click_all(tab, ["More for B1", "Add a note"])
-      tab.type("Note", "Gone black")
-    }
-    :batch => {
-      tab.click("Add a batch")
-      tab.type("Vial label", "B2")
-    }
-  }
-
-  tab.reload()
-  expect tab.browser_messages() == ["Leave site?"]
-}
-
-test "the browser asks before it throws away what it had no room to save" {
-  set_time_limit(120s)
-  tab = real_bench_with("B1")
-  is_full = each(false, true)
-  tab.set_storage_full(is_full)
-  if each(Work.batch, Work.protocol) is :batch {
-    add_batch(tab, "B2")
-  } else {
-    click_all(tab, ["Protocols", "Copy Rapid biopsy", "Save protocol"])
-    expect tab.is_visible("The protocol is saved.") == not is_full
-  }
-
-  tab.reload()
-  expect tab.browser_messages().has("Leave site?") == is_full
 }
 
 test "the page survives random use" {

@@ -1,9 +1,6 @@
 import test_tabs { css, open_tab, wait }
 import ../chime { Speaker }
-import ./steps {
-  add_batch, click_all, labels_on_bench, leave_at, make_change, on_card, real_bench_with,
-  reopened_after,
-}
+import ./steps { add_batch, click_all, make_change, on_card, real_bench_with, reopened_after }
 
 with test_tabs
 
@@ -28,47 +25,6 @@ test "practice doesn't hide a real bath that can't wait" {
   wait(3s)
   tab.click("Leave practice")
   expect on_card(tab, "B2", ".countdown") == "59:57 left, until 10:00"
-}
-
-test "a change that couldn't be saved is reported, and is saved with the next one" {
-  tab = real_bench_with("B1")
-  tab.set_storage_full(true)
-  add_batch(tab, "B2")
-  expect tab.has_text(css(".grave"), "couldn't save")
-  tab.set_storage_full(false)
-  add_batch(tab, "B3")
-  expect tab.count(css(".grave")) == 0
-  tab.reload()
-  expect labels_on_bench(tab) == ["B1", "B2", "B3"]
-}
-
-test "damaged records are reported, and don't pass for an empty bench" {
-  tab = real_bench_with("B1")
-  tab.store(:unsent, "bench", "damaged")
-  expect tab.has_text(css(".grave"), "The saved batches are damaged")
-  tab.click("Download the damaged batches")
-  expect tab.downloads().map(file => file.text()) == ["damaged"]
-}
-
-test "damage is still reported once she has saved something over it" {
-  set_time_limit(120s)
-  (key, what) = each(("bench", "batches"), ("protocols", "protocols"))
-  tab = real_bench_with("B1")
-  tab.store(:unsent, key, "damaged")
-  leave_at(tab, "18:00")
-  click_all(tab, ["Protocols", "Copy Rapid biopsy", "Save protocol"])
-  expect tab.count(css(".grave"), showing: "The saved {what} are damaged") == 1
-  tab.reload()
-  expect tab.count(css(".grave"), showing: "The saved {what} are damaged") == 1
-  tab.click("Delete the damaged {what}")
-  tab.press("escape")
-  tab.click("Download the damaged {what}")
-  expect tab.downloads().map(file => file.text()) == ["damaged"]
-  click_all(tab, ["Delete the damaged {what}", "Delete them"])
-  expect tab.count(css(".grave")) == 0
-  tab.reload()
-  wait(1s)
-  expect tab.count(css(".grave")) == 0 and tab.value("I must leave at") == "18:00"
 }
 
 test "the chime stays off once it's turned off" {

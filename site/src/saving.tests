@@ -1,9 +1,9 @@
-// What happens to her work when the browser has no room for it.
+// What happens to her work when the browser has no room for it, or what it saved is damaged.
 import test_tabs { BrowserTab, css, open_tab, role, wait }
-import ../rules/batch { Batch }
-import ../rules/examples
-import ../rules/samples { change_at }
-import ./steps {
+import ./rules/batch { Batch }
+import ./rules/examples
+import ./rules/samples { change_at }
+import ./views/steps {
   add_batch, add_break, bench_storing, click_all, come_back, labels_on_bench, leave_at, make_change,
   on_card, open_record, real_bench_with, relabel, start_batch, withdraw,
 }
@@ -45,6 +45,35 @@ fn fill_up(tab: BrowserTab) {
   texts = tab.stored_keys(:unsent).map(key => tab.stored(:unsent, key))
   used = (texts + [tab.stored(:local, "practice")]).sum(text => text?.char_count() else 0)
   tab.store(:local, "ballast", "x".repeat(browser_room - used - 500))
+}
+
+test "a change that couldn't be saved is reported, and is saved with the next one" {
+  tab = real_bench_with("B1")
+  tab.set_storage_full(true)
+  add_batch(tab, "B2")
+  expect tab.has_text(css(".grave"), "couldn't save")
+  tab.set_storage_full(false)
+  add_batch(tab, "B3")
+  expect tab.count(css(".grave")) == 0
+  tab.reload()
+  expect labels_on_bench(tab) == ["B1", "B2", "B3"]
+}
+
+test "the browser asks before it throws away what it had no room to save" {
+  set_time_limit(120s)
+  tab = real_bench_with("B1")
+  is_full = each(false, true)
+  tab.set_storage_full(is_full)
+  is_batch = each(true, false)
+  if is_batch {
+    add_batch(tab, "B2")
+  } else {
+    click_all(tab, ["Protocols", "Copy Rapid biopsy", "Save protocol"])
+    expect tab.is_visible("The protocol is saved.") == not is_full
+  }
+
+  tab.reload()
+  expect tab.browser_messages().has("Leave site?") == is_full
 }
 
 test "a protocol that there was no room for is saved once she has deleted enough records" {
@@ -173,6 +202,35 @@ test "what another tab has saved meanwhile isn't overwritten, and the notice sta
   expect ["B2", "B3"].map(label => is_stored(tab, "bench", label)) == [not is_batch, is_batch]
   expect ["Kidney", "Nerve"].map(name => is_stored(tab, "protocols", name))
     == [is_batch, not is_batch]
+}
+
+test "damaged records are reported, and don't pass for an empty bench" {
+  tab = real_bench_with("B1")
+  tab.store(:unsent, "bench", "damaged")
+  expect tab.has_text(css(".grave"), "The saved batches are damaged")
+  tab.click("Download the damaged batches")
+  expect tab.downloads().map(file => file.text()) == ["damaged"]
+}
+
+test "damage is still reported once she has saved something over it" {
+  set_time_limit(120s)
+  (key, what) = each(("bench", "batches"), ("protocols", "protocols"))
+  tab = real_bench_with("B1")
+  tab.store(:unsent, key, "damaged")
+  leave_at(tab, "18:00")
+  click_all(tab, ["Protocols", "Copy Rapid biopsy", "Save protocol"])
+  expect tab.count(css(".grave"), showing: "The saved {what} are damaged") == 1
+  tab.reload()
+  expect tab.count(css(".grave"), showing: "The saved {what} are damaged") == 1
+  tab.click("Delete the damaged {what}")
+  tab.press("escape")
+  tab.click("Download the damaged {what}")
+  expect tab.downloads().map(file => file.text()) == ["damaged"]
+  click_all(tab, ["Delete the damaged {what}", "Delete them"])
+  expect tab.count(css(".grave")) == 0
+  tab.reload()
+  wait(1s)
+  expect tab.count(css(".grave")) == 0 and tab.value("I must leave at") == "18:00"
 }
 
 test "damaged text that's too large to be set aside can be deleted, which saves her new batch" {
