@@ -23,6 +23,9 @@ pub fn change_at(at: Time, label: Str = "A1", reason: Str = "") -> Change {
   Change { at, operator: "MK", label_read: label, coverage: :covered, early_reason: reason }
 }
 
+// A space that has no width.
+pub const invisible = "\u{200b}"
+
 // A return to pass where it makes no difference. Every bath lasts until then.
 pub const any_return: Time = 0
 
@@ -36,6 +39,14 @@ pub fn friday_at(hours: Int) -> Time { monday_at(4 * 24 + hours) }
 pub fn add_in_osmium(edit bench: Bench, label: Str, osmium_at: Time) {
   bench.set_leaving_time(osmium_at + hour, osmium_at, osmium_at)
   add_with_changes(edit bench, label, examples.rapid(), [monday_at(7), monday_at(8), osmium_at])
+}
+
+// B1 goes into osmium at 09:00, and she leaves at 17:00.
+pub fn in_osmium() -> Bench {
+  var bench = Bench()
+  add_in_osmium(edit bench, "B1", monday_at(9))
+  bench.set_leaving_time(monday_at(17), monday_at(9), monday_at(24))
+  bench
 }
 
 // Adds a batch on Standard epoxy that has had so many changes, the last of them at this time. Each

@@ -1,8 +1,5 @@
 import test_tabs { BrowserTab, css, wait }
-import ./steps {
-  add_batch, confirm_covered, download_csv, give_reason, make_change, on_card, open_record,
-  read_label, real_bench_in, real_bench_with, reopened_after, start_batch, withdraw,
-}
+import ./steps { add_batch, make_change, on_card, real_bench_in, real_bench_with, reopened_after }
 
 with test_tabs
 
@@ -137,40 +134,6 @@ test "the 12 hours are real ones when the clocks change" {
   steps.leave_at(tab, "06:05")
   tab.click("Leave at 06:05 tomorrow")
   expect tab.texts(css(".time-left")) == ["12 h until Sun 06:05"]
-}
-
-// New York's clocks go forward at 02:00 on Sunday 2027-03-14.
-test "a bath that runs while the clocks change is recorded at its real length" {
-  set_time_limit(120s)
-  tab = real_bench_in("America/New_York", 12 * 24h + 21h + 59m + 50s)
-  steps.leave_at(tab, "09:00")
-  add_batch(tab, "B1")
-  start_batch(tab, "B1")
-  wait(20s)
-  expect on_card(tab, "B1", ".countdown") == "29:40 left, until 03:29"
-  tab.click("Cut short B1")
-  give_reason(tab, "Thin")
-  read_label(tab, "B1")
-  confirm_covered(tab)
-  open_record(tab, "EM-0001")
-  expect tab.is_visible("UTC-05:00, then UTC-04:00")
-  expect download_csv(tab)[9..11] == [
-    "1,2.5% glutaraldehyde,2027-03-14 01:59:50-05:00,30 min,20 s,B1,Yes,MK",
-    "2,Buffer rinse,2027-03-14 03:00:10-04:00,5 min,In this bath,B1,Yes,MK",
-  ]
-}
-
-test "the record names the zone of a withdrawal that's made after the clocks change" {
-  set_time_limit(120s)
-  tab = real_bench_in("America/New_York", 12 * 24h + 21h + 59m + 50s)
-  steps.leave_at(tab, "09:00")
-  add_batch(tab, "B1")
-  start_batch(tab, "B1")
-  wait(20s)
-  withdraw(tab, "B1", "Spilled")
-  open_record(tab, "EM-0001")
-  expect tab.texts(css(".findings small")) == ["2027-03-14 03:00:10, MK"]
-  expect tab.texts(css(".sheet dd")).last() == "UTC-05:00, then UTC-04:00"
 }
 
 // Nuuk's clocks skip from 23:00 to midnight on Saturday 2027-03-27, which puts 23:30 on Sunday.

@@ -1,7 +1,7 @@
 import test_tabs { css, open_tab, wait }
 import ./steps {
-  add_batch, bench_storing, confirm_covered, give_reason, labels_on_bench, leave_at, on_card,
-  open_record, problem, read_label, real_bench_with, table_row,
+  add_batch, confirm_covered, give_reason, labels_on_bench, leave_at, on_card, problem, read_label,
+  real_bench_with,
 }
 
 with test_tabs
@@ -65,48 +65,4 @@ test "a label that only looks new is refused, and one that only looks different 
   read_label(tab, "k  11")
   confirm_covered(tab)
   expect on_card(tab, "K 11", ".place b") == "Buffer rinse"
-}
-
-// A bench as the page saved it when these labels all counted as different, and none as blank. Each
-// batch went into its fixative at 08:00.
-const labels_of_old: List<Text> = ["K 11", "K  11", "\u{200b}"]
-
-const batch_of_old =
-  `{"label":"LABEL","specimen":"Liver","protocol":{"name":"Fix only","reference":"",`
-    + `"steps":[{"fluid":"Fixative","stage":"fixation","minutes":30,"hands_minutes":1,`
-    + `"is_safe_overnight":true,"note":""},{"fluid":"Buffer","stage":"rinse","minutes":10,`
-    + `"hands_minutes":1,"is_safe_overnight":true,"note":""}]},"changes":[{"at":1803888000,`
-    + `"operator":"MK","label_read":"LABEL","coverage":"covered","early_reason":"","accepted":[]}],`
-    + `"notes":[]}`
-
-fn bench_of_old() -> Text {
-  batches = List.filled_by(3, i => "[{i + 1},{batch_of_old.replace("LABEL", labels_of_old[i])}]")
-  `{"batches":[` + batches.join(",") + `],"leaves_at":1803920400,"rests_until":[],"next_id":4}`
-}
-
-test "a saved bench with look-alike labels opens, and each batch can be changed or withdrawn" {
-  set_time_limit(120s)
-  tab = bench_storing(bench_of_old())
-  expect tab.count(css(".batch")) == 3 and tab.count(css(".grave")) == 0
-  for label in labels_of_old {
-    tab.click(css("[aria-label='Change {label}']"))
-    read_label(tab, label)
-    confirm_covered(tab)
-    expect on_card(tab, label, ".place b") == "Buffer"
-  }
-
-  withdrawn = each(0, 1)
-  tab.click(css("[aria-label='More for {labels_of_old[withdrawn]}']"))
-  tab.click("Withdraw")
-  tab.type("Reason for ending this run", "Labelled twice")
-  tab.click("Withdraw the batch")
-  tab.reload()
-  expect tab.count(css(".grave")) == 0
-  for index, run in ["EM-0001", "EM-0002"] {
-    tab.click("Bench")
-    open_record(tab, run)
-    status = if index == withdrawn { "Withdrawn" } else { "In progress" }
-    expect tab.texts(css(".sheet dd"))[2] == status
-    expect tab.texts(css(table_row))[0] == "1 Fixative 2027-03-01 08:00:00 30 min 1 h K 11 Yes MK"
-  }
 }

@@ -1,6 +1,15 @@
-// What the page saved before it had breaks, returns, longest stays or relabellings.
-import test_tabs { css, open_tab }
-import ./steps { bench_storing, on_card, open_record, relabel, wait_with_no_tab }
+// What earlier versions of the page saved: before it had breaks, returns, longest stays or
+// relabellings, and while an invisible character counted as text.
+import test_tabs { css, open_tab, role, wait }
+import ../rules/examples
+import ../rules/protocol { Protocol }
+import ../rules/samples { any_return, change_at, in_osmium, invisible, monday_at }
+import ./steps {
+  add_break, bench_storing, confirm_covered, findings_of, leave_at, on_card, open_record,
+  read_label, relabel, table_row, wait_with_no_tab,
+}
+
+import json
 
 with test_tabs
 
@@ -102,4 +111,89 @@ test "an older protocol opens undamaged, with no longest stay" {
   expect tab.count(css(".grave")) == 0
   expect tab.texts(css(".protocol li:nth-child(15)"))
     == ["2:1 resin and solvent overnight stop 2 h"]
+}
+
+// A bench as the page saved it when these labels all counted as different, and none as blank. Each
+// batch went into its fixative at 08:00.
+const labels_of_old: List<Text> = ["K 11", "K  11", "\u{200b}"]
+
+const batch_of_old =
+  `{"label":"LABEL","specimen":"Liver","protocol":{"name":"Fix only","reference":"",`
+    + `"steps":[{"fluid":"Fixative","stage":"fixation","minutes":30,"hands_minutes":1,`
+    + `"is_safe_overnight":true,"note":""},{"fluid":"Buffer","stage":"rinse","minutes":10,`
+    + `"hands_minutes":1,"is_safe_overnight":true,"note":""}]},"changes":[{"at":1803888000,`
+    + `"operator":"MK","label_read":"LABEL","coverage":"covered","early_reason":"","accepted":[]}],`
+    + `"notes":[]}`
+
+fn bench_of_old() -> Text {
+  batches = List.filled_by(3, i => "[{i + 1},{batch_of_old.replace("LABEL", labels_of_old[i])}]")
+  `{"batches":[` + batches.join(",") + `],"leaves_at":1803920400,"rests_until":[],"next_id":4}`
+}
+
+test "a saved bench with look-alike labels opens, and each batch can be changed or withdrawn" {
+  set_time_limit(120s)
+  tab = bench_storing(bench_of_old())
+  expect tab.count(css(".batch")) == 3 and tab.count(css(".grave")) == 0
+  for label in labels_of_old {
+    tab.click(css("[aria-label='Change {label}']"))
+    read_label(tab, label)
+    confirm_covered(tab)
+    expect on_card(tab, label, ".place b") == "Buffer"
+  }
+
+  withdrawn = each(0, 1)
+  tab.click(css("[aria-label='More for {labels_of_old[withdrawn]}']"))
+  tab.click("Withdraw")
+  tab.type("Reason for ending this run", "Labelled twice")
+  tab.click("Withdraw the batch")
+  tab.reload()
+  expect tab.count(css(".grave")) == 0
+  for index, run in ["EM-0001", "EM-0002"] {
+    tab.click("Bench")
+    open_record(tab, run)
+    status = if index == withdrawn { "Withdrawn" } else { "In progress" }
+    expect tab.texts(css(".sheet dd"))[2] == status
+    expect tab.texts(css(table_row))[0] == "1 Fixative 2027-03-01 08:00:00 30 min 1 h K 11 Yes MK"
+  }
+}
+
+test "a bath that was cut short with no reason or name to be seen is still on its record" {
+  set_time_limit(120s)
+  var bench = in_osmium()
+  at = monday_at(9)
+  bench.confirm(1, 3, at, change_at(at, label: "B1", reason: "Urgent"), any_return)
+  saved =
+    json.encode(bench).replace(`"Urgent"`, "\"{invisible}\"").replace(`"MK"`, "\"{invisible}\"")
+  tab = bench_storing(saved)
+  wait(5m)
+  expect tab.count(css(".grave")) == 0
+  tab.click("Change B1")
+  read_label(tab, "B1")
+  expect tab.value("Done by") == ""
+  tab.type("Done by", "MK")
+  confirm_covered(tab)
+  expect on_card(tab, "B1", ".place b") == "70% ethanol"
+  expect findings_of(tab, "EM-0001").map(text => text.replace(invisible, "?"))
+    == ["Cut short, no. 3 1% osmium tetroxide, by 20 min. Reason: ? 2027-03-01 09:00:00, ?"]
+}
+
+test "a saved protocol with such text opens, and a new batch's record calls it illustrative" {
+  set_time_limit(120s)
+  var saved = Protocol { ..examples.rapid(), name: invisible, reference: invisible }
+  saved.steps[0].note = invisible
+  saved.steps[1].fluid = invisible
+  tab = open_tab("/")
+  tab.click("Real bench")
+  tab.store(:unsent, "protocols", json.encode<List<Protocol>>([saved]))
+  leave_at(tab, "17:00")
+  tab.click(role(:button, "Add a batch"))
+  tab.type("Vial label", "B1")
+  tab.type("Specimen", invisible)
+  tab.click("Put it on the bench")
+  expect tab.texts(css(".next .eyebrow, .next .note, .grave")) == ["B1 is due now"]
+  add_break(tab, "12:00", "13:00", name: invisible)
+  expect tab.is_visible("Remove a break (12:00 to 13:00)")
+  open_record(tab, "EM-0001")
+  particulars = tab.texts(css(".sheet dd"))
+  expect particulars[1] == "—" and particulars[4] == "Nothing: illustrative protocol"
 }

@@ -177,6 +177,12 @@ pub fn open_record(tab: BrowserTab, number: Str) {
   tab.click(number)
 }
 
+// Opens the run's record, and returns its deviations, warnings and notes.
+pub fn findings_of(tab: BrowserTab, number: Str) -> List<Text> {
+  open_record(tab, number)
+  tab.texts(css(".findings li"))
+}
+
 // The lines of the open record's CSV file, without its quotation marks.
 pub fn download_csv(tab: BrowserTab) -> List<Text> {
   tab.click("Download CSV")

@@ -1,6 +1,6 @@
 // Friday 2027-03-05, when Standard epoxy's 2:1 resin won't last until Monday.
 import test_tabs { BrowserTab, css, open_tab, wait }
-import ../rules/samples { Bath, friday_at, into_resin, into_rinse, thursday_at }
+import ../rules/samples { friday_at, into_resin, into_rinse, thursday_at }
 import ./steps {
   add_batch, click_all, come_back, confirm_covered, download_csv, due_out_of_ethanol, leave_at,
   make_change, on_card, open_record, problem, read_label, standard_bench, table_row,
