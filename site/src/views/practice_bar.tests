@@ -1,5 +1,5 @@
 import test_tabs { css, open_tab, wait }
-import ./steps { make_change, on_card }
+import ./steps { click_all, make_change, on_card, wait_with_no_tab }
 
 with test_tabs
 
@@ -46,4 +46,15 @@ test "the real bench has the real time, and nothing of the practice" {
   other.click("Practice")
   tab.reload()
   expect tab.texts(css(".clock")) == ["09:00:00"] and other.texts(css(".clock")) == ["10:40:00"]
+}
+
+test "practice opens with a safe stop for every batch, whatever the day" {
+  set_time_limit(180s)
+  for _ in 0..7 {
+    wait_with_no_tab(24h)
+    tab = open_tab("/")
+    click_all(tab, ["Start over", "Reset practice"])
+    expect tab.count(css(".stop")) == 4 and tab.count(css(".stop.late")) == 0
+    tab.close()
+  }
 }

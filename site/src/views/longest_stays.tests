@@ -1,10 +1,10 @@
-// Friday 2027-03-05, when Standard epoxy's 2:1 resin won't last until Monday.
+// Baths that won't last, in the plan, the warnings and the record. It's Friday 2027-03-05, when
+// Standard epoxy's 2:1 resin won't last until Monday.
 import test_tabs { BrowserTab, css, open_tab, wait }
 import ../rules/samples { friday_at, into_resin, into_rinse, thursday_at }
 import ./steps {
   add_batch, click_all, come_back, confirm_covered, download_csv, due_out_of_ethanol, leave_at,
-  make_change, on_card, open_record, problem, read_label, standard_bench, table_row,
-  wait_with_no_tab, withdraw,
+  make_change, on_card, open_record, problem, read_label, standard_bench, table_row, withdraw,
 }
 
 with test_tabs
@@ -174,17 +174,6 @@ test "a stretch that would cost another batch its safe stop names it" {
   ]
   leave_at(tab, "12:00")
   expect warnings_for(tab, "B1") == []
-}
-
-test "practice opens with a safe stop for every batch, whatever the day" {
-  set_time_limit(180s)
-  for _ in 0..7 {
-    wait_with_no_tab(24h)
-    tab = open_tab("/")
-    click_all(tab, ["Start over", "Reset practice"])
-    expect tab.count(css(".stop")) == 4 and tab.count(css(".stop.late")) == 0
-    tab.close()
-  }
 }
 
 test "a batch keeps the longest stay that it was added with" {
